@@ -1,0 +1,109 @@
+// Regions of readings. A reading has a level for each sensor, and a region has an interval for
+// each, both in the order in which the sensors' ranges were given.
+import ./intervals { Bound, Interval }
+import ./levels { Level }
+
+pub type Reading = List<Level>
+pub data Region { sides: List<Interval> }
+
+pub spec fn Region.has(self, reading: Reading) -> Bool {
+  reading.size == @sides.size and every sensor, side in @sides { side.has(reading[sensor]) }
+}
+
+pub spec fn covers(regions: [Region], reading: Reading) -> Bool {
+  any region in regions { region.has(reading) }
+}
+
+fn Region.with_side(self, sensor: Size, side: Interval) -> Region {
+  var sides = @sides
+  sides[sensor] = side
+  Region { sides }
+}
+
+// The part of this region where one sensor is within a lower bound.
+pub fn Region.above(self, sensor: Size, low: Bound) -> Region? {
+  require sensor < @sides.size
+  claim every reading: Reading {
+    (result is some(part) and part.has(reading))
+      == (@has(reading) and low.first_above() <= reading[sensor])
+  }
+
+  @with_side(sensor, try @sides[sensor].above(low))
+}
+
+// The part of this region where one sensor is within an upper bound.
+pub fn Region.below(self, sensor: Size, high: Bound) -> Region? {
+  require sensor < @sides.size
+  claim every reading: Reading {
+    (result is some(part) and part.has(reading))
+      == (@has(reading) and reading[sensor] <= high.last_below())
+  }
+
+  @with_side(sensor, try @sides[sensor].below(high))
+}
+
+// Every region has a reading, such as this one.
+pub fn Region.lowest(self) -> Reading {
+  claim @has(result)
+
+  @sides.map(side => side.first())
+}
+
+// Joins this region to one that continues it along one sensor.
+fn Region.followed_by(self, next: Region, sensor: Size) -> Region? {
+  claim if result is some(whole) {
+    every reading: Reading { whole.has(reading) == (@has(reading) or next.has(reading)) }
+  }
+
+  if @with_side(sensor, next.sides[sensor]) != next { return none }
+  @with_side(sensor, try @sides[sensor].followed_by(next.sides[sensor]))
+}
+
+// A sort key that puts regions side by side if they differ only in one sensor.
+fn Region.row_key(self, sensor: Size) -> List<Int> {
+  var key = List<Int>()
+  for other, side in @sides {
+    if other != sensor { key.extend([side.first(), side.last()]) }
+  }
+
+  key.push(@sides[sensor].first())
+  key
+}
+
+fn merged_along(regions: [Region], sensor: Size) -> List<Region> {
+  claim every reading: Reading { covers(result, reading) == covers(regions, reading) }
+
+  rows = regions.sorted_by(region => region.row_key(sensor))
+  var merged = List<Region>()
+  for at, region in rows {
+    invariant every reading: Reading { covers(merged, reading) == covers(rows[..at], reading) }
+
+    if merged.last()?.followed_by(region, sensor) is some(whole) {
+      merged[merged.size - 1] = whole
+    } else {
+      merged.push(region)
+    }
+  }
+
+  merged
+}
+
+// The same readings in fewer regions, though not always the fewest, from the lowest up.
+pub fn merged(regions: [Region]) -> List<Region> {
+  claim every reading: Reading { covers(result, reading) == covers(regions, reading) }
+
+  first = regions.first() else return []
+  var fewer = copy regions, size_before = regions.size + 1
+  while fewer.size < size_before {
+    invariant every reading: Reading { covers(fewer, reading) == covers(regions, reading) }
+
+    size_before = fewer.size
+    for sensor in reverse 0..first.sides.size {
+      invariant every reading: Reading { covers(fewer, reading) == covers(regions, reading) }
+
+      fewer = merged_along(fewer, sensor)
+    }
+  }
+
+  fewer.sorted_by(region => region.lowest())
+}
