@@ -1,0 +1,157 @@
+// Subtracts a chain's conditions from the sensors' ranges, in branch order.
+import ./conditions { Condition, Unknown }
+import ./regions { Reading, Region, covers, merged }
+import ./samples { sample_of }
+
+// An `else` is a default branch, whose condition always holds.
+pub data Branch { line: Int, source: Text, condition: Condition, is_default: Bool = false }
+
+// `reached_when` holds wherever the code before the chain lets a reading get to it.
+pub data Chain { line: Int, reached_when: Condition, branches: List<Branch> }
+
+spec fn Chain.may_get(self, ranges: Region, reading: Reading) -> Bool {
+  ranges.has(reading) and @reached_when.at(reading) != :no
+}
+
+spec fn all_fail(branches: [Branch], reading: Reading) -> Bool {
+  every branch in branches { branch.condition.at(reading) == :no }
+}
+
+spec fn may_pass(branches: [Branch], reading: Reading) -> Bool {
+  every branch in branches { branch.condition.at(reading) != :yes }
+}
+
+spec fn Chain.may_enter(self, index: Int, ranges: Region, reading: Reading) -> Bool {
+  0 <= index < @branches.size
+    and @may_get(ranges, reading)
+    and may_pass(@branches[..index], reading)
+    and @branches[index].condition.at(reading) != :no
+}
+
+// The readings that are left after some branches. The unhandled ones have failed every condition,
+// and the undecided ones may have been taken by a condition with an unknown part.
+data Remainder { unhandled: List<Region>, undecided: List<Region> = [] }
+
+// Takes a branch's readings away. Returns whether it may have had any.
+fn Remainder.subtract(edit self, condition: Condition) -> Bool {
+  claim every reading: Reading {
+    covers(@unhandled, reading)
+      == (covers(old @unhandled, reading) and condition.at(reading) == :no)
+  }
+
+  claim every reading: Reading {
+    covers(@undecided, reading)
+      == ((covers(old @unhandled, reading) and condition.at(reading) == :maybe)
+        or (covers(old @undecided, reading) and condition.at(reading) != :yes))
+  }
+
+  claim result == any reading: Reading {
+    (covers(old @unhandled, reading) or covers(old @undecided, reading))
+      and condition.at(reading) != :no
+  }
+
+  unhandled = condition.split(@unhandled)
+  undecided = condition.split(@undecided)
+  is_reachable = has_readings(unhandled.yes)
+    or has_readings(unhandled.maybe)
+    or has_readings(undecided.yes)
+    or has_readings(undecided.maybe)
+  @unhandled = unhandled.no
+  @undecided = unhandled.maybe + undecided.maybe + undecided.no
+  is_reachable
+}
+
+fn has_readings(regions: [Region]) -> Bool {
+  claim result == any reading: Reading { covers(regions, reading) }
+
+  prove if regions.size > 0 { covers(regions, regions[0].lowest()) }
+  not regions.is_empty()
+}
+
+pub data Gap { region: Region, sample: Reading }
+
+pub type Verdict = complete | has_gaps | undecided | never_reached
+
+pub data Analysis {
+  verdict: Verdict,
+  gaps: List<Gap>,
+  undecided: List<Region>,  // Whether these readings are handled rests on the unknowns.
+  unknowns: List<Unknown>,
+  is_reachable: List<Bool>,  // for each branch
+}
+
+pub fn Chain.analyze(self, ranges: Region) -> Analysis {
+  // The gaps are exactly the readings that fail every condition.
+  claim every reading: Reading {
+    (any gap in result.gaps { gap.region.has(reading) })
+      == (@may_get(ranges, reading) and all_fail(@branches, reading))
+  }
+
+  claim every gap in result.gaps {
+    gap.region.has(gap.sample) and ranges.has(gap.sample) and all_fail(@branches, gap.sample)
+  }
+
+  claim every reading: Reading {
+    covers(result.undecided, reading)
+      == (@may_get(ranges, reading)
+        and may_pass(@branches, reading)
+        and not all_fail(@branches, reading))
+  }
+
+  // A branch is called unreachable just when no reading could enter it.
+  claim result.is_reachable.size == @branches.size
+  claim every index, is_reachable in result.is_reachable {
+    is_reachable == any reading: Reading { @may_enter(index, ranges, reading) }
+  }
+
+  // A complete chain has been understood in full, and no reading slips through it.
+  claim if result.verdict == :complete {
+    (every branch in @branches { branch.condition.is_interpreted() }) and every reading: Reading {
+      if @may_get(ranges, reading) {
+        any branch in @branches { branch.condition.at(reading) == :yes }
+      }
+    }
+  }
+
+  claim (result.verdict == :has_gaps) == not result.gaps.is_empty()
+  claim (result.verdict == :never_reached) == not any reading: Reading { @may_get(ranges, reading) }
+  claim if result.verdict == :undecided {
+    any branch in @branches { not branch.condition.is_interpreted() }
+  }
+
+  arrivals = @reached_when.split([ranges])
+  var left = Remainder { unhandled: arrivals.yes + arrivals.maybe }, is_reachable = List<Bool>()
+  is_reached = has_readings(left.unhandled)
+  for at, branch in @branches {
+    invariant every reading: Reading {
+      covers(left.unhandled, reading)
+        == (@may_get(ranges, reading) and all_fail(@branches[..at], reading))
+    }
+
+    invariant every reading: Reading {
+      covers(left.undecided, reading)
+        == (@may_get(ranges, reading)
+          and may_pass(@branches[..at], reading)
+          and not all_fail(@branches[..at], reading))
+    }
+
+    invariant is_reachable.size == at
+    invariant every index in 0..at {
+      is_reachable[index] == any reading: Reading { @may_enter(index, ranges, reading) }
+    }
+
+    is_reachable.push(left.subtract(branch.condition))
+  }
+
+  gaps = merged(left.unhandled).map(region => Gap { region, sample: sample_of(region) })
+  unknowns = @branches.flat_map(branch => branch.condition.unknowns())
+  verdict = verdict_for(is_reached, not gaps.is_empty(), not unknowns.is_empty())
+  Analysis { verdict, gaps, undecided: merged(left.undecided), unknowns, is_reachable }
+}
+
+table verdict_for(is_reached: Bool, has_gaps: Bool, has_unknowns: Bool) -> Verdict {
+  false | _     | _     => :never_reached
+  true  | true  | _     => :has_gaps
+  true  | false | true  => :undecided
+  true  | false | false => :complete
+}
