@@ -1,0 +1,16 @@
+// Reads the chains in a Python script's functions. scripts.py answers the port, with Python's own
+// parser, and never runs the script.
+import ./chains { Chain }
+
+pub data Function { name: Text, line: Int, chains: List<Chain> }
+
+pub type Problem =
+  | not_python(reason: Text)
+  | no_such_function(name: Text)
+  | not_a_sensor(name: Text)
+  | repeated_sensor(name: Text)
+
+pub port Scripts {
+  // The conditions refer to sensors by their positions in `sensors`.
+  read(source: [u8], functions: [Text], sensors: [Text]) readonly -> List<Function> fails Problem
+}

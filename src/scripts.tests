@@ -1,0 +1,66 @@
+import ./conditions { Condition }
+
+fn read_one(source: Str, name: Str = "f") -> Function {
+  Scripts.read(source, [name], ["p", "row['t']"])[0]
+}
+
+fn converted(test: Str) -> Condition {
+  read_one("def f(p, row):\n  if {test}: pass").chains[0].branches[0].condition
+}
+
+fn reasons(test: Str) -> List<Text> { converted(test).unknowns().map(unknown => unknown.reason) }
+
+test "each operator keeps its limit on the right side, whichever way it's written" {
+  expect converted("p < 5") == :under(0, 5.0) and converted("5 > p") == :under(0, 5.0)
+  expect converted("p <= -5") == :at_most(0, -5.0) and converted("-5 >= p") == :at_most(0, -5.0)
+  expect converted("p > 5") == :opposite(:at_most(0, 5.0))
+  expect converted("p >= 5") == :opposite(:under(0, 5.0))
+  expect converted("p == 5") == converted("p >= 5 and p <= 5")
+  expect converted("5 != p") == converted("not p == 5")
+}
+
+test "shorthands mean what their long forms do" {
+  expect converted("1 < p <= 2") == converted("p > 1 and p <= 2")
+  expect converted("p not in (1, 2)") == converted("not (p == 1 or p == 2)")
+  expect converted("p") == converted("p != 0")
+  expect converted("1 < 2") == :constant(true)
+  expect converted(`row["t"] < 1`) == :under(1, 1.0)
+}
+
+test "what can't be interpreted is kept, with the reason" {
+  expect reasons("True or f(p)") == ["f(p) is neither a sensor with a range nor a constant"]
+  expect reasons("0 < p < q") == ["q is neither a sensor with a range nor a constant"]
+  expect reasons("p * 2 < 1") == ["p * 2 is neither a sensor with a range nor a constant"]
+  expect reasons("p < row['t']") == ["it compares two sensors"]
+  expect reasons("p is None") == ["it isn't a comparison of numbers"]
+  expect reasons("p < 9007199254740993") == ["no float equals its limit"]
+}
+
+test "a method's branches come in order, with their lines" {
+  source = """
+    class Well:
+      def f(p):
+        if p<1: pass
+        elif p<2:
+          pass
+        else:
+          # why
+          pass
+    """
+  expect read_one(source, "Well.f").chains[0].branches
+      .map(branch => "{branch.line} {branch.source}")
+    == ["3 p < 1", "4 p < 2", "6 else"]
+}
+
+test "a script is decoded as it says, and isn't run" {
+  source =
+    concat(["# coding: latin-1\nraise SystemExit\ndef f(", [0xfe], "):\n if ", [0xfe], ": 0"])
+  expect Scripts.read(source, ["f"], ["þ"])[0].chains[0].branches[0].condition == converted("p")
+}
+
+test "bad input is refused" {
+  expect read_one("\ndef f(:") fails :not_python("line 2: invalid syntax")
+  expect read_one("def g(): pass") fails :no_such_function("f")
+  expect Scripts.read("", [], ["p + 1"]) fails :not_a_sensor("p + 1")
+  expect Scripts.read("", [], ["r['t']", `r["t"]`]) fails :repeated_sensor(`r["t"]`)
+}
