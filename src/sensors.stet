@@ -1,0 +1,31 @@
+// The sensors that the user names, with their ranges.
+import ./intervals { Bound, Interval, between }
+import ./levels { level_of }
+
+pub data Sensor { name: Text, range: Interval }
+
+pub table BadRange | message: Str {
+  malformed        | "expected NAME=LOW..HIGH, as in pressure=0..120"
+  not_a_number     | "each limit has to be a finite number"
+  empty            | "it has no readings"
+}
+
+fn parse_bound(text: Str, is_included: Bool) -> Bound {
+  number = text.trim().to_float() else fail BadRange.not_a_number
+  Bound { limit: level_of(number), is_included }
+}
+
+// Reads NAME=LOW..HIGH. A `<` beside the dots excludes that limit, as in `flow=0<..<90`.
+pub fn parse_sensor(text: Str) -> Sensor {
+  (name, some(limits)) = text.cut_last('=') else fail BadRange.malformed
+  (low, some(high)) = limits.cut_text("..") else fail BadRange.malformed
+
+  // 0...5 could end at 5 or at .5.
+  if limits.contains("...") { fail BadRange.malformed }
+
+  range = between(
+    parse_bound(low.trim_suffix("<"), not low.ends_with("<")),
+    parse_bound(high.trim_prefix("<"), not high.starts_with("<")),
+  ) else fail BadRange.empty
+  Sensor { name: name.trim(), range }
+}
