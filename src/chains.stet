@@ -9,6 +9,10 @@ pub data Branch { line: Int, source: Text, condition: Condition, is_default: Boo
 // `reached_when` holds wherever the code before the chain lets a reading get to it.
 pub data Chain { line: Int, reached_when: Condition, branches: List<Branch> }
 
+pub spec fn Chain.is_interpreted(self) -> Bool {
+  every branch in @branches { branch.condition.is_interpreted() }
+}
+
 spec fn Chain.may_get(self, ranges: Region, reading: Reading) -> Bool {
   ranges.has(reading) and @reached_when.at(reading) != :no
 }
@@ -106,7 +110,7 @@ pub fn Chain.analyze(self, ranges: Region) -> Analysis {
 
   // A complete chain has been understood in full, and no reading slips through it.
   claim if result.verdict == :complete {
-    (every branch in @branches { branch.condition.is_interpreted() }) and every reading: Reading {
+    @is_interpreted() and every reading: Reading {
       if @may_get(ranges, reading) {
         any branch in @branches { branch.condition.at(reading) == :yes }
       }
@@ -115,9 +119,7 @@ pub fn Chain.analyze(self, ranges: Region) -> Analysis {
 
   claim (result.verdict == :has_gaps) == not result.gaps.is_empty()
   claim (result.verdict == :never_reached) == not any reading: Reading { @may_get(ranges, reading) }
-  claim if result.verdict == :undecided {
-    any branch in @branches { not branch.condition.is_interpreted() }
-  }
+  claim if result.verdict == :undecided { not @is_interpreted() }
 
   arrivals = @reached_when.split([ranges])
   var left = Remainder { unhandled: arrivals.yes + arrivals.maybe }, is_reachable = List<Bool>()

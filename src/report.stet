@@ -1,0 +1,111 @@
+// Words what was found. Regions and samples are written as Python, so they can be pasted into a
+// script.
+import ./chains { Analysis, Chain, Verdict }
+import ./intervals { Bound, Interval }
+import ./levels { Level, number_at }
+import ./regions { Reading, Region }
+import ./scripts { Function }
+import ./sensors { Sensor }
+
+// The fewest digits that Python reads back as the same float.
+fn number_text(level: Level) -> Text {
+  number = number_at(level)
+
+  // Without an exponent, Python would read an int, and one this large may differ from the float.
+  if number.abs() > 1e15 and number.decimal_digits() is some((digits, exponent)) {
+    return "{digits}e{exponent}"
+  }
+
+  "{number}"
+}
+
+fn less_sign(bound: Bound) -> Str {
+  if bound.is_included { "<=" } else { "<" }
+}
+
+fn side_text(name: Str, side: Interval) -> Text {
+  if side.first() == side.last() { return "{name} == {number_text(side.first())}" }
+  low = "{number_text(side.low.limit)} {less_sign(side.low)}"
+  high = "{less_sign(side.high)} {number_text(side.high.limit)}"
+  "{low} {name} {high}"
+}
+
+// Leaves out each sensor that may be anywhere in its range, unless they all may.
+fn region_text(sensors: [Sensor], region: Region) -> Text {
+  is_whole = region.sides == sensors.map(sensor => sensor.range)
+  var parts = List<Text>()
+  for at, side in region.sides {
+    if is_whole or side != sensors[at].range { parts.push(side_text(sensors[at].name, side)) }
+  }
+
+  parts.join(" and ")
+}
+
+fn reading_text(sensors: [Sensor], reading: Reading) -> Text {
+  var parts = List<Text>()
+  for at, level in reading { parts.push("{sensors[at].name}={number_text(level)}") }
+  parts.join(", ")
+}
+
+table verdict_text(verdict: Verdict) -> Str {
+  :complete      => "complete"
+  :has_gaps      => "has gaps"
+  :undecided     => "undecided"
+  :never_reached => "never reached"
+}
+
+pub type Report {
+  file: Text,
+  sensors: List<Sensor>,
+  pub readonly lines: List<Text> = [],
+  pub readonly is_clean: Bool = true,  // Nothing so far needs an engineer's attention.
+}
+
+pub fn Report.new(file: Str, sensors: [Sensor]) -> Report { Report { file, sensors: copy sensors } }
+
+pub fn Report.add_function(edit self, function: Function) {
+  // A function is never passed if nothing in it was checked, or if something couldn't be.
+  claim if @is_clean {
+    old @is_clean
+      and not function.chains.is_empty()
+      and every chain in function.chains { chain.is_interpreted() }
+  }
+
+  if function.chains.is_empty() {
+    @lines.push("{@file}:{function.line}: {function.name}: no chain to check")
+    @is_clean = false
+  }
+
+  ranges = Region { sides: @sensors.map(sensor => sensor.range) }
+  for chain in function.chains {
+    analysis = chain.analyze(ranges)
+    @lines.push("{@file}:{chain.line}: {function.name}: {verdict_text(analysis.verdict)}")
+    @lines += details(@sensors, chain, analysis)
+    if analysis.verdict != :complete or analysis.is_reachable.has(false) { @is_clean = false }
+  }
+}
+
+fn details(sensors: [Sensor], chain: Chain, analysis: Analysis) -> List<Text> {
+  var lines = List<Text>()
+  if analysis.verdict == :never_reached { return lines }
+
+  for unknown in analysis.unknowns {
+    lines.push("  can't interpret line {unknown.line}: {unknown.source}")
+    lines.push("    {unknown.reason}")
+  }
+
+  for gap in analysis.gaps {
+    lines.push("  gap: {region_text(sensors, gap.region)}")
+    lines.push("    sample: {reading_text(sensors, gap.sample)}")
+  }
+
+  for region in analysis.undecided { lines.push("  possible gap: {region_text(sensors, region)}") }
+
+  for at, branch in chain.branches {
+    if not analysis.is_reachable[at] {
+      lines.push("  unreachable line {branch.line}: {branch.source}")
+    }
+  }
+
+  lines
+}
