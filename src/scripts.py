@@ -23,7 +23,7 @@ def read(source, functions, sensors):
         if not nodes:
             raise Problem.no_such_function(wanted)
         for node in nodes:
-            finder = ChainFinder(Scope(paths), source.splitlines())
+            finder = ChainFinder(Scope(node, paths), source.splitlines())
             try:
                 found.append(Function(wanted, node.lineno, finder.chains_in(node)))
             except RecursionError:

@@ -64,3 +64,26 @@ test "bad input is refused" {
   expect Scripts.read("", [], ["p + 1"]) fails :not_a_sensor("p + 1")
   expect Scripts.read("", [], ["r['t']", `r["t"]`]) fails :repeated_sensor(`r["t"]`)
 }
+
+// The condition of the first branch in `f`'s last chain.
+fn last_condition(source: Str) -> Condition {
+  chains = read_one(source).chains
+  chains[chains.size - 1].branches[0].condition
+}
+
+test "a sensor that the function changes isn't interpreted" {
+  change = each("p = p * 10", "p += 1", "(p := 1)", "for p in x: pass", "import p", "p, q = x")
+  expect last_condition("def f(p):\n {change}\n if p < 1: pass").unknowns()[0].reason
+    == "the function changes p"
+}
+
+test "nor is an item that may be replaced" {
+  change = each("row['t'] = 0", "row[key] *= 2", "row = other", "del row['t']")
+  expect last_condition("def f(row):\n {change}\n if row['t'] < 1: pass") is :unknown(_)
+}
+
+test "a sensor may be a global, or a local that's set once before it's compared" {
+  setup = each("pass", "p = well.read()", "row['other'] = 1")
+  expect last_condition("def f(well):\n {setup}\n if p < 1: pass") == converted("p < 1")
+  expect last_condition("def f():\n if p < 1: pass\n p = 2") is :unknown(_)
+}

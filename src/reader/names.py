@@ -23,14 +23,67 @@ def path_of(node):
     return None
 
 
+def names_bound_by(node):
+    """Returns the variables that this one node gives a value, deletes or redirects."""
+    match node:
+        case ast.Name(id=name, ctx=ast.Store() | ast.Del()) | ast.arg(arg=name):
+            return [name]
+        case ast.alias(name=name, asname=alias):
+            return [alias or name.partition(".")[0]]
+        case ast.Global(names=names) | ast.Nonlocal(names=names):
+            return names
+        case ast.MatchMapping(rest=str(name)):
+            return [name]
+    # Definitions, `except ... as` and capture patterns all call it `name`.
+    return [node.name] if getattr(node, "name", None) else []
+
+
+def bindings_in(nodes):
+    """Maps each variable to the nodes that bind it."""
+    bindings = {}
+    for node in nodes:
+        for name in names_bound_by(node):
+            bindings.setdefault(name, []).append(node)
+    return bindings
+
+
+def overwritten_path(node):
+    """Returns what an assignment to an attribute or an item may replace, or else None."""
+    match node:
+        case ast.Attribute(ctx=ast.Store() | ast.Del()) | ast.Subscript(ctx=ast.Store() | ast.Del()):
+            # `row[key] = 0` may replace any item of `row`.
+            while isinstance(node, (ast.Attribute, ast.Subscript)) and not path_of(node):
+                node = node.value
+            return path_of(node)
+    return None
+
+
+def start_of(node):
+    return node.lineno, node.col_offset
+
+
 class Scope:
-    def __init__(self, sensor_paths):
+    def __init__(self, function, sensor_paths):
         self.sensors = {path: Sensor(position) for position, path in enumerate(sensor_paths)}
+        nodes = [node for part in [function.args, *function.body] for node in ast.walk(part)]
+        self.bindings = bindings_in(nodes)
+        self.overwritten = {overwritten_path(node) for node in nodes} - {None}
+
+    def may_change(self, path, use):
+        """After `p = p * 10`, a comparison of p is no longer about the reading in p's range."""
+        bindings = self.bindings.get(path[0], [])
+        return (
+            len(bindings) > 1
+            or any(start_of(binding) > start_of(use) for binding in bindings)
+            or any(path[:size] in self.overwritten for size in range(1, len(path) + 1))
+        )
 
     def operand(self, node):
         """Returns a Sensor or a number."""
         path = path_of(node)
         if path in self.sensors:
+            if self.may_change(path, node):
+                raise Uninterpretable(f"the function changes {ast.unparse(node)}")
             return self.sensors[path]
         match node:
             case ast.Constant(value=int() | float() as number):
