@@ -3,6 +3,7 @@ import ast
 import warnings
 
 from reader.branches import ChainFinder
+from reader.constants import constants_of
 from reader.names import Scope, path_of
 from stet import Function, Problem
 
@@ -17,14 +18,15 @@ def read(source, functions, sensors):
     paths = sensor_paths(sensors)
     module = parse(source)
     defined = list(definitions(module))
+    constants = constants_of(module)
     found = []
     for wanted in dict.fromkeys(functions):
         nodes = [node for name, node in defined if name == wanted]
         if not nodes:
             raise Problem.no_such_function(wanted)
         for node in nodes:
-            finder = ChainFinder(Scope(node, paths), source.splitlines())
             try:
+                finder = ChainFinder(Scope(node, paths, constants), source.splitlines())
                 found.append(Function(wanted, node.lineno, finder.chains_in(node)))
             except RecursionError:
                 raise Problem.not_python(f"line {node.lineno}: {wanted} is nested too deeply")

@@ -87,3 +87,46 @@ test "a sensor may be a global, or a local that's set once before it's compared"
   expect last_condition("def f(well):\n {setup}\n if p < 1: pass") == converted("p < 1")
   expect last_condition("def f():\n if p < 1: pass\n p = 2") is :unknown(_)
 }
+
+// Converts `p < {limit}` in a function that comes after some other code.
+fn under_limit(before: Str, limit: Str) -> Condition {
+  last_condition("{before}\ndef f(p, given=5):\n if p < {limit}: pass")
+}
+
+test "a limit may be a named constant, or arithmetic on constants" {
+  expect under_limit("A = 4\nB: float = A * 2 + 0.5", "B - A") == :under(0, 4.5)
+  expect under_limit("A, B = 1, 2\nC = D = -B", "A / C + D") == :under(0, -2.5)
+  expect under_limit("", "0.1 + 0.2") == :under(0, 0.30000000000000004)
+  expect under_limit("", "10 ** 3") == :under(0, 1000.0)
+  expect under_limit("A = 4\ndef g(A): A = 5", "A") == :under(0, 4.0)
+  expect under_limit("from m import *\nA = 4", "A") == :under(0, 4.0)
+  expect last_condition("A = 1\ndef f(p):\n A = 2\n if p < A: pass") == :under(0, 2.0)
+}
+
+test "a limit may be infinite" {
+  infinity = each("float('inf')", "math.inf", "inf", "1e999")
+  expect under_limit("import math\nfrom math import inf", infinity) == :under(0, F64.infinity())
+}
+
+test "a name that may have another value isn't a constant" {
+  before = each(
+    "A = 1\nA = 2",
+    "A = 1\nA += 1",
+    "if x: A = 1",
+    "A = 1\nif x: A = 2",
+    "A = 1\ndef tune():\n global A\n A = 2",
+    "A = 1\nfrom site_limits import *",
+    "A = 1\ntry: from site_limits import *\nexcept ImportError: pass",
+    "from site_limits import A",
+    "A, *B = *x, 1",
+    "A = read_limit()",
+  )
+  expect under_limit(before, "A") is :unknown(_)
+  expect under_limit("given = 1", "given") is :unknown(_)
+  expect under_limit("def float(x): return 1", "float('inf')") is :unknown(_)
+}
+
+test "a limit that isn't a usable number isn't interpreted" {
+  limit = each("1 / 0", "float('nan')", "9 ** 9 ** 9 ** 9", "(-1) ** 0.5", "'5'", "None", "1j")
+  expect under_limit("", limit) is :unknown(_)
+}

@@ -2,6 +2,8 @@
 import ast
 from typing import NamedTuple
 
+from .bindings import bindings_in
+
 
 class Uninterpretable(Exception):
     """Its message is the reason that the user sees."""
@@ -23,30 +25,6 @@ def path_of(node):
     return None
 
 
-def names_bound_by(node):
-    """Returns the variables that this one node gives a value, deletes or redirects."""
-    match node:
-        case ast.Name(id=name, ctx=ast.Store() | ast.Del()) | ast.arg(arg=name):
-            return [name]
-        case ast.alias(name=name, asname=alias):
-            return [alias or name.partition(".")[0]]
-        case ast.Global(names=names) | ast.Nonlocal(names=names):
-            return names
-        case ast.MatchMapping(rest=str(name)):
-            return [name]
-    # Definitions, `except ... as` and capture patterns all call it `name`.
-    return [node.name] if getattr(node, "name", None) else []
-
-
-def bindings_in(nodes):
-    """Maps each variable to the nodes that bind it."""
-    bindings = {}
-    for node in nodes:
-        for name in names_bound_by(node):
-            bindings.setdefault(name, []).append(node)
-    return bindings
-
-
 def overwritten_path(node):
     """Returns what an assignment to an attribute or an item may replace, or else None."""
     match node:
@@ -63,11 +41,15 @@ def start_of(node):
 
 
 class Scope:
-    def __init__(self, function, sensor_paths):
+    def __init__(self, function, sensor_paths, module_constants):
         self.sensors = {path: Sensor(position) for position, path in enumerate(sensor_paths)}
         nodes = [node for part in [function.args, *function.body] for node in ast.walk(part)]
         self.bindings = bindings_in(nodes)
         self.overwritten = {overwritten_path(node) for node in nodes} - {None}
+
+        # A local named as a sensor stands for the whole range, whatever value the code gives it.
+        unfixed = {path[0]: [] for path in sensor_paths}
+        self.constants = module_constants.inside(function.body, self.bindings | unfixed)
 
     def may_change(self, path, use):
         """After `p = p * 10`, a comparison of p is no longer about the reading in p's range."""
@@ -85,9 +67,6 @@ class Scope:
             if self.may_change(path, node):
                 raise Uninterpretable(f"the function changes {ast.unparse(node)}")
             return self.sensors[path]
-        match node:
-            case ast.Constant(value=int() | float() as number):
-                return number
-            case ast.UnaryOp(op=ast.USub(), operand=ast.Constant(value=int() | float() as number)):
-                return -number
+        if (number := self.constants.value_of(node)) is not None:
+            return number
         raise Uninterpretable(f"{ast.unparse(node)} is neither a sensor with a range nor a constant")
