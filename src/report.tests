@@ -63,3 +63,110 @@ test "a function with no chain isn't passed" {
   report = report_on("def f(p): return g(p)")
   expect report.text() == "w.py:1: f: no chain to check" and not report.is_clean
 }
+
+test "a nested chain is checked on the readings that get to it" {
+  expect report_on("""
+    def f(p, t):
+      if p < 40:
+        pass
+      elif p < 80:
+        if p >= 40 and t < 50: pass
+        elif p < 70: pass
+      elif p < 60:
+        if t < 1: pass
+      else:
+        pass
+    """)
+      .text()
+    == """
+      w.py:2: f: complete
+        unreachable line 7: p < 60
+      w.py:5: f: has gaps
+        gap: 70 <= p < 80 and 50 <= t <= 100
+          sample: p=75, t=70
+      w.py:8: f: never reached
+      """
+}
+
+test "readings that have left don't count against a later chain" {
+  expect report_on("""
+    def f(p, t):
+      if p < 10: log(p)
+      elif p < 20: return
+      else:
+        if t > 90: raise TooHot
+        else: log(t)
+      if p < 10: pass
+      elif p >= 20 and t <= 90: pass
+    """)
+      .text()
+    == """
+      w.py:2: f: complete
+      w.py:7: f: complete
+      """
+}
+
+test "chains are found in loops and handlers, but not in inner functions" {
+  report = report_on("""
+    def f(rows):
+      def inner():
+        if x: pass
+      for p, t in rows:
+        try:
+          if p < 50: break
+          else: pass
+        except E:
+          if p < 50: pass
+          else: pass
+    """)
+  expect report.text() == "w.py:6: f: complete\nw.py:9: f: complete" and report.is_clean
+}
+
+test "ifs that return make one chain, and a last return of a value is its else" {
+  ifs = "def f(p):\n if p < 40: return 1\n if p > 60: raise E\n "
+  expect report_on("{ifs}return 2").text() == "w.py:2: f: complete"
+  expect report_on(ifs + each("return", "return None", "raise E", "log(p)")).text() == """
+    w.py:2: f: has gaps
+      gap: 40 <= p <= 60
+        sample: p=50, t=50
+    """
+}
+
+test "an if that carries on can't hide a gap in the next one" {
+  expect report_on("""
+    def f(p):
+      if p > 60: warn()
+      if p <= 60: return 1
+    """)
+      .text()
+    == """
+      w.py:2: f: has gaps
+        gap: 0 <= p <= 60
+          sample: p=30, t=50
+      w.py:3: f: has gaps
+        gap: 60 < p <= 100
+          sample: p=80, t=50
+      """
+}
+
+test "a conditional expression is a chain" {
+  statement = each("return", "kind =")
+  report = report_on("def f(p):\n {statement} 1 if p > 5 else 2 if p > 9 else 3")
+  expect report.lines[..2] == ["w.py:2: f: complete", "  unreachable line 2: p > 9"]
+  expect not report.is_clean
+}
+
+test "a match statement is never passed over" {
+  expect report_on("""
+    def f(p):
+      match p:
+        case x if x < 5: return 1
+    """)
+      .text()
+    == """
+      w.py:2: f: undecided
+        can't interpret line 3: x
+          it's a case of a match statement
+        possible gap: 0 <= p <= 100 and 0 <= t <= 100
+      """
+}

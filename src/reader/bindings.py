@@ -1,6 +1,8 @@
 """Finds where variables get their values."""
 import ast
 
+DEFINITIONS = (ast.FunctionDef, ast.AsyncFunctionDef, ast.ClassDef)
+
 
 def names_bound_by(node):
     """Returns the variables that this one node gives a value, deletes or redirects."""

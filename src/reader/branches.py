@@ -1,35 +1,140 @@
 """Finds the chains in a function."""
 import ast
+from collections import deque
 
 from stet import Branch, Chain
 
-from .comparisons import ALWAYS, condition_of
+from .bindings import DEFINITIONS
+from .comparisons import ALWAYS, NEVER, all_of, any_of, condition_of, opposite, unknown
+
+EXITS = (ast.Return, ast.Raise, ast.Break, ast.Continue)
+
+
+def inner_blocks(statement):
+    """Returns the blocks of a loop, a `with` or a `try`."""
+    if isinstance(statement, DEFINITIONS):
+        return []
+    handlers = [handler.body for handler in getattr(statement, "handlers", [])]
+    body, orelse, finalbody = (getattr(statement, field, []) for field in ("body", "orelse", "finalbody"))
+    return [body, *handlers, orelse, finalbody]
+
+
+def always_leaves(body):
+    match body[-1]:
+        case ast.If() as statement:
+            links = list(if_links(statement))
+            bodies = [*(link.body for link in links), links[-1].orelse]
+            return all(inner and always_leaves(inner) for inner in bodies)
+    return isinstance(body[-1], EXITS)
+
+
+def if_links(statement):
+    """Yields an `if` and each of its `elif`s."""
+    yield statement
+    while len(statement.orelse) == 1 and isinstance(statement.orelse[0], ast.If):
+        statement = statement.orelse[0]
+        yield statement
+
+
+def returns_value(statement):
+    match statement:
+        case ast.Return(value=None | ast.Constant(value=None)):
+            return False
+    return isinstance(statement, ast.Return)
+
+
+def default_branch(line, source):
+    return Branch(line, source, ALWAYS, is_default=True)
+
+
+def case_arms(statement):
+    for case in statement.cases:
+        condition = unknown(case.pattern, "it's a case of a match statement")
+        yield Branch(case.pattern.lineno, f"case {ast.unparse(case.pattern)}", condition), case.body
 
 
 class ChainFinder:
+    """Each `visit` method takes the conditions that hold on the way in, as `path`.
+
+    It returns a condition under which the code is sure to leave its block, as by a `return`. That may
+    miss some ways out, so a chain may be checked on readings that never get to it, but never on too few.
+    """
+
     def __init__(self, scope, source_lines):
         self.scope = scope
         self.source_lines = source_lines
+        self.chains = []
 
     def chains_in(self, function):
-        return [
-            Chain(statement.lineno, ALWAYS, [branch for branch, _ in self.arms(statement)])
-            for statement in function.body
-            if isinstance(statement, ast.If)
-        ]
+        self.visit_block(function.body, [])
+        return self.chains
 
-    def arms(self, statement):
-        """Yields each branch of an `if` statement, with its body."""
+    def visit_block(self, statements, path):
+        exits = []
+        pending = deque(statements)
+        while pending:
+            leaves = self.visit_next(pending, [*path, *map(opposite, exits)])
+            if leaves != NEVER:
+                exits.append(leaves)
+        return ALWAYS if ALWAYS in exits else any_of(exits)
+
+    def visit_next(self, pending, path):
+        """Takes the next statement from `pending`, with any others that continue its chain."""
+        statement = pending.popleft()
+        match statement:
+            case ast.If():
+                return self.visit_chain(statement.lineno, self.if_arms(statement, pending), path)
+            case ast.Match():
+                return self.visit_chain(statement.lineno, case_arms(statement), path)
+            case ast.stmt(value=ast.IfExp() as choice):
+                self.visit_chain(choice.lineno, self.expression_arms(choice), path)
+        for block in inner_blocks(statement):
+            self.visit_block(block, path)
+        return ALWAYS if isinstance(statement, EXITS) else NEVER
+
+    def visit_chain(self, line, arms, path):
+        branches = []
+        self.chains.append(Chain(line, all_of(path), branches))
+        failed, exits = [], []
+        staying = []  # The failed conditions whose branches may not leave.
+        for branch, body in arms:
+            branches.append(branch)
+            leaves = self.visit_block(body, [*path, *failed, branch.condition])
+            if leaves != NEVER:
+                exits.append(all_of([*staying, branch.condition, leaves]))
+            failed.append(opposite(branch.condition))
+            if leaves != ALWAYS:
+                staying.append(failed[-1])
+        return ALWAYS if branches[-1].is_default and not staying else any_of(exits)
+
+    def if_arms(self, statement, pending):
+        """Yields each branch with its body.
+
+        While every branch leaves, an `if` that comes next acts as an `elif`, and the return of a value
+        as an `else`.
+        """
         while True:
-            yield self.branch(statement.test), statement.body
-            match statement.orelse:
-                case [ast.If() as following]:
-                    statement = following
-                case []:
-                    return
-                case body:
-                    yield Branch(self.else_line(statement), "else", ALWAYS, is_default=True), body
-                    return
+            links = list(if_links(statement))
+            yield from ((self.branch(link.test), link.body) for link in links)
+            if body := links[-1].orelse:
+                yield default_branch(self.else_line(links[-1]), "else"), body
+                return
+            if not pending or not all(always_leaves(link.body) for link in links):
+                return
+            if returns_value(pending[0]):
+                ending = pending.popleft()
+                yield default_branch(ending.lineno, ast.unparse(ending)), [ending]
+                return
+            if not isinstance(pending[0], ast.If):
+                return
+            statement = pending.popleft()
+
+    def expression_arms(self, choice):
+        """Yields the branches of `a if x else b if y else c`."""
+        while isinstance(choice, ast.IfExp):
+            yield self.branch(choice.test), [ast.Expr(choice.body)]
+            choice = choice.orelse
+        yield default_branch(choice.lineno, "else"), [ast.Expr(choice)]
 
     def branch(self, test):
         return Branch(test.lineno, ast.unparse(test), condition_of(test, self.scope))

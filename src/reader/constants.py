@@ -4,7 +4,7 @@ import math
 import operator
 import sys
 
-from .bindings import bindings_in
+from .bindings import DEFINITIONS, bindings_in
 
 ARITHMETIC = {
     ast.Add: operator.add,
@@ -15,8 +15,6 @@ ARITHMETIC = {
     ast.Mod: operator.mod,
     ast.Pow: operator.pow,
 }
-
-DEFINITIONS = (ast.FunctionDef, ast.AsyncFunctionDef, ast.ClassDef)
 
 # These stand in a table of constants for the built-in `float` and the module `math`.
 FLOAT, MATH = object(), object()
