@@ -32,6 +32,13 @@ spec fn Chain.may_enter(self, index: Int, ranges: Region, reading: Reading) -> B
     and @branches[index].condition.at(reading) != :no
 }
 
+fn Chain.arrivals(self, ranges: Region) -> List<Region> {
+  claim every reading: Reading { covers(result, reading) == @may_get(ranges, reading) }
+
+  split = @reached_when.split([ranges])
+  split.yes + split.maybe
+}
+
 // The readings that are left after some branches. The unhandled ones have failed every condition,
 // and the undecided ones may have been taken by a condition with an unknown part.
 data Remainder { unhandled: List<Region>, undecided: List<Region> = [] }
@@ -121,8 +128,7 @@ pub fn Chain.analyze(self, ranges: Region) -> Analysis {
   claim (result.verdict == :never_reached) == not any reading: Reading { @may_get(ranges, reading) }
   claim if result.verdict == :undecided { not @is_interpreted() }
 
-  arrivals = @reached_when.split([ranges])
-  var left = Remainder { unhandled: arrivals.yes + arrivals.maybe }, is_reachable = List<Bool>()
+  var left = Remainder { unhandled: @arrivals(ranges) }, is_reachable = List<Bool>()
   is_reached = has_readings(left.unhandled)
   for at, branch in @branches {
     invariant every reading: Reading {
@@ -156,4 +162,59 @@ table verdict_for(is_reached: Bool, has_gaps: Bool, has_unknowns: Bool) -> Verdi
   true  | true  | _     => :has_gaps
   true  | false | true  => :undecided
   true  | false | false => :complete
+}
+
+// The readings that an earlier branch takes from a later one. `thief` is the earlier one's
+// position.
+pub data Theft { thief: Size, regions: List<Region> }
+
+pub fn Chain.thefts_from(self, victim: Size, ranges: Region) -> List<Theft> {
+  require victim < @branches.size
+
+  // A theft has just the readings that the victim wants, and that the thief is the first to accept.
+  claim every theft in result { @is_exact(theft, victim, ranges) }
+
+  // No stolen reading is left out.
+  claim every reading: Reading {
+    if @wants(victim, ranges, reading) and not may_pass(@branches[..victim], reading) {
+      any theft in result { covers(theft.regions, reading) }
+    }
+  }
+
+  wanted = @branches[victim].condition.split(@arrivals(ranges))
+  var left = wanted.yes + wanted.maybe, thefts = List<Theft>()
+  for thief in 0..victim {
+    invariant every reading: Reading {
+      covers(left, reading)
+        == (@wants(victim, ranges, reading) and may_pass(@branches[..thief], reading))
+    }
+
+    invariant every theft in thefts { @is_exact(theft, victim, ranges) }
+    invariant every reading: Reading {
+      if @wants(victim, ranges, reading) and not covers(left, reading) {
+        any theft in thefts { covers(theft.regions, reading) }
+      }
+    }
+
+    split = @branches[thief].condition.split(left)
+    if not split.yes.is_empty() { thefts.push(Theft { thief, regions: merged(split.yes) }) }
+    left = split.no + split.maybe
+  }
+
+  thefts
+}
+
+spec fn Chain.wants(self, index: Int, ranges: Region, reading: Reading) -> Bool {
+  0 <= index < @branches.size
+    and @may_get(ranges, reading)
+    and @branches[index].condition.at(reading) != :no
+}
+
+spec fn Chain.is_exact(self, theft: Theft, victim: Int, ranges: Region) -> Bool {
+  theft.thief < victim < @branches.size and every reading: Reading {
+    covers(theft.regions, reading)
+      == (@wants(victim, ranges, reading)
+        and may_pass(@branches[..theft.thief], reading)
+        and @branches[theft.thief].condition.at(reading) == :yes)
+  }
 }

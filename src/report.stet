@@ -5,7 +5,7 @@ import ./intervals { Bound, Interval }
 import ./levels { Level, number_at }
 import ./regions { Reading, Region }
 import ./scripts { Function }
-import ./sensors { Sensor }
+import ./sensors { Sensor, ranges_of }
 
 // The fewest digits that Python reads back as the same float.
 fn number_text(level: Level) -> Text {
@@ -32,7 +32,7 @@ fn side_text(name: Str, side: Interval) -> Text {
 
 // Leaves out each sensor that may be anywhere in its range, unless they all may.
 fn region_text(sensors: [Sensor], region: Region) -> Text {
-  is_whole = region.sides == sensors.map(sensor => sensor.range)
+  is_whole = region == ranges_of(sensors)
   var parts = List<Text>()
   for at, side in region.sides {
     if is_whole or side != sensors[at].range { parts.push(side_text(sensors[at].name, side)) }
@@ -76,9 +76,8 @@ pub fn Report.add_function(edit self, function: Function) {
     @is_clean = false
   }
 
-  ranges = Region { sides: @sensors.map(sensor => sensor.range) }
   for chain in function.chains {
-    analysis = chain.analyze(ranges)
+    analysis = chain.analyze(ranges_of(@sensors))
     @lines.push("{@file}:{chain.line}: {function.name}: {verdict_text(analysis.verdict)}")
     @lines += details(@sensors, chain, analysis)
     if analysis.verdict != :complete or analysis.is_reachable.has(false) { @is_clean = false }
@@ -104,6 +103,24 @@ fn details(sensors: [Sensor], chain: Chain, analysis: Analysis) -> List<Text> {
   for at, branch in chain.branches {
     if not analysis.is_reachable[at] {
       lines.push("  unreachable line {branch.line}: {branch.source}")
+      lines += why_unreachable(sensors, chain, at)
+    }
+  }
+
+  lines
+}
+
+fn why_unreachable(sensors: [Sensor], chain: Chain, at: Size) -> List<Text> {
+  if chain.branches[at].is_default { return ["    the earlier branches take every reading"] }
+  thefts = theft_lines(sensors, chain, at)
+  if thefts.is_empty() { ["    no reading that gets to the chain satisfies it"] } else { thefts }
+}
+
+fn theft_lines(sensors: [Sensor], chain: Chain, victim: Size) -> List<Text> {
+  var lines = List<Text>()
+  for theft in chain.thefts_from(victim, ranges_of(sensors)) {
+    for region in theft.regions {
+      lines.push("    line {chain.branches[theft.thief].line} takes {region_text(sensors, region)}")
     }
   }
 

@@ -81,6 +81,8 @@ test "a nested chain is checked on the readings that get to it" {
     == """
       w.py:2: f: complete
         unreachable line 7: p < 60
+          line 2 takes 0 <= p < 40
+          line 4 takes 40 <= p < 60
       w.py:5: f: has gaps
         gap: 70 <= p < 80 and 50 <= t <= 100
           sample: p=75, t=70
@@ -168,5 +170,26 @@ test "a match statement is never passed over" {
         can't interpret line 3: x
           it's a case of a match statement
         possible gap: 0 <= p <= 100 and 0 <= t <= 100
+      """
+}
+
+test "each unreachable branch comes with the reason" {
+  expect report_on("""
+    def f(p, t):
+      if p > 50: return 1
+      if p > 80 and t <= 5: return 2
+      if p < 0: return 3
+      if p <= 50: return 4
+      return 5
+    """)
+      .text()
+    == """
+      w.py:2: f: complete
+        unreachable line 3: p > 80 and t <= 5
+          line 2 takes 80 < p <= 100 and 0 <= t <= 5
+        unreachable line 4: p < 0
+          no reading that gets to the chain satisfies it
+        unreachable line 6: return 5
+          the earlier branches take every reading
       """
 }

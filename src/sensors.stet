@@ -1,8 +1,13 @@
 // The sensors that the user names, with their ranges.
 import ./intervals { Bound, Interval, between }
 import ./levels { level_of }
+import ./regions { Region }
 
 pub data Sensor { name: Text, range: Interval }
+
+pub fn ranges_of(sensors: [Sensor]) -> Region {
+  Region { sides: sensors.map(sensor => sensor.range) }
+}
 
 pub table BadRange | message: Str {
   malformed        | "expected NAME=LOW..HIGH, as in pressure=0..120"
