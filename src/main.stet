@@ -17,6 +17,7 @@ data Options {
   script: cli.File,
   functions: Names,  // a function's name, or Class.method
   ranges: Names,  // a sensor and its range, as in flow=0..90, or flow=0<..<90 to exclude the limits
+  overlaps: Bool,  // also list the readings that are stolen from branches that keep some
 }
 
 Options is cli.Cli {
@@ -46,7 +47,7 @@ fn check_script(options: Options) -> Report {
     fail Failure { message: problem_text(file, e) }
   }
 
-  var report = Report.new(file, sensors)
+  var report = Report.new(file, sensors, lists_overlaps: options.overlaps)
   for function in functions { report.add_function(function) }
   report
 }

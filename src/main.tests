@@ -55,3 +55,19 @@ test "a check that can't be made exits with 2" with scenarios {
     expect run_command(each("w.py sound", "w.py -r p=0..1")).exit_code == 2
   })
 }
+
+test "--overlaps lists what's stolen from a branch that can still be reached" with scenarios {
+  with_tool(() => {
+    expect run_command("w.py leaky -r p=50..120 -r t=0..350 --overlaps") == CommandResult {
+      exit_code: 1,
+      stdout: """
+        w.py:2: leaky: complete
+          unreachable line 2: p < 40
+            no reading that gets to the chain satisfies it
+          overlapped line 6: p > 45
+            line 4 takes 0 <= t <= 200
+
+        """,
+    }
+  })
+}

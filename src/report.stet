@@ -57,11 +57,14 @@ table verdict_text(verdict: Verdict) -> Str {
 pub type Report {
   file: Text,
   sensors: List<Sensor>,
+  lists_overlaps: Bool,
   pub readonly lines: List<Text> = [],
   pub readonly is_clean: Bool = true,  // Nothing so far needs an engineer's attention.
 }
 
-pub fn Report.new(file: Str, sensors: [Sensor]) -> Report { Report { file, sensors: copy sensors } }
+pub fn Report.new(file: Str, sensors: [Sensor], lists_overlaps: Bool = false) -> Report {
+  Report { file, sensors: copy sensors, lists_overlaps }
+}
 
 pub fn Report.add_function(edit self, function: Function) {
   // A function is never passed if nothing in it was checked, or if something couldn't be.
@@ -79,12 +82,17 @@ pub fn Report.add_function(edit self, function: Function) {
   for chain in function.chains {
     analysis = chain.analyze(ranges_of(@sensors))
     @lines.push("{@file}:{chain.line}: {function.name}: {verdict_text(analysis.verdict)}")
-    @lines += details(@sensors, chain, analysis)
+    @lines += details(@sensors, chain, analysis, @lists_overlaps)
     if analysis.verdict != :complete or analysis.is_reachable.has(false) { @is_clean = false }
   }
 }
 
-fn details(sensors: [Sensor], chain: Chain, analysis: Analysis) -> List<Text> {
+fn details(
+  sensors: [Sensor],
+  chain: Chain,
+  analysis: Analysis,
+  lists_overlaps: Bool,
+) -> List<Text> {
   var lines = List<Text>()
   if analysis.verdict == :never_reached { return lines }
 
@@ -104,6 +112,13 @@ fn details(sensors: [Sensor], chain: Chain, analysis: Analysis) -> List<Text> {
     if not analysis.is_reachable[at] {
       lines.push("  unreachable line {branch.line}: {branch.source}")
       lines += why_unreachable(sensors, chain, at)
+    } else if lists_overlaps and not branch.is_default {
+      thefts = theft_lines(sensors, chain, at)
+      if not thefts.is_empty() {
+        lines.push("  overlapped line {branch.line}: {branch.source}")
+      }
+
+      lines += thefts
     }
   }
 
