@@ -18,6 +18,7 @@ data Options {
   functions: Names,  // a function's name, or Class.method
   ranges: Names,  // a sensor and its range, as in flow=0..90, or flow=0<..<90 to exclude the limits
   overlaps: Bool,  // also list the readings that are stolen from branches that keep some
+  ignore_else: Bool,  // count the readings that fall to an else as gaps
 }
 
 Options is cli.Cli {
@@ -48,7 +49,10 @@ fn check_script(options: Options) -> Report {
   }
 
   var report = Report.new(file, sensors, lists_overlaps: options.overlaps)
-  for function in functions { report.add_function(function) }
+  for function in functions {
+    report.add_function(if options.ignore_else { function.without_defaults() } else { function })
+  }
+
   report
 }
 

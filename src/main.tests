@@ -1,5 +1,5 @@
 // These tests run the real main, and the real Python parser, on a simulated machine.
-import server/scenarios { CommandResult, run_command }
+import server/scenarios { CommandResult, run_command, write_file }
 
 const script = """
   def leaky(p, t):
@@ -68,6 +68,18 @@ test "--overlaps lists what's stolen from a branch that can still be reached" wi
             line 4 takes 0 <= t <= 200
 
         """,
+    }
+  })
+}
+
+test "--ignore-else shows what a catch-all hides" with scenarios {
+  with_tool(() => {
+    ending = each("else: return 0", "return 0")
+    write_file("f.py", "def f(p):\n if p < 1: return 1\n elif p > 1: return 2\n {ending}")
+    expect run_command("f.py f -r p=0..9") == CommandResult { stdout: "f.py:2: f: complete\n" }
+    expect run_command("f.py f -r p=0..9 --ignore-else") == CommandResult {
+      exit_code: 1,
+      stdout: "f.py:2: f: has gaps\n  gap: p == 1\n    sample: p=1\n",
     }
   })
 }

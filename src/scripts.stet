@@ -4,6 +4,12 @@ import ./chains { Chain }
 
 pub data Function { name: Text, line: Int, chains: List<Chain> }
 
+pub fn Function.without_defaults(self) -> Function {
+  var function = self
+  for edit chain in function.chains { chain.branches.retain(branch => not branch.is_default) }
+  function
+}
+
 pub type Problem =
   | not_python(reason: Text)
   | no_such_function(name: Text)
