@@ -130,3 +130,13 @@ test "a limit that isn't a usable number isn't interpreted" {
   limit = each("1 / 0", "float('nan')", "9 ** 9 ** 9 ** 9", "(-1) ** 0.5", "'5'", "None", "1j")
   expect under_limit("", limit) is :unknown(_)
 }
+
+test "a condition that Python can't write back out is still reported" {
+  limit = each("0x" + "f".repeat(9000), "f'''\{g(\"\"\"\u{1}\n\"\"\")}'''")
+  expect converted("p < {limit}") is :unknown(_)
+}
+
+test "a script that's nested too deeply is refused" {
+  nots = "not ".repeat(each(900, 9000))
+  expect converted("{nots}p") fails :not_python(_)
+}

@@ -6,6 +6,7 @@ from stet import Branch, Chain
 
 from .bindings import DEFINITIONS
 from .comparisons import ALWAYS, NEVER, all_of, any_of, condition_of, opposite, unknown
+from .names import source_of
 
 EXITS = (ast.Return, ast.Raise, ast.Break, ast.Continue)
 
@@ -50,7 +51,7 @@ def default_branch(line, source):
 def case_arms(statement):
     for case in statement.cases:
         condition = unknown(case.pattern, "it's a case of a match statement")
-        yield Branch(case.pattern.lineno, f"case {ast.unparse(case.pattern)}", condition), case.body
+        yield Branch(case.pattern.lineno, f"case {source_of(case.pattern)}", condition), case.body
 
 
 class ChainFinder:
@@ -123,7 +124,7 @@ class ChainFinder:
                 return
             if returns_value(pending[0]):
                 ending = pending.popleft()
-                yield default_branch(ending.lineno, ast.unparse(ending)), [ending]
+                yield default_branch(ending.lineno, source_of(ending)), [ending]
                 return
             if not isinstance(pending[0], ast.If):
                 return
@@ -137,7 +138,7 @@ class ChainFinder:
         yield default_branch(choice.lineno, "else"), [ast.Expr(choice)]
 
     def branch(self, test):
-        return Branch(test.lineno, ast.unparse(test), condition_of(test, self.scope))
+        return Branch(test.lineno, source_of(test), condition_of(test, self.scope))
 
     def else_line(self, statement):
         """The syntax tree doesn't say where an `else` is, so this looks between the two bodies."""

@@ -4,7 +4,7 @@ import operator
 
 from stet import Condition, Unknown
 
-from .names import Sensor, Uninterpretable
+from .names import Sensor, Uninterpretable, source_of
 
 ALWAYS = Condition.constant(True)
 NEVER = Condition.constant(False)
@@ -46,7 +46,7 @@ def balanced(join, parts):
 
 
 def unknown(node, reason):
-    return Condition.unknown(Unknown(node.lineno, ast.unparse(node), reason))
+    return Condition.unknown(Unknown(node.lineno, source_of(node), reason))
 
 
 def condition_of(node, scope):

@@ -13,6 +13,13 @@ class Sensor(NamedTuple):
     position: int
 
 
+def source_of(node):
+    try:
+        return ast.unparse(node)
+    except ValueError:  # Python can parse, but not write, huge ints and some f-strings.
+        return f"the code at column {node.col_offset + 1}"
+
+
 def path_of(node):
     """Returns the steps of a name such as `flow`, `well.flow` or `row["flow"]`, or else None."""
     match node:
@@ -65,8 +72,8 @@ class Scope:
         path = path_of(node)
         if path in self.sensors:
             if self.may_change(path, node):
-                raise Uninterpretable(f"the function changes {ast.unparse(node)}")
+                raise Uninterpretable(f"the function changes {source_of(node)}")
             return self.sensors[path]
         if (number := self.constants.value_of(node)) is not None:
             return number
-        raise Uninterpretable(f"{ast.unparse(node)} is neither a sensor with a range nor a constant")
+        raise Uninterpretable(f"{source_of(node)} is neither a sensor with a range nor a constant")
