@@ -17,6 +17,14 @@ spec fn Chain.may_get(self, ranges: Region, reading: Reading) -> Bool {
   ranges.has(reading) and @reached_when.at(reading) != :no
 }
 
+pub spec fn Chain.handles_all(self, ranges: Region) -> Bool {
+  every reading: Reading {
+    if @may_get(ranges, reading) {
+      any branch in @branches { branch.condition.at(reading) == :yes }
+    }
+  }
+}
+
 spec fn all_fail(branches: [Branch], reading: Reading) -> Bool {
   every branch in branches { branch.condition.at(reading) == :no }
 }
@@ -116,13 +124,7 @@ pub fn Chain.analyze(self, ranges: Region) -> Analysis {
   }
 
   // A complete chain has been understood in full, and no reading slips through it.
-  claim if result.verdict == :complete {
-    @is_interpreted() and every reading: Reading {
-      if @may_get(ranges, reading) {
-        any branch in @branches { branch.condition.at(reading) == :yes }
-      }
-    }
-  }
+  claim if result.verdict == :complete { @is_interpreted() and @handles_all(ranges) }
 
   claim (result.verdict == :has_gaps) == not result.gaps.is_empty()
   claim (result.verdict == :never_reached) == not any reading: Reading { @may_get(ranges, reading) }

@@ -67,11 +67,11 @@ pub fn Report.new(file: Str, sensors: [Sensor], lists_overlaps: Bool = false) ->
 }
 
 pub fn Report.add_function(edit self, function: Function) {
-  // A function is never passed if nothing in it was checked, or if something couldn't be.
+  // A function is never passed if it has no chain, an unknown condition or an unhandled reading.
   claim if @is_clean {
-    old @is_clean
-      and not function.chains.is_empty()
-      and every chain in function.chains { chain.is_interpreted() }
+    old @is_clean and not function.chains.is_empty() and every chain in function.chains {
+      chain.is_interpreted() and chain.handles_all(ranges_of(@sensors))
+    }
   }
 
   if function.chains.is_empty() {
