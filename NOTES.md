@@ -3,9 +3,12 @@
 ## Open questions
 - **Is a reading stolen whenever an earlier branch takes it?** Ordinary chains overlap on purpose
   (`p < 10`, then `p < 20`). So stolen readings are a finding only when a branch is left with none.
-- **Does an `else` handle its readings, even if it only raises an error?** It's taken to.
+- **Does an `else` handle its readings, even if it only raises an error?** It's taken to, unless
+  `--ignore-else` is given.
 - **Can a sensor give only whole numbers, or NaN?** A reading is taken to be any finite Python
   float in its range. So `p <= 10` followed by `p >= 11` leaves a gap.
+- **Does a chain "contain" the conditions of a chain nested in one of its branches?** It's taken not
+  to. Each has its own verdict, and either can make the exit code 1.
 
 ## Rules that must always hold
 1. Whether a limit itself is included is respected exactly.
@@ -14,3 +17,26 @@
 4. No gap is missed: a reading that fails every condition is in a reported gap.
 5. A branch that some reading can reach is never called unreachable.
 6. My script is only read. It's never run or changed.
+
+## Other rules
+- An `if` continues the chain just before it only if every branch so far ends in `return`, `raise`,
+  `break` or `continue`. Any other `if` starts a chain, so a lone `if` with no `else` can have gaps.
+- Directly after such branches, the `return` of a value acts as an `else`. A `raise`, a
+  `return None` or any other statement there doesn't.
+- An `else` that holds only an `if` is an `elif`.
+- An `else` that no reading reaches is an unreachable branch.
+- A gap belongs to its chain, even if code further on deals with those readings.
+- Where it can't be told whether a reading gets to a chain, it's taken to.
+- A comparison isn't interpreted if the function sets its sensor more than once (a parameter counts
+  as once), sets it only later, or assigns to it as an attribute or an item.
+- Imported names, parameters' defaults, class attributes, names that any function declares `global`,
+  and names set in a branch or before an `import *` aren't constants.
+- NaN, and an int that no float equals, aren't interpreted as limits.
+- A bare sensor, as in `if flow:`, means `flow != 0`.
+- The cases of a `match` statement are never interpreted.
+- Sensors are taken to be independent. Calls and other modules are taken not to change a sensor or a
+  constant, and decorators are ignored.
+- Functions and classes inside a chosen function aren't checked. If a name is defined twice, both
+  definitions are.
+- A range's limits have to be finite.
+- A script that's nested too deeply for Python's parser, or for its recursion limit, is refused.
