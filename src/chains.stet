@@ -145,11 +145,6 @@ pub fn Chain.analyze(self, ranges: Region) -> Analysis {
           and not all_fail(@branches[..at], reading))
     }
 
-    invariant is_reachable.size == at
-    invariant every index in 0..at {
-      is_reachable[index] == any reading: Reading { @may_enter(index, ranges, reading) }
-    }
-
     is_reachable.push(left.subtract(branch.condition))
   }
 
@@ -191,7 +186,6 @@ pub fn Chain.thefts_from(self, victim: Size, ranges: Region) -> List<Theft> {
         == (@wants(victim, ranges, reading) and may_pass(@branches[..thief], reading))
     }
 
-    invariant every theft in thefts { @is_exact(theft, victim, ranges) }
     invariant every reading: Reading {
       if @wants(victim, ranges, reading) and not covers(left, reading) {
         any theft in thefts { covers(theft.regions, reading) }

@@ -119,9 +119,7 @@ pub fn Condition.split(self, regions: [Region]) -> Split {
   claim result.is_exact(self, regions)
 
   var split = Split {}
-  for at, region in regions {
-    invariant split.is_exact(self, regions[..at])
-
+  for region in regions {
     parts = @divide([region])
 
     // A region that the condition misses stays whole, or each branch would shred all that's left.

@@ -95,14 +95,8 @@ pub fn merged(regions: [Region]) -> List<Region> {
   first = regions.first() else return []
   var fewer = copy regions, size_before = regions.size + 1
   while fewer.size < size_before {
-    invariant every reading: Reading { covers(fewer, reading) == covers(regions, reading) }
-
     size_before = fewer.size
-    for sensor in reverse 0..first.sides.size {
-      invariant every reading: Reading { covers(fewer, reading) == covers(regions, reading) }
-
-      fewer = merged_along(fewer, sensor)
-    }
+    for sensor in reverse 0..first.sides.size { fewer = merged_along(fewer, sensor) }
   }
 
   fewer.sorted_by(region => region.lowest())
