@@ -124,6 +124,87 @@ test "chains are found in loops and handlers, but not in inner functions" {
   expect report.text() == "w.py:6: f: complete\nw.py:9: f: complete" and report.is_clean
 }
 
+// The lines that say where each chain is, and its verdict.
+fn Report.headings(self) -> List<Text> { @lines.filter(line => not line.starts_with(" ")) }
+
+test "chains are found in every block of a loop or a try" {
+  loop_start = each("for row in rows:", "async for row in rows:", "while more():")
+  handler = each("except", "except*")
+  report = report_on("""
+    async def f(p):
+      {loop_start}
+        if p < 1: pass
+      else:
+        if p < 2: pass
+      try:
+        if p < 3: pass
+      {handler} A:
+        if p < 4: pass
+      {handler} B:
+        if p < 5: pass
+      else:
+        if p < 6: pass
+      finally:
+        if p < 7: pass
+    """)
+  expect report.headings() == [3, 5, 7, 9, 11, 13, 15].map(line => "w.py:{line}: f: has gaps")
+}
+
+test "readings that leave a try, a with or a loop still get to a later chain" {
+  (opening, way_out, closing) = each(
+    ("try:", "raise Low", "except Low: pass"),
+    ("try:", "return read()", "except OSError: pass"),
+    ("with suppress(Low):", "raise Low", "pass"),
+    ("for row in rows:", "break", "pass"),
+    ("for row in rows:", "continue", "pass"),
+    ("for row in rows:", "return", "pass"),  // There may be no rows.
+    ("while True:", "break", "pass"),
+  )
+  body = each(way_out, "if p < 40: {way_out}")
+  report = report_on("""
+    def f(p):
+      {opening}
+        {body}
+      {closing}
+      if p < 10: pass
+      elif p >= 40: pass
+    """)
+  expect report.lines.last_items(3)
+    == ["w.py:5: f: has gaps", "  gap: 10 <= p < 40", "    sample: p=20, t=50"]
+}
+
+test "readings that leave a block get to its handler, its else or its finally" {
+  (opening, way_out, closing) = each(
+    ("try:", "raise Low", "except Low:"),
+    ("try:", "return", "finally:"),
+    ("for row in rows:", "continue", "else:"),
+  )
+  report = report_on("""
+    def f(p):
+      {opening}
+        if p < 40: {way_out}
+      {closing}
+        if p < 10: pass
+        elif p >= 40: pass
+    """)
+  expect report.lines.last_items(3)
+    == ["w.py:5: f: has gaps", "  gap: 10 <= p < 40", "    sample: p=20, t=50"]
+}
+
+test "readings that leave a block don't get to the rest of it" {
+  way_out = each("return", "raise Low", "break", "continue")
+  report = report_on("""
+    def f(p):
+      for row in rows:
+        if p < 40: {way_out}
+        log(p)
+        if p >= 40: pass
+        {way_out}
+        if p >= 40: pass
+    """)
+  expect report.headings()[1..] == ["w.py:5: f: complete", "w.py:7: f: never reached"]
+}
+
 test "ifs that return make one chain, and a last return of a value is its else" {
   ifs = "def f(p):\n if p < 40: return 1\n if p > 60: raise E\n "
   expect report_on("{ifs}return 2").text() == "w.py:2: f: complete"
