@@ -82,6 +82,64 @@ test "nor is an item that may be replaced" {
   expect last_condition("def f(row):\n {change}\n if row['t'] < 1: pass") is :unknown(_)
 }
 
+test "every way to bind a name changes a sensor, and unfixes a constant" {
+  binding = each(
+    "del X",
+    "X: float = 1",
+    "with open_well() as X: pass",
+    "from site import reading as X",
+    "import X.tools",
+    "def X(): pass",
+    "class X: pass",
+    "try: pass\n except Error as X: pass",
+    "match x:\n  case X: pass",
+    "match x:\n  case 1 as X: pass",
+    "match x:\n  case [1, *X]: pass",
+    "match x:\n  case \{'a': 1, **X}: pass",
+    "def reset():\n  nonlocal X",
+    "def reset():\n  nonlocal X\n  X = 0",
+  )
+  expect last_condition("def f(p):\n {binding.replace("X", "p")}\n if p < 1: pass") is :unknown(_)
+  expect last_condition("def f(p):\n X = 1\n {binding}\n if p < X: pass") is :unknown(_)
+  expect last_condition("def f(p):\n {binding}\n if p < 1: pass") == :under(0, 1.0)
+}
+
+const parts: List<Text> = [
+  "well.p", "well.t", "well['p']", "well.head.p", "other.p", "row[0]", "row[1]",
+]
+
+// Converts `{sensor} < 1` after a statement, with the parts as sensors.
+fn after(statement: Str, sensor: Str) -> Condition {
+  source = "def f(well, other, row):\n {statement}\n if {sensor} < 1: pass"
+  Scripts.read(source, ["f"], parts)[0].chains[0].branches[0].condition
+}
+
+test "each attribute and item is a sensor of its own" {
+  for at, sensor in parts { expect after("pass", sensor) == :under(at, 1.0) }
+  expect after("pass", each("well", "well.q", "well.head", "well.p.raw", "p", "row[2]", "row[i]"))
+    is :unknown(_)
+}
+
+test "an attribute isn't interpreted if it, or what holds it, may be replaced" {
+  (change, sensor) = each(
+    ("well.p = 0", "well.p"),
+    ("well.p += 1", "well.p"),
+    ("del well.p", "well.p"),
+    ("well.p, x = pair", "well.p"),
+    ("for well.p in xs: pass", "well.p"),
+    ("well = other", "well.p"),
+    ("well.head = other", "well.head.p"),
+    ("well.head.p = 0", "well.head.p"),
+  )
+  expect after(change, sensor).unknowns().map(unknown => unknown.reason)
+    == ["the function changes {sensor}"]
+}
+
+test "setting one attribute leaves the others alone" {
+  change = each("well.t = 0", "other.p = well.p", "well.head.p = 0", "well['p'] = 0", "p = well.p")
+  expect after(change, "well.p") == :under(0, 1.0)
+}
+
 test "a sensor may be a global, or a local that's set once before it's compared" {
   setup = each("pass", "p = well.read()", "row['other'] = 1")
   expect last_condition("def f(well):\n {setup}\n if p < 1: pass") == converted("p < 1")
