@@ -42,6 +42,16 @@ test "a complete chain exits with 0, and a gap in any function with 1" with scen
   })
 }
 
+test "a gap in either definition of a name exits with 1" with scenarios {
+  with_tool(() => {
+    (first, second) = each(("<", "<="), ("<=", "<"))
+    write_file("f.py", "def f(p):\n if p {first} 9: pass\ndef f(p):\n if p {second} 9: pass")
+    run = run_command("f.py f -r p=0..9")
+    expect run.exit_code == 1
+    expect run.stdout.count(": complete") == 1 and run.stdout.count("gap: p == 9") == 1
+  })
+}
+
 test "a check that can't be made exits with 2" with scenarios {
   with_tool(() => {
     expect run_command("x.py f -r p=0..1") == refusal("x.py: no such file or folder")

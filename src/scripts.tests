@@ -52,6 +52,24 @@ test "a method's branches come in order, with their lines" {
     == ["3 p < 1", "4 p < 2", "6 else"]
 }
 
+test "every definition of a name is read, and no other function" {
+  source = """
+    def f(p): pass
+    if is_new:
+      async def f(p): pass
+    def g(p):
+      def f(p): pass
+    class Well:
+      def f(p): pass
+      class Head:
+        def f(p): pass
+    def f(p): pass
+    """
+  functions = Scripts.read(source, ["Well.Head.f", "f", "Well.f", "f"], ["p"])
+  expect functions.map(function => "{function.line} {function.name}")
+    == ["9 Well.Head.f", "1 f", "3 f", "10 f", "7 Well.f"]
+}
+
 test "a script is decoded as it says, and isn't run" {
   source =
     concat(["# coding: latin-1\nraise SystemExit\ndef f(", [0xfe], "):\n if ", [0xfe], ": 0"])
@@ -159,6 +177,20 @@ test "a limit may be a named constant, or arithmetic on constants" {
   expect under_limit("A = 4\ndef g(A): A = 5", "A") == :under(0, 4.0)
   expect under_limit("from m import *\nA = 4", "A") == :under(0, 4.0)
   expect last_condition("A = 1\ndef f(p):\n A = 2\n if p < A: pass") == :under(0, 2.0)
+}
+
+test "a limit's arithmetic is Python's" {
+  (limit, number) = each(
+    ("7 / 2", 3.5),
+    ("7 // 2", 3.0),
+    ("-7 // 2", -4.0),
+    ("7.5 // 2", 3.0),
+    ("-7 % 4", 1.0),
+    ("2 ** -1", 0.5),
+    ("+7 - 2", 5.0),
+    ("2 ** 53 + 1 - 2 ** 53", 1.0),  // In floats, this would be 0.
+  )
+  expect under_limit("", limit) == :under(0, number)
 }
 
 test "a limit may be infinite" {
