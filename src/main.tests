@@ -93,3 +93,47 @@ test "--ignore-else shows what a catch-all hides" with scenarios {
     }
   })
 }
+
+test "--ignore-else applies to every chain of every function" with scenarios {
+  with_tool(() => {
+    write_file(
+      "f.py",
+      """
+        def f(p):
+          kind = 1 if p != 1 else 2
+          if p < 5: return 1
+          else:
+            log(p)
+            if p != 6: pass
+            else: pass
+        def g(p):
+          if p != 2: log(p)
+          else: return
+          if p != 2 and p != 3: return 1
+          return 2
+        """,
+    )
+    expect run_command("f.py f g -r p=0..9").exit_code == 0
+    expect run_command("f.py f g -r p=0..9 --ignore-else") == CommandResult {
+      exit_code: 1,
+      stdout: """
+        f.py:2: f: has gaps
+          gap: p == 1
+            sample: p=1
+        f.py:3: f: has gaps
+          gap: 5 <= p <= 9
+            sample: p=7
+        f.py:6: f: has gaps
+          gap: p == 6
+            sample: p=6
+        f.py:9: g: has gaps
+          gap: p == 2
+            sample: p=2
+        f.py:11: g: has gaps
+          gap: p == 3
+            sample: p=3
+
+        """,
+    }
+  })
+}

@@ -5,6 +5,17 @@ import ./chains { Chain }
 pub data Function { name: Text, line: Int, chains: List<Chain> }
 
 pub fn Function.without_defaults(self) -> Function {
+  // Every chain loses its `else`, and nothing else changes.
+  claim result.name == @name and result.line == @line and result.chains.size == @chains.size
+  claim every at, chain in @chains {
+    result.chains[at].line == chain.line
+      and identical(result.chains[at].reached_when, chain.reached_when)
+      and identical(
+        result.chains[at].branches,
+        chain.branches.filter(branch => not branch.is_default),
+      )
+  }
+
   var function = self
   for edit chain in function.chains { chain.branches.retain(branch => not branch.is_default) }
   function
