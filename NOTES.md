@@ -28,7 +28,8 @@
 - A gap belongs to its chain, even if code further on deals with those readings.
 - Where it can't be told whether a reading gets to a chain, it's taken to.
 - A comparison isn't interpreted if the function sets its sensor more than once (a parameter counts
-  as once), sets it only later, or assigns to it as an attribute or an item.
+  as once), sets it only later, or assigns to it as an attribute or an item. `del row[0]` changes
+  every item of `row`.
 - Imported names, parameters' defaults, class attributes, names that any function declares `global`,
   and names set in a branch or before an `import *` aren't constants.
 - NaN, and an int that no float equals, aren't interpreted as limits.

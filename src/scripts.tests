@@ -153,6 +153,12 @@ test "an attribute isn't interpreted if it, or what holds it, may be replaced" {
     == ["the function changes {sensor}"]
 }
 
+test "deleting an item of a list changes the items after it" {
+  expect after("del row[0]", "row[1]") is :unknown(_)
+  expect after("row[0] = 0", "row[1]") == after("pass", "row[1]")
+  expect after("del well['t']", "well['p']") == after("pass", "well['p']")
+}
+
 test "setting one attribute leaves the others alone" {
   change = each("well.t = 0", "other.p = well.p", "well.head.p = 0", "well['p'] = 0", "p = well.p")
   expect after(change, "well.p") == :under(0, 1.0)

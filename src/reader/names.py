@@ -35,6 +35,8 @@ def path_of(node):
 def overwritten_path(node):
     """Returns what an assignment to an attribute or an item may replace, or else None."""
     match node:
+        case ast.Subscript(slice=ast.Constant(value=int()), ctx=ast.Del()) if path := path_of(node):
+            return path[:-1]  # `del row[0]` moves every later item of `row`.
         case ast.Attribute(ctx=ast.Store() | ast.Del()) | ast.Subscript(ctx=ast.Store() | ast.Del()):
             # `row[key] = 0` may replace any item of `row`.
             while isinstance(node, (ast.Attribute, ast.Subscript)) and not path_of(node):
