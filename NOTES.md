@@ -30,6 +30,8 @@
 - A comparison isn't interpreted if the function sets its sensor more than once (a parameter counts
   as once), sets it only later, or assigns to it as an attribute or an item. `del row[0]` changes
   every item of `row`.
+- After a plain `w = well`, `w.p = 0` changes `well.p`. A name that comes to stand for `well` in any
+  other way, or that's later set to something else, is taken to be another object.
 - Imported names, parameters' defaults, class attributes, names that any function declares `global`,
   and names set in a branch or before an `import *` aren't constants.
 - NaN, and an int that no float equals, aren't interpreted as limits.

@@ -153,6 +153,22 @@ test "an attribute isn't interpreted if it, or what holds it, may be replaced" {
     == ["the function changes {sensor}"]
 }
 
+test "a sensor may be changed through another name for what holds it" {
+  (change, sensor) = each(
+    ("w = well; w.p = 0", "well.p"),
+    ("w: Well = well; w.p = 0", "well.p"),
+    ("v = w = well; u = w; u.p = 0", "well.p"),
+    ("head = well.head; head.p = 0", "well.head.p"),
+    ("cells = row; cells[i] = 0", "row[1]"),
+  )
+  expect after(change, sensor) is :unknown(_)
+  expect last_condition("def f(a):\n row = a.row\n a.row['t'] = 0\n if row['t'] < 1: pass")
+    is :unknown(_)
+
+  expect after(each("w = well; w.t = 0", "w = other; w.p = 0"), "well.p") == :under(0, 1.0)
+  expect last_condition("def f(a):\n p = a.p\n a.p = 0\n if p < 1: pass") == :under(0, 1.0)
+}
+
 test "deleting an item of a list changes the items after it" {
   expect after("del row[0]", "row[1]") is :unknown(_)
   expect after("row[0] = 0", "row[1]") == after("pass", "row[1]")

@@ -49,20 +49,39 @@ def start_of(node):
     return node.lineno, node.col_offset
 
 
+def aliases_in(nodes):
+    """Yields the name and the path of each assignment such as `w = site.well`, the last one first."""
+    assignments = [node for node in nodes if isinstance(node, (ast.Assign, ast.AnnAssign))]
+    for node in sorted(assignments, key=start_of, reverse=True):
+        for target in node.targets if isinstance(node, ast.Assign) else [node.target]:
+            if isinstance(target, ast.Name) and (path := path_of(node.value)):
+                yield target.id, path
+
+
 class Scope:
     def __init__(self, function, sensor_paths, module_constants):
         self.sensors = {path: Sensor(position) for position, path in enumerate(sensor_paths)}
         nodes = [node for part in [function.args, *function.body] for node in ast.walk(part)]
         self.bindings = bindings_in(nodes)
-        self.overwritten = {overwritten_path(node) for node in nodes} - {None}
+        self.aliases = list(aliases_in(nodes))
+        self.overwritten = {self.unaliased(path) for node in nodes if (path := overwritten_path(node))}
 
         # A local named as a sensor stands for the whole range, whatever value the code gives it.
         unfixed = {path[0]: [] for path in sensor_paths}
         self.constants = module_constants.inside(function.body, self.bindings | unfixed)
 
+    def unaliased(self, path):
+        """After `w = well`, `w.p` is `well.p`."""
+        for name, source in self.aliases:
+            if path[0] == name:
+                path = source + path[1:]
+        return path
+
     def may_change(self, path, use):
         """After `p = p * 10`, a comparison of p is no longer about the reading in p's range."""
         bindings = self.bindings.get(path[0], [])
+        if len(path) > 1:  # A plain name holds a copy of the reading, so it has no aliases.
+            path = self.unaliased(path)
         return (
             len(bindings) > 1
             or any(start_of(binding) > start_of(use) for binding in bindings)
