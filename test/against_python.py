@@ -2,128 +2,206 @@
 """Checks the built program's reports on random functions against what Python does when it runs them.
 
 Every limit comes from a short list. So trying each limit, and the floats on both sides of it, visits
-every case that a function can tell apart, and the comparison can be exact.
+every case that a function can tell apart, and the comparison can be exact. Below, a set of readings
+holds their positions in READINGS.
 """
-import itertools
+import collections
+import functools
 import math
 import os
 import random
 import re
 import subprocess
 
-LIMITS = ["-1e20", "-2.5", "-0.0", "0", "0.3", "0.1 + 0.2", "LOW", "HIGH - 1", "HIGH", "1.2345678901234567e19"]
-HEADER = ["LOW = 4", "HIGH = LOW * 2 + 0.5"]
+from random_functions import HEADER, LIMITS, FunctionWriter
+
 RANGES = ["--range", "p=-2.5..2e19", "--range", "t=0<..<8.5"]
+OPTIONS = [[], ["--overlaps"]]
+VALVES = (False, True)
 
 constants = {}
 exec("\n".join(HEADER), constants)
+
+
+def is_in_range(p, t):
+    return -2.5 <= p <= 2e19 and 0 < t < 8.5
+
+
 values = {float(eval(limit, constants)) for limit in LIMITS} | {2e19}
 values |= {math.nextafter(value, side) for value in values for side in (-math.inf, math.inf)}
-READINGS = [{"p": p, "t": t} for p in values for t in values if -2.5 <= p <= 2e19 and 0 < t < 8.5]
-
-rng = random.Random(1)
+READINGS = [{"p": p, "t": t} for p in values for t in values if is_in_range(p, t)]
 
 
-def condition(depth, has_unknowns):
-    sensor, a, b = rng.choice("pt"), rng.choice(LIMITS), rng.choice(LIMITS)
-    op, other_op = rng.choices(["<", "<=", ">", ">=", "==", "!="], k=2)
-    if depth and rng.random() < 0.6:
-        left, right = condition(depth - 1, has_unknowns), condition(depth - 1, has_unknowns)
-        return rng.choice([f"({left} and {right})", f"({left} or {right})", f"not ({left})"])
-    if has_unknowns and rng.random() < 0.2:
-        return "valve"
-    return rng.choice(
-        [f"{sensor} {op} {a}", f"{a} {op} {sensor}", f"{a} {op} {sensor} {other_op} {b}", f"{sensor} in ({a}, {b})"]
-    )
+@functools.cache
+def predicate(test):
+    return eval(f"lambda p, t, valve=None: {test}", constants)
 
 
-def add_chain(lines, chains, indent, has_unknowns):
-    """Writes a chain that records, in `seen`, its arrivals and the lines of the branches it takes."""
-    lines.append(f"{indent}seen.add(-{len(lines) + 2})")
-    branches = chains[len(lines) + 1] = {}
-    count = rng.randint(1, 4)
-    for at in range(count + (rng.random() < 0.3)):
-        test = condition(2, has_unknowns) if at < count else "True"
-        if at == count:
-            lines.append(f"{indent}else:")
-        elif at and not (all_return and rng.random() < 0.5):
-            lines.append(f"{indent}elif {test}:")
+@functools.cache
+def where(test, valve=None):
+    """The readings at which a condition, or a region from a report, holds."""
+    holds = predicate(test)
+    return frozenset(at for at, reading in enumerate(READINGS) if holds(**reading, valve=valve))
+
+
+def union(sets):
+    return frozenset().union(*sets)
+
+
+class Runs:
+    """What a function does at every reading, with the valve shut and open."""
+
+    def __init__(self, function):
+        self.marked = {valve: collections.defaultdict(set) for valve in VALVES}
+        for valve, marked in self.marked.items():
+            for at, reading in enumerate(READINGS):
+                function(**reading, valve=valve, seen=(seen := set()))
+                for mark in seen:
+                    marked[mark].add(at)
+
+    def arriving(self, chain):
+        return union(marked[-chain.line] for marked in self.marked.values())
+
+    def taking(self, branch):
+        return union(marked[branch.line] for marked in self.marked.values())
+
+    def missing(self, chain):
+        return union(
+            marked[-chain.line] - union(marked[branch.line] for branch in chain.branches)
+            for marked in self.marked.values()
+        )
+
+
+class Report:
+    """What was printed about one chain. Each line has to be understood."""
+
+    def __init__(self, text):
+        self.verdict, _, self.rest = text.partition("\n")
+        self.unknown_lines = {int(line) for line in self.take(r"  can't interpret line (\d+): .+\n    .+\n")}
+        self.gaps = self.take(r"  gap: (.+)\n    sample: (.+)\n")
+        self.possible_gaps = self.take(r"  possible gap: (.+)\n")
+        entries = self.take(r"  (unreachable|overlapped) line (\d+): (.+)\n((?:    .+\n)+)")
+        self.entries = {int(line): (kind, source, why) for kind, line, source, why in entries}
+        assert not self.rest and len(self.entries) == len(entries)
+
+    def take(self, pattern):
+        end = re.match(f"(?:{pattern})*", self.rest).end()
+        taken, self.rest = self.rest[:end], self.rest[end:]
+        return re.findall(pattern, taken)
+
+
+def is_interpreted(chain):
+    return not any(branch.is_unknown for branch in chain.branches)
+
+
+def is_exact(chain):
+    return chain.arrivals_are_known and is_interpreted(chain)
+
+
+def check_verdict(chain, report, runs):
+    if report.verdict == "never reached":
+        assert not runs.arriving(chain)
+        assert not (report.unknown_lines or report.gaps or report.possible_gaps or report.entries)
+    else:
+        assert runs.arriving(chain) or not chain.arrivals_are_known
+        assert report.unknown_lines == {branch.line for branch in chain.branches if branch.is_unknown}
+        assert report.verdict == ("has gaps" if report.gaps else "complete" if is_interpreted(chain) else "undecided")
+
+
+def check_gaps(chain, report, runs):
+    gaps, possible_gaps = union(where(region) for region, _ in report.gaps), union(map(where, report.possible_gaps))
+    for branch in chain.branches:
+        assert not gaps & union([runs.taking(branch), *(where(branch.test, valve) for valve in VALVES)]), branch
+    assert runs.missing(chain) <= gaps | possible_gaps
+    assert not (possible_gaps and is_interpreted(chain))
+    assert gaps == runs.missing(chain) or not is_exact(chain)
+
+    for region, text in report.gaps:
+        sample = eval(f"dict({text})")
+        assert is_in_range(**sample) and predicate(region)(**sample), sample
+        for valve in VALVES:
+            assert not any(predicate(branch.test)(**sample, valve=valve) for branch in chain.branches), sample
+
+
+def check_branches(chain, report, runs, options):
+    assert set(report.entries) <= {branch.line for branch in chain.branches}
+    for at, branch in enumerate(chain.branches):
+        kind, source, why = report.entries.get(branch.line, (None, branch.source, ""))
+        assert source == branch.source
+        if kind == "unreachable":
+            assert not runs.taking(branch), branch
         else:
-            lines.append(f"{indent}if {test}:")
-            all_return = True
-        branches[len(lines)] = test
-        lines.append(f"{indent} seen.add({len(lines)})")
-        if len(indent) < 3 and rng.random() < 0.25:
-            add_chain(lines, chains, indent + " ", has_unknowns)
-            lines.append(f"{indent} pass")
-        if rng.random() < 0.6:
-            lines.append(f"{indent} return")
+            assert runs.taking(branch) or not is_exact(chain), branch
+
+        if kind != "unreachable" and (branch.is_else or "--overlaps" not in options):
+            assert kind is None, branch
+        elif branch.is_else:
+            assert why == "    the earlier branches take every reading\n", branch
+        elif kind == "unreachable" and why == "    no reading that gets to the chain satisfies it\n":
+            check_thefts(chain, at, kind, [], runs)
         else:
-            all_return = False
+            thefts = re.findall(r"    line (\d+) takes (.+)\n", why)
+            assert len(thefts) == why.count("\n"), branch
+            check_thefts(chain, at, kind, [(int(line), where(region)) for line, region in thefts], runs)
 
 
-def check_chain(line, branches, report, runs, is_exact):
-    def inside(kind):
-        regions = re.findall(rf"^  {kind}: (.*)", report, re.M)
-        test = compile(" or ".join(regions) or "False", kind, "eval")
-        return lambda reading: eval(test, {}, reading)
+def check_thefts(chain, at, kind, thefts, runs):
+    """Checks the lines that say which earlier branch takes which of one branch's readings."""
+    victim, earlier = chain.branches[at], chain.branches[:at]
+    wanted = union(where(victim.test, valve) for valve in VALVES)
+    stolen = union(readings for _, readings in thefts)
+    assert all(readings and line in (thief.line for thief in earlier) for line, readings in thefts), victim
+    assert sum(len(readings) for _, readings in thefts) == len(stolen), victim  # None is listed twice.
+    assert kind != "unreachable" or wanted & runs.arriving(chain) <= stolen, victim
 
-    in_gap, in_possible_gap = inside("gap"), inside("possible gap")
-    for reading, seen in runs:
-        is_handled = bool(seen & branches.keys())
-        is_missed = -line in seen and not is_handled
-        assert not (is_handled and in_gap(reading)), reading
-        assert not is_missed or in_gap(reading) or in_possible_gap(reading), reading
-        assert not is_exact or (in_gap(reading), in_possible_gap(reading)) == (is_missed, False), reading
+    for thief in earlier:
+        listed = union(readings for line, readings in thefts if line == thief.line)
+        assert all(listed <= where(thief.test, valve) for valve in VALVES), (victim, thief)
+        if is_interpreted(chain):
+            assert wanted & runs.taking(thief) <= listed <= wanted, (victim, thief)
+            assert listed <= runs.taking(thief) or not is_exact(chain), (victim, thief)
+            wanted -= where(thief.test)
 
-    samples = [eval(f"dict({text})") for text in re.findall(r"sample: (.*)", report)]
-    assert len(samples) == report.count("\n  gap: ")
-    for sample, valve in itertools.product(samples, (False, True)):
-        assert -2.5 <= sample["p"] <= 2e19 and 0 < sample["t"] < 8.5 and in_gap(sample), sample
-        assert not any(eval(test, constants, {**sample, "valve": valve}) for test in branches.values()), sample
 
-    verdict = report.splitlines()[0]
-    unreachable = {int(number) for number in re.findall(r"unreachable line (\d+)", report)}
-    if verdict == "never reached":
-        unreachable = set(branches)
-    never_taken = set(branches).difference(*(seen for _, seen in runs))
-    assert unreachable == never_taken if is_exact else unreachable <= never_taken
-    assert verdict != "complete" or not any("valve" in test for test in branches.values())
-    return verdict
+def reports_by_line(names, options):
+    command = [os.environ["PROGRAM"], "random.txt", *names, *RANGES, *options]
+    run = subprocess.run(command, capture_output=True, text=True)
+    assert (run.returncode, run.stderr) == (1, ""), run.stderr
+    parts = re.split(r"^random\.txt:(\d+): f\d+: ", run.stdout, flags=re.M)
+    return dict(zip(map(int, parts[1::2]), parts[2::2]))
 
 
 def main():
-    lines, functions = list(HEADER), {}
-    for number in range(300):
-        lines.append(f"def f{number}(p, t, valve, seen):")
-        chains = functions[f"f{number}"] = {}
-        for _ in range(rng.randint(1, 2)):
-            add_chain(lines, chains, " ", has_unknowns=number % 3 == 0)
+    rng, lines = random.Random(1), list(HEADER)
+    functions = {f"f{at}": FunctionWriter(rng, lines, f"f{at}", has_valve=at % 3 == 0).chains for at in range(300)}
     source = "\n".join(lines) + "\n"
     with open("random.txt", "w") as file:
         file.write(source)
+    exec(source, script := {})
+    runs = {name: Runs(script[name]) for name in functions}
 
-    run = subprocess.run([os.environ["PROGRAM"], "random.txt", *functions, *RANGES], capture_output=True, text=True)
-    assert (run.returncode, run.stderr) == (1, ""), run.stderr
-    parts = re.split(r"^random\.txt:(\d+): f\d+: ", run.stdout, flags=re.M)
-    reports = dict(zip(map(int, parts[1::2]), parts[2::2]))
-    assert set(reports) == {line for chains in functions.values() for line in chains}
+    printed = ""
+    for options in OPTIONS:
+        reports = reports_by_line(functions, options)
+        assert set(reports) == {chain.line for chains in functions.values() for chain in chains}
+        printed += "".join(reports.values())
+        for name, chains in functions.items():
+            for chain in chains:
+                try:
+                    report = Report(reports[chain.line])
+                    check_verdict(chain, report, runs[name])
+                    if report.verdict != "never reached":
+                        check_gaps(chain, report, runs[name])
+                        check_branches(chain, report, runs[name], options)
+                except AssertionError as error:
+                    function = re.search(rf"^def {name}\(.*\n(?: .*\n)+", source, re.M)[0]
+                    error.add_note(f"{function}with {options}, line {chain.line}: {reports[chain.line]}")
+                    raise
 
-    script, verdicts = {}, set()
-    exec(source, script)
-    for name, chains in functions.items():
-        runs = []
-        for reading, valve in itertools.product(READINGS, (False, True)):
-            runs.append((reading, set()))
-            script[name](**reading, valve=valve, seen=runs[-1][1])
-        is_exact = not any("valve" in test for branches in chains.values() for test in branches.values())
-        for line, branches in chains.items():
-            try:
-                verdicts.add(check_chain(line, branches, reports[line], runs, is_exact))
-            except AssertionError as error:
-                error.add_note(f"in {name}, line {line}: {branches}\n{reports[line]}")
-                raise
-    assert verdicts == {"complete", "has gaps", "undecided", "never reached"}
+    # A check shows nothing unless the functions give it something to look at.
+    verdicts = ["complete", "has gaps", "undecided", "never reached"]
+    for words in [*verdicts, "possible gap", "overlapped", r"line \d+ takes", "earlier branches", "satisfies"]:
+        assert len(re.findall(words, printed)) >= 20, words
 
 
 main()

@@ -1,0 +1,92 @@
+"""Writes random functions for against_python.py, and notes the chains that NOTES.md says they have.
+
+As a function runs, it adds marks to `seen`: minus a chain's line when it gets to that chain, and a
+branch's line when it takes that branch. `valve` is a condition that the command can't interpret.
+"""
+import ast
+from typing import NamedTuple
+
+LIMITS = ["-1e20", "-2.5", "-0.0", "0", "0.3", "0.1 + 0.2", "LOW", "HIGH - 1", "HIGH", "1.2345678901234567e19"]
+HEADER = ["LOW = 4", "HIGH = LOW * 2 + 0.5"]
+
+
+class Branch(NamedTuple):
+    line: int
+    source: str  # What a report calls it.
+    test: str = "True"
+    is_else: bool = False
+    is_unknown: bool = False
+
+
+class Chain(NamedTuple):
+    line: int
+    branches: list
+    arrivals_are_known: bool  # If not, the command may take more readings to get here than do.
+
+
+class FunctionWriter:
+    """Adds one function to `lines`, and lists its chains in `chains`."""
+
+    def __init__(self, rng, lines, name, has_valve):
+        self.rng, self.lines, self.has_valve = rng, lines, has_valve
+        self.chains = []
+        self.arrivals_are_known = True
+        lines.append(f"def {name}(p, t, valve, seen):")
+        for _ in range(rng.randint(1, 2)):
+            self.add_if_chain(" ")
+
+    def chance(self, probability):
+        return self.rng.random() < probability
+
+    @property
+    def next_line(self):
+        return len(self.lines) + 1
+
+    def condition(self, depth):
+        sensor, a, b = self.rng.choice("pt"), self.rng.choice(LIMITS), self.rng.choice(LIMITS)
+        op, other_op = self.rng.choices(["<", "<=", ">", ">=", "==", "!="], k=2)
+        if depth and self.chance(0.6):
+            left, right = self.condition(depth - 1), self.condition(depth - 1)
+            return self.rng.choice([f"({left} and {right})", f"({left} or {right})", f"not ({left})"])
+        if self.has_valve and self.chance(0.2):
+            return "valve"
+        return self.rng.choice(
+            [f"{sensor} {op} {a}", f"{a} {op} {sensor}", f"{a} {op} {sensor} {other_op} {b}", f"{sensor} in ({a}, {b})"]
+        )
+
+    def start_chain(self, line):
+        """Returns the new chain's list of branches."""
+        self.chains.append(Chain(line, [], self.arrivals_are_known))
+        return self.chains[-1].branches
+
+    def new_branch(self):
+        """Returns a branch for the next line."""
+        test = self.condition(2)
+        is_unknown = "valve" in test
+        self.arrivals_are_known &= not is_unknown
+        return Branch(self.next_line, ast.unparse(ast.parse(test)), test, is_unknown=is_unknown)
+
+    def add_if_chain(self, indent):
+        self.lines.append(f"{indent}seen.add(-{self.next_line + 1})")
+        branches = self.start_chain(self.next_line)
+        all_leave = True
+        for _ in range(self.rng.randint(1, 4)):
+            keyword = "if" if not branches or (all_leave and self.chance(0.5)) else "elif"
+            branches.append(self.new_branch())
+            self.lines.append(f"{indent}{keyword} {branches[-1].test}:")
+            all_leave &= self.add_body(indent + " ")
+        if self.chance(0.3):
+            branches.append(Branch(self.next_line, "else", is_else=True))
+            self.lines.append(f"{indent}else:")
+            self.add_body(indent + " ")
+
+    def add_body(self, indent):
+        """Writes the body of the branch on the last line. Returns whether it ends by leaving."""
+        self.lines.append(f"{indent}seen.add({len(self.lines)})")
+        if len(indent) < 4 and self.chance(0.25):
+            self.add_if_chain(indent)
+            self.lines.append(f"{indent}pass")
+        leaves = self.chance(0.6)
+        if leaves:
+            self.lines.append(f"{indent}return")
+        return leaves
