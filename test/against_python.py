@@ -6,6 +6,7 @@ every case that a function can tell apart, and the comparison can be exact. Belo
 holds their positions in READINGS.
 """
 import collections
+import contextlib
 import functools
 import math
 import os
@@ -16,7 +17,7 @@ import subprocess
 from random_functions import HEADER, LIMITS, FunctionWriter
 
 RANGES = ["--range", "p=-2.5..2e19", "--range", "t=0<..<8.5"]
-OPTIONS = [[], ["--overlaps"]]
+OPTIONS = [[], ["--overlaps"], ["--ignore-else"], ["--ignore-else", "--overlaps"]]
 VALVES = (False, True)
 
 constants = {}
@@ -51,11 +52,13 @@ def union(sets):
 class Runs:
     """What a function does at every reading, with the valve shut and open."""
 
-    def __init__(self, function):
+    def __init__(self, script, name):
         self.marked = {valve: collections.defaultdict(set) for valve in VALVES}
         for valve, marked in self.marked.items():
             for at, reading in enumerate(READINGS):
-                function(**reading, valve=valve, seen=(seen := set()))
+                seen = set()
+                with contextlib.suppress(script["Stop"]):
+                    script[name](**reading, valve=valve, seen=seen)
                 for mark in seen:
                     marked[mark].add(at)
 
@@ -96,6 +99,15 @@ def is_interpreted(chain):
 
 def is_exact(chain):
     return chain.arrivals_are_known and is_interpreted(chain)
+
+
+def check_chain(chain, report, runs, options):
+    if "--ignore-else" in options:
+        chain = chain._replace(branches=[branch for branch in chain.branches if not branch.is_else])
+    check_verdict(chain, report, runs)
+    if report.verdict != "never reached":
+        check_gaps(chain, report, runs)
+        check_branches(chain, report, runs, options)
 
 
 def check_verdict(chain, report, runs):
@@ -173,12 +185,12 @@ def reports_by_line(names, options):
 
 def main():
     rng, lines = random.Random(1), list(HEADER)
-    functions = {f"f{at}": FunctionWriter(rng, lines, f"f{at}", has_valve=at % 3 == 0).chains for at in range(300)}
+    functions = {f"f{at}": FunctionWriter(rng, lines, f"f{at}", has_valve=at % 3 == 0).chains for at in range(600)}
     source = "\n".join(lines) + "\n"
     with open("random.txt", "w") as file:
         file.write(source)
     exec(source, script := {})
-    runs = {name: Runs(script[name]) for name in functions}
+    runs = {name: Runs(script, name) for name in functions}
 
     printed = ""
     for options in OPTIONS:
@@ -188,11 +200,7 @@ def main():
         for name, chains in functions.items():
             for chain in chains:
                 try:
-                    report = Report(reports[chain.line])
-                    check_verdict(chain, report, runs[name])
-                    if report.verdict != "never reached":
-                        check_gaps(chain, report, runs[name])
-                        check_branches(chain, report, runs[name], options)
+                    check_chain(chain, Report(reports[chain.line]), runs[name], options)
                 except AssertionError as error:
                     function = re.search(rf"^def {name}\(.*\n(?: .*\n)+", source, re.M)[0]
                     error.add_note(f"{function}with {options}, line {chain.line}: {reports[chain.line]}")
@@ -200,7 +208,8 @@ def main():
 
     # A check shows nothing unless the functions give it something to look at.
     verdicts = ["complete", "has gaps", "undecided", "never reached"]
-    for words in [*verdicts, "possible gap", "overlapped", r"line \d+ takes", "earlier branches", "satisfies"]:
+    details = ["possible gap", "overlapped", r"line \d+ takes", "satisfies", ": else", ": return"]
+    for words in verdicts + details:
         assert len(re.findall(words, printed)) >= 20, words
 
 

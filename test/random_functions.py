@@ -7,7 +7,10 @@ import ast
 from typing import NamedTuple
 
 LIMITS = ["-1e20", "-2.5", "-0.0", "0", "0.3", "0.1 + 0.2", "LOW", "HIGH - 1", "HIGH", "1.2345678901234567e19"]
-HEADER = ["LOW = 4", "HIGH = LOW * 2 + 0.5"]
+HEADER = ["LOW = 4", "HIGH = LOW * 2 + 0.5", "class Stop(Exception): pass"]
+
+# None of these acts as an `else`, wherever it's put.
+WAYS_OUT = ["return", "return None", "raise Stop"]
 
 
 class Branch(NamedTuple):
@@ -33,7 +36,7 @@ class FunctionWriter:
         self.arrivals_are_known = True
         lines.append(f"def {name}(p, t, valve, seen):")
         for _ in range(rng.randint(1, 2)):
-            self.add_if_chain(" ")
+            self.add_chain(" ")
 
     def chance(self, probability):
         return self.rng.random() < probability
@@ -66,6 +69,11 @@ class FunctionWriter:
         self.arrivals_are_known &= not is_unknown
         return Branch(self.next_line, ast.unparse(ast.parse(test)), test, is_unknown=is_unknown)
 
+    # Each of the methods below returns whether what it wrote ends by leaving its block.
+
+    def add_chain(self, indent):
+        return self.add_conditional_expression(indent) if self.chance(0.15) else self.add_if_chain(indent)
+
     def add_if_chain(self, indent):
         self.lines.append(f"{indent}seen.add(-{self.next_line + 1})")
         branches = self.start_chain(self.next_line)
@@ -78,15 +86,36 @@ class FunctionWriter:
         if self.chance(0.3):
             branches.append(Branch(self.next_line, "else", is_else=True))
             self.lines.append(f"{indent}else:")
-            self.add_body(indent + " ")
+            return self.add_body(indent + " ") and all_leave
+        if self.chance(0.25):
+            ending = f"return seen.add({self.next_line})"
+            if all_leave:
+                branches.append(Branch(self.next_line, ending, is_else=True))
+            self.lines.append(f"{indent}{ending}")
+            return True
+        return False
+
+    def add_conditional_expression(self, indent):
+        start = self.rng.choice(["return ", "kind = ", ""])
+        self.lines.append(f"{indent}seen.add(-{self.next_line + 2})")
+        self.lines.append(f"{indent}{start}(")
+        branches = self.start_chain(self.next_line)
+        for _ in range(self.rng.randint(1, 4)):
+            branches.append(self.new_branch())
+            self.lines.append(f"{indent} seen.add({self.next_line}) if {branches[-1].test} else")
+        branches.append(Branch(self.next_line, "else", is_else=True))
+        self.lines.append(f"{indent} seen.add({self.next_line}))")
+        return start == "return "
 
     def add_body(self, indent):
-        """Writes the body of the branch on the last line. Returns whether it ends by leaving."""
+        """Writes the body of the branch on the last line."""
         self.lines.append(f"{indent}seen.add({len(self.lines)})")
+        ways_out, leaves = WAYS_OUT, False
         if len(indent) < 4 and self.chance(0.25):
-            self.add_if_chain(indent)
-            self.lines.append(f"{indent}pass")
-        leaves = self.chance(0.6)
-        if leaves:
-            self.lines.append(f"{indent}return")
-        return leaves
+            leaves = self.add_chain(indent)
+        else:
+            ways_out = [*ways_out, "return 1"]  # After a chain, this could be its `else`.
+        if leaves or self.chance(0.4):
+            return leaves
+        self.lines.append(f"{indent}{self.rng.choice(ways_out)}")
+        return True
