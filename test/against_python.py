@@ -185,7 +185,10 @@ def reports_by_line(names, options):
 
 def main():
     rng, lines = random.Random(1), list(HEADER)
-    functions = {f"f{at}": FunctionWriter(rng, lines, f"f{at}", has_valve=at % 3 == 0).chains for at in range(600)}
+    functions = {
+        f"f{at}": FunctionWriter(rng, lines, f"f{at}", has_valve=at % 3 == 0, has_blocks=at % 2 == 0).chains
+        for at in range(600)
+    }
     source = "\n".join(lines) + "\n"
     with open("random.txt", "w") as file:
         file.write(source)

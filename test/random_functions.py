@@ -7,10 +7,11 @@ import ast
 from typing import NamedTuple
 
 LIMITS = ["-1e20", "-2.5", "-0.0", "0", "0.3", "0.1 + 0.2", "LOW", "HIGH - 1", "HIGH", "1.2345678901234567e19"]
-HEADER = ["LOW = 4", "HIGH = LOW * 2 + 0.5", "class Stop(Exception): pass"]
+HEADER = ["LOW = 4", "HIGH = LOW * 2 + 0.5", "from contextlib import suppress", "class Stop(Exception): pass"]
 
 # None of these acts as an `else`, wherever it's put.
 WAYS_OUT = ["return", "return None", "raise Stop"]
+WAYS_OUT_OF_A_LOOP = [*WAYS_OUT, "break", "continue", "break", "continue"]
 
 
 class Branch(NamedTuple):
@@ -30,13 +31,15 @@ class Chain(NamedTuple):
 class FunctionWriter:
     """Adds one function to `lines`, and lists its chains in `chains`."""
 
-    def __init__(self, rng, lines, name, has_valve):
-        self.rng, self.lines, self.has_valve = rng, lines, has_valve
+    def __init__(self, rng, lines, name, has_valve, has_blocks):
+        self.rng, self.lines = rng, lines
+        self.has_valve, self.has_blocks = has_valve, has_blocks
         self.chains = []
         self.arrivals_are_known = True
+        self.ways_out = WAYS_OUT
         lines.append(f"def {name}(p, t, valve, seen):")
-        for _ in range(rng.randint(1, 2)):
-            self.add_chain(" ")
+        while not self.chains or self.chance(0.35):
+            self.add_statements(" ")
 
     def chance(self, probability):
         return self.rng.random() < probability
@@ -69,9 +72,40 @@ class FunctionWriter:
         self.arrivals_are_known &= not is_unknown
         return Branch(self.next_line, ast.unparse(ast.parse(test)), test, is_unknown=is_unknown)
 
+    def add_loop(self, indent):
+        mark = f"'loop {self.next_line}'"
+        opening = self.rng.choice(["for _ in range(2):", "for _ in ():", f"while {mark} not in seen:"])
+        self.arrivals_are_known &= opening != "for _ in ():"
+        outer, self.ways_out = self.ways_out, WAYS_OUT_OF_A_LOOP
+        self.add_clause(indent, opening, f"seen.add({mark})")
+        self.ways_out = outer
+        if self.chance(0.4):
+            self.add_clause(indent, "else:")
+
+    def add_try(self, indent):
+        self.add_clause(indent, "try:")
+        handler = "except Stop:"
+        for opening in self.rng.choice([[handler], [handler, "else:"], [handler, "finally:"], ["finally:"]]):
+            self.add_clause(indent, opening)
+
+    def add_with(self, indent):
+        self.add_clause(indent, "with suppress(Stop):")
+
+    def add_clause(self, indent, opening, first_statement="pass"):
+        self.lines += [f"{indent}{opening}", f"{indent} {first_statement}"]
+        self.add_ending(indent + " ", nesting_chance=0.7)
+
+        # The command doesn't follow the readings that leave such a block. It takes them all to go on.
+        self.arrivals_are_known = False
+
     # Each of the methods below returns whether what it wrote ends by leaving its block.
 
-    def add_chain(self, indent):
+    def add_statements(self, indent):
+        """Writes a chain, a statement that has blocks, or one and then the other."""
+        if self.has_blocks and self.chance(0.4):
+            self.rng.choice([self.add_loop, self.add_try, self.add_with])(indent)
+            if self.chance(0.2):
+                return False
         return self.add_conditional_expression(indent) if self.chance(0.15) else self.add_if_chain(indent)
 
     def add_if_chain(self, indent):
@@ -110,9 +144,13 @@ class FunctionWriter:
     def add_body(self, indent):
         """Writes the body of the branch on the last line."""
         self.lines.append(f"{indent}seen.add({len(self.lines)})")
-        ways_out, leaves = WAYS_OUT, False
-        if len(indent) < 4 and self.chance(0.25):
-            leaves = self.add_chain(indent)
+        return self.add_ending(indent, nesting_chance=0.25)
+
+    def add_ending(self, indent, nesting_chance):
+        """Writes the rest of a block."""
+        ways_out, leaves = self.ways_out, False
+        if len(indent) < 4 and self.chance(nesting_chance):
+            leaves = self.add_statements(indent)
         else:
             ways_out = [*ways_out, "return 1"]  # After a chain, this could be its `else`.
         if leaves or self.chance(0.4):
