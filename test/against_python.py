@@ -3,7 +3,7 @@
 
 Every limit comes from a short list. So trying each limit, and the floats on both sides of it, visits
 every case that a function can tell apart, and the comparison can be exact. Below, a set of readings
-holds their positions in READINGS.
+holds their positions in READINGS. Set SEED to try other functions.
 """
 import collections
 import contextlib
@@ -14,9 +14,9 @@ import random
 import re
 import subprocess
 
-from random_functions import HEADER, LIMITS, FunctionWriter
+from random_functions import HEADER, LIMITS, PARAMETERS, SPELLINGS, FunctionWriter, arguments
 
-RANGES = ["--range", "p=-2.5..2e19", "--range", "t=0<..<8.5"]
+RANGES = ["-2.5..2e19", "0<..<8.5"]
 OPTIONS = [[], ["--overlaps"], ["--ignore-else"], ["--ignore-else", "--overlaps"]]
 VALVES = (False, True)
 
@@ -30,19 +30,20 @@ def is_in_range(p, t):
 
 values = {float(eval(limit, constants)) for limit in LIMITS} | {2e19}
 values |= {math.nextafter(value, side) for value in values for side in (-math.inf, math.inf)}
-READINGS = [{"p": p, "t": t} for p in values for t in values if is_in_range(p, t)]
+READINGS = [(p, t) for p in values for t in values if is_in_range(p, t)]
+ARGUMENTS = {valve: [arguments(*reading, valve) for reading in READINGS] for valve in VALVES}
 
 
 @functools.cache
 def predicate(test):
-    return eval(f"lambda p, t, valve=None: {test}", constants)
+    return eval(f"lambda {PARAMETERS}: {test}", constants)
 
 
 @functools.cache
-def where(test, valve=None):
+def where(test, valve=False):
     """The readings at which a condition, or a region from a report, holds."""
     holds = predicate(test)
-    return frozenset(at for at, reading in enumerate(READINGS) if holds(**reading, valve=valve))
+    return frozenset(at for at, given in enumerate(ARGUMENTS[valve]) if holds(*given))
 
 
 def union(sets):
@@ -58,7 +59,7 @@ class Runs:
             for at, reading in enumerate(READINGS):
                 seen = set()
                 with contextlib.suppress(script["Stop"]):
-                    script[name](**reading, valve=valve, seen=seen)
+                    script[name](*arguments(*reading, valve), seen)  # These are new, since it may change them.
                 for mark in seen:
                     marked[mark].add(at)
 
@@ -78,10 +79,11 @@ class Runs:
 class Report:
     """What was printed about one chain. Each line has to be understood."""
 
-    def __init__(self, text):
+    def __init__(self, text, sensors):
         self.verdict, _, self.rest = text.partition("\n")
         self.unknown_lines = {int(line) for line in self.take(r"  can't interpret line (\d+): .+\n    .+\n")}
-        self.gaps = self.take(r"  gap: (.+)\n    sample: (.+)\n")
+        gaps = self.take(r"  gap: (.+)\n    sample: {}=(.+), {}=(.+)\n".format(*map(re.escape, sensors)))
+        self.gaps = [(region, (eval(p), eval(t))) for region, p, t in gaps]
         self.possible_gaps = self.take(r"  possible gap: (.+)\n")
         entries = self.take(r"  (unreachable|overlapped) line (\d+): (.+)\n((?:    .+\n)+)")
         self.entries = {int(line): (kind, source, why) for kind, line, source, why in entries}
@@ -128,11 +130,10 @@ def check_gaps(chain, report, runs):
     assert not (possible_gaps and is_interpreted(chain))
     assert gaps == runs.missing(chain) or not is_exact(chain)
 
-    for region, text in report.gaps:
-        sample = eval(f"dict({text})")
-        assert is_in_range(**sample) and predicate(region)(**sample), sample
+    for region, sample in report.gaps:
+        assert is_in_range(*sample) and predicate(region)(*arguments(*sample)), sample
         for valve in VALVES:
-            assert not any(predicate(branch.test)(**sample, valve=valve) for branch in chain.branches), sample
+            assert not any(predicate(branch.test)(*arguments(*sample, valve)) for branch in chain.branches), sample
 
 
 def check_branches(chain, report, runs, options):
@@ -175,20 +176,19 @@ def check_thefts(chain, at, kind, thefts, runs):
             wanted -= where(thief.test)
 
 
-def reports_by_line(names, options):
-    command = [os.environ["PROGRAM"], "random.txt", *names, *RANGES, *options]
+def reports_by_line(names, sensors, options):
+    ranges = [f"--range={sensor}={limits}" for sensor, limits in zip(sensors, RANGES)]
+    command = [os.environ["PROGRAM"], "random.txt", *names, *ranges, *options]
     run = subprocess.run(command, capture_output=True, text=True)
     assert (run.returncode, run.stderr) == (1, ""), run.stderr
     parts = re.split(r"^random\.txt:(\d+): f\d+: ", run.stdout, flags=re.M)
     return dict(zip(map(int, parts[1::2]), parts[2::2]))
 
 
-def main():
-    rng, lines = random.Random(1), list(HEADER)
-    functions = {
-        f"f{at}": FunctionWriter(rng, lines, f"f{at}", has_valve=at % 3 == 0, has_blocks=at % 2 == 0).chains
-        for at in range(600)
-    }
+def check_script(rng, sensors):
+    """Checks one random script with each choice of options. Returns all that was printed."""
+    lines = list(HEADER)
+    functions = {f"f{at}": FunctionWriter(rng, lines, f"f{at}", sensors).chains for at in range(200)}
     source = "\n".join(lines) + "\n"
     with open("random.txt", "w") as file:
         file.write(source)
@@ -197,21 +197,27 @@ def main():
 
     printed = ""
     for options in OPTIONS:
-        reports = reports_by_line(functions, options)
+        reports = reports_by_line(functions, sensors, options)
         assert set(reports) == {chain.line for chains in functions.values() for chain in chains}
         printed += "".join(reports.values())
         for name, chains in functions.items():
             for chain in chains:
                 try:
-                    check_chain(chain, Report(reports[chain.line]), runs[name], options)
+                    check_chain(chain, Report(reports[chain.line], sensors), runs[name], options)
                 except AssertionError as error:
                     function = re.search(rf"^def {name}\(.*\n(?: .*\n)+", source, re.M)[0]
                     error.add_note(f"{function}with {options}, line {chain.line}: {reports[chain.line]}")
                     raise
+    return printed
+
+
+def main():
+    rng = random.Random(int(os.environ.get("SEED", 1)))
+    printed = "".join(check_script(rng, sensors) for sensors in SPELLINGS)
 
     # A check shows nothing unless the functions give it something to look at.
     verdicts = ["complete", "has gaps", "undecided", "never reached"]
-    details = ["possible gap", "overlapped", r"line \d+ takes", "satisfies", ": else", ": return"]
+    details = ["possible gap", "changes", "overlapped", r"line \d+ takes", "satisfies", ": else", ": return"]
     for words in verdicts + details:
         assert len(re.findall(words, printed)) >= 20, words
 

@@ -1,17 +1,32 @@
 """Writes random functions for against_python.py, and notes the chains that NOTES.md says they have.
 
 As a function runs, it adds marks to `seen`: minus a chain's line when it gets to that chain, and a
-branch's line when it takes that branch. `valve` is a condition that the command can't interpret.
+branch's line when it takes that branch. The command can't interpret `valve`, or a sensor that the
+function changes.
 """
 import ast
+from types import SimpleNamespace
 from typing import NamedTuple
 
-LIMITS = ["-1e20", "-2.5", "-0.0", "0", "0.3", "0.1 + 0.2", "LOW", "HIGH - 1", "HIGH", "1.2345678901234567e19"]
+LIMITS = [
+    *["-1e20", "-2.5", "-0.0", "0", "0.3", "1.2345678901234567e19", "LOW", "HIGH"],
+    *["0.1 + 0.2", "HIGH - 1", "HIGH // 2", "-5 / 2", "-1 % HIGH", "2 ** 2"],
+]
 HEADER = ["LOW = 4", "HIGH = LOW * 2 + 0.5", "from contextlib import suppress", "class Stop(Exception): pass"]
+
+# The ways to name the two sensors.
+SPELLINGS = [("p", "t"), ("well.p", "well.t"), ("row['p']", "row['t']")]
+PARAMETERS = "p, t, well, row, valve"
+NAMES = (ast.Name, ast.Attribute, ast.Subscript)
 
 # None of these acts as an `else`, wherever it's put.
 WAYS_OUT = ["return", "return None", "raise Stop"]
 WAYS_OUT_OF_A_LOOP = [*WAYS_OUT, "break", "continue", "break", "continue"]
+
+
+def arguments(p, t, valve=None):
+    """The values of PARAMETERS at one reading."""
+    return p, t, SimpleNamespace(p=p, t=t), {"p": p, "t": t}, valve
 
 
 class Branch(NamedTuple):
@@ -31,13 +46,17 @@ class Chain(NamedTuple):
 class FunctionWriter:
     """Adds one function to `lines`, and lists its chains in `chains`."""
 
-    def __init__(self, rng, lines, name, has_valve, has_blocks):
-        self.rng, self.lines = rng, lines
-        self.has_valve, self.has_blocks = has_valve, has_blocks
+    def __init__(self, rng, lines, name, sensors):
+        self.rng, self.lines, self.sensors = rng, lines, sensors
+        self.has_valve, self.has_blocks = self.chance(0.3), self.chance(0.5)
         self.chains = []
         self.arrivals_are_known = True
         self.ways_out = WAYS_OUT
-        lines.append(f"def {name}(p, t, valve, seen):")
+        lines.append(f"def {name}({PARAMETERS}, seen):")
+        self.unknowns = ["valve"]
+        if self.chance(0.1):
+            self.unknowns.append(changed := rng.choice(sensors))
+            lines.append(f" {changed} {rng.choice(['=', '+='])} LOW")
         while not self.chains or self.chance(0.35):
             self.add_statements(" ")
 
@@ -49,7 +68,7 @@ class FunctionWriter:
         return len(self.lines) + 1
 
     def condition(self, depth):
-        sensor, a, b = self.rng.choice("pt"), self.rng.choice(LIMITS), self.rng.choice(LIMITS)
+        sensor, a, b = self.rng.choice(self.sensors), self.rng.choice(LIMITS), self.rng.choice(LIMITS)
         op, other_op = self.rng.choices(["<", "<=", ">", ">=", "==", "!="], k=2)
         if depth and self.chance(0.6):
             left, right = self.condition(depth - 1), self.condition(depth - 1)
@@ -68,9 +87,10 @@ class FunctionWriter:
     def new_branch(self):
         """Returns a branch for the next line."""
         test = self.condition(2)
-        is_unknown = "valve" in test
+        tree = ast.parse(test)
+        is_unknown = any(ast.unparse(node) in self.unknowns for node in ast.walk(tree) if isinstance(node, NAMES))
         self.arrivals_are_known &= not is_unknown
-        return Branch(self.next_line, ast.unparse(ast.parse(test)), test, is_unknown=is_unknown)
+        return Branch(self.next_line, ast.unparse(tree), test, is_unknown=is_unknown)
 
     def add_loop(self, indent):
         mark = f"'loop {self.next_line}'"
