@@ -40,6 +40,16 @@ spec fn Chain.may_enter(self, index: Int, ranges: Region, reading: Reading) -> B
     and @branches[index].condition.at(reading) != :no
 }
 
+// Nothing about the chain needs an engineer's attention.
+pub spec fn Chain.is_faultless(self, ranges: Region) -> Bool {
+  @is_interpreted()
+    and @handles_all(ranges)
+    and (any reading: Reading { @may_get(ranges, reading) })
+    and every index in 0..@branches.size {
+      any reading: Reading { @may_enter(index, ranges, reading) }
+    }
+}
+
 fn Chain.arrivals(self, ranges: Region) -> List<Region> {
   claim every reading: Reading { covers(result, reading) == @may_get(ranges, reading) }
 
@@ -99,6 +109,8 @@ pub data Analysis {
   is_reachable: List<Bool>,  // for each branch
 }
 
+pub fn Analysis.is_clean(self) -> Bool { @verdict == :complete and not @is_reachable.has(false) }
+
 pub fn Chain.analyze(self, ranges: Region) -> Analysis {
   // The gaps are exactly the readings that fail every condition.
   claim every reading: Reading {
@@ -129,6 +141,8 @@ pub fn Chain.analyze(self, ranges: Region) -> Analysis {
   claim (result.verdict == :has_gaps) == not result.gaps.is_empty()
   claim (result.verdict == :never_reached) == not any reading: Reading { @may_get(ranges, reading) }
   claim if result.verdict == :undecided { not @is_interpreted() }
+
+  claim result.is_clean() == @is_faultless(ranges)
 
   var left = Remainder { unhandled: @arrivals(ranges) }, is_reachable = List<Bool>()
   is_reached = has_readings(left.unhandled)

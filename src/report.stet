@@ -74,6 +74,12 @@ pub fn Report.add_function(edit self, function: Function) {
     }
   }
 
+  // It's passed just when, besides that, its chains and all of their branches can be reached.
+  claim @is_clean
+    == (old @is_clean
+      and not function.chains.is_empty()
+      and every chain in function.chains { chain.is_faultless(ranges_of(@sensors)) })
+
   if function.chains.is_empty() {
     @lines.push("{@file}:{function.line}: {function.name}: no chain to check")
     @is_clean = false
@@ -83,7 +89,7 @@ pub fn Report.add_function(edit self, function: Function) {
     analysis = chain.analyze(ranges_of(@sensors))
     @lines.push("{@file}:{chain.line}: {function.name}: {verdict_text(analysis.verdict)}")
     @lines += details(@sensors, chain, analysis, @lists_overlaps)
-    if analysis.verdict != :complete or analysis.is_reachable.has(false) { @is_clean = false }
+    if not analysis.is_clean() { @is_clean = false }
   }
 }
 
