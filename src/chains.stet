@@ -144,6 +144,17 @@ pub fn Chain.analyze(self, ranges: Region) -> Analysis {
 
   claim result.is_clean() == @is_faultless(ranges)
 
+  // No run of the script contradicts the analysis, whichever unknown parts turn out to be true.
+  claim every reading: Reading, true_parts: List<Unknown> {
+    if ranges.has(reading) and @reached_when.holds(reading, true_parts) {
+      @bears_out(result, reading, true_parts)
+    }
+  }
+
+  claim every true_parts: List<Unknown> {
+    every gap in result.gaps { @taken(gap.sample, true_parts) is none }
+  }
+
   var left = Remainder { unhandled: @arrivals(ranges) }, is_reachable = List<Bool>()
   is_reached = has_readings(left.unhandled)
   for at, branch in @branches {
@@ -173,6 +184,22 @@ table verdict_for(is_reached: Bool, has_gaps: Bool, has_unknowns: Bool) -> Verdi
   true  | true  | _     => :has_gaps
   true  | false | true  => :undecided
   true  | false | false => :complete
+}
+
+// The position of the branch that a run takes, or none if it takes none.
+spec fn Chain.taken(self, reading: Reading, true_parts: [Unknown]) -> Int? {
+  @branches.find_where(branch => branch.condition.holds(reading, true_parts))
+}
+
+// A branch that a run takes isn't called unreachable, and a reading that it drops is reported.
+spec fn Chain.bears_out(self, analysis: Analysis, reading: Reading, true_parts: [Unknown]) -> Bool {
+  is_in_gap = any gap in analysis.gaps { gap.region.has(reading) }
+  analysis.verdict != :never_reached
+    and if @taken(reading, true_parts) is some(index) {
+      analysis.is_reachable.get(index) == true and not is_in_gap
+    } else {
+      analysis.verdict != :complete and (is_in_gap or covers(analysis.undecided, reading))
+    }
 }
 
 // The readings that an earlier branch takes from a later one. `thief` is the earlier one's

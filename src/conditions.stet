@@ -50,6 +50,22 @@ pub spec fn Condition.at(self, reading: Reading) -> Truth {
   }
 }
 
+// What a condition comes to in a run of the script where just the given unknown parts are true.
+// It's written apart from `at`, so that each is a check on the other.
+pub spec fn Condition.holds(self, reading: Reading, true_parts: [Unknown]) -> Bool {
+  claim @at(reading) != if result { :no } else { :yes }
+
+  match self {
+    :constant(holds) => holds
+    :under(sensor, limit) => sensor < reading.size and number_at(reading[sensor]) < limit
+    :at_most(sensor, limit) => sensor < reading.size and number_at(reading[sensor]) <= limit
+    :opposite(inner) => not inner.holds(reading, true_parts)
+    :both(left, right) => left.holds(reading, true_parts) and right.holds(reading, true_parts)
+    :either(left, right) => left.holds(reading, true_parts) or right.holds(reading, true_parts)
+    :unknown(part) => true_parts.has(part)
+  }
+}
+
 // Regions, sorted by whether a condition holds in them.
 pub data Split { yes: List<Region> = [], no: List<Region> = [], maybe: List<Region> = [] }
 
