@@ -1,12 +1,16 @@
 // The readings of one sensor that lie between two limits.
-import ./levels { Level, Number, level_of }
+import ./levels { Level, Number, keeps_order, level_of }
 
 // A bound keeps the limit as it was written, so that a report can say `5 < p` and not
 // `5.000000000000001 <= p`.
 pub data Bound { limit: Level, is_included: Bool }
 
-pub fn including(limit: Number) -> Bound { Bound { limit: level_of(limit), is_included: true } }
-pub fn excluding(limit: Number) -> Bound { Bound { limit: level_of(limit), is_included: false } }
+pub fn bound(limit: Number, is_included: Bool) -> Bound {
+  Bound { limit: level_of(limit), is_included }
+}
+
+pub fn including(limit: Number) -> Bound { bound(limit, true) }
+pub fn excluding(limit: Number) -> Bound { bound(limit, false) }
 
 // The bound that the readings on the other side of this one have.
 pub fn Bound.opposite(self) -> Bound { Bound { limit: @limit, is_included: not @is_included } }
@@ -35,6 +39,24 @@ pub fn Interval.has(self, level: Level) -> Bool {
       and (level < @high.limit or (@high.is_included and level == @high.limit)))
 
   @first() <= level <= @last()
+}
+
+// An interval has just the floats that Python would put between its limits, and there's no interval
+// only if there are no such floats.
+pub proof fn keeps_its_limits(
+  low: Number,
+  has_low: Bool,
+  high: Number,
+  has_high: Bool,
+  number: Number,
+) {
+  claim (between(bound(low, has_low), bound(high, has_high)) is some(interval)
+      and interval.has(level_of(number)))
+    == ((low < number or (has_low and low == number))
+      and (number < high or (has_high and number == high)))
+
+  keeps_order(low, number)
+  keeps_order(number, high)
 }
 
 // The part of this interval that's within a lower bound.

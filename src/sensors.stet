@@ -1,6 +1,5 @@
 // The sensors that the user names, with their ranges.
-import ./intervals { Bound, Interval, between }
-import ./levels { level_of }
+import ./intervals { Bound, Interval, between, bound }
 import ./regions { Region }
 
 pub data Sensor { name: Text, range: Interval }
@@ -17,7 +16,7 @@ pub table BadRange | message: Str {
 
 fn parse_bound(text: Str, is_included: Bool) -> Bound {
   number = text.trim().to_float() else fail BadRange.not_a_number
-  Bound { limit: level_of(number), is_included }
+  bound(number, is_included)
 }
 
 // Reads NAME=LOW..HIGH. A `<` beside the dots excludes that limit, as in `flow=0<..<90`.

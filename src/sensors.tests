@@ -1,4 +1,5 @@
 import ./intervals { excluding, including }
+import ./levels { Level, level_of, number_at }
 
 test "a range includes its limits unless it says otherwise" {
   expect parse_sensor("well.t=-1.5..3e2")
@@ -6,6 +7,24 @@ test "a range includes its limits unless it says otherwise" {
   expect parse_sensor("p=0<..9").range == Interval { low: excluding(0.0), high: including(9.0) }
   expect parse_sensor("p=0..<9").range == Interval { low: including(0.0), high: excluding(9.0) }
   expect parse_sensor("p=4..4").range == Interval { low: including(4.0), high: including(4.0) }
+}
+
+type Finite = F64 where it.is_finite()
+
+test "a range has the readings that its limits allow" (low: Finite, high: Finite) {
+  (after_low, before_high) = (each("", "<"), each("", "<"))
+  range = parse_sensor("p={low}{after_low}..{before_high}{high}").range catch :empty { none }
+  for level in [level_of(low), level_of(high)].flat_map(limit => [limit - 1, limit, limit + 1]) {
+    p = number_at(level)
+    is_allowed = (if after_low == "<" { low < p } else { low <= p })
+      and (if before_high == "<" { p < high } else { p <= high })
+    expect (range is some(interval) and interval.has(level)) == is_allowed
+  }
+}
+
+test "a name may have spaces around it, and any characters in a key" {
+  expect parse_sensor(" row['a=..'] = 0 .. 9 ")
+    == Sensor { name: "row['a=..']", range: parse_sensor("p=0..9").range }
 }
 
 test "a bad range is refused" {
