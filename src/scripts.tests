@@ -27,6 +27,39 @@ test "shorthands mean what their long forms do" {
   expect converted(`row["t"] < 1`) == :under(1, 1.0)
 }
 
+test "`in` takes a tuple, a list or a set of limits" {
+  limits = each("(1, 2)", "[1, 2]", `{1, 2}`)
+  expect converted("p in {limits}") == converted("p == 1 or p == 2")
+  expect converted("p in ()") == :constant(false)
+}
+
+test "`in` takes nothing else" {
+  other = each("(1, q)", "(1, *more)", "range(3)", "limits")
+  expect converted("p in {other}") is :unknown(_)
+}
+
+test "a comparison of two limits is settled as in Python" {
+  left = each(1, 2, 3)
+  (sign, holds) = each(
+    ("<", left < 2),
+    ("<=", left <= 2),
+    (">", left > 2),
+    (">=", left >= 2),
+    ("==", left == 2),
+    ("!=", left != 2),
+  )
+  expect converted("{left} {sign} 2.0") == :constant(holds)
+}
+
+test "a sensor with a sign, or inside a call, isn't that sensor" {
+  expect converted(each("-p", "~p", "-p < 1", "abs(p) < 1")) is :unknown(_)
+}
+
+test "every unknown part of a condition is kept, in order" {
+  expect converted("a or not (b and p < 1) or c").unknowns().map(unknown => unknown.source)
+    == ["a", "b", "c"]
+}
+
 test "what can't be interpreted is kept, with the reason" {
   expect reasons("True or f(p)") == ["f(p) is neither a sensor with a range nor a constant"]
   expect reasons("0 < p < q") == ["q is neither a sensor with a range nor a constant"]
@@ -50,6 +83,25 @@ test "a method's branches come in order, with their lines" {
   expect read_one(source, "Well.f").chains[0].branches
       .map(branch => "{branch.line} {branch.source}")
     == ["3 p < 1", "4 p < 2", "6 else"]
+}
+
+test "an else's line isn't confused with a comment, or with another else" {
+  source = """
+    def f(p):
+      if p < 1: pass
+      elif p < 2:
+        if a: pass
+        else: pass
+      # else
+      else:
+        pass
+    """
+  expect read_one(source).chains[0].branches.map(branch => branch.line) == [2, 3, 7]
+}
+
+test "the chains of an inner function or class aren't the function's" {
+  inner = each("def g():", "async def g():", "class C:")
+  expect read_one("def f(p):\n {inner}\n  if p < 1: pass").chains.is_empty()
 }
 
 test "every definition of a name is read, and no other function" {
@@ -78,6 +130,7 @@ test "a script is decoded as it says, and isn't run" {
 
 test "bad input is refused" {
   expect read_one("\ndef f(:") fails :not_python("line 2: invalid syntax")
+  expect read_one("# coding: rune") fails :not_python("unknown encoding: rune")
   expect read_one("def g(): pass") fails :no_such_function("f")
   expect Scripts.read("", [], ["p + 1"]) fails :not_a_sensor("p + 1")
   expect Scripts.read("", [], ["r['t']", `r["t"]`]) fails :repeated_sensor(`r["t"]`)
@@ -123,7 +176,7 @@ test "every way to bind a name changes a sensor, and unfixes a constant" {
 }
 
 const parts: List<Text> = [
-  "well.p", "well.t", "well['p']", "well.head.p", "other.p", "row[0]", "row[1]",
+  "well.p", "well.t", "well['p']", "well.head.p", "other.p", "row[0]", "row[3].p", "row[1]",
 ]
 
 // Converts `{sensor} < 1` after a statement, with the parts as sensors.
@@ -148,6 +201,7 @@ test "an attribute isn't interpreted if it, or what holds it, may be replaced" {
     ("well = other", "well.p"),
     ("well.head = other", "well.head.p"),
     ("well.head.p = 0", "well.head.p"),
+    ("row[i].p = 0", "row[3].p"),
   )
   expect after(change, sensor).unknowns().map(unknown => unknown.reason)
     == ["the function changes {sensor}"]
@@ -176,7 +230,14 @@ test "deleting an item of a list changes the items after it" {
 }
 
 test "setting one attribute leaves the others alone" {
-  change = each("well.t = 0", "other.p = well.p", "well.head.p = 0", "well['p'] = 0", "p = well.p")
+  change = each(
+    "well.t = 0",
+    "other.p = well.p",
+    "well.head.p = 0",
+    "well['p'] = 0",
+    "p = well.p",
+    "get().p = 0",
+  )
   expect after(change, "well.p") == :under(0, 1.0)
 }
 
@@ -220,6 +281,34 @@ test "a limit may be infinite" {
   expect under_limit("import math\nfrom math import inf", infinity) == :under(0, F64.infinity())
 }
 
+test "infinity is known under another name, and after an `import *`" {
+  (before, limit) = each(
+    ("import math as m", "m.inf"),
+    ("from math import inf as most", "most"),
+    ("import math\nfrom site_limits import *", "math.inf"),
+    ("from site_limits import *", "float('inf')"),
+  )
+  expect under_limit(before, limit) == :under(0, F64.infinity())
+}
+
+test "nothing else is taken for infinity" {
+  (before, limit) = each(
+    ("import math", "math.pi"),
+    ("from math import pi", "pi"),
+    ("from math import pi", "inf"),
+    ("import site_limits", "site_limits.inf"),
+    ("import site_limits as math", "math.inf"),
+    ("from site_limits import inf", "inf"),
+    ("from .math import inf", "inf"),
+  )
+  expect under_limit(before, limit) is :unknown(_)
+}
+
+test "a name in a class or another function doesn't unfix a constant" {
+  other = each("class C: A = 2", "def g(): A = 2", "async def g(): A = 2")
+  expect under_limit("A = 1\n{other}", "A") == :under(0, 1.0)
+}
+
 test "a name that may have another value isn't a constant" {
   before = each(
     "A = 1\nA = 2",
@@ -231,6 +320,8 @@ test "a name that may have another value isn't a constant" {
     "A = 1\ntry: from site_limits import *\nexcept ImportError: pass",
     "from site_limits import A",
     "A, *B = *x, 1",
+    "*B, A = 1, 2, 3",
+    "A = 1\ndef g(x=(A := 2)): pass",
     "A = read_limit()",
   )
   expect under_limit(before, "A") is :unknown(_)
@@ -243,6 +334,17 @@ test "a limit that isn't a usable number isn't interpreted" {
   expect under_limit("", limit) is :unknown(_)
 }
 
+test "NaN isn't compared, even with another limit" {
+  nan = each("float('nan')", "1e999 - 1e999")
+  expect converted("{nan} < 1") is :unknown(_)
+}
+
+test "a limit is never worked out by running it" {
+  long_sum = "1 + ".repeat(900) + "1"
+  limit = each("len('abc')", "max(1, 2)", "1 << 2", "__import__('sys').exit()", long_sum)
+  expect under_limit("A = {limit}", "A") is :unknown(_)
+}
+
 test "a condition that Python can't write back out is still reported" {
   limit = each("0x" + "f".repeat(9000), "f'''\{g(\"\"\"\u{1}\n\"\"\")}'''")
   expect converted("p < {limit}") is :unknown(_)
@@ -251,4 +353,5 @@ test "a condition that Python can't write back out is still reported" {
 test "a script that's nested too deeply is refused" {
   nots = "not ".repeat(each(900, 9000))
   expect converted("{nots}p") fails :not_python(_)
+  expect converted("p < " + "1 + ".repeat(9000) + "1") fails :not_python(_)
 }
