@@ -52,6 +52,14 @@ test "a gap in either definition of a name exits with 1" with scenarios {
   })
 }
 
+test "control characters don't get to the terminal" with scenarios {
+  with_tool(() => {
+    write_file("w\u{1b}.py", script)
+    run = run_command("w\u{1b}.py sound -r p=0..120")
+    expect run.stdout.ends_with(".py:10: sound: complete\n") and not run.stdout.contains("\u{1b}")
+  })
+}
+
 test "a check that can't be made exits with 2" with scenarios {
   with_tool(() => {
     expect run_command("x.py f -r p=0..1") == refusal("x.py: no such file or folder")

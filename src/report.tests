@@ -18,6 +18,10 @@ test "a printed number reads back as the same reading" (level: Level) {
 
 test "a large number isn't printed as an int" {
   expect number_text(level_of(1.2345678901234567e19)) == "12345678901234567e3"
+
+  // Just past 2^54, the fewest digits of a float are already those of a different int.
+  expect number_text(level_of(18014398509481992.0)) == "1801439850948199e1"
+  expect number_text(level_of(-18014398509481992.0)) == "-1801439850948199e1"
 }
 
 test "gaps show which limits they include" {

@@ -30,4 +30,12 @@ code=0
 test "$code" = 1
 grep -qx '  unreachable line 5: pressure > 40' out
 
+# A report that couldn't be written isn't a pass, or a finding.
+if test -c /dev/full; then
+    code=0
+    "$PROGRAM" wells.py classify --range pressure=0..120 > /dev/full 2> errors || code=$?
+    test "$code" = 2
+    grep -q 'the report is incomplete' errors
+fi
+
 "$PROGRAM" --help | grep -q usage
