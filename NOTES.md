@@ -20,13 +20,16 @@
 
 ## Other rules
 - An `if` continues the chain just before it only if every branch so far ends in `return`, `raise`,
-  `break` or `continue`. Any other `if` starts a chain, so a lone `if` with no `else` can have gaps.
+  `break` or `continue`, or in an `if` and `else` whose branches all do. Any other `if` starts a
+  chain, so a lone `if` with no `else` can have gaps.
 - Directly after such branches, the `return` of a value acts as an `else`. A `raise`, a
   `return None` or any other statement there doesn't.
 - An `else` that holds only an `if` is an `elif`.
 - An `else` that no reading reaches is an unreachable branch.
 - A gap belongs to its chain, even if code further on deals with those readings.
-- Where it can't be told whether a reading gets to a chain, it's taken to.
+- Where it can't be told whether a reading gets to a chain, it's taken to. So every reading that gets
+  to a loop, a `try` or a `with` is taken to get to each of its blocks, and past it. The test of a
+  `while` or an `assert` keeps no reading out.
 - A comparison isn't interpreted if the function sets its sensor more than once (a parameter counts
   as once), sets it only later, or assigns to it as an attribute or an item. `del row[0]` changes
   every item of `row`.
@@ -41,5 +44,5 @@
   constant, and decorators are ignored.
 - Functions and classes inside a chosen function aren't checked. If a name is defined twice, both
   definitions are.
-- A range's limits have to be finite.
+- A range's limits have to be finite, and each is read as the nearest float.
 - A script that's nested too deeply for Python's parser, or for its recursion limit, is refused.

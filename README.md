@@ -68,20 +68,45 @@ function has no chain, and 2 if the check couldn't be made.
 Any other condition is reported as one that it can't interpret. [NOTES.md](NOTES.md) has the details.
 
 ## What's proved
-These hold for any conditions and ranges, once they've been read in. Comparisons are exact ones
-between floats, so they cover whether each limit is included.
+The proofs start once the conditions and the ranges' limits have been read in, and stop before the
+findings are put into words. Between those points, they hold for any conditions and ranges. Comparisons
+are exact ones between floats, so they cover whether each limit is included.
+- A range has just the floats between its limits, with or without each limit.
 - The gaps are exactly the readings in range that may get to the chain and fail all of its conditions.
 - Each sample is in its gap and in range, and fails all of the chain's conditions.
-- A chain is complete only if it has no uninterpreted condition and leaves no reading unhandled. A
-  report is clean only if that's true of all its chains.
+- A chain is complete only if it has no uninterpreted condition and leaves no reading unhandled.
 - A branch is unreachable just when no reading could enter it, taking each uninterpreted part to
   be free to go either way.
+- Whichever uninterpreted parts turn out to be true, a branch that takes a reading isn't called
+  unreachable, and a reading that gets to the chain and isn't taken is in a gap or a possible gap.
 - The readings that a branch is said to steal are exactly those that it's the first to be sure to
   accept, out of those that the later branch may accept.
+- A function leaves the report clean just when it has a chain, every chain is complete, and every
+  branch can be reached.
+- Dropping a function's `else` branches, for `--ignore-else`, drops them from all of its chains and
+  changes nothing else.
+
+It isn't proved that the command never crashes.
+
+## What's checked as it runs
+- The command can read only the script that it's given, and can write no file. Python runs in a sandbox.
+- A comparison has to be about a sensor that has a range, and its limit can't be NaN.
 
 ## What's only tested
-Everything on the Python side is only tested: finding chains, working out which readings get to
-them, resolving constants, converting conditions, and noticing that one can't be interpreted. So are
-parsing ranges, the options, printing and the exit code. `test/against_python.py` compares the printed
-reports on 300 random functions with what Python does when it runs them, at every limit and the floats
-on both sides of it. `test/large.py` runs chains of about 1,000 branches, which take a few seconds at most.
+Everything on the Python side is only tested: finding functions and their chains, working out which
+readings get to them, resolving constants, converting conditions, noticing that one can't be
+interpreted or that a sensor changes, and never running the script. So are parsing ranges, acting on
+the options, printing and the exit code.
+
+`test/against_python.py` compares the printed reports on 600 random functions with what Python does when
+it runs them, at every limit and the floats on both sides of it.
+- It checks verdicts, gaps, samples, unreachable branches and who takes which readings, with each
+  option, both and neither.
+- The functions have `if` chains, conditional expressions, returned values, `raise`, loops, `try` and
+  `with`. Their sensors are names, attributes or items, which some of them change.
+- The match has to be exact, up to a function's first uninterpreted condition, or the end of its first
+  block of a loop, a `try` or a `with`. After that, and in a loop with no laps, a report may also cover
+  readings that never get to the chain, but mustn't miss one that does.
+
+`match` statements, repeated definitions, and the other ways to set a name have only written-out cases.
+`test/large.py` runs chains of about 1,000 branches, which take a few seconds at most.
