@@ -89,7 +89,8 @@ are exact ones between floats, so they cover whether each limit is included.
 It isn't proved that the command never crashes.
 
 ## What's checked as it runs
-- The command can read only the script that it's given, and can write no file. Python runs in a sandbox.
+- The command can read only the script that it's given, and can write no file. Python runs in a
+  sandbox, with only the system's libraries.
 - A comparison has to be about a sensor that has a range, and its limit can't be NaN.
 
 ## What's only tested

@@ -55,6 +55,7 @@ pub proof fn keeps_its_limits(
     == ((low < number or (has_low and low == number))
       and (number < high or (has_high and number == high)))
 
+  // An interval compares levels, which are in the same order as their floats.
   keeps_order(low, number)
   keeps_order(number, high)
 }
