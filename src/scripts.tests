@@ -223,6 +223,28 @@ test "a sensor may be changed through another name for what holds it" {
   expect last_condition("def f(a):\n p = a.p\n a.p = 0\n if p < 1: pass") == :under(0, 1.0)
 }
 
+test "that name may come from a loop or a tuple, or be set again" {
+  (change, sensor) = each(
+    ("for w in (well, other): w.p -= 40", "well.p"),
+    ("w = well; w.p -= 40; w = other", "well.p"),
+    ("w, v = well, other; w.p *= 10", "well.p"),
+    ("w = row[i]; w.p *= 10", "row[3].p"),
+    ("other.source = well; other.source.p = 0", "well.p"),
+  )
+  expect after(change, sensor) is :unknown(_)
+  expect last_condition("def f(rows, i):\n row = rows[i]\n rows[i]['t'] = 0\n if row['t'] < 1: 0")
+    is :unknown(_)
+}
+
+test "a list's or a dict's own methods change its items, and setattr an attribute" {
+  (change, sensor) = each(
+    ("row.pop(0)", "row[1]"),
+    ("well.update(p=0)", "well['p']"),
+    ("setattr(well, 'p', 0)", "well.p"),
+  )
+  expect after(change, sensor) is :unknown(_)
+}
+
 test "deleting an item of a list changes the items after it" {
   expect after("del row[0]", "row[1]") is :unknown(_)
   expect after("row[0] = 0", "row[1]") == after("pass", "row[1]")
