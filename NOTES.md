@@ -30,18 +30,21 @@
 - Where it can't be told whether a reading gets to a chain, it's taken to. So every reading that gets
   to a loop, a `try` or a `with` is taken to get to each of its blocks, and past it. The test of a
   `while` or an `assert` keeps no reading out.
-- A comparison isn't interpreted if the function sets its sensor more than once (a parameter counts
-  as once), sets it only later, or assigns to it as an attribute or an item. `del row[0]` changes
-  every item of `row`.
-- After a plain `w = well`, `w.p = 0` changes `well.p`. A name that comes to stand for `well` in any
-  other way, or that's later set to something else, is taken to be another object.
+- A comparison isn't interpreted if the function sets its sensor more than once (a parameter, a bare
+  annotation and a comprehension's variable each count as once), or sets it only later.
+- Nor is it if the function may change the sensor as an attribute or an item, anywhere: by assigning
+  to it, by `del`, `|=`, `setattr` or `delattr`, or by a list's or a dict's method, such as `pop`,
+  `sort` or `update`. `del row[0]` changes every item of `row`.
+- That includes a change through another name, as in `for w in (well, spare): w.p = 0`. A name may
+  stand for anything that went into its value, so after `w = copy(well)`, `w.p = 0` counts as changing
+  `well.p`. Two parameters or globals are taken to be different objects.
 - Imported names, parameters' defaults, class attributes, names that any function declares `global`,
   and names set in a branch or before an `import *` aren't constants.
 - NaN, and an int that no float equals, aren't interpreted as limits.
 - A bare sensor, as in `if flow:`, means `flow != 0`.
 - The cases of a `match` statement are never interpreted.
-- Sensors are taken to be independent. Calls and other modules are taken not to change a sensor or a
-  constant, and decorators are ignored.
+- Sensors are taken to be independent. Other calls, operators such as an array's `*=`, and other
+  modules are taken not to change a sensor or a constant, and decorators are ignored.
 - Functions and classes inside a chosen function aren't checked. If a name is defined twice, both
   definitions are.
 - A range's limits have to be finite, and each is read as the nearest float.

@@ -263,6 +263,19 @@ test "setting one attribute leaves the others alone" {
   expect after(change, "well.p") == :under(0, 1.0)
 }
 
+test "keeping results beside a sensor doesn't change it" {
+  statement = each(
+    "kinds = [None] * len(rows); kinds[i] = row",
+    "out = Result(row['id']); out['t'] = row['t']",
+    "out = \{'row': row}; out[key] = 0",
+    "row['last']['t'] = row['t']",
+    "seen.append(row); seen.sort()",
+    "score = rate(row); score += 1",
+  )
+  source = "def f(rows):\n for i, row in enumerate(rows):\n  {statement}\n  if row['t'] < 1: pass"
+  expect last_condition(source) == :under(1, 1.0)
+}
+
 test "a sensor may be a global, or a local that's set once before it's compared" {
   setup = each("pass", "p = well.read()", "row['other'] = 1")
   expect last_condition("def f(well):\n {setup}\n if p < 1: pass") == converted("p < 1")

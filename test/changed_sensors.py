@@ -54,7 +54,7 @@ HANDOVERS = [
     "for TO in (FROM,): pass",
     "for TO_at, TO in enumerate([FROM]): pass",
     "TO = [TO_each for TO_each in [FROM]][0]",
-    "TO = max([FROM], key=id)",
+    "TO = max([FROM], key=lambda each: 0)",
     "with nullcontext(FROM) as TO: pass",
     "match [FROM]:\n  case [TO]: pass",
     "TO_all = {'a': FROM}; TO = TO_all.get('a')",

@@ -1,0 +1,168 @@
+"""Finds the attributes and items that a function may change, under whatever name it reaches them.
+
+A place is a path that may have a step such as ANY_ITEM, for the `[i]` of `wells[i].p`.
+"""
+import ast
+
+from .bindings import names_bound_by
+
+ANY_ITEM, ANY_ATTRIBUTE = ("item", ...), ("attribute", ...)
+
+# Methods of the built-in containers. The first may replace or move any item, and the second keep
+# what they're given.
+REARRANGING = {"clear", "insert", "pop", "popitem", "remove", "reverse", "sort", "update"}
+KEEPING = {"add", "append", "extend", "insert", "setdefault", "update"}
+
+# These make a new object, so only its items can be ones that have another name.
+FRESH = (ast.List, ast.Tuple, ast.Set, ast.Dict, ast.ListComp, ast.SetComp, ast.DictComp, ast.BinOp)
+
+
+def item_step(key):
+    return ("item", key.value) if isinstance(key, ast.Constant) else ANY_ITEM
+
+
+def removal_step(key):
+    """`del row['t']` changes one item, but `del row[0]` moves all the later ones."""
+    step = item_step(key)
+    return ANY_ITEM if isinstance(step[1], int) else step
+
+
+def place_of(node):
+    match node:
+        case ast.Name(id=name):
+            return (name,)
+        case ast.Attribute(value=owner, attr=name) if place := place_of(owner):
+            return (*place, ("attribute", name))
+        case ast.Subscript(value=owner, slice=key) if not isinstance(key, ast.Slice) and (place := place_of(owner)):
+            return (*place, item_step(key))
+    return None
+
+
+def steps_match(a, b):
+    return a[0] == b[0] and (a[1] == b[1] or ... in (a[1], b[1]))
+
+
+def overlap(a, b):
+    """Whether two places may be the same, or one inside the other."""
+    return a[0] == b[0] and all(map(steps_match, a[1:], b[1:]))
+
+
+def encloses(outer, inner):
+    return len(outer) <= len(inner) and overlap(outer, inner)
+
+
+def places_in(*nodes):
+    """Yields the places that an expression's value may come from. A method's may come from its object."""
+    pending = list(nodes)
+    while pending:
+        node = pending.pop()
+        if place := place_of(node):
+            yield place
+        elif isinstance(node, ast.Call):
+            pending += node.args + node.keywords
+            if not isinstance(node.func, ast.Name):
+                pending.append(node.func.value if isinstance(node.func, ast.Attribute) else node.func)
+        else:
+            pending += ast.iter_child_nodes(node)
+
+
+def handovers(node):
+    """Returns the places that this one node may put an object in, and the expressions that it's from."""
+    match node:
+        case ast.Assign(targets=targets, value=value):
+            return [place for target in targets for place in assigned(target, value)], [value]
+        case ast.AnnAssign(target=target, value=ast.expr() as value) | ast.NamedExpr(target=target, value=value):
+            return assigned(target, value), [value]
+        case ast.For() | ast.AsyncFor() | ast.comprehension():
+            return places_in(node.target), [node.iter]
+        case ast.withitem(optional_vars=ast.expr() as target, context_expr=value):
+            return places_in(target), [value]
+        case ast.Match(subject=subject, cases=cases):
+            patterns = [part for case in cases for part in ast.walk(case.pattern)]
+            return [(name,) for part in patterns for name in names_bound_by(part)], [subject]
+        case ast.AugAssign(target=container, value=value):
+            return items_of(container), [value]
+        case ast.Call(func=ast.Attribute(value=container, attr=method)) if method in KEEPING:
+            return items_of(container), node.args + node.keywords
+    return [], []
+
+
+def assigned(target, value):
+    return items_of(target) if place_of(target) and isinstance(value, FRESH) else places_in(target)
+
+
+def items_of(container):
+    return [(*place, ANY_ITEM) for place in places_in(container)]
+
+
+def write_by(node):
+    """Returns the object that this one node changes, and which of its attributes or items. Or else None."""
+    match node:
+        case ast.Attribute(value=owner, attr=name, ctx=ast.Store() | ast.Del()):
+            return owner, ("attribute", name)
+        case ast.Subscript(value=owner, slice=key, ctx=ast.Store()):
+            return owner, item_step(key)
+        case ast.Subscript(value=owner, slice=key, ctx=ast.Del()):
+            return owner, removal_step(key)
+        case ast.Call(func=ast.Attribute(value=owner, attr="pop"), args=[key, *_]):
+            return owner, removal_step(key)
+        case ast.Call(func=ast.Attribute(value=owner, attr=method)) if method in REARRANGING:
+            return owner, ANY_ITEM
+        case ast.AugAssign(target=owner, op=ast.BitOr()):
+            return owner, ANY_ITEM
+        case ast.Call(func=ast.Name(id="setattr" | "delattr"), args=[owner, name, *_]):
+            return owner, ("attribute", name.value) if isinstance(name, ast.Constant) else ANY_ATTRIBUTE
+    return None
+
+
+class Changes:
+    """What a function's nodes change. It doesn't matter in what order they run, or whether they do."""
+
+    def __init__(self, nodes):
+        self.writes = [write for node in nodes if (write := write_by(node))]
+
+        # After `w = pick(a, b)`, what's in the place `w` may be anywhere in the places `a` and `b`.
+        self.sources = {}
+        for node in nodes:
+            targets, values = handovers(node)
+            for target in targets:
+                self.sources.setdefault(target[0], {}).setdefault(target, set()).update(places_in(*values))
+
+    def may_replace(self, path):
+        """Whether a write may replace an attribute or an item on the way to a sensor."""
+        return any(
+            steps_match(step, path[size]) and self.may_be(owner, path[:size])
+            for size in range(1, len(path))
+            for owner, step in self.writes
+        )
+
+    def may_be(self, node, holder):
+        """Whether an expression may give the same object as the path `holder`."""
+        holder_origins = self.traced(self.sources_of(holder, encloses))
+
+        # Where the holder came from is left out here, or `well.last` and `well` would have it in common.
+        place = place_of(node)
+        sources = self.sources_of(place, encloses, holder) if place else places_in(node)
+        origins = self.traced(sources, holder)
+
+        if place and len(place) == len(holder) and overlap(place, holder):
+            return True
+        return (
+            any(encloses(origin, holder) for origin in origins)
+            or any(place and encloses(origin, place) for origin in holder_origins)
+            or any(overlap(a, b) for a in origins for b in holder_origins)
+        )
+
+    def sources_of(self, place, applies, skipped=None):
+        for target, sources in self.sources.get(place[0], {}).items():
+            if applies(target, place) and not (skipped and encloses(target, skipped)):
+                yield from sources
+
+    def traced(self, places, skipped=None):
+        """Returns these places, and all the others that something in them may have come from."""
+        found, pending = set(), list(places)
+        while pending:
+            if (place := pending.pop()) not in found:
+                found.add(place)
+                pending += self.sources_of(place, overlap, skipped)
+        return found
