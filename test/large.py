@@ -6,13 +6,19 @@ import re
 import subprocess
 
 
-def report(branches):
+def run_on(lines, sensors, seconds=None):
     with open("large.txt", "w") as file:
-        file.write("def f(p, t, q):\n" + "".join(f" {branch}: return 1\n" for branch in branches))
-    ranges = [f"--range={sensor}=0..1000" for sensor in "ptq"]
-    run = subprocess.run([os.environ["PROGRAM"], "large.txt", "f", *ranges], capture_output=True, text=True)
-    assert (run.returncode, run.stderr) == (1, ""), run.stderr
-    return run.stdout
+        file.write(f"def f({', '.join(sensors)}):\n" + "".join(f" {line}\n" for line in lines))
+    command = [os.environ["PROGRAM"], "large.txt", "f", *(f"--range={sensor}=0..1000" for sensor in sensors)]
+    run = subprocess.run(command, capture_output=True, text=True, timeout=seconds)
+    assert not run.stderr, run.stderr
+    return run.returncode, run.stdout
+
+
+def report(branches):
+    code, printed = run_on((f"{branch}: return 1" for branch in branches), "ptq")
+    assert code == 1
+    return printed
 
 
 ladder = ["if p < 1", *(f"elif p < {limit}" for limit in range(2, 901))]
@@ -28,3 +34,9 @@ is_handled = eval("lambda p, t, q: " + " or ".join(boxes))
 samples = re.findall(r"sample: (.*)", report(f"if {box}" for box in boxes))
 assert len(samples) > 1000
 assert not any(eval(f"is_handled({sample})") for sample in samples)
+
+# Each sensor in turn is graded, and the function stops at the first alarm.
+sensors = [f"s{at}" for at in range(20)]
+grading = ["if {} < 10: low()", "elif {} < 500: normal()", "elif {} < 900: high()", "else: return 'alarm'"]
+code, printed = run_on([line.format(sensor) for sensor in sensors for line in grading], sensors, seconds=10)
+assert code == 0 and printed.count(": complete\n") == len(sensors)
