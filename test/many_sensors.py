@@ -1,0 +1,60 @@
+#!/usr/bin/env python3
+"""Checks that a function with many sensors gets its report promptly, if that report is short.
+
+Each random function treats thirty sensors alike, with other limits for each. If the regions were cut in
+two for every sensor, there would be a billion. Set SEED to try other functions.
+"""
+import itertools
+import os
+import random
+import subprocess
+
+SENSORS = [f"s{at}" for at in range(30)]
+
+# In these, S is a sensor, A < B < C are its limits, and N is its position.
+ALARMS = [
+    "S > C",
+    "S < A or S > C",
+    "S > C and armed()",
+    "armed() and not A < S < C",
+    "S > C and t <= N",
+    "not (S < A or A <= S < B or B <= S < C)",
+    "not (B <= S < C or S < A or S < B)",
+]
+LADDERS = [
+    ["if S < A: low()", "elif S < B: normal()", "elif S < C: high()", "else: return 1"],
+    ["if B <= S < C: high()", "elif S < A: low()", "elif S < B: normal()", "else: raise Stop"],
+    ["if S < A: low()", "elif is_muted(): pass", "elif S < C: high()", "else: return 1"],
+]
+
+
+def for_each_sensor(rng, texts):
+    for at, sensor in enumerate(SENSORS):
+        words = dict(zip("ABC", map(str, sorted(rng.sample(range(1, 1000), 3)))), S=sensor, N=str(at))
+        yield from (text.translate(str.maketrans(words)) for text in texts)
+
+
+def bodies(rng):
+    for ladder in LADDERS:
+        yield list(for_each_sensor(rng, ladder))
+    for alarm in ALARMS:
+        tests = list(for_each_sensor(rng, [alarm]))
+        yield [f"if {test}: return 1" for test in tests]
+        yield [line for test in tests for line in (f"if {test}: return 1", "else: log()")]
+        yield [f"if ({') or ('.join(tests)}): return 1"]
+        yield [" " * at + f"if not ({test}):" for at, test in enumerate(tests)] + [" " * len(tests) + "pass"]
+
+
+rng = random.Random(int(os.environ.get("SEED", 1)))
+ranges = [f"--range={sensor}=0..1000" for sensor in [*SENSORS, "t"]]
+for body, options in itertools.product(bodies(rng), [[], ["--overlaps"]]):
+    with open("many.txt", "w") as file:
+        file.write("def f():\n" + "".join(f" {line}\n" for line in body))
+    rng.shuffle(ranges)
+    command = [os.environ["PROGRAM"], "many.txt", "f", *ranges, *options]
+    try:
+        run = subprocess.run(command, capture_output=True, text=True, timeout=10)
+    except subprocess.TimeoutExpired:
+        raise SystemExit(f"no report with {options} on a function that starts: {'; '.join(body)[:100]}")
+    assert run.returncode in (0, 1) and not run.stderr, run.stderr
+    assert 0 < run.stdout.count("\n") < 3 * len(SENSORS) ** 2, body[:4]
