@@ -113,4 +113,6 @@ it runs them, at every limit and the floats on both sides of it.
 names. A chain whose sensor did change has to be undecided, and one whose sensor can't has to be complete.
 
 `match` statements, repeated definitions, and the other ways to set a name have only written-out cases.
-`test/large.py` runs chains of about 1,000 branches, which take a few seconds at most.
+`test/large.py` runs chains of about 1,000 branches, which take a few seconds at most, and
+`test/many_sensors.py` runs functions with 30 sensors. Time and memory still double with each sensor
+that has a hole cut in the middle of its range, as by `a != 999 and b != 999`.

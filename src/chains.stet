@@ -1,6 +1,6 @@
 // Subtracts a chain's conditions from the sensors' ranges, in branch order.
 import ./conditions { Condition, Unknown }
-import ./regions { Reading, Region, covers, merged }
+import ./regions { Reading, Region, covers, merged, merged_if_grown }
 import ./samples { sample_of }
 
 // An `else` is a default branch, whose condition always holds.
@@ -53,8 +53,7 @@ pub spec fn Chain.is_faultless(self, ranges: Region) -> Bool {
 fn Chain.arrivals(self, ranges: Region) -> List<Region> {
   claim every reading: Reading { covers(result, reading) == @may_get(ranges, reading) }
 
-  split = @reached_when.split([ranges])
-  split.yes + split.maybe
+  @reached_when.where_possible([ranges])
 }
 
 // The readings that are left after some branches. The unhandled ones have failed every condition,
@@ -85,8 +84,8 @@ fn Remainder.subtract(edit self, condition: Condition) -> Bool {
     or has_readings(unhandled.maybe)
     or has_readings(undecided.yes)
     or has_readings(undecided.maybe)
-  @unhandled = unhandled.no
-  @undecided = unhandled.maybe + undecided.maybe + undecided.no
+  @unhandled = merged_if_grown(unhandled.no, @unhandled.size)
+  @undecided = merged_if_grown(unhandled.maybe + undecided.maybe + undecided.no, @undecided.size)
   is_reachable
 }
 
@@ -219,8 +218,7 @@ pub fn Chain.thefts_from(self, victim: Size, ranges: Region) -> List<Theft> {
     }
   }
 
-  wanted = @branches[victim].condition.split(@arrivals(ranges))
-  var left = wanted.yes + wanted.maybe, thefts = List<Theft>()
+  var left = @branches[victim].condition.where_possible(@arrivals(ranges)), thefts = List<Theft>()
   for thief in 0..victim {
     invariant every reading: Reading {
       covers(left, reading)
@@ -235,7 +233,7 @@ pub fn Chain.thefts_from(self, victim: Size, ranges: Region) -> List<Theft> {
 
     split = @branches[thief].condition.split(left)
     if not split.yes.is_empty() { thefts.push(Theft { thief, regions: merged(split.yes) }) }
-    left = split.no + split.maybe
+    left = merged_if_grown(split.no + split.maybe, left.size)
   }
 
   thefts

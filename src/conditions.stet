@@ -1,7 +1,7 @@
 // A branch's condition, and how it divides regions of readings.
 import ./intervals { Bound, excluding, including }
 import ./levels { Number, keeps_order, number_at }
-import ./regions { Reading, Region, covers }
+import ./regions { Reading, Region, covers, merged_if_grown }
 
 // A part of a condition that couldn't be interpreted.
 pub data Unknown { line: Int, source: Text, reason: Text }
@@ -78,9 +78,24 @@ pub spec fn Split.is_exact(self, condition: Condition, regions: [Region]) -> Boo
   }
 }
 
+// Regions, sorted by a question that has an answer at every reading.
+data Halves { yes: List<Region> = [], no: List<Region> = [] }
+
+// Whether the condition holds, with `in_doubt` as the answer where that rests on an unknown part.
+spec fn Condition.accepts(self, reading: Reading, in_doubt: Bool) -> Bool {
+  if in_doubt { @at(reading) != :no } else { @at(reading) == :yes }
+}
+
+spec fn Halves.is_exact(self, condition: Condition, regions: [Region], in_doubt: Bool) -> Bool {
+  every reading: Reading {
+    covers(@yes, reading) == (covers(regions, reading) and condition.accepts(reading, in_doubt))
+      and covers(@no, reading)
+        == (covers(regions, reading) and not condition.accepts(reading, in_doubt))
+  }
+}
+
 // Puts the readings that are within an upper bound under `yes`, and the rest under `no`.
-fn cut(regions: [Region], sensor: Size, high: Bound) -> Split {
-  claim result.maybe.is_empty()
+fn cut(regions: [Region], sensor: Size, high: Bound) -> Halves {
   claim every reading: Reading {
     covers(result.yes, reading)
         == (covers(regions, reading) and reading[sensor] <= high.last_below())
@@ -88,67 +103,72 @@ fn cut(regions: [Region], sensor: Size, high: Bound) -> Split {
         == (covers(regions, reading) and reading[sensor] > high.last_below())
   }
 
-  Split {
+  Halves {
     yes: regions.filter_map(region => region.below(sensor, high)),
     no: regions.filter_map(region => region.above(sensor, high.opposite())),
   }
 }
 
-fn Condition.divide(self, regions: [Region]) -> Split {
-  claim result.is_exact(self, regions)
+fn Condition.divide(self, regions: [Region], in_doubt: Bool) -> Halves {
+  claim result.is_exact(self, regions, in_doubt)
 
-  if regions.is_empty() { return Split {} }
+  if regions.is_empty() { return Halves {} }
   match self {
-    :constant(true) => Split { yes: copy regions }
-    :constant(false) => Split { no: copy regions }
-    :unknown(_) => Split { maybe: copy regions }
+    :constant(true) => Halves { yes: copy regions }
+    :unknown(_) if in_doubt => Halves { yes: copy regions }
+    :constant(false) | :unknown(_) => Halves { no: copy regions }
     :under(sensor, limit) => cut(regions, sensor, excluding(limit))
     :at_most(sensor, limit) => cut(regions, sensor, including(limit))
     :opposite(inner) => {
-      Split { yes, no, maybe } = inner.divide(regions)
-      Split { yes: no, no: yes, maybe }
+      Halves { yes, no } = inner.divide(regions, not in_doubt)
+      Halves { yes: no, no: yes }
     }
     :both(left, right) => {
-      first = left.divide(regions)
-      after_yes = right.divide(first.yes)
-      after_maybe = right.divide(first.maybe)
-      Split {
-        yes: after_yes.yes,
-        no: first.no + after_yes.no + after_maybe.no,
-        maybe: after_yes.maybe + after_maybe.yes + after_maybe.maybe,
-      }
+      first = left.divide(regions, in_doubt)
+      rest = right.divide(merged_if_grown(first.yes, regions.size), in_doubt)
+      Halves { yes: rest.yes, no: first.no + rest.no }
     }
     :either(left, right) => {
-      first = left.divide(regions)
-      after_no = right.divide(first.no)
-      after_maybe = right.divide(first.maybe)
-      Split {
-        yes: first.yes + after_no.yes + after_maybe.yes,
-        no: after_no.no,
-        maybe: after_no.maybe + after_maybe.no + after_maybe.maybe,
-      }
+      first = left.divide(regions, in_doubt)
+      rest = right.divide(merged_if_grown(first.no, regions.size), in_doubt)
+      Halves { yes: first.yes + rest.yes, no: rest.no }
     }
   }
+}
+
+// A region that the condition misses stays whole, or each branch would shred all that's left.
+fn Condition.divide_each(self, regions: [Region], in_doubt: Bool) -> Halves {
+  claim result.is_exact(self, regions, in_doubt)
+
+  var halves = Halves {}
+  for region in regions {
+    parts = @divide([region], in_doubt)
+    if parts.yes.is_empty() {
+      halves.no.push(region)
+    } else {
+      halves.yes += parts.yes
+      halves.no += parts.no
+    }
+  }
+
+  halves
+}
+
+// The parts of the regions where the condition holds, or may.
+pub fn Condition.where_possible(self, regions: [Region]) -> List<Region> {
+  claim every reading: Reading {
+    covers(result, reading) == (covers(regions, reading) and @at(reading) != :no)
+  }
+
+  @divide_each(regions, in_doubt: true).yes
 }
 
 pub fn Condition.split(self, regions: [Region]) -> Split {
   claim result.is_exact(self, regions)
 
-  var split = Split {}
-  for region in regions {
-    parts = @divide([region])
-
-    // A region that the condition misses stays whole, or each branch would shred all that's left.
-    if parts.yes.is_empty() and parts.maybe.is_empty() {
-      split.no.push(region)
-    } else {
-      split.yes += parts.yes
-      split.no += parts.no
-      split.maybe += parts.maybe
-    }
-  }
-
-  split
+  possible = @divide_each(regions, in_doubt: true)
+  certain = @divide_each(possible.yes, in_doubt: false)
+  Split { yes: certain.yes, no: possible.no, maybe: certain.no }
 }
 
 // The parts that couldn't be interpreted, in the order that they're written.

@@ -70,6 +70,13 @@ fn Region.row_key(self, sensor: Size) -> List<Int> {
   key
 }
 
+// Whether one region starts just where another ends, along a sensor. It's quicker than sorting
+// them.
+fn any_meet(regions: [Region], sensor: Size) -> Bool {
+  starts = Set.of(regions.map(region => Int(region.sides[sensor].first())))
+  regions.any(region => starts.has(region.sides[sensor].last() + 1))
+}
+
 fn merged_along(regions: [Region], sensor: Size) -> List<Region> {
   claim every reading: Reading { covers(result, reading) == covers(regions, reading) }
 
@@ -96,8 +103,18 @@ pub fn merged(regions: [Region]) -> List<Region> {
   var fewer = copy regions, size_before = regions.size + 1
   while fewer.size < size_before {
     size_before = fewer.size
-    for sensor in reverse 0..first.sides.size { fewer = merged_along(fewer, sensor) }
+    for sensor in reverse 0..first.sides.size {
+      if any_meet(fewer, sensor) { fewer = merged_along(fewer, sensor) }
+    }
   }
 
   fewer.sorted_by(region => region.lowest())
+}
+
+// Merges what a step has made of some regions, if there are now many more. Otherwise each sensor's
+// cuts would multiply those of the others. Merging after every step would slow a long chain down.
+pub fn merged_if_grown(take regions: List<Region>, size_before: Size) -> List<Region> {
+  claim every reading: Reading { covers(result, reading) == covers(old regions, reading) }
+
+  if regions.size > size_before + size_before / 8 { merged(regions) } else { regions }
 }

@@ -5,6 +5,7 @@ Each random function treats thirty sensors alike, with other limits for each. If
 two for every sensor, there would be a billion. Set SEED to try other functions.
 """
 import itertools
+import math
 import os
 import random
 import subprocess
@@ -57,4 +58,7 @@ for body, options in itertools.product(bodies(rng), [[], ["--overlaps"]]):
     except subprocess.TimeoutExpired:
         raise SystemExit(f"no report with {options} on a function that starts: {'; '.join(body)[:100]}")
     assert run.returncode in (0, 1) and not run.stderr, run.stderr
-    assert 0 < run.stdout.count("\n") < 3 * len(SENSORS) ** 2, body[:4]
+
+    # With a limit on t as well, what one branch takes from another has a region for each branch before it.
+    staircases = math.comb(len(SENSORS), 3) if options and "t <=" in body[0] else 0
+    assert 0 < run.stdout.count("\n") < 3 * len(SENSORS) ** 2 + staircases, body[:4]
