@@ -245,6 +245,21 @@ test "a list's or a dict's own methods change its items, and setattr an attribut
   expect after(change, sensor) is :unknown(_)
 }
 
+test "a sensor may be changed by one of the script's own functions" {
+  source = each(
+    "def to_bar(r): r['t'] *= 10\ndef f(row):\n to_bar(row)\n if row['t'] < 1: pass",
+    "def f(row):\n def to_bar(r): r['t'] *= 10\n to_bar(row)\n if row['t'] < 1: pass",
+    "class R:\n def cool(self): self['t'] -= 30\ndef f(row):\n row.cool()\n if row['t'] < 1: pass",
+    "def vent():\n global p\n p -= 30\ndef f():\n vent()\n if p < 1: pass",
+  )
+  expect last_condition(source) is :unknown(_)
+}
+
+test "or through its holder's dict of attributes, or by a deque's methods" {
+  expect after(each("well.__dict__.update(p=0)", "vars(well)['p'] = 0"), "well.p") is :unknown(_)
+  expect after(each("row.popleft()", "row.rotate()"), "row[1]") is :unknown(_)
+}
+
 test "deleting an item of a list changes the items after it" {
   expect after("del row[0]", "row[1]") is :unknown(_)
   expect after("row[0] = 0", "row[1]") == after("pass", "row[1]")
