@@ -1,8 +1,9 @@
 #!/usr/bin/env python3
 """Checks that a chain is never called complete if its function has changed the sensor.
 
-Each random function hands an object from name to name, changes something through the last name, and
-then compares a sensor. Running it shows whether the sensor changed. Set SEED to try other functions.
+Each random function hands an object from name to name, changes something through the last name or has
+a helper do so, and then compares a sensor. Running it shows whether the sensor changed. Set SEED to try
+other functions.
 """
 import os
 import random
@@ -12,11 +13,13 @@ import subprocess
 READING, OUT_OF_RANGE = 5, 99
 
 HEADER = f"""
+from collections import deque
 from contextlib import nullcontext
 class Well:
  def __init__(self): self.p = self.t = {READING}
 def new_dict(): return dict(p={READING}, t={READING})
 def new_list(): return [1, {READING}, {OUT_OF_RANGE}, 0]
+def new_deque(): return deque([{READING}, {OUT_OF_RANGE}])
 """
 
 # For each sensor: what makes its holder, changes to the sensor, and changes that leave it alone.
@@ -24,8 +27,8 @@ KINDS = {
     "held.p": (
         "Well",
         ["X.p = NEW", "X.p += NEW", "X.t, X.p = 0, NEW", "for X.p in [NEW]: pass"]
-        + ["setattr(X, 'p', NEW)", "setattr(X, 'P'.lower(), NEW)"],
-        ["X.t = NEW", "del X.t", "X.note = X.p", "setattr(X, 't', NEW)"],
+        + ["setattr(X, 'p', NEW)", "setattr(X, 'P'.lower(), NEW)", "vars(X)['p'] = NEW", "X.__dict__.update(p=NEW)"],
+        ["X.t = NEW", "del X.t", "X.note = X.p", "setattr(X, 't', NEW)", "vars(X)['t'] = NEW"],
     ),
     "held['p']": (
         "new_dict",
@@ -38,6 +41,7 @@ KINDS = {
         + ["X.insert(1, NEW)", "X.sort()", "X.reverse()"],
         ["X[0] = NEW", "X.append(NEW)"],
     ),
+    "held[0]": ("new_deque", ["X.popleft()", "X.rotate()", "X.appendleft(NEW)", "X.extendleft([NEW])"], ["X[1] = 0"]),
 }
 
 # Ways to give the object FROM the name TO.
@@ -68,6 +72,38 @@ HANDOVERS = [
 # Some handovers set their name twice, and a sensor under such a name is never interpreted.
 FIRST_HANDOVERS = [way for way in HANDOVERS if not way.startswith("TO = None\n")]
 
+# Ways to call a helper so that its TO is the object FROM, each with the helper's definition.
+CALLS = [
+    ("HELPER(FROM)", "def HELPER(TO):\n  BODY"),
+    ("HELPER(OTHER, FROM)", "def HELPER(unused, /, TO):\n  BODY"),
+    ("HELPER(TO=FROM, unused=OTHER)", "def HELPER(unused, *, TO):\n  BODY"),
+    ("HELPER(*[0, 0], FROM)", "def HELPER(unused, idle, TO):\n  BODY"),
+    ("HELPER(**{'TO': FROM})", "def HELPER(TO):\n  BODY"),
+    ("HELPER(OTHER, FROM)", "def HELPER(unused, *rest):\n  TO = rest[0]\n  BODY"),
+    ("HELPER(it=FROM)", "def HELPER(**rest):\n  TO = rest['it']\n  BODY"),
+    ("HELPER_box.append(FROM); HELPER()", "HELPER_box = []\ndef HELPER():\n  TO = HELPER_box[0]\n  BODY"),
+    ("HELPER_box.append(FROM); HELPER()", "HELPER_box = []\ndef HELPER(box=HELPER_box):\n  TO = box[0]\n  BODY"),
+    ("HELPER(FROM, OTHER)", "class HELPER:\n def __init__(self, TO, unused):\n  BODY"),
+    ("HELPER_kind().HELPER(FROM, OTHER)", "class HELPER_kind:\n def HELPER(self, TO, unused):\n  BODY"),
+    ("HELPER_kind.HELPER(FROM, OTHER)", "class HELPER_kind:\n def HELPER(TO, unused):\n  BODY"),
+    ("HELPER_kind().HELPER(FROM, OTHER)", "class HELPER_kind:\n @staticmethod\n def HELPER(TO, unused):\n  BODY"),
+    ("HELPER_kind.HELPER(FROM, OTHER)", "class HELPER_kind:\n @classmethod\n def HELPER(cls, TO, unused):\n  BODY"),
+    (
+        "HELPER_kind([FROM]).HELPER()",
+        "class HELPER_base(list):\n def HELPER_first(self):\n  TO = self[0]\n  BODY\n"
+        "class HELPER_kind(HELPER_base):\n def HELPER(self): super().HELPER_first()",
+    ),
+]
+
+
+def through_helper(rng, helper, change):
+    """Moves a change to X into a helper. Returns a call that makes the change, and the helper's definition."""
+    call, definition = rng.choice(CALLS)
+    to = rng.choice(["held", "spare", "passed"])  # Its names have nothing to do with its caller's.
+    call = call.replace("HELPER", helper).replace("TO", to).replace("FROM", "X")
+    body = change.replace("X", to).replace("OTHER", "None")
+    return call, definition.replace("HELPER", helper).replace("TO", to).replace("BODY", body) + "\n"
+
 
 def random_function(rng, name, sensor):
     """Returns the function's text, and whether the command has to see that its sensor stays as it is."""
@@ -88,16 +124,20 @@ def random_function(rng, name, sensor):
     start = rng.choice([first, first, "held", "spare"])
     last = hand_over(start, ["a", "b", "c"][: rng.randrange(4)], HANDOVERS)
     change = rng.choice(changes if rng.random() < 0.75 else others)
-    lines.append(change.replace("X", last).replace("NEW", str(OUT_OF_RANGE)))
+    statement, helpers = change.replace("NEW", str(OUT_OF_RANGE)), ""
+    for depth in range(rng.choice([0, 0, 1, 2])):
+        statement, definition = through_helper(rng, f"{name}_helper{depth}", statement)
+        helpers += definition
+    lines.append(statement.replace("X", last).replace("OTHER", "held"))
     if last != start and rng.random() < 0.3:
         lines.append(f"{last} = None")
     lines.append(f"if 2 <= {sensor} <= 9: return True")
-    text = f"def {name}({first}, spare):\n" + "".join(f" {line}\n" for line in lines)
+    text = f"{helpers}def {name}({first}, spare):\n" + "".join(f" {line}\n" for line in lines)
     return text, start == "spare" or change in others
 
 
 def check(rng, sensor):
-    functions = {f"f{at}": random_function(rng, f"f{at}", sensor) for at in range(500)}
+    functions = {f"f{at}": random_function(rng, f"f{at}", sensor) for at in range(1000)}
     source = HEADER + "".join(text for text, _ in functions.values())
     with open("changes.txt", "w") as file:
         file.write(source)
