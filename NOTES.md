@@ -9,6 +9,12 @@
   float in its range. So `p <= 10` followed by `p >= 11` leaves a gap.
 - **Does a chain "contain" the conditions of a chain nested in one of its branches?** It's taken not
   to. Each has its own verdict, and either can make the exit code 1.
+- **Can code that isn't plain to see change a sensor?** Imported functions, properties, decorators,
+  callbacks and an array's `*=` under another name are taken not to. If one does, a verdict can be wrong.
+  The alternative is that any call given `well`, even `print(well)`, makes a chain on `well.p` undecided.
+- **Is `self.p = read()` a new reading, or a change to one?** It's taken for a change, in the function
+  or in a helper that it calls, so the chain is undecided. The alternative is to trust the range after
+  any such write that comes before the chains, which would also pass `self.p = self.p * 10`.
 
 ## Rules that must always hold
 1. Whether a limit itself is included is respected exactly.
@@ -33,11 +39,13 @@
 - A comparison isn't interpreted if the function sets its sensor more than once (a parameter, a bare
   annotation and a comprehension's variable each count as once), or sets it only later.
 - Nor is it if the function may change the sensor as an attribute or an item, anywhere: by assigning
-  to it, by `del`, `|=`, `setattr` or `delattr`, or by a list's or a dict's method, such as `pop`,
-  `sort` or `update`. `del row[0]` changes every item of `row`.
+  to it, by `del`, `|=`, `setattr` or `delattr`, through `vars` or `__dict__`, or by a method of a list,
+  a deque or a dict, such as `pop`, `sort` or `update`. `del row[0]` changes every item of `row`.
 - That includes a change through another name, as in `for w in (well, spare): w.p = 0`. A name may
   stand for anything that went into its value, so after `w = copy(well)`, `w.p = 0` counts as changing
   `well.p`. Two parameters or globals are taken to be different objects.
+- It includes a change, to a global sensor too, by any of the script's functions, methods or classes
+  that the function calls by name, directly or not. A call stands for every definition of that name.
 - Imported names, parameters' defaults, class attributes, names that any function declares `global`,
   and names set in a branch or before an `import *` aren't constants.
 - NaN, and an int that no float equals, aren't interpreted as limits.

@@ -109,8 +109,9 @@ it runs them, at every limit and the floats on both sides of it.
   block of a loop, a `try` or a `with`. After that, and in a loop with no laps, a report may also cover
   readings that never get to the chain, but mustn't miss one that does.
 
-`test/changed_sensors.py` runs 1,500 random functions that change something through a series of other
-names. A chain whose sensor did change has to be undecided, and one whose sensor can't has to be complete.
+`test/changed_sensors.py` runs 4,000 random functions that change something through a series of other
+names and helpers. A chain whose sensor did change has to be undecided, and one whose sensor can't has to
+be complete.
 
 `match` statements, repeated definitions, and the other ways to set a name have only written-out cases.
 `test/large.py` runs chains of about 1,000 branches, which take a few seconds at most, and

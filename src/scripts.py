@@ -4,6 +4,7 @@ import warnings
 
 from reader.branches import ChainFinder
 from reader.constants import constants_of
+from reader.helpers import Helpers
 from reader.names import Scope, path_of
 from stet import Function, Problem
 
@@ -19,6 +20,7 @@ def read(source, functions, sensors):
     module = parse(source)
     defined = list(definitions(module))
     constants = constants_of(module)
+    helpers = Helpers(definitions(parse(source)))  # It changes the tree, so it gets one of its own.
     found = []
     for wanted in dict.fromkeys(functions):
         nodes = [node for name, node in defined if name == wanted]
@@ -26,7 +28,7 @@ def read(source, functions, sensors):
             raise Problem.no_such_function(wanted)
         for node in nodes:
             try:
-                finder = ChainFinder(Scope(node, paths, constants), source.splitlines())
+                finder = ChainFinder(Scope(node, paths, constants, helpers), source.splitlines())
                 found.append(Function(wanted, node.lineno, finder.chains_in(node)))
             except RecursionError:
                 raise Problem.not_python(f"line {node.lineno}: {wanted} is nested too deeply")

@@ -255,7 +255,17 @@ test "a sensor may be changed by one of the script's own functions" {
   expect last_condition(source) is :unknown(_)
 }
 
-test "or through its holder's dict of attributes, or by a deque's methods" {
+test "a helper doesn't change a global that it only reads, or a parameter of the same name" {
+  source = each(
+    "def show():\n global p\n print(p)\ndef f():\n show()",
+    "def show(): p = 0\ndef f():\n show()",
+    "def vent():\n global p\n p -= 30\ndef f(p):\n vent()",
+    "def vent():\n global p\n p -= 30\ndef f():\n f()",
+  )
+  expect last_condition("{source}\n if p < 1: pass") == :under(0, 1.0)
+}
+
+test "a sensor may be changed through its holder's dict of attributes, or by a deque's methods" {
   expect after(each("well.__dict__.update(p=0)", "vars(well)['p'] = 0"), "well.p") is :unknown(_)
   expect after(each("row.popleft()", "row.rotate()"), "row[1]") is :unknown(_)
 }

@@ -26,3 +26,7 @@ def bindings_in(nodes):
         for name in names_bound_by(node):
             bindings.setdefault(name, []).append(node)
     return bindings
+
+
+def declared_global(nodes):
+    return {name for node in nodes if isinstance(node, ast.Global) for name in node.names}

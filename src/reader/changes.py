@@ -10,8 +10,11 @@ ANY_ITEM, ANY_ATTRIBUTE = ("item", ...), ("attribute", ...)
 
 # Methods of the built-in containers. The first may replace or move any item, and the second keep
 # what they're given.
-REARRANGING = {"clear", "insert", "pop", "popitem", "remove", "reverse", "sort", "update"}
-KEEPING = {"add", "append", "extend", "insert", "setdefault", "update"}
+REARRANGING = {
+    *["clear", "insert", "pop", "popitem", "remove", "reverse", "sort", "update"],
+    *["appendleft", "extendleft", "popleft", "rotate"],
+}
+KEEPING = {"add", "append", "appendleft", "extend", "extendleft", "insert", "setdefault", "update"}
 
 # These make a new object, so only its items can be ones that have another name.
 FRESH = (ast.List, ast.Tuple, ast.Set, ast.Dict, ast.ListComp, ast.SetComp, ast.DictComp, ast.BinOp)
@@ -115,11 +118,19 @@ def write_by(node):
     return None
 
 
+def as_attribute(owner, step):
+    """A write to an item of `vars(well)` is one to an attribute of `well`. Any other stays as it is."""
+    match owner:
+        case ast.Attribute(value=holder, attr="__dict__") | ast.Call(func=ast.Name(id="vars"), args=[holder]):
+            return holder, ("attribute", step[1])
+    return owner, step
+
+
 class Changes:
     """What a function's nodes change. It doesn't matter in what order they run, or whether they do."""
 
     def __init__(self, nodes):
-        self.writes = [write for node in nodes if (write := write_by(node))]
+        self.writes = [as_attribute(*write) for node in nodes if (write := write_by(node))]
 
         # After `w = pick(a, b)`, what's in the place `w` may be anywhere in the places `a` and `b`.
         self.sources = {}

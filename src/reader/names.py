@@ -2,8 +2,9 @@
 import ast
 from typing import NamedTuple
 
-from .bindings import bindings_in
+from .bindings import bindings_in, declared_global
 from .changes import Changes
+from .helpers import nodes_of, parameters_of
 
 
 class Uninterpretable(Exception):
@@ -37,13 +38,20 @@ def start_of(node):
     return node.lineno, node.col_offset
 
 
+def replaced_by(function, paths, helpers):
+    """Returns the paths in which a function or its helpers may replace a global, an attribute or an item."""
+    nodes = helpers.nodes_run_by(function)
+    assigned = bindings_in(node for node in nodes if not isinstance(node, ast.Global))
+    replaced = (declared_global(nodes) & assigned.keys()) - {parameter.arg for parameter in parameters_of(function)}
+    changes = Changes(nodes)
+    return {path for path in paths if path[0] in replaced or changes.may_replace(path)}
+
+
 class Scope:
-    def __init__(self, function, sensor_paths, module_constants):
+    def __init__(self, function, sensor_paths, module_constants, helpers):
         self.sensors = {path: Sensor(position) for position, path in enumerate(sensor_paths)}
-        nodes = [node for part in [function.args, *function.body] for node in ast.walk(part)]
-        self.bindings = bindings_in(nodes)
-        changes = Changes(nodes)
-        self.replaced = {path for path in sensor_paths if changes.may_replace(path)}
+        self.bindings = bindings_in(nodes_of(function))
+        self.replaced = replaced_by(function, sensor_paths, helpers)
 
         # A local named as a sensor stands for the whole range, whatever value the code gives it.
         unfixed = {path[0]: [] for path in sensor_paths}

@@ -1,0 +1,114 @@
+"""Finds the code that a function runs by calling the script's own functions, methods and classes.
+
+A call is taken to run every definition that has its name, whatever class that's in.
+"""
+import ast
+
+from .bindings import bindings_in, declared_global
+
+FUNCTIONS = (ast.FunctionDef, ast.AsyncFunctionDef)
+CONSTRUCTORS = ("__new__", "__init__")
+
+# The field that holds a variable's name, in each kind of node that can hand an object on.
+NAME_FIELDS = {ast.Name: "id", ast.arg: "arg", ast.MatchAs: "name", ast.MatchStar: "name", ast.MatchMapping: "rest"}
+
+
+def nodes_of(function):
+    return [node for part in [function.args, *function.body] for node in ast.walk(part)]
+
+
+def parameters_of(function):
+    return [node for node in ast.iter_child_nodes(function.args) if isinstance(node, ast.arg)]
+
+
+def set_locals_apart(function):
+    """Renames a local such as `well` to `well@12`, after its function's line."""
+    nodes = parameters_of(function) + [node for statement in function.body for node in ast.walk(statement)]
+    local = bindings_in(nodes).keys() - declared_global(nodes)
+    for node in nodes:
+        if (field := NAME_FIELDS.get(type(node))) and (name := getattr(node, field)) in local:
+            setattr(node, field, f"{name}@{function.lineno}")
+
+
+def as_written(name):
+    return name.partition("@")[0]
+
+
+def last_name(node):
+    match node:
+        case ast.Name(id=name) | ast.Attribute(attr=name):
+            return as_written(name)
+    return None
+
+
+def passed(positional, keywords, function):
+    """Yields each parameter with each expression that may go into it."""
+    signature, parameters = function.args, parameters_of(function)
+    by_position = signature.posonlyargs + signature.args
+    by_name = {as_written(parameter.arg): parameter for parameter in signature.args + signature.kwonlyargs}
+    yield from zip(reversed(by_position), reversed(signature.defaults))
+    yield from (pair for pair in zip(signature.kwonlyargs, signature.kw_defaults) if pair[1])
+
+    # From a `*` on, and in a `**`, there's no telling which parameter gets what.
+    star = next((at for at, value in enumerate(positional) if isinstance(value, ast.Starred)), len(positional))
+    unplaced = positional[star:] + [keyword.value for keyword in keywords if not keyword.arg]
+    yield from ((parameter, ast.Starred(value)) for parameter in parameters for value in unplaced)
+
+    yield from zip(by_position, positional[:star])
+    if signature.vararg:
+        yield signature.vararg, ast.Tuple(positional[len(by_position) :])
+    for keyword in keywords:
+        if keyword.arg in by_name:
+            yield by_name[keyword.arg], keyword.value
+        elif signature.kwarg:
+            yield signature.kwarg, ast.Tuple([keyword.value])
+
+
+class Helpers:
+    def __init__(self, definitions):
+        """Takes the script's functions with their dotted names, and renames their locals in place."""
+        self.by_name, self.classes = {}, set()
+        for dotted_name, function in definitions:
+            *classes, name = dotted_name.split(".")
+            set_locals_apart(function)
+            self.classes.update(classes)
+            self.by_name.setdefault(name, []).append(function)
+            if classes and name in CONSTRUCTORS:
+                self.by_name.setdefault(classes[-1], []).append(function)
+
+    def nodes_run_by(self, function):
+        """Returns the nodes of a function and of all that it calls, and an assignment for each argument."""
+        found, seen, pending = [], {function}, [function]
+        while pending:
+            caller = pending.pop()
+            found += nodes_of(caller)
+            for call, callee in self.calls_in(caller):
+                positional = self.implied_arguments(call, caller, callee) + call.args
+                for parameter, value in passed(positional, call.keywords, callee):
+                    found.append(ast.Assign([ast.Name(parameter.arg)], value))
+                if callee not in seen:
+                    seen.add(callee)
+                    pending.append(callee)
+        return found
+
+    def calls_in(self, function):
+        """Yields each call with each function that it may run."""
+        nodes = nodes_of(function)
+        inner = bindings_in(node for node in nodes if isinstance(node, FUNCTIONS))
+        for node in nodes:
+            if isinstance(node, ast.Call):
+                name = last_name(node.func)
+                yield from ((node, callee) for callee in inner.get(name, []) + self.by_name.get(name, []))
+
+    def implied_arguments(self, call, caller, callee):
+        """Returns what Python passes ahead of a call's own arguments, as it does a method's `self`."""
+        decorators = [last_name(decorator) for decorator in callee.decorator_list]
+        if last_name(call.func) != callee.name or "classmethod" in decorators:
+            return [ast.Constant(None)]  # This stands for the new object, or the class.
+        if not isinstance(call.func, ast.Attribute) or "staticmethod" in decorators:
+            return []
+        match call.func.value:
+            case ast.Call(func=ast.Name(id="super")):
+                return [ast.Name(parameter.arg) for parameter in parameters_of(caller)[:1]]
+            case owner:
+                return [] if last_name(owner) in self.classes else [owner]
