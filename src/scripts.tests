@@ -389,6 +389,22 @@ test "a name that may have another value isn't a constant" {
   expect under_limit("def float(x): return 1", "float('inf')") is :unknown(_)
 }
 
+test "nor is a name that the script may set without naming it" {
+  before = each(
+    "A = 1\nglobals().update(json.load(site_file))",
+    "A = 1\nexec(open('site.cfg').read())",
+    "A = 1\nsetattr(sys.modules[__name__], name, 2)",
+    "def tune(name, limit): globals()[name] = limit\nA = 1",
+  )
+  expect under_limit(before, "A") is :unknown(_)
+}
+
+test "nor is a local before it's set, or a name that a class rewrites" {
+  expect last_condition("A = 1\ndef f(p):\n if p < A: pass\n A = 2") is :unknown(_)
+  method = read_one("__A = 1\nclass W:\n def f(p):\n  if p < __A: pass", "W.f")
+  expect method.chains[0].branches[0].condition is :unknown(_)
+}
+
 test "a limit that isn't a usable number isn't interpreted" {
   limit = each("1 / 0", "float('nan')", "9 ** 9 ** 9 ** 9", "(-1) ** 0.5", "'5'", "None", "1j")
   expect under_limit("", limit) is :unknown(_)
