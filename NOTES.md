@@ -47,7 +47,11 @@
 - It includes a change, to a global sensor too, by any of the script's functions, methods or classes
   that the function calls by name, directly or not. A call stands for every definition of that name.
 - Imported names, parameters' defaults, class attributes, names that any function declares `global`,
-  and names set in a branch or before an `import *` aren't constants.
+  and names set in a branch or before an `import *` aren't constants. Nor is a local before it's set, or
+  a global such as `__HIGH` in a method.
+- No global is a constant if the script uses `exec`, `globals()` or `sys.modules[__name__]`, or `vars()`
+  or `locals()` at its top level, other than to look up one name. If the chosen function or a helper
+  of it does so, only the sensors in its parameters are interpreted.
 - NaN, and an int that no float equals, aren't interpreted as limits.
 - A bare sensor, as in `if flow:`, means `flow != 0`.
 - The cases of a `match` statement are never interpreted.

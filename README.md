@@ -111,7 +111,7 @@ it runs them, at every limit and the floats on both sides of it.
 
 `test/changed_sensors.py` runs 4,000 random functions that change something through a series of other
 names and helpers. A chain whose sensor did change has to be undecided, and one whose sensor can't has to
-be complete.
+be complete. `test/changed_limits.py` does the like for 200 scripts that may set a limit in a roundabout way.
 
 `match` statements, repeated definitions, and the other ways to set a name have only written-out cases.
 `test/large.py` runs chains of about 1,000 branches, which take a few seconds at most, and

@@ -26,9 +26,10 @@ def read(source, functions, sensors):
         nodes = [node for name, node in defined if name == wanted]
         if not nodes:
             raise Problem.no_such_function(wanted)
+        visible = constants.in_class() if "." in wanted else constants
         for node in nodes:
             try:
-                finder = ChainFinder(Scope(node, paths, constants, helpers), source.splitlines())
+                finder = ChainFinder(Scope(node, paths, visible, helpers), source.splitlines())
                 found.append(Function(wanted, node.lineno, finder.chains_in(node)))
             except RecursionError:
                 raise Problem.not_python(f"line {node.lineno}: {wanted} is nested too deeply")

@@ -251,6 +251,7 @@ test "a sensor may be changed by one of the script's own functions" {
     "def f(row):\n def to_bar(r): r['t'] *= 10\n to_bar(row)\n if row['t'] < 1: pass",
     "class R:\n def cool(self): self['t'] -= 30\ndef f(row):\n row.cool()\n if row['t'] < 1: pass",
     "def vent():\n global p\n p -= 30\ndef f():\n vent()\n if p < 1: pass",
+    "def vent(name): globals()[name] -= 30\ndef f():\n vent('p')\n if p < 1: pass",
   )
   expect last_condition(source) is :unknown(_)
 }
@@ -392,6 +393,7 @@ test "a name that may have another value isn't a constant" {
 test "nor is a name that the script may set without naming it" {
   before = each(
     "A = 1\nglobals().update(json.load(site_file))",
+    "names = globals()\nA = 1\nnames['A'] = 2",
     "A = 1\nexec(open('site.cfg').read())",
     "A = 1\nsetattr(sys.modules[__name__], name, 2)",
     "def tune(name, limit): globals()[name] = limit\nA = 1",

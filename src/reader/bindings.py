@@ -30,3 +30,28 @@ def bindings_in(nodes):
 
 def declared_global(nodes):
     return {name for node in nodes if isinstance(node, ast.Global) for name in node.names}
+
+
+def may_set_any_global(nodes, top_level=()):
+    """Whether these nodes may set a global without naming it, as `globals().update(limits)` does."""
+    found, only_read = set(), set()
+    for node in nodes:
+        match node:
+            case (
+                ast.Call(func=ast.Name(id="exec" | "globals"))
+                | ast.Subscript(
+                    value=ast.Attribute(attr="modules") | ast.Name(id="modules"),
+                    slice=ast.Name(id="__name__") | ast.Constant(value="__main__"),
+                )
+            ):
+                found.add(node)
+            case ast.Call(func=ast.Name(id="locals" | "vars"), args=[]) if node in top_level:
+                found.add(node)
+            case (
+                ast.Subscript(value=names, ctx=ast.Load())
+                | ast.Attribute(value=names, attr="get")
+                | ast.Compare(comparators=[names])
+                | ast.Call(func=ast.Name(id="getattr"), args=[names, *_])
+            ):
+                only_read.add(names)
+    return not found <= only_read

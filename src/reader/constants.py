@@ -4,7 +4,7 @@ import math
 import operator
 import sys
 
-from .bindings import DEFINITIONS, bindings_in
+from .bindings import DEFINITIONS, bindings_in, may_set_any_global
 
 ARITHMETIC = {
     ast.Add: operator.add,
@@ -26,19 +26,29 @@ class Constants:
     def __init__(self, values):
         self.values = values
 
+    def without(self, names):
+        return Constants({name: value for name, value in self.values.items() if name not in names})
+
+    def without_numbers(self):
+        return Constants({name: value for name, value in self.values.items() if value in (FLOAT, MATH)})
+
+    def in_class(self):
+        """In the class Well, Python reads `__HIGH` as `_Well__HIGH`."""
+        return self.without({name for name in self.values if name.startswith("__") and not name.endswith("__")})
+
     def inside(self, body, bindings):
         """Returns the constants of an inner scope, whose bindings hide the names of this one.
 
         A name counts if its only binding is directly in `body`, and so not in a branch or a loop.
         """
-        inner = Constants({name: value for name, value in self.values.items() if name not in bindings})
+        inner = self.without(bindings)
         for statement in body:
             for name, value in inner.assigned_by(statement):
                 if len(bindings[name]) == 1:
                     inner.values[name] = value
             if "*" in bindings and "*" in bindings_in(ast.walk(statement)):
                 # `import *` may replace any number that has been set so far.
-                inner.values = {name: kept for name, kept in inner.values.items() if kept in (FLOAT, MATH)}
+                inner = inner.without_numbers()
         return inner
 
     def assigned_by(self, statement):
@@ -97,8 +107,9 @@ class Constants:
 
 def constants_of(module):
     declared_global = [node for node in ast.walk(module) if isinstance(node, ast.Global)]
-    bindings = bindings_in([*module_level_nodes(module), *declared_global])
-    return Constants({"float": FLOAT}).inside(module.body, bindings)
+    top_level = set(module_level_nodes(module))
+    constants = Constants({"float": FLOAT}).inside(module.body, bindings_in([*top_level, *declared_global]))
+    return constants.without_numbers() if may_set_any_global(ast.walk(module), top_level) else constants
 
 
 def module_level_nodes(module):

@@ -2,7 +2,7 @@
 import ast
 from typing import NamedTuple
 
-from .bindings import bindings_in, declared_global
+from .bindings import bindings_in, declared_global, may_set_any_global
 from .changes import Changes
 from .helpers import nodes_of, parameters_of
 
@@ -42,7 +42,8 @@ def replaced_by(function, paths, helpers):
     """Returns the paths in which a function or its helpers may replace a global, an attribute or an item."""
     nodes = helpers.nodes_run_by(function)
     assigned = bindings_in(node for node in nodes if not isinstance(node, ast.Global))
-    replaced = (declared_global(nodes) & assigned.keys()) - {parameter.arg for parameter in parameters_of(function)}
+    replaced = {path[0] for path in paths} if may_set_any_global(nodes) else declared_global(nodes) & assigned.keys()
+    replaced -= {parameter.arg for parameter in parameters_of(function)}
     changes = Changes(nodes)
     return {path for path in paths if path[0] in replaced or changes.may_replace(path)}
 
@@ -59,9 +60,10 @@ class Scope:
 
     def may_change(self, path, use):
         """After `p = p * 10`, a comparison of p is no longer about the reading in p's range."""
-        bindings = self.bindings.get(path[0], [])
-        is_set_later = any(start_of(binding) > start_of(use) for binding in bindings)
-        return len(bindings) > 1 or is_set_later or path in self.replaced
+        return len(self.bindings.get(path[0], [])) > 1 or self.is_set_later(path[0], use) or path in self.replaced
+
+    def is_set_later(self, name, use):
+        return any(start_of(binding) > start_of(use) for binding in self.bindings.get(name, []))
 
     def operand(self, node):
         """Returns a Sensor or a number."""
@@ -70,6 +72,9 @@ class Scope:
             if self.may_change(path, node):
                 raise Uninterpretable(f"the function changes {source_of(node)}")
             return self.sensors[path]
-        if (number := self.constants.value_of(node)) is not None:
-            return number
-        raise Uninterpretable(f"{source_of(node)} is neither a sensor with a range nor a constant")
+        if (number := self.constants.value_of(node)) is None:
+            raise Uninterpretable(f"{source_of(node)} is neither a sensor with a range nor a constant")
+        for part in ast.walk(node):
+            if isinstance(part, ast.Name) and self.is_set_later(part.id, part):
+                raise Uninterpretable(f"the function doesn't set {part.id} until later")
+        return number
