@@ -243,6 +243,13 @@ test "a conditional expression is a chain" {
   expect not report.is_clean
 }
 
+test "a conditional expression is a chain inside a larger expression too" {
+  choice = "1 if p > 5 else 2 if p > 9 else 3"
+  statement = each("return Well(kind={choice})", "return ({choice}), p", "kinds.append({choice})")
+  report = report_on("def f(p, t):\n if t < 5: pass\n else: {statement}")
+  expect report.lines.has("  unreachable line 3: p > 9") and not report.is_clean
+}
+
 test "a match statement is never passed over" {
   expect report_on("""
     def f(p):
