@@ -23,6 +23,12 @@ NAMES = (ast.Name, ast.Attribute, ast.Subscript)
 WAYS_OUT = ["return", "return None", "raise Stop"]
 WAYS_OUT_OF_A_LOOP = [*WAYS_OUT, "break", "continue", "break", "continue"]
 
+# Statements with a place for a conditional expression.
+SURROUNDINGS = [
+    *["return %s", "kind = %s", "%s", "return 0, %s", "kind = dict(of=[%s])", "str(not %s).lower()"],
+    *["[%s for _ in 'ab']", "{}[%s] = 0", "assert not %s", "for _ in [%s]: pass", "while %s: pass"],
+]
+
 
 def arguments(p, t, valve=None):
     """The values of PARAMETERS at one reading."""
@@ -150,7 +156,7 @@ class FunctionWriter:
         return False
 
     def add_conditional_expression(self, indent):
-        start = self.rng.choice(["return ", "kind = ", ""])
+        start, end = self.rng.choice(SURROUNDINGS).split("%s")
         self.lines.append(f"{indent}seen.add(-{self.next_line + 2})")
         self.lines.append(f"{indent}{start}(")
         branches = self.start_chain(self.next_line)
@@ -158,8 +164,8 @@ class FunctionWriter:
             branches.append(self.new_branch())
             self.lines.append(f"{indent} seen.add({self.next_line}) if {branches[-1].test} else")
         branches.append(Branch(self.next_line, "else", is_else=True))
-        self.lines.append(f"{indent} seen.add({self.next_line}))")
-        return start == "return "
+        self.lines.append(f"{indent} seen.add({self.next_line})){end}")
+        return start.startswith("return")
 
     def add_body(self, indent):
         """Writes the body of the branch on the last line."""
