@@ -57,7 +57,7 @@
 - The cases of a `match` statement are never interpreted.
 - Sensors are taken to be independent. Other calls, operators such as an array's `*=`, and other
   modules are taken not to change a sensor or a constant, and decorators are ignored.
-- Functions and classes inside a chosen function aren't checked. If a name is defined twice, both
-  definitions are.
+- Functions, lambdas and classes inside a chosen function aren't checked. If a name is defined twice,
+  both definitions are.
 - A range's limits have to be finite, and each is read as the nearest float.
 - A script that's nested too deeply for Python's parser, or for its recursion limit, is refused.

@@ -58,8 +58,8 @@ sample. The exit code is 0 if every chain is complete and every branch reachable
 function has no chain, and 2 if the check couldn't be made.
 
 ## What it understands
-- **Chains:** `if`/`elif`/`else`, runs of `if ...: return`, and `a if ... else b` as the value of a
-  statement. A nested chain is checked on the readings that get to it.
+- **Chains:** `if`/`elif`/`else`, runs of `if ...: return`, and `a if ... else b`, even inside a larger
+  expression. A nested chain is checked on the readings that get to it.
 - **Conditions:** `<`, `<=`, `>`, `>=`, `==`, `!=` and `in (1, 2)` between a sensor and limits, joined
   by `and`, `or` and `not`, or written as `0 < flow <= 5`.
 - **Limits:** numbers, infinity, names that the module or the function sets just once, and

@@ -102,6 +102,7 @@ test "an else's line isn't confused with a comment, or with another else" {
 test "the chains of an inner function or class aren't the function's" {
   inner = each("def g():", "async def g():", "class C:")
   expect read_one("def f(p):\n {inner}\n  if p < 1: pass").chains.is_empty()
+  expect read_one("def f(p): return lambda: 1 if p < 1 else 2").chains.is_empty()
 }
 
 test "every definition of a name is read, and no other function" {

@@ -6,7 +6,7 @@ from stet import Branch, Chain
 
 from .bindings import DEFINITIONS
 from .comparisons import ALWAYS, NEVER, all_of, any_of, condition_of, opposite, unknown
-from .names import source_of
+from .names import source_of, start_of
 
 EXITS = (ast.Return, ast.Raise, ast.Break, ast.Continue)
 
@@ -18,6 +18,18 @@ def inner_blocks(statement):
     handlers = [handler.body for handler in getattr(statement, "handlers", [])]
     body, orelse, finalbody = (getattr(statement, field, []) for field in ("body", "orelse", "finalbody"))
     return [body, *handlers, orelse, finalbody]
+
+
+def choices_in(statement):
+    """Returns a statement's outermost conditional expressions, apart from those in its blocks and lambdas."""
+    found, pending = [], list(ast.iter_child_nodes(statement))
+    while pending:
+        node = pending.pop()
+        if isinstance(node, ast.IfExp):
+            found.append(node)
+        elif not isinstance(node, (ast.stmt, ast.Lambda)):
+            pending += ast.iter_child_nodes(node)
+    return sorted(found, key=start_of)
 
 
 def always_leaves(body):
@@ -87,8 +99,8 @@ class ChainFinder:
                 return self.visit_chain(statement.lineno, self.if_arms(statement, pending), path)
             case ast.Match():
                 return self.visit_chain(statement.lineno, case_arms(statement), path)
-            case ast.stmt(value=ast.IfExp() as choice):
-                self.visit_chain(choice.lineno, self.expression_arms(choice), path)
+        for choice in choices_in(statement):
+            self.visit_chain(choice.lineno, self.expression_arms(choice), path)
         for block in inner_blocks(statement):
             self.visit_block(block, path)
         return ALWAYS if isinstance(statement, EXITS) else NEVER
