@@ -34,3 +34,8 @@ test "a bad range is refused" {
   ) fails :not_a_number
   expect parse_sensor(each("p=5..4", "p=4..<4")) fails :empty
 }
+
+test "a whole limit that no float equals isn't rounded" {
+  expect parse_sensor("p=0..<9007199254740993").range.has(level_of(9007199254740992.0))
+  expect not parse_sensor("p=0..9007199254740995").range.has(level_of(9007199254740996.0))
+}
