@@ -1,3 +1,4 @@
+import big
 import ./intervals { excluding, including }
 import ./levels { Level, level_of, number_at }
 
@@ -38,4 +39,26 @@ test "a bad range is refused" {
 test "a whole limit that no float equals isn't rounded" {
   expect parse_sensor("p=0..<9007199254740993").range.has(level_of(9007199254740992.0))
   expect not parse_sensor("p=0..9007199254740995").range.has(level_of(9007199254740996.0))
+}
+
+// A float's 53 bits hold every whole number up to 2^53, and ever fewer of the larger ones.
+type Mantissa = Int where 1 << 52 <= it < 1 << 53
+type Shift = Int where 0 <= it <= 970
+
+test "whole limits are compared with readings exactly, as in Python" (
+  mantissa: Mantissa,
+  shift: Shift,
+  offset: i8,
+) {
+  signed = each(mantissa, -mantissa)
+  limit = big.Integer.from_int(signed).shl(shift).add_int(offset)
+  less = each("", "<")
+  below = parse_sensor("p={F64.min_value()}..{less}{limit}").range
+  above = parse_sensor("p={limit}{less}..{F64.max_value()}").range
+  for step in -1..=1 {
+    reading = level_of(F64(signed + step).ldexp(shift))
+    order = big.Integer.from_int(signed + step).shl(shift).compare(limit)
+    expect below.has(reading) == (order < 0 or (order == 0 and less == ""))
+    expect above.has(reading) == (order > 0 or (order == 0 and less == ""))
+  }
 }
