@@ -59,5 +59,6 @@
   modules are taken not to change a sensor or a constant, and decorators are ignored.
 - Functions, lambdas and classes inside a chosen function aren't checked. If a name is defined twice,
   both definitions are.
-- A range's limits have to be finite, and each is read as the nearest float.
+- A range's limits have to be finite, and mean what they would in Python. One with a point or an exponent
+  is the nearest float, and one without is exact.
 - A script that's nested too deeply for Python's parser, or for its recursion limit, is refused.
