@@ -272,6 +272,18 @@ test "a sensor may be changed through its holder's dict of attributes, or by a d
   expect after(each("row.popleft()", "row.rotate()"), "row[1]") is :unknown(_)
 }
 
+test "a write changes a sensor however it's spelled" {
+  (change, sensor) = each(
+    ("object.__setattr__(well, 'p', 0)", "well.p"),
+    ("fields = vars(well); fields['p'] = 0", "well.p"),
+    ("well.__dict__ = saved", "well.p"),
+    ("exec('well.p = 0')", "well.p"),
+    ("well.__setitem__('p', 0)", "well['p']"),
+    ("list.sort(row)", "row[1]"),
+  )
+  expect after(change, sensor) is :unknown(_)
+}
+
 test "deleting an item of a list changes the items after it" {
   expect after("del row[0]", "row[1]") is :unknown(_)
   expect after("row[0] = 0", "row[1]") == after("pass", "row[1]")
