@@ -27,22 +27,28 @@ KINDS = {
     "held.p": (
         "Well",
         ["X.p = NEW", "X.p += NEW", "X.t, X.p = 0, NEW", "for X.p in [NEW]: pass"]
-        + ["setattr(X, 'p', NEW)", "setattr(X, 'P'.lower(), NEW)", "vars(X)['p'] = NEW", "X.__dict__.update(p=NEW)"],
-        ["X.t = NEW", "del X.t", "X.note = X.p", "setattr(X, 't', NEW)", "vars(X)['t'] = NEW"],
+        + ["setattr(X, 'p', NEW)", "setattr(X, 'P'.lower(), NEW)", "vars(X)['p'] = NEW", "X.__dict__.update(p=NEW)"]
+        + ["X.__setattr__('p', NEW)", "X.__dict__ = dict(p=NEW)"],
+        ["X.t = NEW", "del X.t", "X.note = X.p", "setattr(X, 't', NEW)", "vars(X)['t'] = NEW"]
+        + ["X.__setattr__('t', NEW)"],
     ),
     "held['p']": (
         "new_dict",
-        ["X['p'] = NEW", "X['P'.lower()] *= NEW", "X.update(p=NEW)", "same = X; same |= dict(p=NEW)"],
-        ["X['t'] = NEW", "del X['t']", "X.pop('t')", "X.get('p')"],
+        ["X['p'] = NEW", "X['P'.lower()] *= NEW", "X.update(p=NEW)", "same = X; same |= dict(p=NEW)"]
+        + ["X.__setitem__('p', NEW)", "X.__ior__(dict(p=NEW))"],
+        ["X['t'] = NEW", "del X['t']", "X.pop('t')", "X.get('p')", "X.__setitem__('t', NEW)", "X.__delitem__('t')"],
     ),
     "held[1]": (
         "new_list",
         ["X[1] = NEW", "X[-3] = NEW", "X[:2] = 0, NEW", "del X[0]", "X.pop(0)", "X.remove(1)"]
-        + ["X.insert(1, NEW)", "X.sort()", "X.reverse()"],
+        + ["X.insert(1, NEW)", "X.sort()", "X.reverse()", "X.__delitem__(0)"],
         ["X[0] = NEW", "X.append(NEW)"],
     ),
     "held[0]": ("new_deque", ["X.popleft()", "X.rotate()", "X.appendleft(NEW)", "X.extendleft([NEW])"], ["X[1] = 0"]),
 }
+
+# A built-in class that has the methods of each kind of holder.
+CLASSES = {"Well": "object", "new_dict": "dict", "new_list": "list", "new_deque": "deque"}
 
 # Ways to give the object FROM the name TO.
 HANDOVERS = [
@@ -107,7 +113,7 @@ def through_helper(rng, helper, change):
 
 def random_function(rng, name, sensor):
     """Returns the function's text, and whether the command has to see that its sensor stays as it is."""
-    _, changes, others = KINDS[sensor]
+    maker, changes, others = KINDS[sensor]
     lines = []
 
     def hand_over(holder, names, ways):
@@ -123,17 +129,30 @@ def random_function(rng, name, sensor):
 
     start = rng.choice([first, first, "held", "spare"])
     last = hand_over(start, ["a", "b", "c"][: rng.randrange(4)], HANDOVERS)
+
+    # An object can also be changed as its dict of attributes.
+    if maker == "Well" and rng.random() < 0.25:
+        maker, changes, others = KINDS["held['p']"]
+        last = hand_over(last, ["fields"], ["TO = vars(FROM)", "TO = FROM.__dict__"])
+        last = hand_over(last, ["d"][: rng.randrange(2)], HANDOVERS)
+
     change = rng.choice(changes if rng.random() < 0.75 else others)
     statement, helpers = change.replace("NEW", str(OUT_OF_RANGE)), ""
+    if rng.random() < 0.3:
+        statement = re.sub(r"^X\.(\w+)\(", rf"{CLASSES[maker]}.\1(X, ", statement)
     for depth in range(rng.choice([0, 0, 1, 2])):
         statement, definition = through_helper(rng, f"{name}_helper{depth}", statement)
         helpers += definition
-    lines.append(statement.replace("X", last).replace("OTHER", "held"))
+    statement = statement.replace("X", last).replace("OTHER", "held")
+
+    # There's no telling what `exec` does, so it's only drawn for a change to the sensor.
+    stays = start == "spare" or change in others
+    lines.append(f"exec({statement!r})" if not stays and rng.random() < 0.05 else statement)
     if last != start and rng.random() < 0.3:
         lines.append(f"{last} = None")
     lines.append(f"if 2 <= {sensor} <= 9: return True")
     text = f"{helpers}def {name}({first}, spare):\n" + "".join(f" {line}\n" for line in lines)
-    return text, start == "spare" or change in others
+    return text, stays
 
 
 def check(rng, sensor):
