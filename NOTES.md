@@ -40,7 +40,8 @@
   annotation and a comprehension's variable each count as once), or sets it only later.
 - Nor is it if the function may change the sensor as an attribute or an item, anywhere: by assigning
   to it, by `del`, `|=`, `setattr` or `delattr`, through `vars` or `__dict__`, or by a method of a list,
-  a deque or a dict, such as `pop`, `sort` or `update`. `del row[0]` changes every item of `row`.
+  a deque or a dict, such as `pop`, `sort` or `update`. Spellings such as `list.sort(row)` and
+  `object.__setattr__(well, 'p', 0)` count too. `del row[0]` changes every item of `row`.
 - That includes a change through another name, as in `for w in (well, spare): w.p = 0`. A name may
   stand for anything that went into its value, so after `w = copy(well)`, `w.p = 0` counts as changing
   `well.p`. Two parameters or globals are taken to be different objects.
@@ -51,7 +52,7 @@
   a global such as `__HIGH` in a method.
 - No global is a constant if the script uses `exec`, `globals()` or `sys.modules[__name__]`, or `vars()`
   or `locals()` at its top level, other than to look up one name. If the chosen function or a helper
-  of it does so, only the sensors in its parameters are interpreted.
+  of it does so, a sensor is interpreted only if it's a parameter itself, as `p` is and `well.p` isn't.
 - NaN, and an int that no float equals, aren't interpreted as limits.
 - A bare sensor, as in `if flow:`, means `flow != 0`.
 - The cases of a `match` statement are never interpreted.

@@ -5,6 +5,7 @@ A place is a path that may have a step such as ANY_ITEM, for the `[i]` of `wells
 import ast
 
 from .bindings import names_bound_by
+from .helpers import last_name
 
 ANY_ITEM, ANY_ATTRIBUTE = ("item", ...), ("attribute", ...)
 
@@ -12,7 +13,7 @@ ANY_ITEM, ANY_ATTRIBUTE = ("item", ...), ("attribute", ...)
 # what they're given.
 REARRANGING = {
     *["clear", "insert", "pop", "popitem", "remove", "reverse", "sort", "update"],
-    *["appendleft", "extendleft", "popleft", "rotate"],
+    *["appendleft", "extendleft", "popleft", "rotate", "__ior__"],
 }
 KEEPING = {"add", "append", "appendleft", "extend", "extendleft", "insert", "setdefault", "update"}
 
@@ -34,6 +35,8 @@ def place_of(node):
     match node:
         case ast.Name(id=name):
             return (name,)
+        case ast.Attribute(attr="__dict__"):
+            return None  # Like `vars(well)`, it stands for anything in `well`.
         case ast.Attribute(value=owner, attr=name) if place := place_of(owner):
             return (*place, ("attribute", name))
         case ast.Subscript(value=owner, slice=key) if not isinstance(key, ast.Slice) and (place := place_of(owner)):
@@ -102,35 +105,54 @@ def write_by(node):
     """Returns the object that this one node changes, and which of its attributes or items. Or else None."""
     match node:
         case ast.Attribute(value=owner, attr=name, ctx=ast.Store() | ast.Del()):
-            return owner, ("attribute", name)
-        case ast.Subscript(value=owner, slice=key, ctx=ast.Store()):
+            return owner, ANY_ATTRIBUTE if name == "__dict__" else ("attribute", name)
+        case (
+            ast.Subscript(value=owner, slice=key, ctx=ast.Store())
+            | ast.Call(func=ast.Attribute(value=owner, attr="__setitem__"), args=[key, *_])
+        ):
             return owner, item_step(key)
         case ast.Subscript(value=owner, slice=key, ctx=ast.Del()):
             return owner, removal_step(key)
-        case ast.Call(func=ast.Attribute(value=owner, attr="pop"), args=[key, *_]):
+        case ast.Call(func=ast.Attribute(value=owner, attr="pop" | "__delitem__"), args=[key, *_]):
             return owner, removal_step(key)
         case ast.Call(func=ast.Attribute(value=owner, attr=method)) if method in REARRANGING:
             return owner, ANY_ITEM
         case ast.AugAssign(target=owner, op=ast.BitOr()):
             return owner, ANY_ITEM
-        case ast.Call(func=ast.Name(id="setattr" | "delattr"), args=[owner, name, *_]):
+        case (
+            ast.Call(func=ast.Name(id="setattr" | "delattr"), args=[owner, name, *_])
+            | ast.Call(func=ast.Attribute(value=owner, attr="__setattr__" | "__delattr__"), args=[name, *_])
+        ):
             return owner, ("attribute", name.value) if isinstance(name, ast.Constant) else ANY_ATTRIBUTE
     return None
 
 
-def as_attribute(owner, step):
-    """A write to an item of `vars(well)` is one to an attribute of `well`. Any other stays as it is."""
-    match owner:
-        case ast.Attribute(value=holder, attr="__dict__") | ast.Call(func=ast.Name(id="vars"), args=[holder]):
-            return holder, ("attribute", step[1])
-    return owner, step
+def as_method_call(node):
+    """Returns `row.sort()` for a call that may go through a class, as `list.sort(row)` does. Or else None."""
+    match node:
+        case ast.Call(func=ast.Attribute(value=through, attr=method), args=[owner, *others], keywords=keywords):
+            if method.startswith("__") or last_name(through) in ("dict", "list", "deque"):
+                return ast.Call(ast.Attribute(owner, method), others, keywords)
+    return None
+
+
+def is_attribute_dict(node):
+    match node:
+        case ast.Attribute(attr="__dict__") | ast.Call(func=ast.Name(id="vars"), args=[_]):
+            return True
+    return False
 
 
 class Changes:
     """What a function's nodes change. It doesn't matter in what order they run, or whether they do."""
 
     def __init__(self, nodes):
-        self.writes = [as_attribute(*write) for node in nodes if (write := write_by(node))]
+        nodes = [*nodes, *filter(None, map(as_method_call, nodes))]
+        self.writes = [write for node in nodes if (write := write_by(node))]
+
+        # `vars(well)` is traced to `well`, and a write to one of its items is one to an attribute.
+        if any(map(is_attribute_dict, nodes)):
+            self.writes += [(owner, ("attribute", key)) for owner, (kind, key) in self.writes if kind == "item"]
 
         # After `w = pick(a, b)`, what's in the place `w` may be anywhere in the places `a` and `b`.
         self.sources = {}

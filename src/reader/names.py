@@ -41,9 +41,11 @@ def start_of(node):
 def replaced_by(function, paths, helpers):
     """Returns the paths in which a function or its helpers may replace a global, an attribute or an item."""
     nodes = helpers.nodes_run_by(function)
+    parameters = {parameter.arg for parameter in parameters_of(function)}
+    if may_set_any_global(nodes):
+        return set(paths) - {(name,) for name in parameters}
     assigned = bindings_in(node for node in nodes if not isinstance(node, ast.Global))
-    replaced = {path[0] for path in paths} if may_set_any_global(nodes) else declared_global(nodes) & assigned.keys()
-    replaced -= {parameter.arg for parameter in parameters_of(function)}
+    replaced = (declared_global(nodes) & assigned.keys()) - parameters
     changes = Changes(nodes)
     return {path for path in paths if path[0] in replaced or changes.may_replace(path)}
 
