@@ -257,6 +257,17 @@ test "a sensor may be changed by one of the script's own functions" {
   expect last_condition(source) is :unknown(_)
 }
 
+test "a helper may be inherited, or return what holds the sensor" {
+  source = each(
+    "class A:\n def __init__(a, r): r['t'] *= 10\nclass B(A): pass\ndef f(row):\n B(row)",
+    "class A:\n def to_bar(r): r['t'] *= 10\nclass B(A): pass\ndef f(row):\n B.to_bar(row)",
+    "def latest(): return row\ndef f():\n latest()['t'] *= 10",
+    "def each(): yield row\ndef f():\n for r in each(): r['t'] *= 10",
+    "def f(row):\n super().update(t=0)",
+  )
+  expect last_condition("{source}\n if row['t'] < 1: pass") is :unknown(_)
+}
+
 test "a helper doesn't change a global that it only reads, or a parameter of the same name" {
   source = each(
     "def show():\n global p\n print(p)\ndef f():\n show()",
