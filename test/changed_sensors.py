@@ -15,6 +15,7 @@ READING, OUT_OF_RANGE = 5, 99
 HEADER = f"""
 from collections import deque
 from contextlib import nullcontext
+from typing import Generic, T
 class Well:
  def __init__(self): self.p = self.t = {READING}
 def new_dict(): return dict(p={READING}, t={READING})
@@ -99,12 +100,28 @@ CALLS = [
         "class HELPER_base(list):\n def HELPER_first(self):\n  TO = self[0]\n  BODY\n"
         "class HELPER_kind(HELPER_base):\n def HELPER(self): super().HELPER_first()",
     ),
+    ("HELPER_kind([FROM]).HELPER()", "class HELPER_kind(list):\n def HELPER(self):\n  [TO] = super().copy()\n  BODY"),
+]
+
+# Ways for a helper to hand back the object that was left in a global, each with the helper's definition.
+RESULTS = [
+    ("TO = HELPER()", "def HELPER(): return HELPER_box[0]"),
+    ("TO, _ = HELPER()", "def HELPER():\n held = HELPER_box.pop()\n return held, 0"),
+    ("TO = HELPER()", "def HELPER_first(): return HELPER_box[0]\ndef HELPER(): return HELPER_first()"),
+    ("for TO in HELPER(): pass", "def HELPER(): yield HELPER_box[0]"),
+    ("[TO] = HELPER()", "def HELPER(): yield from HELPER_box"),
+    ("TO = HELPER_kind().HELPER()", "class HELPER_kind:\n def HELPER(self): return HELPER_box[0]"),
 ]
 
 
 def through_helper(rng, helper, change):
     """Moves a change to X into a helper. Returns a call that makes the change, and the helper's definition."""
     call, definition = rng.choice(CALLS)
+    if definition.startswith("class") and rng.random() < 0.5:
+        called = re.match(r"\w+", call)[0]
+        call = call.replace(called, "HELPER_heir", 1)
+        definition += f"\nclass HELPER_between({called}, Generic[T]): pass"
+        definition += f"\nclass HELPER_heir({rng.choice(['HELPER_between', 'HELPER_between[int]'])}): pass"
     to = rng.choice(["held", "spare", "passed"])  # Its names have nothing to do with its caller's.
     call = call.replace("HELPER", helper).replace("TO", to).replace("FROM", "X")
     body = change.replace("X", to).replace("OTHER", "None")
@@ -114,7 +131,7 @@ def through_helper(rng, helper, change):
 def random_function(rng, name, sensor):
     """Returns the function's text, and whether the command has to see that its sensor stays as it is."""
     maker, changes, others = KINDS[sensor]
-    lines = []
+    lines, helpers = [], ""
 
     def hand_over(holder, names, ways):
         for to in names:
@@ -130,6 +147,11 @@ def random_function(rng, name, sensor):
     start = rng.choice([first, first, "held", "spare"])
     last = hand_over(start, ["a", "b", "c"][: rng.randrange(4)], HANDOVERS)
 
+    if rng.random() < 0.15:
+        way, definition = (text.replace("HELPER", f"{name}_getter") for text in rng.choice(RESULTS))
+        helpers += f"{name}_getter_box = []\n{definition}\n"
+        last = hand_over(last, ["got"], [f"{name}_getter_box.append(FROM)\n {way}"])
+
     # An object can also be changed as its dict of attributes.
     if maker == "Well" and rng.random() < 0.25:
         maker, changes, others = KINDS["held['p']"]
@@ -137,7 +159,7 @@ def random_function(rng, name, sensor):
         last = hand_over(last, ["d"][: rng.randrange(2)], HANDOVERS)
 
     change = rng.choice(changes if rng.random() < 0.75 else others)
-    statement, helpers = change.replace("NEW", str(OUT_OF_RANGE)), ""
+    statement = change.replace("NEW", str(OUT_OF_RANGE))
     if rng.random() < 0.3:
         statement = re.sub(r"^X\.(\w+)\(", rf"{CLASSES[maker]}.\1(X, ", statement)
     for depth in range(rng.choice([0, 0, 1, 2])):
