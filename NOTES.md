@@ -46,7 +46,8 @@
   stand for anything that went into its value, so after `w = copy(well)`, `w.p = 0` counts as changing
   `well.p`. Two parameters or globals are taken to be different objects.
 - It includes a change, to a global sensor too, by any of the script's functions, methods or classes
-  that the function calls by name, directly or not. A call stands for every definition of that name.
+  that the function calls by name, directly or not, or through what one returns. A call stands for every
+  definition of that name, and for the constructors of a class's bases.
 - Imported names, parameters' defaults, class attributes, names that any function declares `global`,
   and names set in a branch or before an `import *` aren't constants. Nor is a local before it's set, or
   a global such as `__HIGH` in a method.

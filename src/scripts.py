@@ -20,7 +20,8 @@ def read(source, functions, sensors):
     module = parse(source)
     defined = list(definitions(module))
     constants = constants_of(module)
-    helpers = Helpers(definitions(parse(source)))  # It changes the tree, so it gets one of its own.
+    spare_tree = parse(source)  # Helpers changes the tree, so it gets one of its own.
+    helpers = Helpers(spare_tree, definitions(spare_tree))
     found = []
     for wanted in dict.fromkeys(functions):
         nodes = [node for name, node in defined if name == wanted]

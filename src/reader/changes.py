@@ -1,6 +1,7 @@
 """Finds the attributes and items that a function may change, under whatever name it reaches them.
 
-A place is a path that may have a step such as ANY_ITEM, for the `[i]` of `wells[i].p`.
+A place is a path that may have a step such as ANY_ITEM, for the `[i]` of `wells[i].p`. What a helper
+returns is put in a place of its own, named as in `latest()`.
 """
 import ast
 
@@ -65,6 +66,7 @@ def places_in(*nodes):
         if place := place_of(node):
             yield place
         elif isinstance(node, ast.Call):
+            yield (f"{last_name(node.func)}()",)
             pending += node.args + node.keywords
             if not isinstance(node.func, ast.Name):
                 pending.append(node.func.value if isinstance(node.func, ast.Attribute) else node.func)
@@ -198,4 +200,6 @@ class Changes:
             if (place := pending.pop()) not in found:
                 found.add(place)
                 pending += self.sources_of(place, overlap, skipped)
-        return found
+
+        # Two calls of `Well()` give different objects, so a result counts only for what's put in it.
+        return {place for place in found if not place[0].endswith("()")}

@@ -64,24 +64,42 @@ def passed(positional, keywords, function):
             yield signature.kwarg, ast.Tuple([keyword.value])
 
 
+def results_of(function):
+    """Yields the name of each call that this function gives a value, with that value."""
+    for node in nodes_of(function):
+        match node:
+            case ast.Return(value=ast.expr() as value):
+                yield function.name, value
+            case ast.Yield(value=ast.expr() as value) | ast.YieldFrom(value=value):
+                yield function.name, ast.Tuple([value])
+            case ast.Call(func=ast.Name(id="super")):
+                yield from (("super", ast.Name(first.arg)) for first in parameters_of(function)[:1])
+
+
 class Helpers:
-    def __init__(self, definitions):
-        """Takes the script's functions with their dotted names, and renames their locals in place."""
-        self.by_name, self.classes = {}, set()
+    def __init__(self, module, definitions):
+        """Takes a script, and its functions with their dotted names. Renames their locals in place."""
+        self.bases = {}
+        for node in ast.walk(module):
+            if isinstance(node, ast.ClassDef):
+                bases = [base.value if isinstance(base, ast.Subscript) else base for base in node.bases]
+                self.bases.setdefault(node.name, []).extend(map(last_name, bases))
+
+        self.by_name = {}
         for dotted_name, function in definitions:
             *classes, name = dotted_name.split(".")
             set_locals_apart(function)
-            self.classes.update(classes)
             self.by_name.setdefault(name, []).append(function)
             if classes and name in CONSTRUCTORS:
                 self.by_name.setdefault(classes[-1], []).append(function)
 
     def nodes_run_by(self, function):
-        """Returns the nodes of a function and of all that it calls, and an assignment for each argument."""
+        """Returns the nodes of a function and of all that it calls, and an assignment for each argument and result."""
         found, seen, pending = [], {function}, [function]
         while pending:
             caller = pending.pop()
             found += nodes_of(caller)
+            found += (ast.Assign([ast.Name(f"{name}()")], value) for name, value in results_of(caller))
             for call, callee in self.calls_in(caller):
                 positional = self.implied_arguments(call, caller, callee) + call.args
                 for parameter, value in passed(positional, call.keywords, callee):
@@ -97,8 +115,15 @@ class Helpers:
         inner = bindings_in(node for node in nodes if isinstance(node, FUNCTIONS))
         for node in nodes:
             if isinstance(node, ast.Call):
-                name = last_name(node.func)
-                yield from ((node, callee) for callee in inner.get(name, []) + self.by_name.get(name, []))
+                for name in self.with_ancestors(last_name(node.func)):
+                    yield from ((node, callee) for callee in inner.get(name, []) + self.by_name.get(name, []))
+
+    def with_ancestors(self, name):
+        """Returns a name and, if it's a class's, those of the classes whose constructors it may inherit."""
+        names = [name]
+        for heir in names:
+            names += [base for base in self.bases.get(heir, []) if base not in names]
+        return names
 
     def implied_arguments(self, call, caller, callee):
         """Returns what Python passes ahead of a call's own arguments, as it does a method's `self`."""
@@ -111,4 +136,4 @@ class Helpers:
             case ast.Call(func=ast.Name(id="super")):
                 return [ast.Name(parameter.arg) for parameter in parameters_of(caller)[:1]]
             case owner:
-                return [] if last_name(owner) in self.classes else [owner]
+                return [] if last_name(owner) in self.bases else [owner]
