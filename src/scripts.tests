@@ -129,6 +129,11 @@ test "a script is decoded as it says, and isn't run" {
   expect Scripts.read(source, ["f"], ["þ"])[0].chains[0].branches[0].condition == converted("p")
 }
 
+test "an encoding may have its own way to write a line break" {
+  source = "# coding: utf-7\ndef f(p):\n if p < 1: pass+AAoACgAK- else: pass"
+  expect read_one(source).chains[0].branches.map(branch => branch.line) == [3, 6]
+}
+
 test "bad input is refused" {
   expect read_one("\ndef f(:") fails :not_python("line 2: invalid syntax")
   expect read_one("# coding: rune") fails :not_python("unknown encoding: rune")
