@@ -1,6 +1,7 @@
 """The Python side of scripts.stet."""
 import ast
 import warnings
+from importlib.util import decode_source
 
 from reader.branches import ChainFinder
 from reader.constants import constants_of
@@ -18,6 +19,7 @@ warnings.simplefilter("ignore")
 def read(source, functions, sensors):
     paths = sensor_paths(sensors)
     module = parse(source)
+    lines = lines_of(source)
     defined = list(definitions(module))
     constants = constants_of(module)
     spare_tree = parse(source)  # Helpers changes the tree, so it gets one of its own.
@@ -30,7 +32,7 @@ def read(source, functions, sensors):
         visible = constants.in_class() if "." in wanted else constants
         for node in nodes:
             try:
-                finder = ChainFinder(Scope(node, paths, visible, helpers), source.splitlines())
+                finder = ChainFinder(Scope(node, paths, visible, helpers), lines)
                 found.append(Function(wanted, node.lineno, finder.chains_in(node)))
             except RecursionError:
                 raise Problem.not_python(f"line {node.lineno}: {wanted} is nested too deeply")
@@ -44,6 +46,13 @@ def parse(source):
         if not isinstance(error, SyntaxError):
             raise Problem.not_python(str(error) or "it's nested too deeply")
         raise Problem.not_python(f"line {error.lineno}: {error.msg}" if error.lineno else error.msg)
+
+
+def lines_of(source):
+    try:
+        return decode_source(source).split("\n")
+    except (SyntaxError, UnicodeDecodeError):  # The parser lets a comment have bytes that aren't UTF-8.
+        return [line.decode(errors="replace") for line in source.splitlines()]
 
 
 def sensor_paths(sensors):

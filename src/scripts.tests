@@ -134,6 +134,15 @@ test "an encoding may have its own way to write a line break" {
   expect read_one(source).chains[0].branches.map(branch => branch.line) == [3, 6]
 }
 
+test "a comment may have bytes that aren't UTF-8, and a line may end in any way" {
+  end = each("\n", "\r\n", "\r")
+  comment = concat(["# ", [0xfe], end])
+  code = "def f(p):{end} if p < 1: pass{end} else:{end}  pass{end}"
+  expect Scripts.read(concat([comment, code]), ["f"], ["p"])[0].chains[0].branches[1].line == 4
+  expect Scripts.read(concat([code, comment]), ["f"], ["p"])[0].chains[0].branches[1].line == 3
+  expect read_one(code).chains[0].branches[1].line == 3
+}
+
 test "bad input is refused" {
   expect read_one("\ndef f(:") fails :not_python("line 2: invalid syntax")
   expect read_one("# coding: rune") fails :not_python("unknown encoding: rune")

@@ -156,6 +156,6 @@ class ChainFinder:
         """The syntax tree doesn't say where an `else` is, so this looks between the two bodies."""
         first, last = statement.body[-1].end_lineno + 1, statement.orelse[0].lineno
         for line in range(first, last):
-            if self.source_lines[line - 1].lstrip().startswith(b"else"):
+            if self.source_lines[line - 1].lstrip().startswith("else"):
                 return line
         return last
