@@ -9,12 +9,19 @@
   float in its range. So `p <= 10` followed by `p >= 11` leaves a gap.
 - **Does a chain "contain" the conditions of a chain nested in one of its branches?** It's taken not
   to. Each has its own verdict, and either can make the exit code 1.
-- **Can code that isn't plain to see change a sensor?** Imported functions, properties, decorators,
-  callbacks and an array's `*=` under another name are taken not to. If one does, a verdict can be wrong.
+- **Can code that isn't plain to see change a sensor?** It's taken not to, and if it does, a chain that
+  drops readings can be called complete. That goes for imported code (such as pandas' `row.loc['p'] = 0`),
+  properties, decorators, `__enter__`, a helper that's called under another name (`for step in STEPS:
+  step(well)`), a global that holds another (`WELLS = [well]`), and an array's `*=` under another name.
   The alternative is that any call given `well`, even `print(well)`, makes a chain on `well.p` undecided.
 - **Is `self.p = read()` a new reading, or a change to one?** It's taken for a change, in the function
   or in a helper that it calls, so the chain is undecided. The alternative is to trust the range after
   any such write that comes before the chains, which would also pass `self.p = self.p * 10`.
+- **Is a function inside a chosen function part of it?** It's taken not to be, and it can't be named
+  either, so its gaps go unreported. The alternative is to check it on the whole of each range.
+- **Do an `assert` and a `while`'s test keep readings from the chains after or inside them?** They're taken
+  not to, so a gap may be reported that no run gets to. The alternative would hide gaps that
+  `python -O` has, since that drops asserts.
 
 ## Rules that must always hold
 1. Whether a limit itself is included is respected exactly.

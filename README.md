@@ -96,8 +96,8 @@ It isn't proved that the command never crashes.
 ## What's only tested
 Everything on the Python side is only tested: finding functions and their chains, working out which
 readings get to them, resolving constants, converting conditions, noticing that one can't be
-interpreted or that a sensor changes, and never running the script. So are parsing ranges, acting on
-the options, printing and the exit code.
+interpreted or that a sensor changes, and never running the script. So are parsing ranges, matching
+each to its sensor, acting on the options, printing and the exit code.
 
 `test/against_python.py` compares the printed reports on 600 random functions with what Python does when
 it runs them, at every limit and the floats on both sides of it.
@@ -115,5 +115,6 @@ be complete. `test/changed_limits.py` does the like for 200 scripts that may set
 
 `match` statements, repeated definitions, and the other ways to set a name have only written-out cases.
 `test/large.py` runs chains of about 1,000 branches, which take a few seconds at most, and
-`test/many_sensors.py` runs functions with 30 sensors. Time and memory still double with each sensor
-that has a hole cut in the middle of its range, as by `a != 999 and b != 999`.
+`test/many_sensors.py` runs functions with 30 sensors. Time and memory double with each sensor
+that has a hole cut in the middle of its range, as by `a != 999 and b != 999`. Twenty such sensors take
+about 8 seconds and 2 GB.
