@@ -12,9 +12,16 @@ test "a range includes its limits unless it says otherwise" {
 
 type Finite = F64 where it.is_finite()
 
+// With no point or exponent, a float's fewest digits may be those of a different whole number.
+fn written(number: Finite) -> Text {
+  text = "{number}"
+  if text.contains(".") or text.contains("e") { text } else { number.to_fixed(0) }
+}
+
 test "a range has the readings that its limits allow" (low: Finite, high: Finite) {
   (after_low, before_high) = (each("", "<"), each("", "<"))
-  range = parse_sensor("p={low}{after_low}..{before_high}{high}").range catch :empty { none }
+  text = "p={written(low)}{after_low}..{before_high}{written(high)}"
+  range = parse_sensor(text).range catch :empty { none }
   for level in [level_of(low), level_of(high)].flat_map(limit => [limit - 1, limit, limit + 1]) {
     p = number_at(level)
     is_allowed = (if after_low == "<" { low < p } else { low <= p })
@@ -39,6 +46,8 @@ test "a bad range is refused" {
 test "a whole limit that no float equals isn't rounded" {
   expect parse_sensor("p=0..<9007199254740993").range.has(level_of(9007199254740992.0))
   expect not parse_sensor("p=0..9007199254740995").range.has(level_of(9007199254740996.0))
+  expect not parse_sensor("p=-135517595971996430..0").range.has(level_of(-135517595971996430.0))
+  expect parse_sensor("p=-135517595971996430.0..0").range.has(level_of(-135517595971996430.0))
 }
 
 // A float's 53 bits hold every whole number up to 2^53, and ever fewer of the larger ones.
