@@ -145,3 +145,112 @@ test "--ignore-else applies to every chain of every function" with scenarios {
     }
   })
 }
+
+const survey = """
+  HIGH = 45
+
+  def survey(pressures, flow):
+      def grade(pressure):
+          if pressure < 40:
+              return "idle"
+          elif pressure > HIGH:
+              return "open"
+      if flow > 0:
+          return [grade(p) for p in pressures]
+      else:
+          return []
+  """
+
+// Runs the command on wells.py, which has this source.
+fn expect_report(source: Str, arguments: Str, exit_code: u8, report: Str) {
+  with_tool(() => {
+    write_file("wells.py", source)
+    expect run_command("wells.py {arguments}") == CommandResult { exit_code, stdout: "{report}\n" }
+  })
+}
+
+test "a function inside a chosen one is checked after it" with scenarios {
+  expect_report(survey, "survey -r pressure=0..120 -r flow=0..90", 1, """
+    wells.py:9: survey: complete
+    wells.py:5: survey.grade: has gaps
+      gap: 40 <= pressure <= 45
+        sample: pressure=42, flow=40
+    """)
+}
+
+test "an inner function can be chosen by name, and is reported once" with scenarios {
+  expect_report(survey, "survey.grade survey -r pressure=0..120 -r flow=0..90", 1, """
+    wells.py:5: survey.grade: has gaps
+      gap: 40 <= pressure <= 45
+        sample: pressure=42, flow=40
+    wells.py:9: survey: complete
+    """)
+}
+
+test "a lambda is checked, and nothing is said of the chainless functions near it" with scenarios {
+  source = """
+    def label(pressures):
+        def tidy(text):
+            return text.strip()
+        grade = lambda pressure: "idle" if pressure < 40 else "weak" if pressure < 30 else "open"
+        return [tidy(grade(p)) for p in pressures]
+    """
+  expect_report(source, "label -r pressure=0..120", 1, """
+    wells.py:4: label.<lambda>: complete
+      unreachable line 4: pressure < 30
+        line 4 takes 0 <= pressure < 30
+    """)
+}
+
+test "a name from an enclosing function hides the module's" with scenarios {
+  source = """
+    HIGH = 40
+
+    def winter():
+        HIGH = 50
+        def grade(pressure):
+            if pressure <= 40:
+                return "idle"
+            elif pressure > HIGH:
+                return "open"
+        return grade
+
+    def custom(HIGH):
+        def grade(pressure):
+            if pressure <= 40:
+                return "idle"
+            elif pressure > HIGH:
+                return "open"
+        return grade
+    """
+  expect_report(source, "winter custom -r pressure=0..120", 1, """
+    wells.py:6: winter.grade: has gaps
+      gap: 40 < pressure <= 50
+        sample: pressure=45
+    wells.py:14: custom.grade: undecided
+      can't interpret line 16: pressure > HIGH
+        HIGH is neither a sensor with a range nor a constant
+      possible gap: 40 < pressure <= 120
+    """)
+}
+
+test "an inner function is checked on the whole of each range" with scenarios {
+  source = """
+    def route(flow):
+        if flow < 10:
+            def grade(pressure):
+                if flow >= 10:
+                    return "fast"
+                elif pressure < 40:
+                    return "idle"
+                elif pressure >= 40:
+                    return "open"
+            return grade
+        else:
+            return None
+    """
+  expect_report(source, "route -r pressure=0..120 -r flow=0..90", 0, """
+    wells.py:2: route: complete
+    wells.py:4: route.grade: complete
+    """)
+}
