@@ -2,13 +2,14 @@
 """Checks that a chain is never called complete if its function has changed the sensor.
 
 Each random function hands an object from name to name, changes something through the last name or has
-a helper do so, and then compares a sensor. Running it shows whether the sensor changed. Set SEED to try
-other functions.
+a helper do so, and then compares a sensor. Some are inside another function, along with their helpers.
+Running one shows whether the sensor changed. Set SEED to try other functions.
 """
 import os
 import random
 import re
 import subprocess
+import textwrap
 
 READING, OUT_OF_RANGE = 5, 99
 
@@ -177,15 +178,31 @@ def random_function(rng, name, sensor):
     return text, stays
 
 
+def enclosed(rng, name, sensor):
+    """Like random_function, but the function and its helpers are inside another, which may have its parameters."""
+    text, stays = random_function(rng, f"{name}_inner", sensor)
+    if "exec(" in text:  # It couldn't run, since `exec` doesn't see an enclosing function's names.
+        return enclosed(rng, name, sensor)
+    parameters = re.search(rf"def {name}_inner(\(.*\))", text)[1]
+    call = parameters if rng.random() < 0.5 else "()"
+    text = text.replace(f"{name}_inner{parameters}", f"{name}_inner{call}")
+
+    # The command takes the variables of one name in a function and its inner ones to be the same.
+    helpers = text.partition(f"def {name}_inner(")[0]
+    stays &= not re.search(r"\b(held|spare)\b", helpers)
+    return f"def {name}{parameters}:\n{textwrap.indent(text, ' ')} return {name}_inner{call}\n", stays
+
+
 def check(rng, sensor):
     functions = {f"f{at}": random_function(rng, f"f{at}", sensor) for at in range(1000)}
+    functions |= {f"f{at}": enclosed(rng, f"f{at}", sensor) for at in range(1000, 1300)}
     source = HEADER + "".join(text for text, _ in functions.values())
     with open("changes.txt", "w") as file:
         file.write(source)
     command = [os.environ["PROGRAM"], "changes.txt", *functions, f"--range={sensor}=2..9"]
     run = subprocess.run(command, capture_output=True, text=True)
     assert (run.returncode, run.stderr) == (1, ""), run.stderr
-    verdicts = dict(re.findall(r"^changes\.txt:\d+: (f\d+): (.+)", run.stdout, flags=re.M))  # The last chain's.
+    verdicts = dict(re.findall(r"^changes\.txt:\d+: (f\d+)\S*: (.+)", run.stdout, flags=re.M))  # The last chain's.
 
     exec(source, script := {})
     new = script[KINDS[sensor][0]]

@@ -1,0 +1,218 @@
+#!/usr/bin/env python3
+"""Checks that no chain inside a chosen function is passed over, or given a value that Python doesn't.
+
+Each random function has functions, methods and lambdas inside it, which may hide or change the sensor
+and the limit. Most have the chain `p < LIMIT`, whose gap shows what the command took the limit to be.
+Running each, where it's defined and again at the end, shows what Python finds. Set SEED to try others.
+"""
+import collections
+import inspect
+import os
+import random
+import re
+import subprocess
+
+READING, MODULE_LIMIT = 5, 40
+
+# What a function may do before and after its inner definitions. NEW is a number that's used just once.
+PLAIN = ("LIMIT = NEW", "pass")
+SETTINGS = [
+    *[PLAIN] * 6,
+    ("pass", "LIMIT = NEW"),
+    ("LIMIT = NEW", "LIMIT += 1"),
+    ("for LIMIT in [NEW]: pass", "pass"),
+    ("[(LIMIT := NEW) for _ in 'a']", "pass"),
+    ("run(lambda unused=(LIMIT := NEW): 0)", "pass"),
+    ("import math; LIMIT = math.floor(NEW)", "pass"),
+    ("global LIMIT; LIMIT = NEW", "pass"),
+]
+
+# Statements with a place for a lambda. The last ones give it a limit of their own.
+SURROUNDINGS = [
+    *["run(%s)", "kinds = {0: [run(%s)]}", "def user(key=run(%s)): pass", "class User(run(%s) and object): pass"],
+    *["@run(%s) and str\ndef user(): pass", "run(lambda key=run(%s): 0)", "[run(%s) for _ in 'a']"],
+    *["[run(%s) for LIMIT in [NEW]]", "class User: [run(%s) for LIMIT in [NEW]]"],
+]
+
+
+class Function:
+    """Adds itself to `lines`, with all that's inside it."""
+
+    def __init__(self, rng, lines, name, outer=None):
+        self.rng, self.lines, self.name, self.outer = rng, lines, name, outer
+        self.limit = outer.limit if outer else f"LIMIT_{name}"
+        self.inner, self.chain_line = [], None
+        self.own = set()  # Those of "p" and "LIMIT" that are its own variables.
+        self.bound = []  # Those names again, each time that its code binds one.
+        self.is_plain = False  # Whether it sets its own limit to a number, before anything else.
+
+    def chance(self, probability):
+        return self.rng.random() < probability
+
+    def family(self):
+        return [self, *(function for inner in self.inner for function in inner.family())]
+
+    def owner_of(self, name):
+        return self if name in self.own else self.outer and self.outer.owner_of(name)
+
+    def add(self, indent, text):
+        for line in text.replace("LIMIT", self.limit).split("\n"):
+            self.lines.append(indent + line.replace("NEW", str(MODULE_LIMIT + len(self.lines) + 1)))
+
+    def parameters(self):
+        self.bound += ["p"] * (not self.outer or self.chance(0.15)) + ["LIMIT"] * self.chance(0.05)
+        self.own.update(self.bound)
+        return list(self.bound)
+
+    def write(self, indent, first=()):
+        self.line = len(self.lines) + 1
+        keyword = "async def" if self.chance(0.1) else "def"
+        self.add(indent, f"{keyword} {self.name.split('.')[-1]}({', '.join([*first, *self.parameters()])}):")
+        indent += " "
+        before, after = self.rng.choice(SETTINGS) if "LIMIT" not in self.own and self.chance(0.3) else ("pass", "pass")
+        if (before, after) != ("pass", "pass"):
+            self.is_plain = (before, after) == PLAIN
+            self.own.add("LIMIT")
+            self.bound.append("LIMIT")
+        if self.chance(0.06):
+            self.add(indent, "p += 1" if "p" in self.own else "nonlocal p; p += 1")
+            self.bound.append("p")
+        self.add(indent, before)
+        steps = [self.add_chain] * self.chance(0.7) + [self.add_inner] * self.rng.randrange(max(1, 5 - len(indent)))
+        self.rng.shuffle(steps)
+        for step in steps:
+            step(indent)
+        self.add(indent, after)
+
+    def add_chain(self, indent):
+        self.chain_line = len(self.lines) + 3
+        self.add(indent, f"try: note({self.chain_line}, p, LIMIT)\nexcept NameError: note({self.chain_line})")
+        self.add(indent, "1 if p < LIMIT else 0" if self.chance(0.3) else "if p < LIMIT: pass")
+
+    def add_inner(self, indent):
+        if self.chance(0.3):
+            self.add(indent, self.rng.choice(["for _ in 'a':", "with open(__file__):"]))
+            indent += " "
+        self.rng.choice([self.add_function, self.add_class, self.add_lambda])(indent, f"g{len(self.inner)}")
+
+    def new_inner(self, name):
+        self.inner.append(Function(self.rng, self.lines, f"{self.name}.{name}", self))
+        return self.inner[-1]
+
+    def add_function(self, indent, name):
+        self.new_inner(name).write(indent)
+        self.add(indent, f"run({name})")
+
+    def add_class(self, indent, name):
+        self.add(indent, "class Well:")
+        if self.chance(0.2):
+            self.add(indent + " ", "LIMIT = NEW")  # Its methods don't see this.
+            self.bound.append("LIMIT")
+        self.new_inner(f"Well.{name}").write(indent + " ", ["self"])
+        self.add(indent, f"run(Well.{name})")
+
+    def add_lambda(self, indent, _):
+        surrounding = self.rng.choice(SURROUNDINGS)
+        inner = self.new_inner("User." * surrounding.startswith("class User:") + "<lambda>")
+        inner.chain_line = line = len(self.lines) + 1
+        code = f"lambda {', '.join(inner.parameters())}: (note({line}, p, LIMIT), 1 if p < LIMIT else 0)"
+        self.add(indent, surrounding % code)
+        if "LIMIT" in surrounding:
+            inner.own.add("LIMIT")
+            self.bound.append("LIMIT")
+
+    def has_to_be_interpreted(self):
+        """Whether its sensor and its limit are each bound just once, counting the code inside their owners."""
+
+        def times_bound(name, within):
+            return sum(function.bound.count(name) for function in within.family())
+
+        if times_bound("p", self.owner_of("p")) > 1:
+            return False
+        if owner := self.owner_of("LIMIT"):
+            return owner.is_plain and times_bound("LIMIT", owner) == 1
+        return not times_bound("LIMIT", self) and f"global {self.limit};" not in source
+
+
+def values_found(functions):
+    """Runs the script. Returns the readings and limits that each line's chain was given."""
+    found, defined = collections.defaultdict(set), []
+
+    def note(line, p=None, limit=None):
+        found[line].add((p, limit))
+
+    def call(function):
+        try:
+            result = function(*(READING for _ in range(function.__code__.co_argcount)))
+            if inspect.iscoroutine(result):
+                result.send(None)
+        except NameError:
+            note(function.__code__.co_firstlineno)
+        except StopIteration:
+            pass
+
+    def run(function):
+        defined.append(function)
+        call(function)
+        return True
+
+    exec(source, script := dict(note=note, run=run, __file__="inner.txt"))
+    for function in functions:
+        call(script[function.name])
+    for function in list(defined):
+        call(function)
+    return found
+
+
+def reports_on(names):
+    command = [os.environ["PROGRAM"], "inner.txt", *names, "--range=p=0..1000000", "--ignore-else"]
+    run = subprocess.run(command, capture_output=True, text=True)
+    assert (run.returncode, run.stderr) == (1, ""), run.stderr
+    return re.findall(r"^inner\.txt:(\d+): (\S+): (.+\n(?: .+\n)*)", run.stdout, flags=re.M)
+
+
+def check_choice(names):
+    """Checks which chains are reported, and in what order."""
+    chosen = [inner for name in names for function in everything if function.name == name for inner in function.family()]
+    expected = [
+        (str(function.chain_line or function.line), function.name, not function.chain_line)
+        for function in dict.fromkeys(chosen)
+        if function.chain_line or (function.name in names and not any(inner.chain_line for inner in function.family()))
+    ]
+    reported = [(line, name, text == "no chain to check\n") for line, name, text in reports_on(names)]
+    missed = [heading for heading in expected if heading not in reported]
+    assert not missed, f"{len(missed)} of {len(expected)} weren't reported, such as {missed[0][1]}"
+    assert reported == expected
+
+
+def check_values():
+    found = values_found(functions)
+    reports = {int(line): text for line, _, text in reports_on(function.name for function in functions)}
+    counts = collections.Counter()
+    for function in everything:
+        if line := function.chain_line:
+            gap = re.search(r"^  gap: (\d+) <= p", reports[line], flags=re.M)
+            around = "\n".join(lines[max(0, line - 30) : line])
+            if gap:
+                assert found[line] <= {(READING, int(gap[1]))}, f"{around}\n{reports[line]}Python found {found[line]}"
+                counts["module" if int(gap[1]) == MODULE_LIMIT else "function"] += bool(found[line])
+            else:
+                assert reports[line].startswith("undecided") and not function.has_to_be_interpreted(), around
+                counts["undecided"] += 1
+    assert len(counts) == 3 and min(counts.values()) > 50, counts
+
+
+rng = random.Random(int(os.environ.get("SEED", 1)))
+lines = []
+functions = [Function(rng, lines, f"f{at}") for at in range(800)]
+for function in functions:
+    function.add("", f"LIMIT = {MODULE_LIMIT}")
+    function.write("")
+everything = [inner for function in functions for inner in function.family()]
+source = "\n".join(lines) + "\n"
+with open("inner.txt", "w") as file:
+    file.write(source)
+
+check_choice([function.name for function in functions])
+check_choice([function.name for function in rng.choices(everything, k=800) if "<" not in function.name])
+check_values()
