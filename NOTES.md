@@ -17,8 +17,6 @@
 - **Is `self.p = read()` a new reading, or a change to one?** It's taken for a change, in the function
   or in a helper that it calls, so the chain is undecided. The alternative is to trust the range after
   any such write that comes before the chains, which would also pass `self.p = self.p * 10`.
-- **Is a function inside a chosen function part of it?** It's taken not to be, and it can't be named
-  either, so its gaps go unreported. The alternative is to check it on the whole of each range.
 - **Do an `assert` and a `while`'s test keep readings from the chains after or inside them?** They're taken
   not to, so a gap may be reported that no run gets to. The alternative would hide gaps that
   `python -O` has, since that drops asserts.
@@ -30,6 +28,9 @@
 4. No gap is missed: a reading that fails every condition is in a reported gap.
 5. A branch that some reading can reach is never called unreachable.
 6. My script is only read. It's never run or changed.
+7. A run never exits with 0 if a chain anywhere inside a chosen function has a gap, an unreachable
+   branch or a condition that can't be interpreted.
+8. A limit is never taken from the module when an enclosing function hides that name.
 
 ## Other rules
 - An `if` continues the chain just before it only if every branch so far ends in `return`, `raise`,
@@ -44,7 +45,8 @@
   to a loop, a `try` or a `with` is taken to get to each of its blocks, and past it. The test of a
   `while` or an `assert` keeps no reading out.
 - A comparison isn't interpreted if the function sets its sensor more than once (a parameter, a bare
-  annotation and a comprehension's variable each count as once), or sets it only later.
+  annotation, a comprehension's variable and an inner function's variable each count as once), or sets it
+  only later.
 - Nor is it if the function may change the sensor as an attribute or an item, anywhere: by assigning
   to it, by `del`, `|=`, `setattr` or `delattr`, through `vars` or `__dict__`, or by a method of a list,
   a deque or a dict, such as `pop`, `sort` or `update`. Spellings such as `list.sort(row)` and
@@ -66,8 +68,16 @@
 - The cases of a `match` statement are never interpreted.
 - Sensors are taken to be independent. Other calls, operators such as an array's `*=`, and other
   modules are taken not to change a sensor or a constant, and decorators are ignored.
-- Functions, lambdas and classes inside a chosen function aren't checked. If a name is defined twice,
-  both definitions are.
+- If a name is defined twice, both definitions are checked.
+- The chains of the functions, methods and lambdas inside a chosen function follow its own, in the order
+  that the definitions are written. One that's chosen twice is reported once, at the first place.
+  A function's own defaults and decorators aren't inside it.
+- "No chain to check" is said only of a function that I named, when neither it nor anything inside it
+  has a chain.
+- A name from an enclosing function hides the module's, as in Python. It's interpreted only if it would be
+  in that function, where the inner one is defined, and the inner one doesn't change it.
+- What an enclosing function may change is changed for an inner one too, even in a global, unless the
+  sensor comes from the inner one's own parameter.
 - A range's limits have to be finite, and mean what they would in Python. One with a point or an exponent
   is the nearest float, and one without is exact.
 - A script that's nested too deeply for Python's parser, or for its recursion limit, is refused.

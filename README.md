@@ -40,6 +40,9 @@ name the script, one or more functions (or `Class.method`), and each sensor's ra
 
 A region leaves out the sensors that may be anywhere in their ranges.
 
+Every function, method and lambda inside a chosen function is checked too, on the whole of each range.
+It's reported under a dotted name, such as `survey.grade` or `survey.<lambda>`, and can be chosen by it.
+
 | Option | Meaning |
 |-|-|
 | `-r`, `--range NAME=LOW..HIGH` | A sensor, named as in the code: `flow`, `well.flow` or `row['flow']`. Both limits are included, unless there's a `<` on that side, as in `'flow=0<..<90'`. |
@@ -55,14 +58,14 @@ A region leaves out the sensors that may be anywhere in their ranges.
 
 Readings that only an uninterpreted condition could handle are listed as a `possible gap`, with no
 sample. The exit code is 0 if every chain is complete and every branch reachable, 1 if not or if a
-function has no chain, and 2 if the check couldn't be made.
+named function has no chain anywhere inside it, and 2 if the check couldn't be made.
 
 ## What it understands
 - **Chains:** `if`/`elif`/`else`, runs of `if ...: return`, and `a if ... else b`, even inside a larger
   expression. A nested chain is checked on the readings that get to it.
 - **Conditions:** `<`, `<=`, `>`, `>=`, `==`, `!=` and `in (1, 2)` between a sensor and limits, joined
   by `and`, `or` and `not`, or written as `0 < flow <= 5`.
-- **Limits:** numbers, infinity, names that the module or the function sets just once, and
+- **Limits:** numbers, infinity, names that the module, the function or one around it sets just once, and
   arithmetic on those.
 
 Any other condition is reported as one that it can't interpret. [NOTES.md](NOTES.md) has the details.
@@ -81,8 +84,8 @@ are exact ones between floats, so they cover whether each limit is included.
   unreachable, and a reading that gets to the chain and isn't taken is in a gap or a possible gap.
 - The readings that a branch is said to steal are exactly those that it's the first to be sure to
   accept, out of those that the later branch may accept.
-- A function leaves the report clean just when it has a chain, every chain is complete, and every
-  branch can be reached.
+- A function in the report leaves it clean just when it has a chain, every chain is complete, and every
+  branch can be reached. Which functions get into the report is only tested.
 - Dropping a function's `else` branches, for `--ignore-else`, drops them from all of its chains and
   changes nothing else.
 
@@ -109,9 +112,12 @@ it runs them, at every limit and the floats on both sides of it.
   block of a loop, a `try` or a `with`. After that, and in a loop with no laps, a report may also cover
   readings that never get to the chain, but mustn't miss one that does.
 
-`test/changed_sensors.py` runs 4,000 random functions that change something through a series of other
+`test/changed_sensors.py` runs 5,200 random functions that change something through a series of other
 names and helpers. A chain whose sensor did change has to be undecided, and one whose sensor can't has to
 be complete. `test/changed_limits.py` does the like for 200 scripts that may set a limit in a roundabout way.
+
+`test/inner_functions.py` runs 800 random functions with others inside them. Every chain has to be reported,
+once and in order, and a limit or a sensor that's interpreted has to have the value that Python finds in it.
 
 `match` statements, repeated definitions, and the other ways to set a name have only written-out cases.
 `test/large.py` runs chains of about 1,000 branches, which take a few seconds at most, and

@@ -112,12 +112,12 @@ test "readings that have left don't count against a later chain" {
       """
 }
 
-test "chains are found in loops and handlers, but not in inner functions" {
+test "chains are found in loops and handlers, and then in inner functions" {
   report = report_on("""
     def f(rows):
-      def inner():
-        if x: pass
-      for p, t in rows:
+      def inner(t):
+        if t >= 0: pass
+      for p, _ in rows:
         try:
           if p < 50: break
           else: pass
@@ -125,7 +125,8 @@ test "chains are found in loops and handlers, but not in inner functions" {
           if p < 50: pass
           else: pass
     """)
-  expect report.text() == "w.py:6: f: complete\nw.py:9: f: complete" and report.is_clean
+  expect report.lines == ["w.py:6: f: complete", "w.py:9: f: complete", "w.py:3: f.inner: complete"]
+  expect report.is_clean
 }
 
 // The lines that say where each chain is, and its verdict.

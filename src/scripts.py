@@ -5,8 +5,9 @@ from importlib.util import decode_source
 
 from reader.branches import ChainFinder
 from reader.constants import constants_of
+from reader.definitions import definitions_in
 from reader.helpers import Helpers
-from reader.names import Scope, path_of
+from reader.names import Script, path_of
 from stet import Function, Problem
 
 # What the parser raises. It reports input that's nested too deeply as a lack of memory.
@@ -20,23 +21,35 @@ def read(source, functions, sensors):
     paths = sensor_paths(sensors)
     module = parse(source)
     lines = lines_of(source)
-    defined = list(definitions(module))
-    constants = constants_of(module)
-    spare_tree = parse(source)  # Helpers changes the tree, so it gets one of its own.
-    helpers = Helpers(spare_tree, definitions(spare_tree))
-    found = []
-    for wanted in dict.fromkeys(functions):
-        nodes = [node for name, node in defined if name == wanted]
-        if not nodes:
-            raise Problem.no_such_function(wanted)
-        visible = constants.in_class() if "." in wanted else constants
-        for node in nodes:
-            try:
-                finder = ChainFinder(Scope(node, paths, visible, helpers), lines)
-                found.append(Function(wanted, node.lineno, finder.chains_in(node)))
-            except RecursionError:
-                raise Problem.not_python(f"line {node.lineno}: {wanted} is nested too deeply")
+    helpers = Helpers(parse(source))  # It changes the tree, so it gets one of its own.
+    script = Script(paths, constants_of(module), helpers)
+    defined = definitions_in(module.body)
+    named = [definition for name in functions for definition in definitions_named(name, defined)]
+    chosen = dict.fromkeys(inner for definition in named for inner in definition.family())
+    chains = {definition: chains_of(definition, script, lines) for definition in chosen}
+
+    # A function that's returned without a chain is reported as having none to check.
+    chainless = {definition for definition in named if not any(chains[inner] for inner in definition.family())}
+    return [
+        Function(definition.name, definition.node.lineno, chains[definition])
+        for definition in chosen
+        if chains[definition] or definition in chainless
+    ]
+
+
+def definitions_named(name, defined):
+    around = [definition for definition in defined if f"{name}.".startswith(f"{definition.name}.")]
+    found = [inner for definition in around for inner in definition.family() if inner.name == name]
+    if not found:
+        raise Problem.no_such_function(name)
     return found
+
+
+def chains_of(definition, script, lines):
+    try:
+        return ChainFinder(script.scope_of(definition), lines).chains_in(definition.node)
+    except RecursionError:
+        raise Problem.not_python(f"line {definition.node.lineno}: {definition.name} is nested too deeply")
 
 
 def parse(source):
@@ -68,16 +81,3 @@ def sensor_paths(sensors):
             raise Problem.repeated_sensor(name)
         paths.append(path)
     return paths
-
-
-def definitions(module):
-    """Yields the functions and methods with their dotted names, in the order that they're written."""
-    pending = [("", module)]
-    while pending:
-        prefix, node = pending.pop()
-        if isinstance(node, (ast.FunctionDef, ast.AsyncFunctionDef)):
-            yield prefix + node.name, node
-            continue
-        if isinstance(node, ast.ClassDef):
-            prefix += node.name + "."
-        pending.extend((prefix, child) for child in reversed(list(ast.iter_child_nodes(node))))

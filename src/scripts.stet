@@ -28,6 +28,8 @@ pub type Problem =
   | repeated_sensor(name: Text)
 
 pub port Scripts {
+  // Each function is followed by those inside it. One with no chain is left out, unless it's named
+  // and there's no chain inside it either.
   // The conditions refer to sensors by their positions in `sensors`.
   read(source: [u8], functions: [Text], sensors: [Text]) readonly -> List<Function> fails Problem
 }

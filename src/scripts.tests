@@ -99,10 +99,43 @@ test "an else's line isn't confused with a comment, or with another else" {
   expect read_one(source).chains[0].branches.map(branch => branch.line) == [2, 3, 7]
 }
 
+// Each function that's read, with its line and how many chains it has.
+fn outline(source: Str, names: [Text]) -> List<Text> {
+  Scripts.read(source, names, ["p"])
+    .map(function => "{function.line} {function.name} {function.chains.size}")
+}
+
 test "the chains of an inner function or class aren't the function's" {
-  inner = each("def g():", "async def g():", "class C:")
-  expect read_one("def f(p):\n {inner}\n  if p < 1: pass").chains.is_empty()
-  expect read_one("def f(p): return lambda: 1 if p < 1 else 2").chains.is_empty()
+  inner = each("def g():", "async def g():")
+  expect outline("def f(p):\n {inner}\n  if p < 1: pass", ["f"]) == ["2 f.g 1"]
+  expect outline("def f(p): return lambda: 1 if p < 1 else 2", ["f"]) == ["1 f.<lambda> 1"]
+  expect outline("def f(p):\n class C:\n  if p < 1: pass", ["f"]) == ["1 f 0"]
+}
+
+test "inner definitions come in the order that they're written, wherever they are" {
+  source = """
+    def f(p):
+      @check(lambda: 1 if p else 2)
+      def g(key=lambda: 1 if p else 2):
+        class C:
+          def m(self): return 1 if p else 2
+        return 1 if p else 2
+      return (
+        (lambda: 1 if p else 2)
+        if run(lambda: 1 if p else 2) else None)
+    """
+  expect outline(source, ["f"]) == [
+    "1 f 1", "2 f.<lambda> 1", "3 f.g 1", "3 f.<lambda> 1", "5 f.g.C.m 1", "8 f.<lambda> 1",
+    "9 f.<lambda> 1",
+  ]
+}
+
+test "a function has no chain to check only if it's named, and has none inside it" {
+  source = "def f(p):\n def tidy():\n  def strip(): pass\n def grade():\n  if p: pass"
+  expect outline(source, ["f"]) == ["4 f.grade 1"]
+  expect outline(source, ["f.tidy"]) == ["2 f.tidy 0"]
+  expect outline(source, ["f", "f.tidy"]) == ["2 f.tidy 0", "4 f.grade 1"]
+  expect outline(source, [each("tidy", "f.strip", "f.", "f.grade.x")]) fails :no_such_function(_)
 }
 
 test "every definition of a name is read, and no other function" {
@@ -470,4 +503,39 @@ test "a script that's nested too deeply is refused" {
   nots = "not ".repeat(each(900, 9000))
   expect converted("{nots}p") fails :not_python(_)
   expect converted("p < " + "1 + ".repeat(9000) + "1") fails :not_python(_)
+}
+
+// Converts a test in a function inside `f`, between two of `f`'s statements.
+fn inside(before: Str, test: Str, later: Str = "pass") -> Condition {
+  last_condition("A = 1\ndef f(p, row):\n {before}\n def g():\n  if {test}: pass\n {later}")
+}
+
+test "an enclosing function's limit counts only if it would where the inner one is defined" {
+  expect inside("A = 2", "p < A") == :under(0, 2.0)
+  expect inside("import math", "p < math.inf") == :under(0, F64.infinity())
+  expect inside("float = int", "p < float('1')") is :unknown(_)
+  expect inside("A = 2", "p < A", later: each("A = 3", "del A")) is :unknown(_)
+  expect inside("pass", "p < A", later: "A = 2").unknowns().map(unknown => unknown.reason)
+    == ["the function doesn't set A until later"]
+  expect last_condition("A = 1\ndef f(p):\n def g():\n  B = A\n  if p < B: pass\n A = 2")
+    is :unknown(_)
+}
+
+test "a name in a class, a comprehension or another inner function doesn't hide the module's" {
+  other = each("class C: A = 2", "[A for A in row]", "def h(A): pass", "h = lambda: (A := 2)")
+  expect inside(other, "p < A") == :under(0, 1.0)
+}
+
+test "a sensor that an enclosing function changes is interpreted only as a parameter" {
+  expect inside("p *= 10", "p < 1") is :unknown(_)
+  expect inside("pass", "row['t'] < 1", later: "row['t'] = 0") is :unknown(_)
+  expect last_condition("def f():\n row['t'] = 0\n def g():\n  if row['t'] < 1: pass")
+    is :unknown(_)
+  expect last_condition("def f(row):\n row['t'] = 0\n def g(row):\n  if row['t'] < 1: pass")
+    == :under(1, 1.0)
+}
+
+test "a sensor may be changed by the constructor of an inner class" {
+  source = "def f(row):\n class C:\n  def __init__(c, r): r['t'] = 0\n C(row)\n if row['t'] < 1: 0"
+  expect last_condition(source) is :unknown(_)
 }

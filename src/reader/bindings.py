@@ -1,7 +1,16 @@
 """Finds where variables get their values."""
 import ast
 
-DEFINITIONS = (ast.FunctionDef, ast.AsyncFunctionDef, ast.ClassDef)
+FUNCTIONS = (ast.FunctionDef, ast.AsyncFunctionDef)
+DEFINITIONS = (*FUNCTIONS, ast.ClassDef)
+
+
+def start_of(node):
+    return node.lineno, node.col_offset
+
+
+def parameters_of(function):
+    return [node for node in ast.iter_child_nodes(function.args) if isinstance(node, ast.arg)]
 
 
 def names_bound_by(node):
@@ -26,6 +35,10 @@ def bindings_in(nodes):
         for name in names_bound_by(node):
             bindings.setdefault(name, []).append(node)
     return bindings
+
+
+def is_declaration(node):
+    return isinstance(node, (ast.Global, ast.Nonlocal))
 
 
 def declared_global(nodes):

@@ -4,9 +4,9 @@ from collections import deque
 
 from stet import Branch, Chain
 
-from .bindings import DEFINITIONS
+from .bindings import DEFINITIONS, start_of
 from .comparisons import ALWAYS, NEVER, all_of, any_of, condition_of, opposite, unknown
-from .names import source_of, start_of
+from .names import source_of
 
 EXITS = (ast.Return, ast.Raise, ast.Break, ast.Continue)
 

@@ -29,6 +29,10 @@ class Constants:
     def without(self, names):
         return Constants({name: value for name, value in self.values.items() if name not in names})
 
+    def overlaid(self, inner, names):
+        """Returns these constants, but for some names that mean whatever they do in `inner`."""
+        return Constants(self.without(names).values | inner.without(inner.values.keys() - names).values)
+
     def without_numbers(self):
         return Constants({name: value for name, value in self.values.items() if value in (FLOAT, MATH)})
 

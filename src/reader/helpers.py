@@ -4,9 +4,9 @@ A call is taken to run every definition that has its name, whatever class that's
 """
 import ast
 
-from .bindings import bindings_in, declared_global
+from .bindings import bindings_in, declared_global, parameters_of
+from .definitions import definitions_in
 
-FUNCTIONS = (ast.FunctionDef, ast.AsyncFunctionDef)
 CONSTRUCTORS = ("__new__", "__init__")
 
 # The field that holds a variable's name, in each kind of node that can hand an object on.
@@ -15,10 +15,6 @@ NAME_FIELDS = {ast.Name: "id", ast.arg: "arg", ast.MatchAs: "name", ast.MatchSta
 
 def nodes_of(function):
     return [node for part in [function.args, *function.body] for node in ast.walk(part)]
-
-
-def parameters_of(function):
-    return [node for node in ast.iter_child_nodes(function.args) if isinstance(node, ast.arg)]
 
 
 def set_locals_apart(function):
@@ -76,44 +72,55 @@ def results_of(function):
                 yield from (("super", ast.Name(first.arg)) for first in parameters_of(function)[:1])
 
 
+def by_called_name(definitions):
+    """Maps a name to the definitions that have it, and a class's name to its constructors."""
+    found = {}
+    for definition in definitions:
+        *outer_names, name = definition.name.split(".")
+        found.setdefault(name, []).append(definition)
+        if definition.is_in_class and name in CONSTRUCTORS:
+            found.setdefault(outer_names[-1], []).append(definition)
+    return found
+
+
 class Helpers:
-    def __init__(self, module, definitions):
-        """Takes a script, and its functions with their dotted names. Renames their locals in place."""
+    def __init__(self, module):
+        """Renames the locals of the script's functions in place."""
         self.bases = {}
         for node in ast.walk(module):
             if isinstance(node, ast.ClassDef):
                 bases = [base.value if isinstance(base, ast.Subscript) else base for base in node.bases]
                 self.bases.setdefault(node.name, []).extend(map(last_name, bases))
 
-        self.by_name = {}
-        for dotted_name, function in definitions:
-            *classes, name = dotted_name.split(".")
-            set_locals_apart(function)
-            self.by_name.setdefault(name, []).append(function)
-            if classes and name in CONSTRUCTORS:
-                self.by_name.setdefault(classes[-1], []).append(function)
+        definitions = definitions_in(module.body)
+        for definition in definitions:
+            set_locals_apart(definition.node)
+        self.by_name = by_called_name(definitions)
+        self.inner_by_name = {}  # The same for what's inside each outermost function, once it's needed.
 
-    def nodes_run_by(self, function):
+    def nodes_run_by(self, definition):
         """Returns the nodes of a function and of all that it calls, and an assignment for each argument and result."""
-        found, seen, pending = [], {function}, [function]
+        found, seen, pending = [], {definition}, [definition]
         while pending:
             caller = pending.pop()
-            found += nodes_of(caller)
-            found += (ast.Assign([ast.Name(f"{name}()")], value) for name, value in results_of(caller))
+            found += nodes_of(caller.node)
+            found += (ast.Assign([ast.Name(f"{name}()")], value) for name, value in results_of(caller.node))
             for call, callee in self.calls_in(caller):
-                positional = self.implied_arguments(call, caller, callee) + call.args
-                for parameter, value in passed(positional, call.keywords, callee):
+                positional = self.implied_arguments(call, caller.node, callee.node) + call.args
+                for parameter, value in passed(positional, call.keywords, callee.node):
                     found.append(ast.Assign([ast.Name(parameter.arg)], value))
                 if callee not in seen:
                     seen.add(callee)
                     pending.append(callee)
         return found
 
-    def calls_in(self, function):
-        """Yields each call with each function that it may run."""
-        nodes = nodes_of(function)
-        inner = bindings_in(node for node in nodes if isinstance(node, FUNCTIONS))
-        for node in nodes:
+    def calls_in(self, definition):
+        """Yields each call with each definition that it may run."""
+        outermost = definition.outward()[-1]
+        if outermost not in self.inner_by_name:
+            self.inner_by_name[outermost] = by_called_name(outermost.family()[1:])
+        inner = self.inner_by_name[outermost]
+        for node in nodes_of(definition.node):
             if isinstance(node, ast.Call):
                 for name in self.with_ancestors(last_name(node.func)):
                     yield from ((node, callee) for callee in inner.get(name, []) + self.by_name.get(name, []))

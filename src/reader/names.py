@@ -1,10 +1,11 @@
 """Says what the operands of a function's comparisons stand for."""
 import ast
+from functools import cache, cached_property
 from typing import NamedTuple
 
-from .bindings import bindings_in, declared_global, may_set_any_global
+from .bindings import bindings_in, declared_global, may_set_any_global, parameters_of, start_of
 from .changes import Changes
-from .helpers import nodes_of, parameters_of
+from .helpers import nodes_of
 
 
 class Uninterpretable(Exception):
@@ -34,14 +35,10 @@ def path_of(node):
     return None
 
 
-def start_of(node):
-    return node.lineno, node.col_offset
-
-
-def replaced_by(function, paths, helpers):
+def replaced_by(definition, paths, helpers):
     """Returns the paths in which a function or its helpers may replace a global, an attribute or an item."""
-    nodes = helpers.nodes_run_by(function)
-    parameters = {parameter.arg for parameter in parameters_of(function)}
+    nodes = helpers.nodes_run_by(definition)
+    parameters = {parameter.arg for parameter in parameters_of(definition.node)}
     if may_set_any_global(nodes):
         return set(paths) - {(name,) for name in parameters}
     assigned = bindings_in(node for node in nodes if not isinstance(node, ast.Global))
@@ -50,19 +47,58 @@ def replaced_by(function, paths, helpers):
     return {path for path in paths if path[0] in replaced or changes.may_replace(path)}
 
 
-class Scope:
-    def __init__(self, function, sensor_paths, module_constants, helpers):
+class Script:
+    """What the scopes of one script's functions share."""
+
+    def __init__(self, sensor_paths, constants, helpers):
         self.sensors = {path: Sensor(position) for position, path in enumerate(sensor_paths)}
-        self.bindings = bindings_in(nodes_of(function))
-        self.replaced = replaced_by(function, sensor_paths, helpers)
+        self.constants = constants
+        self.helpers = helpers
+        self.scope_of = cache(lambda definition: Scope(definition, self))
+
+
+class Scope:
+    def __init__(self, definition, script):
+        self.definition, self.script = definition, script
+        self.bindings = bindings_in(nodes_of(definition.node))  # These include its inner functions'.
+        self.around = self.constants_around()
+        self.unset = {name for name in self.around.values if self.is_unset_around(name)}
 
         # A local named as a sensor stands for the whole range, whatever value the code gives it.
-        unfixed = {path[0]: [] for path in sensor_paths}
-        self.constants = module_constants.inside(function.body, self.bindings | unfixed)
+        unfixed = {path[0]: [] for path in script.sensors}
+        self.constants = self.around.without(self.unset).inside(definition.node.body, self.bindings | unfixed)
+
+    def constants_around(self):
+        """Returns the constants of the module and of the enclosing functions, the nearer hiding the farther."""
+        constants = self.script.constants
+        if outer := self.definition.outer:
+            scope = self.script.scope_of(outer)
+            constants = scope.around.overlaid(scope.constants, outer.variables.keys() | self.definition.loop_variables)
+        return constants.in_class() if self.definition.is_in_class else constants
+
+    def is_unset_around(self, name):
+        """Whether a name is an enclosing function's, which doesn't set it until after this one is defined."""
+        owner = self.owner_of(name)
+        return owner is not self and owner.is_set_later(name, self.definition.node)
+
+    def owner_of(self, name):
+        """Returns the scope whose variable a name is. For a global, that's taken to be this one."""
+        owner = self.definition.owner_of(name)
+        return self.script.scope_of(owner) if owner and owner is not self.definition else self
+
+    @cached_property
+    def replaced(self):
+        return replaced_by(self.definition, self.script.sensors, self.script.helpers)
 
     def may_change(self, path, use):
         """After `p = p * 10`, a comparison of p is no longer about the reading in p's range."""
-        return len(self.bindings.get(path[0], [])) > 1 or self.is_set_later(path[0], use) or path in self.replaced
+        if len(self.bindings.get(path[0], [])) > 1 or self.is_set_later(path[0], use):
+            return True
+
+        # Only a parameter is a new reading. Anything else may be what an enclosing function changes.
+        is_parameter = any(parameter.arg == path[0] for parameter in parameters_of(self.definition.node))
+        changers = [self.definition] if is_parameter else self.definition.outward()
+        return any(path in self.script.scope_of(changer).replaced for changer in changers)
 
     def is_set_later(self, name, use):
         return any(start_of(binding) > start_of(use) for binding in self.bindings.get(name, []))
@@ -70,13 +106,15 @@ class Scope:
     def operand(self, node):
         """Returns a Sensor or a number."""
         path = path_of(node)
-        if path in self.sensors:
-            if self.may_change(path, node):
+        if path in self.script.sensors:
+            if self.owner_of(path[0]).may_change(path, node):
                 raise Uninterpretable(f"the function changes {source_of(node)}")
-            return self.sensors[path]
-        if (number := self.constants.value_of(node)) is None:
-            raise Uninterpretable(f"{source_of(node)} is neither a sensor with a range nor a constant")
+            return self.script.sensors[path]
+        number = self.constants.value_of(node)
         for part in ast.walk(node):
-            if isinstance(part, ast.Name) and self.is_set_later(part.id, part):
-                raise Uninterpretable(f"the function doesn't set {part.id} until later")
+            if isinstance(part, ast.Name):
+                if part.id in self.unset or (number is not None and self.is_set_later(part.id, part)):
+                    raise Uninterpretable(f"the function doesn't set {part.id} until later")
+        if number is None:
+            raise Uninterpretable(f"{source_of(node)} is neither a sensor with a range nor a constant")
         return number
