@@ -286,3 +286,11 @@ test "each unreachable branch comes with the reason" {
           the earlier branches take every reading
       """
 }
+
+test "a chain in an inner class's body or a lambda's default runs in the function, so it's its own" {
+  choice = "1 if p > 5 else 2 if p > 9 else 3"
+  statement = each("class Well: kind = {choice}", "grade = lambda kind={choice}: kind")
+  report = report_on("def f(p, t):\n if t < 5: pass\n else: pass\n {statement}")
+  expect report.headings() == ["w.py:2: f: complete", "w.py:4: f: complete"]
+  expect report.lines.has("  unreachable line 4: p > 9") and not report.is_clean
+}
