@@ -198,7 +198,8 @@ def check_script(rng, sensors):
     printed = ""
     for options in OPTIONS:
         reports = reports_by_line(functions, sensors, options)
-        assert set(reports) == {chain.line for chains in functions.values() for chain in chains}
+        expected = {chain.line for chains in functions.values() for chain in chains}
+        assert set(reports) == expected, f"{len(expected - set(reports))} of {len(expected)} chains weren't reported"
         printed += "".join(reports.values())
         for name, chains in functions.items():
             for chain in chains:

@@ -21,12 +21,13 @@ NAMES = (ast.Name, ast.Attribute, ast.Subscript)
 
 # None of these acts as an `else`, wherever it's put.
 WAYS_OUT = ["return", "return None", "raise Stop"]
-WAYS_OUT_OF_A_LOOP = [*WAYS_OUT, "break", "continue", "break", "continue"]
+WAYS_OUT_OF_A_LOOP = ["break", "continue", "break", "continue"]
 
 # Statements with a place for a conditional expression.
 SURROUNDINGS = [
     *["return %s", "kind = %s", "%s", "return 0, %s", "kind = dict(of=[%s])", "str(not %s).lower()"],
     *["[%s for _ in 'ab']", "{}[%s] = 0", "assert not %s", "for _ in [%s]: pass", "while %s: pass"],
+    *["lambda kind=%s: 0", "def inner(*, kind=%s): pass", "class Inner: kind = %s", "class Inner(%s or object): pass"],
 ]
 
 
@@ -58,6 +59,7 @@ class FunctionWriter:
         self.chains = []
         self.arrivals_are_known = True
         self.ways_out = WAYS_OUT
+        self.is_in_class = False  # Nothing can return from a class's body.
         lines.append(f"def {name}({PARAMETERS}, seen):")
         self.unknowns = ["valve"]
         if self.chance(0.1):
@@ -102,7 +104,7 @@ class FunctionWriter:
         mark = f"'loop {self.next_line}'"
         opening = self.rng.choice(["for _ in range(2):", "for _ in ():", f"while {mark} not in seen:"])
         self.arrivals_are_known &= opening != "for _ in ():"
-        outer, self.ways_out = self.ways_out, WAYS_OUT_OF_A_LOOP
+        outer, self.ways_out = self.ways_out, [*self.ways_out, *WAYS_OUT_OF_A_LOOP]
         self.add_clause(indent, opening, f"seen.add({mark})")
         self.ways_out = outer
         if self.chance(0.4):
@@ -117,6 +119,12 @@ class FunctionWriter:
     def add_with(self, indent):
         self.add_clause(indent, "with suppress(Stop):")
 
+    def add_class(self, indent):
+        outer, self.ways_out = self.ways_out, ["raise Stop"]
+        was_in_class, self.is_in_class = self.is_in_class, True
+        self.add_clause(indent, "class Inner:")
+        self.ways_out, self.is_in_class = outer, was_in_class
+
     def add_clause(self, indent, opening, first_statement="pass"):
         self.lines += [f"{indent}{opening}", f"{indent} {first_statement}"]
         self.add_ending(indent + " ", nesting_chance=0.7)
@@ -129,7 +137,7 @@ class FunctionWriter:
     def add_statements(self, indent):
         """Writes a chain, a statement that has blocks, or one and then the other."""
         if self.has_blocks and self.chance(0.4):
-            self.rng.choice([self.add_loop, self.add_try, self.add_with])(indent)
+            self.rng.choice([self.add_loop, self.add_try, self.add_with, self.add_class])(indent)
             if self.chance(0.2):
                 return False
         return self.add_conditional_expression(indent) if self.chance(0.15) else self.add_if_chain(indent)
@@ -147,7 +155,7 @@ class FunctionWriter:
             branches.append(Branch(self.next_line, "else", is_else=True))
             self.lines.append(f"{indent}else:")
             return self.add_body(indent + " ") and all_leave
-        if self.chance(0.25):
+        if not self.is_in_class and self.chance(0.25):
             ending = f"return seen.add({self.next_line})"
             if all_leave:
                 branches.append(Branch(self.next_line, ending, is_else=True))
@@ -156,7 +164,8 @@ class FunctionWriter:
         return False
 
     def add_conditional_expression(self, indent):
-        start, end = self.rng.choice(SURROUNDINGS).split("%s")
+        surroundings = [way for way in SURROUNDINGS if not (self.is_in_class and way.startswith("return"))]
+        start, end = self.rng.choice(surroundings).split("%s")
         self.lines.append(f"{indent}seen.add(-{self.next_line + 2})")
         self.lines.append(f"{indent}{start}(")
         branches = self.start_chain(self.next_line)
@@ -177,7 +186,7 @@ class FunctionWriter:
         ways_out, leaves = self.ways_out, False
         if len(indent) < 4 and self.chance(nesting_chance):
             leaves = self.add_statements(indent)
-        else:
+        elif not self.is_in_class:
             ways_out = [*ways_out, "return 1"]  # After a chain, this could be its `else`.
         if leaves or self.chance(0.4):
             return leaves
