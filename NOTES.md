@@ -42,7 +42,7 @@
 - An `else` that no reading reaches is an unreachable branch.
 - A gap belongs to its chain, even if code further on deals with those readings.
 - Where it can't be told whether a reading gets to a chain, it's taken to. So every reading that gets
-  to a loop, a `try` or a `with` is taken to get to each of its blocks, and past it. The test of a
+  to a loop, a `try`, a `with` or a class is taken to get to each of its blocks, and past it. The test of a
   `while` or an `assert` keeps no reading out.
 - A comparison isn't interpreted if the function sets its sensor more than once (a parameter, a bare
   annotation, a comprehension's variable and an inner function's variable each count as once), or sets it
@@ -72,6 +72,8 @@
 - The chains of the functions, methods and lambdas inside a chosen function follow its own, in the order
   that the definitions are written. One that's chosen twice is reported once, at the first place.
   A function's own defaults and decorators aren't inside it.
+- A chain in the body of an inner class, or in a default or a decorator of an inner definition, belongs to the
+  function that it runs in.
 - "No chain to check" is said only of a function that I named, when neither it nor anything inside it
   has a chain.
 - A name from an enclosing function hides the module's, as in Python. It's interpreted only if it would be

@@ -106,10 +106,10 @@ each to its sensor, acting on the options, printing and the exit code.
 it runs them, at every limit and the floats on both sides of it.
 - It checks verdicts, gaps, samples, unreachable branches and who takes which readings, with each
   option, both and neither.
-- The functions have `if` chains, conditional expressions, returned values, `raise`, loops, `try` and
-  `with`. Their sensors are names, attributes or items, which some of them change.
+- The functions have `if` chains, conditional expressions, returned values, `raise`, loops, `try`, `with`
+  and classes. Their sensors are names, attributes or items, which some of them change.
 - The match has to be exact, up to a function's first uninterpreted condition, or the end of its first
-  block of a loop, a `try` or a `with`. After that, and in a loop with no laps, a report may also cover
+  block of a loop, a `try`, a `with` or a class. After that, and in a loop with no laps, a report may also cover
   readings that never get to the chain, but mustn't miss one that does.
 
 `test/changed_sensors.py` runs 5,200 random functions that change something through a series of other

@@ -105,11 +105,10 @@ fn outline(source: Str, names: [Text]) -> List<Text> {
     .map(function => "{function.line} {function.name} {function.chains.size}")
 }
 
-test "the chains of an inner function or class aren't the function's" {
+test "the chains of an inner function aren't the function's" {
   inner = each("def g():", "async def g():")
   expect outline("def f(p):\n {inner}\n  if p < 1: pass", ["f"]) == ["2 f.g 1"]
   expect outline("def f(p): return lambda: 1 if p < 1 else 2", ["f"]) == ["1 f.<lambda> 1"]
-  expect outline("def f(p):\n class C:\n  if p < 1: pass", ["f"]) == ["1 f 0"]
 }
 
 test "inner definitions come in the order that they're written, wherever they are" {
@@ -538,4 +537,11 @@ test "a sensor that an enclosing function changes is interpreted only as a param
 test "a sensor may be changed by the constructor of an inner class" {
   source = "def f(row):\n class C:\n  def __init__(c, r): r['t'] = 0\n C(row)\n if row['t'] < 1: 0"
   expect last_condition(source) is :unknown(_)
+}
+
+test "a class's body sees the function's names, but not its own attributes or a rewritten name" {
+  start = "A = __A = 1\ndef f():\n B = 2\n class C:"
+  expect last_condition("{start}\n  if p < A + B: pass") == :under(0, 3.0)
+  expect last_condition("{start}\n  if p < __A: pass") is :unknown(_)
+  expect last_condition("{start}\n  {each("A = 2", "p *= 10")}\n  if p < A: pass") is :unknown(_)
 }

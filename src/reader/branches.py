@@ -6,6 +6,7 @@ from stet import Branch, Chain
 
 from .bindings import DEFINITIONS, start_of
 from .comparisons import ALWAYS, NEVER, all_of, any_of, condition_of, opposite, unknown
+from .definitions import children_in_scope
 from .names import source_of
 
 EXITS = (ast.Return, ast.Raise, ast.Break, ast.Continue)
@@ -21,14 +22,14 @@ def inner_blocks(statement):
 
 
 def choices_in(statement):
-    """Returns a statement's outermost conditional expressions, apart from those in its blocks and lambdas."""
-    found, pending = [], list(ast.iter_child_nodes(statement))
+    """Returns a statement's outermost conditional expressions, apart from those in its blocks and lambdas' bodies."""
+    found, pending = [], children_in_scope(statement)
     while pending:
         node = pending.pop()
         if isinstance(node, ast.IfExp):
             found.append(node)
-        elif not isinstance(node, (ast.stmt, ast.Lambda)):
-            pending += ast.iter_child_nodes(node)
+        elif not isinstance(node, ast.stmt):
+            pending += children_in_scope(node)
     return sorted(found, key=start_of)
 
 
@@ -78,8 +79,8 @@ class ChainFinder:
         self.source_lines = source_lines
         self.chains = []
 
-    def chains_in(self, function):
-        self.visit_block(function.body, [])
+    def chains_in(self, definition, path=()):
+        self.visit_block(definition.body, path)
         return self.chains
 
     def visit_block(self, statements, path):
@@ -103,6 +104,8 @@ class ChainFinder:
             self.visit_chain(choice.lineno, self.expression_arms(choice), path)
         for block in inner_blocks(statement):
             self.visit_block(block, path)
+        if isinstance(statement, ast.ClassDef):
+            self.chains += ChainFinder(self.scope.in_class(statement), self.source_lines).chains_in(statement, path)
         return ALWAYS if isinstance(statement, EXITS) else NEVER
 
     def visit_chain(self, line, arms, path):

@@ -1,10 +1,12 @@
 """Says what the operands of a function's comparisons stand for."""
 import ast
+from copy import copy
 from functools import cache, cached_property
 from typing import NamedTuple
 
 from .bindings import bindings_in, declared_global, may_set_any_global, parameters_of, start_of
 from .changes import Changes
+from .definitions import own_nodes
 from .helpers import nodes_of
 
 
@@ -61,12 +63,20 @@ class Scope:
     def __init__(self, definition, script):
         self.definition, self.script = definition, script
         self.bindings = bindings_in(nodes_of(definition.node))  # These include its inner functions'.
+        self.class_attributes = {}
         self.around = self.constants_around()
         self.unset = {name for name in self.around.values if self.is_unset_around(name)}
 
         # A local named as a sensor stands for the whole range, whatever value the code gives it.
         unfixed = {path[0]: [] for path in script.sensors}
         self.constants = self.around.without(self.unset).inside(definition.node.body, self.bindings | unfixed)
+
+    def in_class(self, node):
+        """Returns the scope of a class's body, which runs as part of this function."""
+        scope = copy(self)
+        scope.constants = self.constants.in_class()
+        scope.class_attributes = bindings_in(own_nodes(node.body))
+        return scope
 
     def constants_around(self):
         """Returns the constants of the module and of the enclosing functions, the nearer hiding the farther."""
@@ -107,7 +117,7 @@ class Scope:
         """Returns a Sensor or a number."""
         path = path_of(node)
         if path in self.script.sensors:
-            if self.owner_of(path[0]).may_change(path, node):
+            if path[0] in self.class_attributes or self.owner_of(path[0]).may_change(path, node):
                 raise Uninterpretable(f"the function changes {source_of(node)}")
             return self.script.sensors[path]
         number = self.constants.value_of(node)
