@@ -254,3 +254,53 @@ test "an inner function is checked on the whole of each range" with scenarios {
     wells.py:4: route.grade: complete
     """)
 }
+
+test "readings that stop the script don't get to a later chain" with scenarios {
+  source = """
+    import sys
+
+    def classify(pressure):
+        if pressure < 0:
+            sys.exit("bad reading")
+        elif pressure > 100:
+            sys.exit("off the scale")
+        else:
+            print(pressure)
+        if 0 <= pressure < 40:
+            return "idle"
+        elif 40 <= pressure <= 100:
+            return "open"
+    """
+  expect_report(source, "classify -r pressure=-10..120", 0, """
+    wells.py:4: classify: complete
+    wells.py:10: classify: complete
+    """)
+}
+
+test "Python's own exit is a raise, and the script's own quit is an ordinary call" with scenarios {
+  source = """
+    def quit(message):
+        print(message)
+
+    def own(pressure):
+        if pressure > 100:
+            quit("off the scale")
+        if pressure <= 100:
+            return "open"
+
+    def builtin(pressure):
+        if pressure > 100:
+            exit("off the scale")
+        if pressure <= 100:
+            return "open"
+    """
+  expect_report(source, "own builtin -r pressure=0..120", 1, """
+    wells.py:5: own: has gaps
+      gap: 0 <= pressure <= 100
+        sample: pressure=50
+    wells.py:7: own: has gaps
+      gap: 100 < pressure <= 120
+        sample: pressure=110
+    wells.py:11: builtin: complete
+    """)
+}
