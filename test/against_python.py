@@ -199,7 +199,7 @@ def check_script(rng, sensors):
     for options in OPTIONS:
         reports = reports_by_line(functions, sensors, options)
         expected = {chain.line for chains in functions.values() for chain in chains}
-        assert set(reports) == expected, f"{len(expected - set(reports))} of {len(expected)} chains weren't reported"
+        assert set(reports) == expected, f"{len(reports)} chains were reported, and there are {len(expected)}"
         printed += "".join(reports.values())
         for name, chains in functions.items():
             for chain in chains:

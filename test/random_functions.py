@@ -12,7 +12,10 @@ LIMITS = [
     *["-1e20", "-2.5", "-0.0", "0", "0.3", "1.2345678901234567e19", "LOW", "HIGH"],
     *["0.1 + 0.2", "HIGH - 1", "HIGH // 2", "-5 / 2", "-1 % HIGH", "2 ** 2"],
 ]
-HEADER = ["LOW = 4", "HIGH = LOW * 2 + 0.5", "from contextlib import suppress", "class Stop(Exception): pass"]
+HEADER = [
+    *["LOW = 4", "HIGH = LOW * 2 + 0.5"],
+    *["import sys", "from sys import exit", "from contextlib import suppress", "Stop = SystemExit"],
+]
 
 # The ways to name the two sensors.
 SPELLINGS = [("p", "t"), ("well.p", "well.t"), ("row['p']", "row['t']")]
@@ -20,7 +23,8 @@ PARAMETERS = "p, t, well, row, valve"
 NAMES = (ast.Name, ast.Attribute, ast.Subscript)
 
 # None of these acts as an `else`, wherever it's put.
-WAYS_OUT = ["return", "return None", "raise Stop"]
+RAISES = ["raise Stop", "sys.exit()", "exit(1)"]
+WAYS_OUT = ["return", "return", "return None", *RAISES]
 WAYS_OUT_OF_A_LOOP = ["break", "continue", "break", "continue"]
 
 # Statements with a place for a conditional expression.
@@ -120,7 +124,7 @@ class FunctionWriter:
         self.add_clause(indent, "with suppress(Stop):")
 
     def add_class(self, indent):
-        outer, self.ways_out = self.ways_out, ["raise Stop"]
+        outer, self.ways_out = self.ways_out, RAISES
         was_in_class, self.is_in_class = self.is_in_class, True
         self.add_clause(indent, "class Inner:")
         self.ways_out, self.is_in_class = outer, was_in_class
