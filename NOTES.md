@@ -31,6 +31,7 @@
 7. A run never exits with 0 if a chain anywhere inside a chosen function has a gap, an unreachable
    branch or a condition that can't be interpreted.
 8. A limit is never taken from the module when an enclosing function hides that name.
+9. A call that may come back never keeps a reading from a later chain.
 
 ## Other rules
 - An `if` continues the chain just before it only if every branch so far ends in `return`, `raise`,
@@ -38,6 +39,11 @@
   chain, so a lone `if` with no `else` can have gaps.
 - Directly after such branches, the `return` of a value acts as an `else`. A `raise`, a
   `return None` or any other statement there doesn't.
+- A statement that only calls `sys.exit`, an `exit` imported from `sys`, or Python's own `exit` or `quit`,
+  counts as a `raise` in every rule. An import may give it any name.
+- It's an ordinary call if the script may give that name another meaning there: by binding it in any other
+  way, by an `import *` that no import of the name is sure to follow, by writing to `sys.exit` or naming it in a
+  string, by handing the module on (`setattr(sys, ...)`, `s = sys`), or by `exec`, `eval`, `globals()` or the like.
 - An `else` that holds only an `if` is an `elif`.
 - An `else` that no reading reaches is an unreachable branch.
 - A gap belongs to its chain, even if code further on deals with those readings.

@@ -62,7 +62,8 @@ named function has no chain anywhere inside it, and 2 if the check couldn't be m
 
 ## What it understands
 - **Chains:** `if`/`elif`/`else`, runs of `if ...: return`, and `a if ... else b`, even inside a larger
-  expression. A nested chain is checked on the readings that get to it.
+  expression. A nested chain is checked on the readings that get to it. `sys.exit()`, `exit()` and
+  `quit()` count as a `raise`, unless the script may give those names another meaning.
 - **Conditions:** `<`, `<=`, `>`, `>=`, `==`, `!=` and `in (1, 2)` between a sensor and limits, joined
   by `and`, `or` and `not`, or written as `0 < flow <= 5`.
 - **Limits:** numbers, infinity, names that the module, the function or one around it sets just once, and
@@ -98,7 +99,7 @@ It isn't proved that the command never crashes.
 
 ## What's only tested
 Everything on the Python side is only tested: finding functions and their chains, working out which
-readings get to them, resolving constants, converting conditions, noticing that one can't be
+readings get to them, telling an exit from a call that comes back, resolving constants, converting conditions, noticing that one can't be
 interpreted or that a sensor changes, and never running the script. So are parsing ranges, matching
 each to its sensor, acting on the options, printing and the exit code.
 
@@ -106,8 +107,8 @@ each to its sensor, acting on the options, printing and the exit code.
 it runs them, at every limit and the floats on both sides of it.
 - It checks verdicts, gaps, samples, unreachable branches and who takes which readings, with each
   option, both and neither.
-- The functions have `if` chains, conditional expressions, returned values, `raise`, loops, `try`, `with`
-  and classes. Their sensors are names, attributes or items, which some of them change.
+- The functions have `if` chains, conditional expressions, returned values, `raise`, exits, loops, `try`,
+  `with` and classes. Their sensors are names, attributes or items, which some of them change.
 - The match has to be exact, up to a function's first uninterpreted condition, or the end of its first
   block of a loop, a `try`, a `with` or a class. After that, and in a loop with no laps, a report may also cover
   readings that never get to the chain, but mustn't miss one that does.
@@ -118,6 +119,8 @@ be complete. `test/changed_limits.py` does the like for 200 scripts that may set
 
 `test/inner_functions.py` runs 800 random functions with others inside them. Every chain has to be reported,
 once and in order, and a limit or a sensor that's interpreted has to have the value that Python finds in it.
+`test/exits.py` runs 300 scripts that may give `exit` another meaning. A call that comes back must keep no
+reading from a later chain, and one that nothing has touched has to.
 
 `match` statements, repeated definitions, and the other ways to set a name have only written-out cases.
 `test/large.py` runs chains of about 1,000 branches, which take a few seconds at most, and

@@ -6,6 +6,7 @@ from importlib.util import decode_source
 from reader.branches import ChainFinder
 from reader.constants import constants_of
 from reader.definitions import definitions_in
+from reader.exits import Exits
 from reader.helpers import Helpers
 from reader.names import Script, path_of
 from stet import Function, Problem
@@ -22,7 +23,7 @@ def read(source, functions, sensors):
     module = parse(source)
     lines = lines_of(source)
     helpers = Helpers(parse(source))  # It changes the tree, so it gets one of its own.
-    script = Script(paths, constants_of(module), helpers)
+    script = Script(paths, constants_of(module), helpers, Exits(module))
     defined = definitions_in(module.body)
     named = [definition for name in functions for definition in definitions_named(name, defined)]
     chosen = dict.fromkeys(inner for definition in named for inner in definition.family())

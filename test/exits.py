@@ -34,7 +34,7 @@ LOOKS = [
 ]
 BINDINGS = [
     "NAME = fake",
-    "if fake: NAME = fake",
+    "for _ in 'a': NAME = fake",
     "for NAME in [fake]: pass",
     "from fakes import NAME",
     "from fakes import fake as NAME",
@@ -69,7 +69,7 @@ def random_script(rng):
     """Returns the script's text, and whether the command has to see that its call never comes back."""
     call, importing, function = rng.choice(CALLS)
     top, outer, inner = blocks = [], [], []
-    rng.choice([top, top, outer, inner]).append(rng.choice(["IMPORT", "IMPORT", "if fake: IMPORT"]))
+    rng.choice([top, top, outer, inner]).append(rng.choice(["IMPORT", "IMPORT", "for _ in 'a': IMPORT"]))
     is_fixed = True
     for _ in range(2):
         block = rng.choice([top, top, outer, inner])

@@ -9,7 +9,7 @@ from .comparisons import ALWAYS, NEVER, all_of, any_of, condition_of, opposite, 
 from .definitions import children_in_scope
 from .names import source_of
 
-EXITS = (ast.Return, ast.Raise, ast.Break, ast.Continue)
+WAYS_OUT = (ast.Return, ast.Raise, ast.Break, ast.Continue)
 
 
 def inner_blocks(statement):
@@ -33,13 +33,17 @@ def choices_in(statement):
     return sorted(found, key=start_of)
 
 
-def always_leaves(body):
+def is_way_out(statement, scope):
+    return isinstance(statement, WAYS_OUT) or scope.is_exit(statement)
+
+
+def always_leaves(body, scope):
     match body[-1]:
         case ast.If() as statement:
             links = list(if_links(statement))
             bodies = [*(link.body for link in links), links[-1].orelse]
-            return all(inner and always_leaves(inner) for inner in bodies)
-    return isinstance(body[-1], EXITS)
+            return all(inner and always_leaves(inner, scope) for inner in bodies)
+    return is_way_out(body[-1], scope)
 
 
 def if_links(statement):
@@ -106,7 +110,7 @@ class ChainFinder:
             self.visit_block(block, path)
         if isinstance(statement, ast.ClassDef):
             self.chains += ChainFinder(self.scope.in_class(statement), self.source_lines).chains_in(statement, path)
-        return ALWAYS if isinstance(statement, EXITS) else NEVER
+        return ALWAYS if is_way_out(statement, self.scope) else NEVER
 
     def visit_chain(self, line, arms, path):
         branches = []
@@ -135,7 +139,7 @@ class ChainFinder:
             if body := links[-1].orelse:
                 yield default_branch(self.else_line(links[-1]), "else"), body
                 return
-            if not pending or not all(always_leaves(link.body) for link in links):
+            if not pending or not all(always_leaves(link.body, self.scope) for link in links):
                 return
             if returns_value(pending[0]):
                 ending = pending.popleft()

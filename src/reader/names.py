@@ -52,10 +52,11 @@ def replaced_by(definition, paths, helpers):
 class Script:
     """What the scopes of one script's functions share."""
 
-    def __init__(self, sensor_paths, constants, helpers):
+    def __init__(self, sensor_paths, constants, helpers, exits):
         self.sensors = {path: Sensor(position) for position, path in enumerate(sensor_paths)}
         self.constants = constants
         self.helpers = helpers
+        self.exits = exits
         self.scope_of = cache(lambda definition: Scope(definition, self))
 
 
@@ -112,6 +113,17 @@ class Scope:
 
     def is_set_later(self, name, use):
         return any(start_of(binding) > start_of(use) for binding in self.bindings.get(name, []))
+
+    def is_exit(self, statement):
+        """Whether a statement only calls `sys.exit` or the like."""
+        match statement:
+            case ast.Expr(value=ast.Call(func=ast.Name(id=name))):
+                attribute = None
+            case ast.Expr(value=ast.Call(func=ast.Attribute(value=ast.Name(id=name), attr=attribute))):
+                pass
+            case _:
+                return False
+        return name not in self.class_attributes and self.script.exits.is_exit(self.definition, name, attribute)
 
     def operand(self, node):
         """Returns a Sensor or a number."""
