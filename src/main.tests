@@ -304,3 +304,24 @@ test "Python's own exit is a raise, and the script's own quit is an ordinary cal
     wells.py:11: builtin: complete
     """)
 }
+
+test "a sensor that's written through loc isn't interpreted" with scenarios {
+  source = """
+    def scaled(row):
+        row.loc['p'] = row['p'] * 10
+        if row['p'] <= 120:
+            return "open"
+
+    def marked(row):
+        row.loc['seen'] = True
+        if row['p'] <= 120:
+            return "open"
+    """
+  expect_report(source, `scaled marked -r "row['p']=0..120"`, 1, """
+    wells.py:3: scaled: undecided
+      can't interpret line 3: row['p'] <= 120
+        the function changes row['p']
+      possible gap: 0 <= row['p'] <= 120
+    wells.py:8: marked: complete
+    """)
+}
