@@ -20,9 +20,38 @@ from typing import Generic, T
 class Well:
  def __init__(self): self.p = self.t = {READING}
 def new_dict(): return dict(p={READING}, t={READING})
+def new_series(): return Series(new_dict())
 def new_list(): return [1, {READING}, {OUT_OF_RANGE}, 0]
 def new_deque(): return deque([{READING}, {OUT_OF_RANGE}])
 """
+
+
+class Series(dict):
+    """Stands in for pandas', so the command doesn't get to see it."""
+
+    loc = at = property(lambda self: self)
+    iloc = iat = property(lambda self: ByPosition(self))
+
+
+class ByPosition:
+    def __init__(self, series):
+        self.series = series
+
+    def __getitem__(self, position):
+        return list(self.series.values())[position]
+
+    def __setitem__(self, position, value):
+        self.series[list(self.series)[position]] = value
+
+
+SERIES = (
+    "new_series",
+    ["X['p'] = NEW", "X.loc['p'] = NEW", "X.at['p'] *= NEW", "X.loc['P'.lower()] = NEW", "X.iloc[0] = NEW"]
+    + ["X.iat[-2] = NEW", "X.at['t'], X.at['p'] = 0, NEW", "X.loc.__setitem__('p', NEW)"]
+    + ["cells = X.loc; cells['p'] = NEW", "for cells in [X.iloc]: cells[0] = NEW"],
+    ["X['t'] = NEW", "X.loc['t'] = NEW", "X.at['t'] = X.iloc[0]", "del X.loc['t']"]
+    + ["cells = X.at; cells['t'] = NEW"],
+)
 
 # For each sensor: what makes its holder, changes to the sensor, and changes that leave it alone.
 KINDS = {
@@ -47,10 +76,12 @@ KINDS = {
         ["X[0] = NEW", "X.append(NEW)"],
     ),
     "held[0]": ("new_deque", ["X.popleft()", "X.rotate()", "X.appendleft(NEW)", "X.extendleft([NEW])"], ["X[1] = 0"]),
+    'held["p"]': SERIES,
+    "held.loc['p']": SERIES,
 }
 
 # A built-in class that has the methods of each kind of holder.
-CLASSES = {"Well": "object", "new_dict": "dict", "new_list": "list", "new_deque": "deque"}
+CLASSES = {"Well": "object", "new_dict": "dict", "new_series": "dict", "new_list": "list", "new_deque": "deque"}
 
 # Ways to give the object FROM the name TO.
 HANDOVERS = [
@@ -205,7 +236,7 @@ def check(rng, sensor):
     assert (run.returncode, run.stderr) == (1, ""), run.stderr
     verdicts = dict(re.findall(r"^changes\.txt:\d+: (f\d+)\S*: (.+)", run.stdout, flags=re.M))  # The last chain's.
 
-    exec(source, script := {})
+    exec(source, script := {"Series": Series})
     new = script[KINDS[sensor][0]]
     dropped = {name for name in functions if not script[name](new(), new())}
     assert len(dropped) > 100
