@@ -10,7 +10,7 @@
 - **Does a chain "contain" the conditions of a chain nested in one of its branches?** It's taken not
   to. Each has its own verdict, and either can make the exit code 1.
 - **Can code that isn't plain to see change a sensor?** It's taken not to, and if it does, a chain that
-  drops readings can be called complete. That goes for imported code (such as pandas' `row.loc['p'] = 0`),
+  drops readings can be called complete. That goes for imported code,
   properties, decorators, `__enter__`, a helper that's called under another name (`for step in STEPS:
   step(well)`), a global that holds another (`WELLS = [well]`), and an array's `*=` under another name.
   The alternative is that any call given `well`, even `print(well)`, makes a chain on `well.p` undecided.
@@ -57,10 +57,12 @@
   to it, by `del`, `|=`, `setattr` or `delattr`, through `vars` or `__dict__`, or by a method of a list,
   a deque or a dict, such as `pop`, `sort` or `update`. Spellings such as `list.sort(row)` and
   `object.__setattr__(well, 'p', 0)` count too. `del row[0]` changes every item of `row`.
-- That includes a change through another name, as in `for w in (well, spare): w.p = 0`. A name may
+- A write to `row.loc[KEY]` or `row.at[KEY]` counts as one to `row[KEY]`, and one to an item of `row.iloc` or
+  `row.iat` may change every item of `row`. A sensor such as `row.loc['p']` is changed by what changes `row['p']`.
+- A change counts through another name, as in `for w in (well, spare): w.p = 0`. A name may
   stand for anything that went into its value, so after `w = copy(well)`, `w.p = 0` counts as changing
   `well.p`. Two parameters or globals are taken to be different objects.
-- It includes a change, to a global sensor too, by any of the script's functions, methods or classes
+- So does a change, to a global sensor too, by any of the script's functions, methods or classes
   that the function calls by name, directly or not, or through what one returns. A call stands for every
   definition of that name, and for the constructors of a class's bases.
 - Imported names, parameters' defaults, class attributes, names that any function declares `global`,

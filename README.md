@@ -113,8 +113,8 @@ it runs them, at every limit and the floats on both sides of it.
   block of a loop, a `try`, a `with` or a class. After that, and in a loop with no laps, a report may also cover
   readings that never get to the chain, but mustn't miss one that does.
 
-`test/changed_sensors.py` runs 5,200 random functions that change something through a series of other
-names and helpers. A chain whose sensor did change has to be undecided, and one whose sensor can't has to
+`test/changed_sensors.py` runs 7,800 random functions that change something through a series of other
+names and helpers, or through a stand-in for pandas' `loc` and `iloc`. A chain whose sensor did change has to be undecided, and one whose sensor can't has to
 be complete. `test/changed_limits.py` does the like for 200 scripts that may set a limit in a roundabout way.
 
 `test/inner_functions.py` runs 800 random functions with others inside them. Every chain has to be reported,

@@ -586,3 +586,41 @@ test "a class's own exit may come back" {
   source = "def f(p):\n class C:\n  exit = print\n  if p > 9: exit()\n  if p < 1: pass"
   expect read_one(source).chains.size == 2
 }
+
+// Converts `{sensor} < 1` after a statement, with that as the only sensor.
+fn is_changed_by(statement: Str, sensor: Str) -> Bool {
+  source = "def f(row, box):\n {statement}\n if {sensor} < 1: pass"
+  Scripts.read(source, ["f"], [sensor])[0].chains[0].branches[0].condition is :unknown(_)
+}
+
+test "a write through loc or at is one to that item, and through iloc or iat to any" {
+  (statement, sensor) = each(
+    ("row.at['p'] += 1", "row['p']"),
+    ("del row.loc['p']", "row['p']"),
+    ("row.loc[['p', 't']] = 0", "row['p']"),
+    ("row.loc[3, 'p'] = 0", "row['p'][3]"),
+    ("row.iat[0] = 0", "row[1]"),
+    ("row.loc['a'] = box", "row['a'].p"),
+    ("row['a'].loc['p'] = 0", "row['a']['p']"),
+    ("row.loc['a']['p'] = 0", "row['a']['p']"),
+    ("head = row.iloc[0]; head.p = 0", "row['a'].p"),
+    ("box.loc['it'] = row; box['it']['p'] = 0", "row['p']"),
+    ("row.at['p'] = 0", "row.loc['p']"),
+    ("row['p'] = 0", "row.iloc[0]"),
+    ("row.loc = box", "row.loc['p']"),
+  )
+  expect is_changed_by(statement, sensor)
+}
+
+test "an indexer changes nothing else" {
+  (statement, sensor) = each(
+    ("row.loc[0] = 0", "row[1]"),
+    ("box.iloc[0] = row.iloc[0]", "row['p']"),
+    ("row.iloc[0] = 0", "row.p"),
+    ("row.loc = box", "row['p']"),
+    ("row.loc.p = 0", "row.p"),
+    ("row.loc['last']['p'] = 0", "row['p']"),
+    ("out = Result(row.loc['id']); out['p'] = 0", "row['p']"),
+  )
+  expect not is_changed_by(statement, sensor)
+}

@@ -18,6 +18,10 @@ REARRANGING = {
 }
 KEEPING = {"add", "append", "appendleft", "extend", "extendleft", "insert", "setdefault", "update"}
 
+# pandas' indexers, whose items are their owner's. The first two use the same keys, and the others positions.
+BY_KEY = ("loc", "at")
+INDEXERS = (*BY_KEY, "iloc", "iat")
+
 # These make a new object, so only its items can be ones that have another name.
 FRESH = (ast.List, ast.Tuple, ast.Set, ast.Dict, ast.ListComp, ast.SetComp, ast.DictComp, ast.BinOp)
 
@@ -43,6 +47,21 @@ def place_of(node):
         case ast.Subscript(value=owner, slice=key) if not isinstance(key, ast.Slice) and (place := place_of(owner)):
             return (*place, item_step(key))
     return None
+
+
+def indexed_step(indexer, step):
+    """Returns the item of `row` that an item of `row.loc` or the like may be."""
+    return step if indexer in BY_KEY else ANY_ITEM
+
+
+def spellings(place):
+    """Returns a place such as `row.loc['p']` both as it's written and as `row['p']`."""
+    steps = []
+    for step in place[1:]:
+        if step[0] == "item" and steps and steps[-1][0] == "attribute" and steps[-1][1] in INDEXERS:
+            step = indexed_step(steps.pop()[1], step)
+        steps.append(step)
+    return {place, (place[0], *steps)}
 
 
 def steps_match(a, b):
@@ -145,6 +164,10 @@ def is_attribute_dict(node):
     return False
 
 
+def is_indexer(node):
+    return isinstance(node, ast.Attribute) and node.attr in INDEXERS
+
+
 class Changes:
     """What a function's nodes change. It doesn't matter in what order they run, or whether they do."""
 
@@ -160,14 +183,29 @@ class Changes:
         self.sources = {}
         for node in nodes:
             targets, values = handovers(node)
-            for target in targets:
+            for target in (spelling for place in targets for spelling in spellings(place)):
                 self.sources.setdefault(target[0], {}).setdefault(target, set()).update(places_in(*values))
+
+        self.writes += list(self.writes_through_indexers(nodes))
+
+    def writes_through_indexers(self, nodes):
+        """Yields a write to `row` for each to an item of `row.loc`, even under a name as in `cells = row.loc`."""
+        subscripted = {node.value for node in nodes if isinstance(node, ast.Subscript)}
+        handed_on = {node: self.traced(places_in(node)) for node in nodes if is_indexer(node) and node not in subscripted}
+        for owner, step in self.writes:
+            if step[0] == "item":
+                indexers = [owner] if is_indexer(owner) else []
+                if handed_on:
+                    origins = self.traced(places_in(owner))
+                    indexers += (node for node, places in handed_on.items() if places <= origins)
+                yield from ((indexer.value, indexed_step(indexer.attr, step)) for indexer in indexers)
 
     def may_replace(self, path):
         """Whether a write may replace an attribute or an item on the way to a sensor."""
         return any(
-            steps_match(step, path[size]) and self.may_be(owner, path[:size])
-            for size in range(1, len(path))
+            steps_match(step, spelling[size]) and self.may_be(owner, spelling[:size])
+            for spelling in spellings(path)
+            for size in range(1, len(spelling))
             for owner, step in self.writes
         )
 
@@ -176,15 +214,14 @@ class Changes:
         holder_origins = self.traced(self.sources_of(holder, encloses))
 
         # Where the holder came from is left out here, or `well.last` and `well` would have it in common.
-        place = place_of(node)
-        sources = self.sources_of(place, encloses, holder) if place else places_in(node)
-        origins = self.traced(sources, holder)
+        places = spellings(place) if (place := place_of(node)) else []
+        sources = [source for place in places for source in self.sources_of(place, encloses, holder)]
+        origins = self.traced(sources if places else places_in(node), holder)
 
-        if place and len(place) == len(holder) and overlap(place, holder):
-            return True
         return (
-            any(encloses(origin, holder) for origin in origins)
-            or any(place and encloses(origin, place) for origin in holder_origins)
+            any(len(place) == len(holder) and overlap(place, holder) for place in places)
+            or any(encloses(spelling, holder) for origin in origins for spelling in spellings(origin))
+            or any(encloses(origin, place) for origin in holder_origins for place in places)
             or any(overlap(a, b) for a in origins for b in holder_origins)
         )
 
