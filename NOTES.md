@@ -1,25 +1,7 @@
 # Notes
 
 ## Open questions
-- **Is a reading stolen whenever an earlier branch takes it?** Ordinary chains overlap on purpose
-  (`p < 10`, then `p < 20`). So stolen readings are a finding only when a branch is left with none.
-- **Does an `else` handle its readings, even if it only raises an error?** It's taken to, unless
-  `--ignore-else` is given.
-- **Can a sensor give only whole numbers, or NaN?** A reading is taken to be any finite Python
-  float in its range. So `p <= 10` followed by `p >= 11` leaves a gap.
-- **Does a chain "contain" the conditions of a chain nested in one of its branches?** It's taken not
-  to. Each has its own verdict, and either can make the exit code 1.
-- **Can code that isn't plain to see change a sensor?** It's taken not to, and if it does, a chain that
-  drops readings can be called complete. That goes for imported code,
-  properties, decorators, `__enter__`, a helper that's called under another name (`for step in STEPS:
-  step(well)`), a global that holds another (`WELLS = [well]`), and an array's `*=` under another name.
-  The alternative is that any call given `well`, even `print(well)`, makes a chain on `well.p` undecided.
-- **Is `self.p = read()` a new reading, or a change to one?** It's taken for a change, in the function
-  or in a helper that it calls, so the chain is undecided. The alternative is to trust the range after
-  any such write that comes before the chains, which would also pass `self.p = self.p * 10`.
-- **Do an `assert` and a `while`'s test keep readings from the chains after or inside them?** They're taken
-  not to, so a gap may be reported that no run gets to. The alternative would hide gaps that
-  `python -O` has, since that drops asserts.
+None.
 
 ## Rules that must always hold
 1. Whether a limit itself is included is respected exactly.
@@ -34,6 +16,10 @@
 9. A call that may come back never keeps a reading from a later chain.
 
 ## Other rules
+- A reading is any finite Python float in its range. So `p <= 10` followed by `p >= 11` leaves a gap.
+- A partial overlap, as of `p < 10` and then `p < 20`, is no finding. A branch that's left with no readings is one.
+- An `else` handles its readings, even if it only raises an error, unless `--ignore-else` is given.
+- A nested chain has its own verdict. Either it or the chain around it can make the exit code 1.
 - An `if` continues the chain just before it only if every branch so far ends in `return`, `raise`,
   `break` or `continue`, or in an `if` and `else` whose branches all do. Any other `if` starts a
   chain, so a lone `if` with no `else` can have gaps.
@@ -48,8 +34,8 @@
 - An `else` that no reading reaches is an unreachable branch.
 - A gap belongs to its chain, even if code further on deals with those readings.
 - Where it can't be told whether a reading gets to a chain, it's taken to. So every reading that gets
-  to a loop, a `try`, a `with` or a class is taken to get to each of its blocks, and past it. The test of a
-  `while` or an `assert` keeps no reading out.
+  to a loop, a `try`, a `with` or a class is taken to get to each of its blocks, and past it.
+- An `assert` and a `while`'s test keep no readings out, so a gap may be reported that no run gets to.
 - A comparison isn't interpreted if the function sets its sensor more than once (a parameter, a bare
   annotation, a comprehension's variable and an inner function's variable each count as once), or sets it
   only later.
@@ -57,6 +43,7 @@
   to it, by `del`, `|=`, `setattr` or `delattr`, through `vars` or `__dict__`, or by a method of a list,
   a deque or a dict, such as `pop`, `sort` or `update`. Spellings such as `list.sort(row)` and
   `object.__setattr__(well, 'p', 0)` count too. `del row[0]` changes every item of `row`.
+- `self.p = read()` is a change, and not a new reading.
 - A write to `row.loc[KEY]` or `row.at[KEY]` counts as one to `row[KEY]`, and one to an item of `row.iloc` or
   `row.iat` may change every item of `row`. A sensor such as `row.loc['p']` is changed by what changes `row['p']`.
 - A change counts through another name, as in `for w in (well, spare): w.p = 0`. A name may
@@ -74,8 +61,11 @@
 - NaN, and an int that no float equals, aren't interpreted as limits.
 - A bare sensor, as in `if flow:`, means `flow != 0`.
 - The cases of a `match` statement are never interpreted.
-- Sensors are taken to be independent. Other calls, operators such as an array's `*=`, and other
-  modules are taken not to change a sensor or a constant, and decorators are ignored.
+- Sensors are taken to be independent. Time and memory may double with each that has a hole in its range.
+- Any other code isn't plain to see, and is taken to change no sensor and no limit. That goes for imported code,
+  properties, decorators, `__enter__`, a helper that's called under another name, a global that holds another
+  (`WELLS = [well]`), and an array's `*=` under another name. Merely giving `well` to a call doesn't make a
+  chain undecided.
 - If a name is defined twice, both definitions are checked.
 - The chains of the functions, methods and lambdas inside a chosen function follow its own, in the order
   that the definitions are written. One that's chosen twice is reported once, at the first place.

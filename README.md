@@ -71,6 +71,19 @@ named function has no chain anywhere inside it, and 2 if the check couldn't be m
 
 Any other condition is reported as one that it can't interpret. [NOTES.md](NOTES.md) has the details.
 
+## What it can't see
+Code that isn't plain to see is taken to change no sensor and no limit. The command follows calls of the
+script's own functions by their names, but it doesn't look into imported code, or into a function that's called
+under another name:
+
+```python
+for step in STEPS: step(well)
+```
+
+Merely giving `well` to a call like this doesn't make a chain on `well.p` undecided. So if a step does change
+`well.p`, or a limit, the report can be wrong: a chain that drops readings can be called "complete", and a branch
+that's taken can be called "unreachable". Check such code by hand.
+
 ## What's proved
 The proofs start once the conditions and the ranges' limits have been read in, and stop before the
 findings are put into words. Between those points, they hold for any conditions and ranges. Comparisons

@@ -294,3 +294,9 @@ test "a chain in an inner class's body or a lambda's default runs in the functio
   expect report.headings() == ["w.py:2: f: complete", "w.py:4: f: complete"]
   expect report.lines.has("  unreachable line 4: p > 9") and not report.is_clean
 }
+
+test "an assert and a while's test keep no readings out" {
+  start = each("assert p < 40\n ", "while p < 40:\n  ")
+  expect report_on("def f(p):\n {start}if p < 40: pass").lines[..2]
+    == ["w.py:3: f: has gaps", "  gap: 40 <= p <= 100"]
+}

@@ -624,3 +624,7 @@ test "an indexer changes nothing else" {
   )
   expect not is_changed_by(statement, sensor)
 }
+
+test "merely giving a sensor's holder to a call doesn't change it" {
+  expect not is_changed_by(each("print(row)", "for step in STEPS: step(row)"), "row['p']")
+}
