@@ -8,7 +8,7 @@ from reader.constants import constants_of
 from reader.definitions import definitions_in
 from reader.exits import Exits
 from reader.helpers import Helpers
-from reader.names import Script, path_of
+from reader.names import Scope, Script, path_of
 from stet import Function, Problem
 
 # What the parser raises. It reports input that's nested too deeply as a lack of memory.
@@ -24,7 +24,7 @@ def read(source, functions, sensors):
     lines = lines_of(source)
     helpers = Helpers(parse(source))  # It changes the tree, so it gets one of its own.
     script = Script(paths, constants_of(module), helpers, Exits(module))
-    defined = definitions_in(module.body)
+    defined = [inner for definition in definitions_in(module.body) for inner in definition.family()]
     named = [definition for name in functions for definition in definitions_named(name, defined)]
     chosen = dict.fromkeys(inner for definition in named for inner in definition.family())
     chains = {definition: chains_of(definition, script, lines) for definition in chosen}
@@ -39,8 +39,7 @@ def read(source, functions, sensors):
 
 
 def definitions_named(name, defined):
-    around = [definition for definition in defined if f"{name}.".startswith(f"{definition.name}.")]
-    found = [inner for definition in around for inner in definition.family() if inner.name == name]
+    found = [definition for definition in defined if definition.name == name]
     if not found:
         raise Problem.no_such_function(name)
     return found
@@ -48,7 +47,7 @@ def definitions_named(name, defined):
 
 def chains_of(definition, script, lines):
     try:
-        return ChainFinder(script.scope_of(definition), lines).chains_in(definition.node)
+        return ChainFinder(Scope(definition, script), lines).chains_in(definition.node)
     except RecursionError:
         raise Problem.not_python(f"line {definition.node.lineno}: {definition.name} is nested too deeply")
 

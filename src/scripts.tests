@@ -516,6 +516,9 @@ test "an enclosing function's limit counts only if it would where the inner one 
   expect inside("A = 2", "p < A", later: each("A = 3", "del A")) is :unknown(_)
   expect inside("pass", "p < A", later: "A = 2").unknowns().map(unknown => unknown.reason)
     == ["the function doesn't set A until later"]
+  expect last_condition("def f(p):\n def g():\n  A = 3\n  if p < A: pass\n A = 2") == :under(0, 3.0)
+  expect last_condition("A = 1\ndef f(p):\n def g(): return lambda: 1 if p < A else 0\n A = 2")
+    is :unknown(_)
   expect last_condition("A = 1\ndef f(p):\n def g():\n  B = A\n  if p < B: pass\n A = 2")
     is :unknown(_)
 }

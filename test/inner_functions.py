@@ -173,7 +173,8 @@ def reports_on(names):
 
 def check_choice(names):
     """Checks which chains are reported, and in what order."""
-    chosen = [inner for name in names for function in everything if function.name == name for inner in function.family()]
+    named = [function for name in names for function in everything if function.name == name]
+    chosen = [inner for function in named for inner in function.family()]
     expected = [
         (str(function.chain_line or function.line), function.name, not function.chain_line)
         for function in dict.fromkeys(chosen)

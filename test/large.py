@@ -40,3 +40,13 @@ sensors = [f"s{at}" for at in range(20)]
 grading = ["if {} < 10: low()", "elif {} < 500: normal()", "elif {} < 900: high()", "else: return 'alarm'"]
 code, printed = run_on([line.format(sensor) for sensor in sensors for line in grading], sensors, seconds=10)
 assert code == 0 and printed.count(": complete\n") == len(sensors)
+
+# Each of many inner functions has a limit of its own in the function around them.
+inner = ["L{0} = 1000 + {0}", "def g{0}():", " if p <= L{0}: pass"]
+code, printed = run_on([line.format(at) for at in range(500) for line in inner], "p", seconds=30)
+assert code == 0 and printed.count(": complete\n") == 500
+
+# Many other items are written through an indexer, which has a name of its own too.
+writes = [f"row.loc['k{at}'] = row.iloc[{at}]" for at in range(3000)]
+code, printed = run_on(["cells = row.at", *writes, "if p >= 0: pass"], "p", seconds=30)
+assert code == 0

@@ -4,6 +4,7 @@ A place is a path that may have a step such as ANY_ITEM, for the `[i]` of `wells
 returns is put in a place of its own, named as in `latest()`.
 """
 import ast
+from functools import cache
 
 from .bindings import names_bound_by
 from .helpers import last_name
@@ -191,13 +192,13 @@ class Changes:
     def writes_through_indexers(self, nodes):
         """Yields a write to `row` for each to an item of `row.loc`, even under a name as in `cells = row.loc`."""
         subscripted = {node.value for node in nodes if isinstance(node, ast.Subscript)}
-        handed_on = {node: self.traced(places_in(node)) for node in nodes if is_indexer(node) and node not in subscripted}
+        handed_on = [node for node in nodes if is_indexer(node) and node not in subscripted]
+        traced = cache(lambda *places: self.traced(places))
         for owner, step in self.writes:
             if step[0] == "item":
-                indexers = [owner] if is_indexer(owner) else []
-                if handed_on:
-                    origins = self.traced(places_in(owner))
-                    indexers += (node for node, places in handed_on.items() if places <= origins)
+                indexers = [owner] if is_indexer(owner) else [
+                    node for node in handed_on if traced(*places_in(node)) <= traced(*places_in(owner))
+                ]
                 yield from ((indexer.value, indexed_step(indexer.attr, step)) for indexer in indexers)
 
     def may_replace(self, path):

@@ -29,9 +29,8 @@ class Constants:
     def without(self, names):
         return Constants({name: value for name, value in self.values.items() if name not in names})
 
-    def overlaid(self, inner, names):
-        """Returns these constants, but for some names that mean whatever they do in `inner`."""
-        return Constants(self.without(names).values | inner.without(inner.values.keys() - names).values)
+    def with_some_of(self, other, names):
+        return Constants(self.values | {name: other.values[name] for name in names})
 
     def without_numbers(self):
         return Constants({name: value for name, value in self.values.items() if value in (FLOAT, MATH)})

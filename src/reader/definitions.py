@@ -11,8 +11,9 @@ def children_in_scope(node):
     """A definition's decorators and defaults belong to the scope around it. Its body doesn't."""
     if isinstance(node, ast.Lambda):
         return [node.args]
-    children = ast.iter_child_nodes(node)
-    return [child for child in children if not (isinstance(node, DEFINITIONS) and isinstance(child, ast.stmt))]
+    if isinstance(node, DEFINITIONS):
+        return [child for child in ast.iter_child_nodes(node) if not isinstance(child, ast.stmt)]
+    return list(ast.iter_child_nodes(node))
 
 
 def own_nodes(body):
@@ -56,9 +57,9 @@ class Definition:
             return self
         return self.outer if name in self.loop_variables else self.outer and self.outer.owner_of(name)
 
-    def outward(self):
-        """Returns this definition and those that it's inside, from the nearest."""
-        return [self, *self.outer.outward()] if self.outer else [self]
+    def enclosing(self):
+        """Returns the definitions that this one is inside, from the nearest."""
+        return [self.outer, *self.outer.enclosing()] if self.outer else []
 
     def family(self):
         """Returns this definition and all that are inside it, in the order that they're written."""

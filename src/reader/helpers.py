@@ -116,7 +116,7 @@ class Helpers:
 
     def calls_in(self, definition):
         """Yields each call with each definition that it may run."""
-        outermost = definition.outward()[-1]
+        outermost = [definition, *definition.enclosing()][-1]
         if outermost not in self.inner_by_name:
             self.inner_by_name[outermost] = by_called_name(outermost.family()[1:])
         inner = self.inner_by_name[outermost]

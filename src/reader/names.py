@@ -57,7 +57,7 @@ class Script:
         self.constants = constants
         self.helpers = helpers
         self.exits = exits
-        self.scope_of = cache(lambda definition: Scope(definition, self))
+        self.scope_of = cache(lambda definition: Scope(definition, self))  # for enclosing functions
 
 
 class Scope:
@@ -65,12 +65,11 @@ class Scope:
         self.definition, self.script = definition, script
         self.bindings = bindings_in(nodes_of(definition.node))  # These include its inner functions'.
         self.class_attributes = {}
-        self.around = self.constants_around()
-        self.unset = {name for name in self.around.values if self.is_unset_around(name)}
+        self.around, self.unset = self.constants_around()
 
         # A local named as a sensor stands for the whole range, whatever value the code gives it.
         unfixed = {path[0]: [] for path in script.sensors}
-        self.constants = self.around.without(self.unset).inside(definition.node.body, self.bindings | unfixed)
+        self.constants = self.around.inside(definition.node.body, self.bindings | unfixed)
 
     def in_class(self, node):
         """Returns the scope of a class's body, which runs as part of this function."""
@@ -80,17 +79,19 @@ class Scope:
         return scope
 
     def constants_around(self):
-        """Returns the constants of the module and of the enclosing functions, the nearer hiding the farther."""
-        constants = self.script.constants
-        if outer := self.definition.outer:
-            scope = self.script.scope_of(outer)
-            constants = scope.around.overlaid(scope.constants, outer.variables.keys() | self.definition.loop_variables)
-        return constants.in_class() if self.definition.is_in_class else constants
+        """Returns the constants of the module and of the enclosing functions, the nearer hiding the farther.
 
-    def is_unset_around(self, name):
-        """Whether a name is an enclosing function's, which doesn't set it until after this one is defined."""
-        owner = self.owner_of(name)
-        return owner is not self and owner.is_set_later(name, self.definition.node)
+        With them come the names that would be among them, if they were set before this function is defined.
+        """
+        constants, unset = self.script.constants, set()
+        if self.definition.outer:
+            outer = self.script.scope_of(self.definition.outer)
+            hiding = outer.definition.variables.keys() | self.definition.loop_variables
+            own = hiding & outer.constants.values.keys()
+            later = {name for name in own if outer.is_set_later(name, self.definition.node)}
+            constants = outer.around.without(hiding).with_some_of(outer.constants, own - later)
+            unset = (outer.unset | later) - self.definition.variables.keys()
+        return constants.in_class() if self.definition.is_in_class else constants, unset
 
     def owner_of(self, name):
         """Returns the scope whose variable a name is. For a global, that's taken to be this one."""
@@ -108,8 +109,8 @@ class Scope:
 
         # Only a parameter is a new reading. Anything else may be what an enclosing function changes.
         is_parameter = any(parameter.arg == path[0] for parameter in parameters_of(self.definition.node))
-        changers = [self.definition] if is_parameter else self.definition.outward()
-        return any(path in self.script.scope_of(changer).replaced for changer in changers)
+        enclosing = [] if is_parameter else map(self.script.scope_of, self.definition.enclosing())
+        return any(path in scope.replaced for scope in [self, *enclosing])
 
     def is_set_later(self, name, use):
         return any(start_of(binding) > start_of(use) for binding in self.bindings.get(name, []))
