@@ -112,9 +112,9 @@ It isn't proved that the command never crashes.
 
 ## What's only tested
 Everything on the Python side is only tested: finding functions and their chains, working out which
-readings get to them, telling an exit from a call that comes back, resolving constants, converting conditions, noticing that one can't be
-interpreted or that a sensor changes, and never running the script. So are parsing ranges, matching
-each to its sensor, acting on the options, printing and the exit code.
+readings get to them, telling an exit from a call that comes back, resolving constants, converting
+conditions, noticing that one can't be interpreted or that a sensor changes, and never running the script.
+So are parsing ranges, matching each to its sensor, acting on the options, printing and the exit code.
 
 `test/against_python.py` compares the printed reports on 600 random functions with what Python does when
 it runs them, at every limit and the floats on both sides of it.
@@ -127,8 +127,10 @@ it runs them, at every limit and the floats on both sides of it.
   readings that never get to the chain, but mustn't miss one that does.
 
 `test/changed_sensors.py` runs 7,800 random functions that change something through a series of other
-names and helpers, or through a stand-in for pandas' `loc` and `iloc`. A chain whose sensor did change has to be undecided, and one whose sensor can't has to
-be complete. `test/changed_limits.py` does the like for 200 scripts that may set a limit in a roundabout way.
+names and helpers, or through a stand-in for pandas' `loc` and `iloc`. A chain whose sensor did change has to
+be undecided. One whose sensor can't has to be complete, unless it's an inner function whose helpers share its
+names or use `super()`. `test/changed_limits.py` does the like for 200 scripts that may set a limit in a
+roundabout way.
 
 `test/inner_functions.py` runs 800 random functions with others inside them. Every chain has to be reported,
 once and in order, and a limit or a sensor that's interpreted has to have the value that Python finds in it.
@@ -136,7 +138,7 @@ once and in order, and a limit or a sensor that's interpreted has to have the va
 reading from a later chain, and one that nothing has touched has to.
 
 `match` statements, repeated definitions, and the other ways to set a name have only written-out cases.
-`test/large.py` runs chains of about 1,000 branches, which take a few seconds at most, and
+`test/large.py` runs chains of about 1,000 branches, and 500 inner functions, in a few seconds at most, and
 `test/many_sensors.py` runs functions with 30 sensors. Time and memory double with each sensor
 that has a hole cut in the middle of its range, as by `a != 999 and b != 999`. Twenty such sensors take
 about 8 seconds and 2 GB.
