@@ -1,19 +1,29 @@
 # Notes
 
 ## Open questions
-None.
+- `--follow` takes every loop to run any number of laps, as its ticket says. So a function that ends in a
+  `while True:` "may drop readings" at its end, though it can't get there. Should that loop be an exception?
+- A `with` is plain code, as that ticket says, so it swallows no error from a call, a lookup, an `assert` or an
+  unset variable. `with suppress(KeyError): return table[p]` then "always answers", though it can give `None`.
+  Should `suppress` be read as a `try`?
 
 ## Rules that must always hold
 1. Whether a limit itself is included is respected exactly.
 2. Every sample for a gap is within my ranges, and fails all of the chain's conditions.
 3. A chain with a condition that the command can't interpret is never called complete.
-4. No gap is missed: a reading that fails every condition is in a reported gap.
+4. No gap is missed: a reading that fails every condition is in a reported gap, unless `--follow` passes
+   it on.
 5. A branch that some reading can reach is never called unreachable.
 6. My script is only read. It's never run or changed.
 7. A run never exits with 0 if a chain anywhere inside a chosen function has a gap, an unreachable
-   branch or a condition that can't be interpreted.
+   branch or a condition that can't be interpreted. The only exceptions are those of `--follow`: a chain that
+   passes its readings on, and a guard that's an `else` or that no reading in the ranges satisfies.
 8. A limit is never taken from the module when an enclosing function hides that name.
 9. A call that may come back never keeps a reading from a later chain.
+10. A reading that a followed function drops is always listed, as dropped or possibly dropped, and the exit
+    code is then 1.
+11. A reading listed as `dropped`, its sample included, is within my ranges and never gets a value back.
+12. Nothing that `--follow` adds or excuses shows in a report without it.
 
 ## Other rules
 - A reading is any finite Python float in its range. So `p <= 10` followed by `p >= 11` leaves a gap.
@@ -32,7 +42,7 @@ None.
   string, by handing the module on (`setattr(sys, ...)`, `s = sys`), or by `exec`, `eval`, `globals()` or the like.
 - An `else` that holds only an `if` is an `elif`.
 - An `else` that no reading reaches is an unreachable branch.
-- A gap belongs to its chain, even if code further on deals with those readings.
+- A gap belongs to its chain, even if code further on deals with those readings, unless `--follow` passes them on.
 - Where it can't be told whether a reading gets to a chain, it's taken to. So every reading that gets
   to a loop, a `try`, a `with` or a class is taken to get to each of its blocks, and past it.
 - An `assert` and a `while`'s test keep no readings out, so a gap may be reported that no run gets to.
@@ -81,3 +91,22 @@ None.
 - A range's limits have to be finite, and mean what they would in Python. One with a point or an exponent
   is the nearest float, and one without is exact.
 - A script that's nested too deeply for Python's parser, or for its recursion limit, is refused.
+
+## Other rules of `--follow`
+- A reading that's sure to be dropped, but at either of two places, is only possibly dropped at each.
+- A variable is set to `None` by any assignment of a `None` that's written out, as in `kind, count = None, 0` or
+  `(kind := None)`, or of another local variable that's `None` or unset. `del` unsets it, and so does the end
+  of its `except ... as`.
+- A parameter starts with a value, even if its default is `None`. A global, or a variable of an enclosing
+  function, is always an answer.
+- What an inner function sets through `nonlocal`, or a comprehension through `:=`, may be set at any time.
+- Where a loop sets a sensor, as in `for pressure in pressures`, earlier laps may have had any readings. The
+  one that's answered or dropped is the last that was read.
+- A `raise` in a `try` may go to any handler, whatever its type, or to none unless there's a bare `except:`.
+  A `finally` may be entered from any point too.
+- An error that isn't written as a `raise` or an exit, such as a failed `assert`, is no answer.
+- An exit counts inside a larger expression too, as in `is_sound or sys.exit()`.
+- A variable is returned by itself in `return kind`, and in `return kind if ... else other`.
+- For passing readings on, an assignment is `=`, `:=`, `+=` or the like, or the target of a `for` or a `with`.
+  One to an attribute or an item keeps a lone `if` from passing on. What's in an inner definition doesn't count.
+- An `if` that continues a chain, as after a guard, isn't lone. A loop's `else` is outside that loop.
