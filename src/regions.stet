@@ -15,7 +15,7 @@ pub spec fn covers(regions: [Region], reading: Reading) -> Bool {
 }
 
 fn Region.with_side(self, sensor: Size, side: Interval) -> Region {
-  var sides = @sides
+  var sides = copy @sides
   sides[sensor] = side
   Region { sides }
 }
@@ -117,4 +117,66 @@ pub fn merged_if_grown(take regions: List<Region>, size_before: Size) -> List<Re
   claim every reading: Reading { covers(result, reading) == covers(old regions, reading) }
 
   if regions.size > size_before + size_before / 8 { merged(regions) } else { regions }
+}
+
+fn Region.meets(self, other: Region) -> Bool {
+  claim if not result {
+    every reading: Reading { not (@has(reading) and other.has(reading)) }
+  }
+
+  for sensor, side in @sides {
+    across = other.sides[sensor]
+    if side.last() < across.first() or across.last() < side.first() { return false }
+  }
+
+  true
+}
+
+// The parts of this region that are outside another.
+fn Region.outside(self, other: Region) -> List<Region> {
+  require other.sides.size == @sides.size
+  claim every reading: Reading {
+    covers(result, reading) == (@has(reading) and not other.has(reading))
+  }
+
+  var parts = List<Region>(), core = self
+  for sensor, side in other.sides {
+    if core.below(sensor, side.low.opposite()) is some(part) { parts.push(part) }
+    core = core.above(sensor, side.low) else return [self]
+    if core.above(sensor, side.high.opposite()) is some(part) { parts.push(part) }
+    core = core.below(sensor, side.high) else return [self]
+  }
+
+  parts
+}
+
+// How many parts `outside` would make, if the two regions meet.
+fn Region.count_outside(self, other: Region) -> Int {
+  var count = 0
+  for sensor, side in @sides {
+    if side.first() < other.sides[sensor].first() { count += 1 }
+    if side.last() > other.sides[sensor].last() { count += 1 }
+  }
+
+  count
+}
+
+// The readings of some regions that are in none of the others.
+pub fn without(regions: [Region], others: [Region]) -> List<Region> {
+  claim every reading: Reading {
+    covers(result, reading) == (covers(regions, reading) and not covers(others, reading))
+  }
+
+  var kept = List<Region>(), pending = copy regions
+  while pending.pop() is some(region) {
+    // The simplest cut comes first, or each sensor's cuts could multiply those of the others.
+    in_the_way = others.filter(other => region.meets(other))
+    if in_the_way.min_by(other => region.count_outside(other)) is some(other) {
+      pending += region.outside(other)
+    } else {
+      kept.push(region)
+    }
+  }
+
+  kept
 }

@@ -25,3 +25,32 @@ test "four quarters merge into one region, whatever their order" {
 test "regions that touch only at a corner stay apart, and are sorted" {
   expect merged([box([high, low]), box([low, high])]) == [box([low, high]), box([high, low])]
 }
+
+test "taking away the middle leaves a frame, with the middle's limits on the right side" {
+  whole = (0.0, 9.0)
+  middle = (3.0, 6.0)
+  expect merged(without([box([whole, whole])], [box([middle, middle])])) == [
+    box([(0.0, 3.0), whole]),
+    box([middle, (0.0, 3.0)]),
+    box([middle, (6.0, 9.0)]),
+    box([(6.0, 9.0), whole]),
+  ]
+}
+
+test "a region that's only touched stays whole, and one that's covered in parts is gone" {
+  expect without([box([low, low])], [box([high, low]), box([low, high])]) == [box([low, low])]
+  expect without([box([(2.0, 6.0), low])], [box([low, low]), box([high, (0.0, 9.0)])]).is_empty()
+}
+
+test "taking away a staircase leaves one region, whatever the order of its sensors" {
+  // Each step has one sensor high, and all of the later ones low.
+  steps = List.filled_by(40, step => box(List.filled_by(40, sensor => if sensor < step {
+    (0.0, 9.0)
+  } else if sensor == step {
+    high
+  } else {
+    low
+  })))
+
+  expect without([box(List.filled(40, (0.0, 9.0)))], steps) == [box(List.filled(40, low))]
+}
