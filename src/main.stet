@@ -1,7 +1,6 @@
 // gapfinder SCRIPT FUNCTION... --range NAME=LOW..HIGH...
 //
-// Exits with 0 if every chain is complete and every branch reachable, with 1 if not, and with 2 if
-// the check couldn't be made.
+// Exits with 0 if there's no finding, with 1 if there is, and with 2 if the check couldn't be made.
 import cli
 import io
 import printf
@@ -19,7 +18,8 @@ data Options {
   ranges: Names,  // a sensor and its range, as in flow=0..90, or flow=0<..<90 to exclude the limits
   overlaps: Bool,  // also list the readings that are stolen from branches that keep some
   ignore_else: Bool,  // count the readings that fall to an else as gaps
-}
+  follow: Bool,  // follow each reading to the function's answer, and list those that get none
+} where not (follow and ignore_else), "--follow can't be used with --ignore-else"
 
 Options is cli.Cli {
   script as "SCRIPT", functions as "FUNCTION", ranges as "-r --range NAME=LOW..HIGH"
@@ -44,7 +44,8 @@ fn check_script(options: Options) -> Report {
   file = options.script.text()
   sensors = options.ranges.map(range => read_sensor(range))
   source = io.read(options.script.path()) catch e { fail Failure { message: "{e.unquoted()}" } }
-  functions = Scripts.read(source, options.functions, sensors.map(sensor => sensor.name)) catch e {
+  names = sensors.map(sensor => sensor.name)
+  functions = Scripts.read(source, options.functions, names, options.follow) catch e {
     fail Failure { message: problem_text(file, e) }
   }
 

@@ -325,3 +325,11 @@ test "a sensor that's written through loc isn't interpreted" with scenarios {
     wells.py:8: marked: complete
     """)
 }
+
+test "--follow can't be used with --ignore-else" with scenarios {
+  with_tool(() => {
+    run = run_command("w.py sound -r p=0..120 --follow --ignore-else")
+    expect run.exit_code == 2 and run.stdout == ""
+    expect run.stderr.contains("--follow can't be used with --ignore-else")
+  })
+}

@@ -1,6 +1,7 @@
 // Words what was found. Regions and samples are written as Python, so they can be pasted into a
 // script.
 import ./chains { Analysis, Chain, Verdict }
+import ./flows { Drop }
 import ./intervals { Bound, Interval }
 import ./levels { Level, number_at }
 import ./regions { Reading, Region }
@@ -91,6 +92,33 @@ pub fn Report.add_function(edit self, function: Function) {
     @lines += details(@sensors, chain, analysis, @lists_overlaps)
     if not analysis.is_clean() { @is_clean = false }
   }
+
+  if function.flow is some(flow) {
+    drops = flow.drops(ranges_of(@sensors))
+    @lines.push("{@file}:{function.line}: {function.name}: {drops_verdict(drops)}")
+    for drop in drops { @lines += drop_lines(@sensors, drop) }
+    if not drops.is_empty() { @is_clean = false }
+  }
+}
+
+fn drops_verdict(drops: [Drop]) -> Str {
+  if drops.is_empty() { return "always answers" }
+  if drops.all(drop => drop.sure.is_empty()) { "may drop readings" } else { "drops readings" }
+}
+
+fn drop_lines(sensors: [Sensor], drop: Drop) -> List<Text> {
+  place = if drop.line is some(line) { "line {line}" } else { "the end" }
+  var lines = List<Text>()
+  for gap in drop.sure {
+    lines.push("  dropped at {place}: {region_text(sensors, gap.region)}")
+    lines.push("    sample: {reading_text(sensors, gap.sample)}")
+  }
+
+  for region in drop.possible {
+    lines.push("  possibly dropped at {place}: {region_text(sensors, region)}")
+  }
+
+  lines
 }
 
 fn details(

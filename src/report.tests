@@ -5,7 +5,10 @@ import ./sensors { parse_sensor }
 // Reports on the function f, whose sensors p and t range from 0 to 100.
 fn report_on(source: Str) -> Report {
   var report = Report.new("w.py", [parse_sensor("p=0..100"), parse_sensor("t=0..100")])
-  for function in Scripts.read(source, ["f"], ["p", "t"]) { report.add_function(function) }
+  for function in Scripts.read(source, ["f"], ["p", "t"], follows: false) {
+    report.add_function(function)
+  }
+
   report
 }
 
@@ -299,4 +302,103 @@ test "an assert and a while's test keep no readings out" {
   start = each("assert p < 40\n ", "while p < 40:\n  ")
   expect report_on("def f(p):\n {start}if p < 40: pass").lines[..2]
     == ["w.py:3: f: has gaps", "  gap: 40 <= p <= 100"]
+}
+
+// Reports on the function f with --follow. Its one sensor, p, ranges from 0 to 100.
+fn followed(source: Str) -> Report {
+  var report = Report.new("w.py", [parse_sensor("p=0..100")])
+  for function in Scripts.read(source, ["f"], ["p"], follows: true) {
+    report.add_function(function)
+  }
+
+  report
+}
+
+// What's said to be dropped by a function with this body. A chain on line 2 makes sure that it's
+// followed.
+fn dropped_by(body: Str) -> List<Text> {
+  indented = body.lines().map(line => " {line}\n").join("")
+  report = followed("async def f(p, given=None):\n if p < 0: return 0\n{indented}")
+  expect report.lines.any(line => line.starts_with("w.py:1: f: "))
+  report.lines.filter(line => line.contains("dropped at")).map(line => copy line.trim())
+}
+
+test "a function is followed if it has a chain, returns a value and doesn't yield" {
+  (body, is_followed) = each(
+    ("if p < 40: return 1", true),
+    ("if p < 40: return 1\n def g(): yield", true),
+    ("if p < 40: return None", false),
+    ("if p < 40: return\n def g(): return 1", false),
+    ("if p < 40: return 1\n yield", false),
+    ("if p < 40: return (yield from g())", false),
+    ("def g():\n  if p < 40: pass\n return g", false),
+  )
+  expect followed("def f(p):\n {body}").lines.has("w.py:1: f: drops readings") == is_followed
+}
+
+test "places come in written order, with the end last and the sure readings first" {
+  expect dropped_by("""
+    if p > 90 or (p > 80 and is_open()): return
+    if p < 10: return None
+    if p < 20: return 1 if p < 15 else None
+    if p < 30: raise Low
+    if p < 40: exit()
+    if p < 50: return lookup(p)
+    """)
+    == [
+      "dropped at line 3: 90 < p <= 100",
+      "possibly dropped at line 3: 80 < p <= 90",
+      "dropped at line 4: 0 <= p < 10",
+      "dropped at line 5: 15 <= p < 20",
+      "dropped at the end: 50 <= p <= 80",
+      "possibly dropped at the end: 80 < p <= 90",
+    ]
+}
+
+test "a possible drop is a finding, even if every chain is complete" {
+  report = followed("def f(p):\n for _ in tries:\n  return 1 if p < 40 else 2")
+  expect not report.is_clean and report.text() == """
+    w.py:3: f: complete
+    w.py:1: f: may drop readings
+      possibly dropped at the end: 0 <= p <= 100
+    """
+}
+
+test "a loop may run any number of laps, and only a break skips its else" {
+  start = each("for _ in tries:", "async for _ in tries:", "while more():", "while True:")
+  expect dropped_by("{start}\n if p < 40: return 1")
+    == ["dropped at the end: 40 <= p <= 100", "possibly dropped at the end: 0 <= p < 40"]
+  expect dropped_by("{start}\n if p < 40: break\n if p < 60: continue\n return\nelse: return 1")
+    == ["possibly dropped at line 6: 60 <= p <= 100", "possibly dropped at the end: 0 <= p < 40"]
+}
+
+test "any case of a match may be taken, or none" {
+  expect dropped_by("match p:\n case 1: return\n case 2: return 2")
+    == ["possibly dropped at line 4: 0 <= p <= 100", "possibly dropped at the end: 0 <= p <= 100"]
+}
+
+test "a with may swallow a raise or an exit, and is otherwise plain code" {
+  way_out = each("raise Low", "exit()", "class Inner: raise Low")
+  expect dropped_by("with lock:\n if p < 40:\n  {way_out}\n if p < 60: return read()")
+    == ["dropped at the end: 60 <= p <= 100", "possibly dropped at the end: 0 <= p < 40"]
+}
+
+test "a handler may be entered from its try's body, but not from its else" {
+  expect dropped_by("try: return None\nexcept Low: return 1")
+    == ["possibly dropped at line 3: 0 <= p <= 100"]
+  expect dropped_by("try: read()\nexcept Low: return 1\nelse: raise Low").is_empty()
+}
+
+test "only a bare except is sure to catch a raise" {
+  expect dropped_by("try: raise Low\nexcept: pass") == ["dropped at the end: 0 <= p <= 100"]
+  expect dropped_by("try: raise Low\nexcept High: pass")
+    == ["possibly dropped at the end: 0 <= p <= 100"]
+}
+
+test "a finally has the last word only if it leaves" {
+  body = "try:\n if p < 40: return\n if p < 60: raise Low\n return 1\nfinally:"
+  expect dropped_by("{body} close()") == ["dropped at line 4: 0 <= p < 40"]
+  expect dropped_by("{body} return 2").is_empty()
+  expect dropped_by("{body}\n if p > 20: return")
+    == ["dropped at line 4: 0 <= p <= 20", "dropped at line 8: 20 < p <= 100"]
 }

@@ -7,6 +7,7 @@ from reader.branches import ChainFinder
 from reader.constants import constants_of
 from reader.definitions import definitions_in
 from reader.exits import Exits
+from reader.following import Follower, gives_answers
 from reader.helpers import Helpers
 from reader.names import Scope, Script, path_of
 from stet import Function, Problem
@@ -18,7 +19,7 @@ PARSE_ERRORS = (SyntaxError, ValueError, RecursionError, MemoryError)
 warnings.simplefilter("ignore")
 
 
-def read(source, functions, sensors):
+def read(source, functions, sensors, follows):
     paths = sensor_paths(sensors)
     module = parse(source)
     lines = lines_of(source)
@@ -27,15 +28,11 @@ def read(source, functions, sensors):
     defined = [inner for definition in definitions_in(module.body) for inner in definition.family()]
     named = [definition for name in functions for definition in definitions_named(name, defined)]
     chosen = dict.fromkeys(inner for definition in named for inner in definition.family())
-    chains = {definition: chains_of(definition, script, lines) for definition in chosen}
+    checked = {definition: function_of(definition, script, lines, follows) for definition in chosen}
 
     # A function that's returned without a chain is reported as having none to check.
-    chainless = {definition for definition in named if not any(chains[inner] for inner in definition.family())}
-    return [
-        Function(definition.name, definition.node.lineno, chains[definition])
-        for definition in chosen
-        if chains[definition] or definition in chainless
-    ]
+    chainless = {definition for definition in named if not any(checked[inner].chains for inner in definition.family())}
+    return [function for definition, function in checked.items() if function.chains or definition in chainless]
 
 
 def definitions_named(name, defined):
@@ -45,9 +42,12 @@ def definitions_named(name, defined):
     return found
 
 
-def chains_of(definition, script, lines):
+def function_of(definition, script, lines, follows):
     try:
-        return ChainFinder(Scope(definition, script), lines).chains_in(definition.node)
+        scope = Scope(definition, script)
+        chains = ChainFinder(scope, lines).chains_in(definition.node)
+        flow = Follower(scope).flow() if follows and chains and gives_answers(definition) else None
+        return Function(definition.name, definition.node.lineno, chains, flow)
     except RecursionError:
         raise Problem.not_python(f"line {definition.node.lineno}: {definition.name} is nested too deeply")
 

@@ -1,7 +1,7 @@
 import ./conditions { Condition }
 
 fn read_one(source: Str, name: Str = "f") -> Function {
-  Scripts.read(source, [name], ["p", "row['t']"])[0]
+  Scripts.read(source, [name], ["p", "row['t']"], follows: false)[0]
 }
 
 fn converted(test: Str) -> Condition {
@@ -101,7 +101,7 @@ test "an else's line isn't confused with a comment, or with another else" {
 
 // Each function that's read, with its line and how many chains it has.
 fn outline(source: Str, names: [Text]) -> List<Text> {
-  Scripts.read(source, names, ["p"])
+  Scripts.read(source, names, ["p"], follows: false)
     .map(function => "{function.line} {function.name} {function.chains.size}")
 }
 
@@ -150,7 +150,7 @@ test "every definition of a name is read, and no other function" {
         def f(p): pass
     def f(p): pass
     """
-  functions = Scripts.read(source, ["Well.Head.f", "f", "Well.f", "f"], ["p"])
+  functions = Scripts.read(source, ["Well.Head.f", "f", "Well.f", "f"], ["p"], follows: false)
   expect functions.map(function => "{function.line} {function.name}")
     == ["9 Well.Head.f", "1 f", "3 f", "10 f", "7 Well.f"]
 }
@@ -158,7 +158,8 @@ test "every definition of a name is read, and no other function" {
 test "a script is decoded as it says, and isn't run" {
   source =
     concat(["# coding: latin-1\nraise SystemExit\ndef f(", [0xfe], "):\n if ", [0xfe], ": 0"])
-  expect Scripts.read(source, ["f"], ["þ"])[0].chains[0].branches[0].condition == converted("p")
+  expect Scripts.read(source, ["f"], ["þ"], follows: false)[0].chains[0].branches[0].condition
+    == converted("p")
 }
 
 test "an encoding may have its own way to write a line break" {
@@ -170,8 +171,18 @@ test "a comment may have bytes that aren't UTF-8, and a line may end in any way"
   end = each("\n", "\r\n", "\r")
   comment = concat(["# ", [0xfe], end])
   code = "def f(p):{end} if p < 1: pass{end} else:{end}  pass{end}"
-  expect Scripts.read(concat([comment, code]), ["f"], ["p"])[0].chains[0].branches[1].line == 4
-  expect Scripts.read(concat([code, comment]), ["f"], ["p"])[0].chains[0].branches[1].line == 3
+  expect Scripts.read(
+    concat([comment, code]),
+    ["f"],
+    ["p"],
+    follows: false,
+  )[0].chains[0].branches[1].line == 4
+  expect Scripts.read(
+    concat([code, comment]),
+    ["f"],
+    ["p"],
+    follows: false,
+  )[0].chains[0].branches[1].line == 3
   expect read_one(code).chains[0].branches[1].line == 3
 }
 
@@ -179,8 +190,8 @@ test "bad input is refused" {
   expect read_one("\ndef f(:") fails :not_python("line 2: invalid syntax")
   expect read_one("# coding: rune") fails :not_python("unknown encoding: rune")
   expect read_one("def g(): pass") fails :no_such_function("f")
-  expect Scripts.read("", [], ["p + 1"]) fails :not_a_sensor("p + 1")
-  expect Scripts.read("", [], ["r['t']", `r["t"]`]) fails :repeated_sensor(`r["t"]`)
+  expect Scripts.read("", [], ["p + 1"], follows: false) fails :not_a_sensor("p + 1")
+  expect Scripts.read("", [], ["r['t']", `r["t"]`], follows: false) fails :repeated_sensor(`r["t"]`)
 }
 
 // The condition of the first branch in `f`'s last chain.
@@ -229,7 +240,7 @@ const parts: List<Text> = [
 // Converts `{sensor} < 1` after a statement, with the parts as sensors.
 fn after(statement: Str, sensor: Str) -> Condition {
   source = "def f(well, other, row):\n {statement}\n if {sensor} < 1: pass"
-  Scripts.read(source, ["f"], parts)[0].chains[0].branches[0].condition
+  Scripts.read(source, ["f"], parts, follows: false)[0].chains[0].branches[0].condition
 }
 
 test "each attribute and item is a sensor of its own" {
@@ -593,7 +604,8 @@ test "a class's own exit may come back" {
 // Converts `{sensor} < 1` after a statement, with that as the only sensor.
 fn is_changed_by(statement: Str, sensor: Str) -> Bool {
   source = "def f(row, box):\n {statement}\n if {sensor} < 1: pass"
-  Scripts.read(source, ["f"], [sensor])[0].chains[0].branches[0].condition is :unknown(_)
+  Scripts.read(source, ["f"], [sensor], follows: false)[0].chains[0].branches[0].condition
+    is :unknown(_)
 }
 
 test "a write through loc or at is one to that item, and through iloc or iat to any" {

@@ -46,6 +46,13 @@ class Definition:
         return definitions_in(self.node.body, self)
 
     @cached_property
+    def statements(self):
+        """Its body, which for a lambda is a `return`."""
+        if self.node.name == "<lambda>":
+            return [ast.copy_location(ast.Return(self.node.body[0].value), self.node)]
+        return self.node.body
+
+    @cached_property
     def variables(self):
         """Maps each of its own variables to the nodes that bind it there."""
         bindings = bindings_in([*parameters_of(self.node), *own_nodes(self.node.body)])
