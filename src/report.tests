@@ -402,3 +402,76 @@ test "a finally has the last word only if it leaves" {
   expect dropped_by("{body}\n if p > 20: return")
     == ["dropped at line 4: 0 <= p <= 20", "dropped at line 8: 20 < p <= 100"]
 }
+
+const low_is_dropped: List<Text> = ["dropped at line 9: 0 <= p < 40"]
+
+// The same for some code and then `return kind`, which is on line 9.
+fn dropped_after(code: Str) -> List<Text> {
+  dropped_by(code + "\n".repeat(7 - code.lines().size) + "return kind")
+}
+
+test "a variable is dropped if it's unset, or was last set to None" {
+  code = each(
+    "if p >= 40: kind = 1",
+    "kind: str\nif p >= 40: kind: str = 'open'",
+    "kind = 1\nif p < 40: kind = None",
+    "kind = 1\nif p < 40: del kind",
+    "kind = 1\nif p < 40: other = kind = None",
+    "kind = None if p < 40 else 1",
+    "kind = (None if p < 20 else None) if p < 40 else read()",
+    "kind = None\nif p >= 40: kind = 0\nclass Inner: kind = 1",
+    "kind = None\nif p >= 40: kind = 0\ndef inner(): kind = 1\n[kind for kind in 'a']",
+  )
+  expect dropped_after(code) == low_is_dropped
+}
+
+test "a None is followed through other variables, and through tuples" {
+  code = each(
+    "first = None if p < 40 else 1\nsecond = first\nfirst = 1\nkind = second",
+    "kind, other = 1, (None if p < 40 else 1)\nother, kind = kind, other",
+    "other, [kind, _] = (1, (None, 2)) if p < 40 else (None, (1, None))",
+    "*others, kind = 1, 2, None if p < 40 else 3",
+    "kind, other = None if p < 40 else 3, *more",
+    "if p < 40: kind, kind = 1, None\nelse: kind, kind = None, 1",
+  )
+  expect dropped_after(code) == low_is_dropped
+}
+
+test "any other binding gives a variable a value" {
+  binding = each(
+    "kind += 1",
+    "kind, other = pair",
+    "*kind, other = None, None",
+    "kind = None, None",
+    "import kind",
+    "def kind(): pass",
+    "class kind: pass",
+    "with lock as kind: pass",
+  )
+  expect dropped_after("kind = None\nif p >= 40:\n {binding}") == low_is_dropped
+}
+
+test "a parameter and a global are answers, until a parameter is set to None" {
+  expect dropped_by("return given").is_empty()
+  expect dropped_after("global kind\nkind = None").is_empty()
+  expect dropped_by("if p < 40: given = None\nreturn given") == ["dropped at line 4: 0 <= p < 40"]
+}
+
+test "a loop, a case or a handler may or may not set a variable" {
+  code = each(
+    "for kind in kinds: pass",
+    "match given:\n case [kind] if is_open(): return 1",
+    "kind = 1\ntry:\n kind = None\n kind = read()\nexcept Low: pass",
+    "kind = 1\ntry: read()\nexcept Low as kind: pass",
+    "kind = second = 1\nwhile more():\n kind = second\n second = None",
+  )
+  expect dropped_after(code) == ["possibly dropped at line 9: 0 <= p <= 100"]
+}
+
+test "a finally can't change a variable that's been returned, but may find one unset" {
+  expect dropped_by(
+    "kind = None if p < 40 else 1\ntry: return kind\nfinally: kind = 1 if p < 40 else None"
+  ) == ["dropped at line 4: 0 <= p < 40"]
+  expect dropped_by("try: kind = read()\nfinally: return kind")
+    == ["possibly dropped at line 4: 0 <= p <= 100"]
+}

@@ -1,13 +1,18 @@
 """Finds every way that a run can take through a function, for --follow."""
 import ast
 from functools import cache
+from itertools import takewhile
 from typing import Callable, NamedTuple
 
+from .bindings import bindings_in, names_bound_by, parameters_of, start_of
 from .branches import if_links, returns_value
 from .comparisons import condition_of
 from .definitions import own_nodes
 from .graphs import Graph
 from .names import Scope
+from .variables import Fact, Setting, State
+
+SEQUENCES = (ast.Tuple, ast.List)
 
 
 def gives_answers(definition):
@@ -15,8 +20,21 @@ def gives_answers(definition):
     return any(map(returns_value, nodes)) and not any(isinstance(node, (ast.Yield, ast.YieldFrom)) for node in nodes)
 
 
-def is_none(value):
-    return value is None or (isinstance(value, ast.Constant) and value.value is None)
+def names_in(*parts):
+    """Returns the variables that these targets, patterns or imports bind."""
+    return bindings_in(own_nodes(filter(None, parts)))
+
+
+def unpacked(target, value):
+    """Maps the items of a tuple that's written out to the parts of a target that they're sure to go into."""
+    if not (isinstance(target, SEQUENCES) and isinstance(value, SEQUENCES)):
+        return {}
+    ends = zip(value.elts, target.elts), zip(reversed(value.elts), reversed(target.elts))
+    return dict(pair for end in ends for pair in takewhile(has_no_star, end))
+
+
+def has_no_star(nodes):
+    return not any(isinstance(node, ast.Starred) for node in nodes)
 
 
 class Context(NamedTuple):
@@ -36,11 +54,14 @@ class Follower:
     def __init__(self, scope):
         self.scope = scope
         self.graph = Graph()
+        self.variables = scope.definition.variables
 
     def flow(self):
         graph = self.graph
         context = Context(self.scope, graph.nowhere, graph.nowhere, graph.answer, graph.nowhere, lambda ending: ending)
-        return graph.flow_from(self.block(self.scope.definition.statements, graph.end, context))
+        body = self.block(self.scope.definition.statements, graph.end, context)
+        given = {parameter.arg: State.FILLED for parameter in parameters_of(self.scope.definition.node)}
+        return graph.flow_from(graph.node((Setting(dict.fromkeys(self.variables, State.BLANK) | given), body)))
 
     def block(self, statements, after, context):
         for statement in reversed(statements):
@@ -55,16 +76,31 @@ class Follower:
                 for link in reversed(links):
                     rest = self.test(link.test, self.block(link.body, after, context), rest, context)
                 return rest
-            case ast.Match(cases=cases):
-                return self.graph.fork(*(self.block(case.body, after, context) for case in cases), after)
+            case ast.Match():
+                return self.match_statement(statement, after, context)
             case ast.For() | ast.AsyncFor() | ast.While():
                 return self.loop(statement, after, context)
             case ast.Try() | ast.TryStar():
                 return self.try_statement(statement, after, context)
-            case ast.With(body=body) | ast.AsyncWith(body=body):
-                return self.block(body, after, context._replace(on_raise=self.graph.fork(after, context.on_raise)))
-            case ast.ClassDef(body=body):
-                return self.block(body, after, context._replace(scope=context.scope.in_class(statement)))
+            case ast.With(items=items, body=body) | ast.AsyncWith(items=items, body=body):
+                inside = context._replace(on_raise=self.graph.fork(after, context.on_raise))
+                targets = names_in(*(item.optional_vars for item in items))
+                return self.filling(targets, self.block(body, after, inside), context)
+            case ast.ClassDef(name=name, body=body):
+                inside = context._replace(scope=context.scope.in_class(statement))
+                return self.block(body, self.filling([name], after, context), inside)
+            case ast.Assign(targets=targets, value=value):
+                return self.assignment(targets, value, after, context)
+            case ast.AnnAssign(target=target, value=value):
+                return self.assignment([target], value, after, context) if value else after
+            case ast.AugAssign(target=target):
+                return self.filling(names_in(target), after, context)
+            case ast.Import(names=names) | ast.ImportFrom(names=names):
+                return self.filling(names_in(*names), after, context)
+            case ast.FunctionDef(name=name) | ast.AsyncFunctionDef(name=name):
+                return self.filling([name], after, context)
+            case ast.Delete(targets=targets):
+                return self.setting(dict.fromkeys(names_in(*targets), State.BLANK), after, context)
             case ast.Return(value=value):
                 return self.choice(value, lambda chosen: self.returning(chosen, statement, context), context)
             case ast.Raise():
@@ -76,12 +112,63 @@ class Follower:
         return context.on_raise if context.scope.is_exit(statement) else after
 
     def returning(self, value, statement, context):
-        return context.on_return(self.graph.drop_at(statement) if is_none(value) else self.graph.answer)
+        def leaving(state):
+            return context.on_return(self.graph.drop_at(statement) if state is State.BLANK else self.graph.answer)
+
+        source = self.source_of(value)
+        if isinstance(source, State):
+            return leaving(source)
+        return self.graph.node(*((Fact(source, state), leaving(state)) for state in State))
+
+    def source_of(self, value):
+        """Returns a value's State, or the variable whose state it has."""
+        match value:
+            case None | ast.Constant(value=None):
+                return State.BLANK
+            case ast.Name(id=name) if name in self.variables:
+                return name
+        return State.FILLED
+
+    def assignment(self, targets, value, after, context):
+        """In `a, b = b, a`, neither is set until both are read. Till then, each target's node holds its value."""
+        names = {name: max(nodes, key=start_of) for target in targets for name, nodes in names_in(target).items()}
+        holding = self.holding(targets, value, self.setting(names, after, context), context)
+        return self.graph.node((Setting(dict.fromkeys(names.values(), State.FILLED)), holding))
+
+    def holding(self, targets, value, after, context):
+        def hold(chosen):
+            rest = self.graph.node((Setting(dict.fromkeys(targets, self.source_of(chosen))), after))
+            places = [unpacked(target, chosen) for target in targets]
+            for item in reversed(chosen.elts if any(places) else []):
+                rest = self.holding([place[item] for place in places if item in place], item, rest, context)
+            return rest
+
+        return self.choice(value, hold, context)
+
+    def filling(self, names, after, context):
+        return self.setting(dict.fromkeys(names, State.FILLED), after, context)
+
+    def setting(self, values, after, context):
+        if not values or context.scope is not self.scope:  # A class's body sets its attributes.
+            return after
+
+        # A handler may be entered from any point, but only these points, and its try's start, can be told apart.
+        return self.graph.node((Setting(values), self.graph.fork(after, context.on_error)))
+
+    def match_statement(self, statement, after, context):
+        rest = after
+        for case in reversed(statement.cases):
+            # A pattern's names stay set if its guard fails.
+            matched = self.graph.fork(self.block(case.body, after, context), rest if case.guard else self.graph.nowhere)
+            rest = self.graph.fork(self.filling(names_in(case.pattern), matched, context), rest)
+        return rest
 
     def loop(self, loop, after, context):
         done = self.block(loop.orelse, after, context)
         start = self.graph.node()
         lap = self.block(loop.body, start, context._replace(on_break=after, on_continue=start))
+        if not isinstance(loop, ast.While):
+            lap = self.filling(names_in(loop.target), lap, context)
         self.graph.link(start, self.graph.fork(lap, done))
         return start
 
@@ -94,7 +181,7 @@ class Follower:
             # One `except*` may be followed by the next.
             later = caught if isinstance(statement, ast.TryStar) else self.graph.nowhere
             handling = context._replace(on_error=self.graph.fork(later, context.on_error))
-            caught = self.graph.fork(self.block(handler.body, after, handling), caught)
+            caught = self.graph.fork(self.handler(handler, after, handling), caught)
 
         catches_all = any(handler.type is None for handler in statement.handlers)
         inside = context._replace(
@@ -103,6 +190,11 @@ class Follower:
         )
         body = self.block(statement.body, self.block(statement.orelse, after, context), inside)
         return self.graph.fork(body, inside.on_error)
+
+    def handler(self, handler, after, context):
+        if handler.name:  # Python unsets it on every way out.
+            after, context = self.cleaned_up([ast.Delete([ast.Name(handler.name, ast.Del())])], after, context)
+        return self.filling(names_bound_by(handler), self.block(handler.body, after, context), context)
 
     def cleaned_up(self, finalbody, after, context):
         """Returns the `after` and the context of the code before a `finally`. Each way out gets a copy of it."""

@@ -2,6 +2,7 @@
 from stet import Flow, Move, Point, Step
 
 from .bindings import start_of
+from .variables import junctions_of
 
 
 class Graph:
@@ -38,9 +39,27 @@ class Graph:
         return drops | {self.end: Point.drop(None), self.answer: Point.answer}
 
     def flow_from(self, start):
-        self.node((Move.always, start))
         endings = self.endings()
-        junctions = [node for node in reversed(range(len(self.steps))) if node not in endings]
-        position = {node: at for at, node in enumerate([*junctions, *endings])}
-        steps = ([Step(move, position[target]) for move, target in self.steps[node]] for node in junctions)
-        return Flow([*map(Point.junction, steps), *endings.values()])
+        junctions = junctions_of(self.steps, start, endings)
+        leads_to = shortcuts(junctions)
+        kept = [junction for junction in reversed(junctions) if junction not in leads_to and junction[0] not in endings]
+        position = {junction: at + 1 for at, junction in enumerate([*kept, *((node, None) for node in endings)])}
+
+        def point(steps):
+            return Point.junction([Step(move, position[leads_to.get(target, target)]) for move, target in steps])
+
+        ways = [[(Move.always, (start, None))], *(junctions[junction] for junction in kept)]
+        return Flow([*map(point, ways), *endings.values()])
+
+
+def shortcuts(junctions):
+    """Maps each junction that sends every reading the same way to where that leads, so it cuts no region in vain."""
+    leads_to, passed = {}, set()
+    for junction, steps in junctions.items():
+        targets = {leads_to.get(target, target) for _, target in steps}
+
+        # Only a fork, or a branch that still has both of its ways, has more than one step.
+        if len(targets) == 1 and targets <= passed and (len(steps) > 1 or steps[0][0] is Move.always):
+            leads_to[junction] = targets.pop()
+        passed.add(junction)
+    return leads_to
