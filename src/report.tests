@@ -475,3 +475,28 @@ test "a finally can't change a variable that's been returned, but may find one u
   expect dropped_by("try: kind = read()\nfinally: return kind")
     == ["possibly dropped at line 4: 0 <= p <= 100"]
 }
+
+test "a := sets a variable wherever it's sure to run" {
+  code = each(
+    "if p >= 40 and (kind := read()): pass",
+    "if not (p < 40 or (kind := read()) > 0): pass",
+    "log(kind := None if p < 40 else 1)",
+    "log(0 if p < 40 else (kind := 1))",
+    "kind = (other := None if p < 40 else 1)",
+    "while (kind := None if p < 40 else 1): pass",
+    "with lock(kind := None if p < 40 else 1): pass",
+    "def inner(given=(kind := None if p < 40 else 1)): pass",
+    "if p >= 40: kind = 1\nassert given, (kind := 1)\nlambda: (kind := 1)",
+  )
+  expect dropped_after(code) == low_is_dropped
+}
+
+test "a := may be skipped" {
+  code = each("given or (kind := 1)", "0 < given < (kind := 1)")
+  expect dropped_after(code) == ["possibly dropped at line 9: 0 <= p <= 100"]
+}
+
+test "an exit is an answer inside an expression too" {
+  statement = each("p < 40 or exit()", "kind = None if p < 40 else exit()")
+  expect dropped_by(statement) == ["dropped at the end: 0 <= p < 40"]
+}

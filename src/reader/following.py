@@ -7,7 +7,7 @@ from typing import Callable, NamedTuple
 from .bindings import bindings_in, names_bound_by, parameters_of, start_of
 from .branches import if_links, returns_value
 from .comparisons import condition_of
-from .definitions import own_nodes
+from .definitions import COMPREHENSIONS, children_in_scope, own_nodes
 from .graphs import Graph
 from .names import Scope
 from .variables import Fact, Setting, State
@@ -18,6 +18,10 @@ SEQUENCES = (ast.Tuple, ast.List)
 def gives_answers(definition):
     nodes = list(own_nodes(definition.statements))
     return any(map(returns_value, nodes)) and not any(isinstance(node, (ast.Yield, ast.YieldFrom)) for node in nodes)
+
+
+def has_effects(part, scope):
+    return any(isinstance(node, ast.NamedExpr) or scope.is_exit(ast.Expr(node)) for node in own_nodes([part]))
 
 
 def names_in(*parts):
@@ -77,39 +81,43 @@ class Follower:
                     rest = self.test(link.test, self.block(link.body, after, context), rest, context)
                 return rest
             case ast.Match():
-                return self.match_statement(statement, after, context)
+                return self.evaluation([statement.subject], self.cases(statement.cases, after, context), context)
             case ast.For() | ast.AsyncFor() | ast.While():
                 return self.loop(statement, after, context)
             case ast.Try() | ast.TryStar():
                 return self.try_statement(statement, after, context)
             case ast.With(items=items, body=body) | ast.AsyncWith(items=items, body=body):
                 inside = context._replace(on_raise=self.graph.fork(after, context.on_raise))
-                targets = names_in(*(item.optional_vars for item in items))
-                return self.filling(targets, self.block(body, after, inside), context)
+                rest = self.block(body, after, inside)
+                for item in reversed(items):
+                    rest = self.evaluation([item], self.filling(names_in(item.optional_vars), rest, context), context)
+                return rest
             case ast.ClassDef(name=name, body=body):
                 inside = context._replace(scope=context.scope.in_class(statement))
-                return self.block(body, self.filling([name], after, context), inside)
+                after = self.block(body, self.filling([name], after, context), inside)
             case ast.Assign(targets=targets, value=value):
                 return self.assignment(targets, value, after, context)
             case ast.AnnAssign(target=target, value=value):
                 return self.assignment([target], value, after, context) if value else after
             case ast.AugAssign(target=target):
-                return self.filling(names_in(target), after, context)
+                after = self.filling(names_in(target), after, context)
             case ast.Import(names=names) | ast.ImportFrom(names=names):
                 return self.filling(names_in(*names), after, context)
             case ast.FunctionDef(name=name) | ast.AsyncFunctionDef(name=name):
-                return self.filling([name], after, context)
+                after = self.filling([name], after, context)
             case ast.Delete(targets=targets):
-                return self.setting(dict.fromkeys(names_in(*targets), State.BLANK), after, context)
+                after = self.setting(dict.fromkeys(names_in(*targets), State.BLANK), after, context)
             case ast.Return(value=value):
                 return self.choice(value, lambda chosen: self.returning(chosen, statement, context), context)
             case ast.Raise():
-                return context.on_raise
+                after = context.on_raise
+            case ast.Assert(test=test):
+                return self.evaluation([test], after, context)
             case ast.Break():
                 return context.on_break
             case ast.Continue():
                 return context.on_continue
-        return context.on_raise if context.scope.is_exit(statement) else after
+        return self.evaluation(children_in_scope(statement), after, context)
 
     def returning(self, value, statement, context):
         def leaving(state):
@@ -117,8 +125,10 @@ class Follower:
 
         source = self.source_of(value)
         if isinstance(source, State):
-            return leaving(source)
-        return self.graph.node(*((Fact(source, state), leaving(state)) for state in State))
+            rest = leaving(source)
+        else:
+            rest = self.graph.node(*((Fact(source, state), leaving(state)) for state in State))
+        return self.evaluation([value], rest, context)
 
     def source_of(self, value):
         """Returns a value's State, or the variable whose state it has."""
@@ -127,19 +137,24 @@ class Follower:
                 return State.BLANK
             case ast.Name(id=name) if name in self.variables:
                 return name
+            case ast.NamedExpr(target=target):
+                return self.source_of(target)
         return State.FILLED
 
     def assignment(self, targets, value, after, context):
         """In `a, b = b, a`, neither is set until both are read. Till then, each target's node holds its value."""
         names = {name: max(nodes, key=start_of) for target in targets for name, nodes in names_in(target).items()}
-        holding = self.holding(targets, value, self.setting(names, after, context), context)
+        storing = self.evaluation(targets, self.setting(names, after, context), context)
+        holding = self.holding(targets, value, storing, context)
         return self.graph.node((Setting(dict.fromkeys(names.values(), State.FILLED)), holding))
 
     def holding(self, targets, value, after, context):
         def hold(chosen):
             rest = self.graph.node((Setting(dict.fromkeys(targets, self.source_of(chosen))), after))
             places = [unpacked(target, chosen) for target in targets]
-            for item in reversed(chosen.elts if any(places) else []):
+            if not any(places):
+                return self.evaluation([chosen], rest, context)
+            for item in reversed(chosen.elts):
                 rest = self.holding([place[item] for place in places if item in place], item, rest, context)
             return rest
 
@@ -155,11 +170,12 @@ class Follower:
         # A handler may be entered from any point, but only these points, and its try's start, can be told apart.
         return self.graph.node((Setting(values), self.graph.fork(after, context.on_error)))
 
-    def match_statement(self, statement, after, context):
+    def cases(self, cases, after, context):
         rest = after
-        for case in reversed(statement.cases):
-            # A pattern's names stay set if its guard fails.
-            matched = self.graph.fork(self.block(case.body, after, context), rest if case.guard else self.graph.nowhere)
+        for case in reversed(cases):
+            matched = self.block(case.body, after, context)
+            if case.guard:  # The pattern's names stay set if it fails.
+                matched = self.evaluation([case.guard], self.graph.fork(matched, rest), context)
             rest = self.graph.fork(self.filling(names_in(case.pattern), matched, context), rest)
         return rest
 
@@ -167,10 +183,11 @@ class Follower:
         done = self.block(loop.orelse, after, context)
         start = self.graph.node()
         lap = self.block(loop.body, start, context._replace(on_break=after, on_continue=start))
-        if not isinstance(loop, ast.While):
-            lap = self.filling(names_in(loop.target), lap, context)
-        self.graph.link(start, self.graph.fork(lap, done))
-        return start
+        if isinstance(loop, ast.While):
+            self.graph.link(start, self.evaluation([loop.test], self.graph.fork(lap, done), context))
+            return start
+        self.graph.link(start, self.graph.fork(self.filling(names_in(loop.target), lap, context), done))
+        return self.evaluation([loop.iter], start, context)
 
     def try_statement(self, statement, after, context):
         if statement.finalbody:
@@ -219,4 +236,32 @@ class Follower:
         return rest
 
     def test(self, test, yes, no, context):
-        return self.graph.branch(condition_of(test, context.scope), yes, no)
+        match test:
+            case ast.BoolOp(op=op, values=values) if has_effects(test, context.scope):
+                for value in reversed(values):
+                    rest = self.test(value, yes, no, context)
+                    yes, no = (rest, no) if isinstance(op, ast.And) else (yes, rest)
+                return rest
+            case ast.UnaryOp(op=ast.Not(), operand=operand):
+                return self.test(operand, no, yes, context)
+        return self.evaluation([test], self.graph.branch(condition_of(test, context.scope), yes, no), context)
+
+    def evaluation(self, parts, after, context):
+        """Follows each `:=` and each exit in some parts of a statement."""
+        for part in reversed([part for part in parts if part and has_effects(part, context.scope)]):
+            match part:
+                case ast.NamedExpr(target=target, value=value):
+                    after = self.assignment([target], value, after, context)
+                case ast.IfExp():
+                    after = self.choice(part, lambda chosen: self.evaluation([chosen], after, context), context)
+                case ast.BoolOp():
+                    after = self.test(part, after, after, context)
+                case ast.Compare(left=left, comparators=[first, *others]):
+                    rest = after
+                    for other in reversed(others):  # It stops at the first comparison that fails.
+                        rest = self.graph.fork(self.evaluation([other], rest, context), after)
+                    after = self.evaluation([left, first], rest, context)
+                case _ if not isinstance(part, COMPREHENSIONS):
+                    rest = context.on_raise if context.scope.is_exit(ast.Expr(part)) else after
+                    after = self.evaluation(children_in_scope(part), rest, context)
+        return after
