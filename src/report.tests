@@ -500,3 +500,21 @@ test "an exit is an answer inside an expression too" {
   statement = each("p < 40 or exit()", "kind = None if p < 40 else exit()")
   expect dropped_by(statement) == ["dropped at the end: 0 <= p < 40"]
 }
+
+test "an inner definition or a comprehension may set a variable at any time" {
+  code = each(
+    "kind = None\ndef grade():\n nonlocal kind\n kind = 1",
+    "kind = 1\ndef reset():\n nonlocal kind\n kind, other = None if given else 1, 2",
+    "kind = 1\ndef reset():\n nonlocal kind\n other = None\n kind = other",
+    "kind = 1\nclass Inner:\n def reset(self):\n  nonlocal kind\n  del kind",
+    "[(kind := 1) for _ in rows]",
+    "resets = ((kind := None) for _ in rows)\nkind = 1",
+  )
+  expect dropped_after(code) == ["possibly dropped at line 9: 0 <= p <= 100"]
+}
+
+test "an inner function that only gives a variable values, or only reads it, can't drop it" {
+  change = each("kind += 1", "kind = given", "kind = (None, other)", "log(kind)")
+  expect dropped_after("kind = 0\ndef count():\n nonlocal kind\n other = None\n {change}")
+    .is_empty()
+}

@@ -1,18 +1,16 @@
 """Finds every way that a run can take through a function, for --follow."""
 import ast
 from functools import cache
-from itertools import takewhile
 from typing import Callable, NamedTuple
 
-from .bindings import bindings_in, names_bound_by, parameters_of, start_of
+from .assignments import names_in, set_out_of_sight, unpacked
+from .bindings import names_bound_by, parameters_of, start_of
 from .branches import if_links, returns_value
 from .comparisons import condition_of
 from .definitions import COMPREHENSIONS, children_in_scope, own_nodes
 from .graphs import Graph
 from .names import Scope
 from .variables import Fact, Setting, State
-
-SEQUENCES = (ast.Tuple, ast.List)
 
 
 def gives_answers(definition):
@@ -22,23 +20,6 @@ def gives_answers(definition):
 
 def has_effects(part, scope):
     return any(isinstance(node, ast.NamedExpr) or scope.is_exit(ast.Expr(node)) for node in own_nodes([part]))
-
-
-def names_in(*parts):
-    """Returns the variables that these targets, patterns or imports bind."""
-    return bindings_in(own_nodes(filter(None, parts)))
-
-
-def unpacked(target, value):
-    """Maps the items of a tuple that's written out to the parts of a target that they're sure to go into."""
-    if not (isinstance(target, SEQUENCES) and isinstance(value, SEQUENCES)):
-        return {}
-    ends = zip(value.elts, target.elts), zip(reversed(value.elts), reversed(target.elts))
-    return dict(pair for end in ends for pair in takewhile(has_no_star, end))
-
-
-def has_no_star(nodes):
-    return not any(isinstance(node, ast.Starred) for node in nodes)
 
 
 class Context(NamedTuple):
@@ -59,6 +40,7 @@ class Follower:
         self.scope = scope
         self.graph = Graph()
         self.variables = scope.definition.variables
+        self.set_out_of_sight = set_out_of_sight(scope)
 
     def flow(self):
         graph = self.graph
@@ -231,6 +213,9 @@ class Follower:
             links.append(value)
             value = value.orelse
         rest = then(value)
+        if isinstance(value, ast.Name) and (states := self.set_out_of_sight.get(value.id)):
+            settings = [Setting({value.id: state}) for state in State if state in states]
+            rest = self.graph.fork(rest, self.graph.node(*((setting, rest) for setting in settings)))
         for link in reversed(links):
             rest = self.test(link.test, self.choice(link.body, then, context), rest, context)
         return rest
