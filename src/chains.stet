@@ -6,8 +6,14 @@ import ./samples { sample_of }
 // An `else` is a default branch, whose condition always holds.
 pub data Branch { line: Int, source: Text, condition: Condition, is_default: Bool = false }
 
-// `reached_when` holds wherever the code before the chain lets a reading get to it.
-pub data Chain { line: Int, reached_when: Condition, branches: List<Branch> }
+// `reached_when` holds wherever the code before the chain lets a reading get to it. A chain that
+// passes its leftover readings on has no gaps, since they're followed to the function's answer.
+pub data Chain {
+  line: Int,
+  reached_when: Condition,
+  branches: List<Branch>,
+  passes_on: Bool = false,
+}
 
 pub spec fn Chain.is_interpreted(self) -> Bool {
   every branch in @branches { branch.condition.is_interpreted() }
@@ -43,7 +49,7 @@ spec fn Chain.may_enter(self, index: Int, ranges: Region, reading: Reading) -> B
 // Nothing about the chain needs an engineer's attention.
 pub spec fn Chain.is_faultless(self, ranges: Region) -> Bool {
   @is_interpreted()
-    and @handles_all(ranges)
+    and (@passes_on or @handles_all(ranges))
     and (any reading: Reading { @may_get(ranges, reading) })
     and every index in 0..@branches.size {
       any reading: Reading { @may_enter(index, ranges, reading) }
@@ -98,7 +104,7 @@ fn has_readings(regions: [Region]) -> Bool {
 
 pub data Gap { region: Region, sample: Reading }
 
-pub type Verdict = complete | has_gaps | undecided | never_reached
+pub type Verdict = complete | has_gaps | passes_on | undecided | never_reached
 
 pub data Analysis {
   verdict: Verdict,
@@ -108,13 +114,15 @@ pub data Analysis {
   is_reachable: List<Bool>,  // for each branch
 }
 
-pub fn Analysis.is_clean(self) -> Bool { @verdict == :complete and not @is_reachable.has(false) }
+pub fn Analysis.is_clean(self) -> Bool {
+  (@verdict == :complete or @verdict == :passes_on) and not @is_reachable.has(false)
+}
 
 pub fn Chain.analyze(self, ranges: Region) -> Analysis {
-  // The gaps are exactly the readings that fail every condition.
+  // The gaps are exactly the readings that fail every condition, unless those are passed on.
   claim every reading: Reading {
     (any gap in result.gaps { gap.region.has(reading) })
-      == (@may_get(ranges, reading) and all_fail(@branches, reading))
+      == (not @passes_on and @may_get(ranges, reading) and all_fail(@branches, reading))
   }
 
   claim every gap in result.gaps {
@@ -123,7 +131,8 @@ pub fn Chain.analyze(self, ranges: Region) -> Analysis {
 
   claim every reading: Reading {
     covers(result.undecided, reading)
-      == (@may_get(ranges, reading)
+      == (not @passes_on
+        and @may_get(ranges, reading)
         and may_pass(@branches, reading)
         and not all_fail(@branches, reading))
   }
@@ -137,6 +146,8 @@ pub fn Chain.analyze(self, ranges: Region) -> Analysis {
   // A complete chain has been understood in full, and no reading slips through it.
   claim if result.verdict == :complete { @is_interpreted() and @handles_all(ranges) }
 
+  claim (result.verdict == :passes_on)
+    == (@passes_on and @is_interpreted() and not @handles_all(ranges))
   claim (result.verdict == :has_gaps) == not result.gaps.is_empty()
   claim (result.verdict == :never_reached) == not any reading: Reading { @may_get(ranges, reading) }
   claim if result.verdict == :undecided { not @is_interpreted() }
@@ -172,17 +183,25 @@ pub fn Chain.analyze(self, ranges: Region) -> Analysis {
     is_reachable.push(left.subtract(branch.condition))
   }
 
+  has_leftovers = has_readings(left.unhandled)
+  if @passes_on { left = Remainder { unhandled: [] } }
   gaps = merged(left.unhandled).map(region => Gap { region, sample: sample_of(region) })
   unknowns = @branches.flat_map(branch => branch.condition.unknowns())
-  verdict = verdict_for(is_reached, not gaps.is_empty(), not unknowns.is_empty())
+  verdict = verdict_for(is_reached, has_leftovers, @passes_on, not unknowns.is_empty())
   Analysis { verdict, gaps, undecided: merged(left.undecided), unknowns, is_reachable }
 }
 
-table verdict_for(is_reached: Bool, has_gaps: Bool, has_unknowns: Bool) -> Verdict {
-  false | _     | _     => :never_reached
-  true  | true  | _     => :has_gaps
-  true  | false | true  => :undecided
-  true  | false | false => :complete
+table verdict_for(
+  is_reached: Bool,
+  has_leftovers: Bool,
+  passes_on: Bool,
+  has_unknowns: Bool,
+) -> Verdict {
+  false | _     | _     | _     => :never_reached
+  true  | true  | false | _     => :has_gaps
+  true  | _     | _     | true  => :undecided
+  true  | true  | true  | false => :passes_on
+  true  | false | _     | false => :complete
 }
 
 // The position of the branch that a run takes, or none if it takes none.
@@ -190,14 +209,16 @@ spec fn Chain.taken(self, reading: Reading, true_parts: [Unknown]) -> Int? {
   @branches.find_where(branch => branch.condition.holds(reading, true_parts))
 }
 
-// A branch that a run takes isn't called unreachable, and a reading that it drops is reported.
+// A branch that a run takes isn't called unreachable, and a reading that it leaves is reported or
+// passed on.
 spec fn Chain.bears_out(self, analysis: Analysis, reading: Reading, true_parts: [Unknown]) -> Bool {
   is_in_gap = any gap in analysis.gaps { gap.region.has(reading) }
   analysis.verdict != :never_reached
     and if @taken(reading, true_parts) is some(index) {
       analysis.is_reachable.get(index) == true and not is_in_gap
     } else {
-      analysis.verdict != :complete and (is_in_gap or covers(analysis.undecided, reading))
+      analysis.verdict != :complete
+        and (@passes_on or is_in_gap or covers(analysis.undecided, reading))
     }
 }
 

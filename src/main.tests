@@ -333,3 +333,142 @@ test "--follow can't be used with --ignore-else" with scenarios {
     expect run.stderr.contains("--follow can't be used with --ignore-else")
   })
 }
+
+test "a bare return, an unset variable and one that's None all drop readings" with scenarios {
+  source = """
+    def unset(pressure):
+        if pressure > 100:
+            return
+        print(pressure)
+        if pressure < 40:
+            kind = "idle"
+        if pressure > 45:
+            kind = "open"
+        return kind
+
+    def blank(pressure):
+        kind = None
+        if pressure <= 40:
+            kind = "idle"
+        elif pressure <= 100:
+            kind = "open" if pressure < 90 else None
+        return kind
+    """
+  expect_report(source, "unset blank -r pressure=0..120 --follow", 1, """
+    wells.py:2: unset: passes on
+    wells.py:5: unset: passes on
+    wells.py:7: unset: passes on
+    wells.py:1: unset: drops readings
+      dropped at line 3: 100 < pressure <= 120
+        sample: pressure=110
+      dropped at line 9: 40 <= pressure <= 45
+        sample: pressure=42
+    wells.py:13: blank: passes on
+    wells.py:16: blank: complete
+    wells.py:11: blank: drops readings
+      dropped at line 17: 90 <= pressure <= 120
+        sample: pressure=100
+    """)
+}
+
+test "a reading that rests on an unknown condition is possibly dropped" with scenarios {
+  source = """
+    def classify(pressure, valve):
+        if pressure > 100:
+            return None
+        elif pressure < 40:
+            return "idle"
+        elif pressure > 45 and valve.is_open():
+            return "open"
+    """
+  expect_report(source, "classify -r pressure=0..120 --follow", 1, """
+    wells.py:2: classify: undecided
+      can't interpret line 6: valve.is_open()
+        valve.is_open() is neither a sensor with a range nor a constant
+    wells.py:1: classify: drops readings
+      dropped at line 3: 100 < pressure <= 120
+        sample: pressure=110
+      dropped at the end: 40 <= pressure <= 45
+        sample: pressure=42
+      possibly dropped at the end: 45 < pressure <= 100
+    """)
+}
+
+test "a handler may drop readings, and a chain in a loop keeps its gaps" with scenarios {
+  source = """
+    def look_up(pressure, table):
+        if pressure < 40:
+            return "idle"
+        try:
+            return table[pressure]
+        except KeyError:
+            print("not in the table")
+
+    def survey(pressures):
+        kinds = []
+        for pressure in pressures:
+            if pressure < 40:
+                kinds.append("idle")
+        return kinds
+    """
+  expect_report(source, "look_up survey -r pressure=0..120 --follow", 1, """
+    wells.py:2: look_up: passes on
+    wells.py:1: look_up: may drop readings
+      possibly dropped at the end: 40 <= pressure <= 120
+    wells.py:12: survey: has gaps
+      gap: 40 <= pressure <= 120
+        sample: pressure=80
+    wells.py:9: survey: always answers
+    """)
+}
+
+test "other gaps, a shadowed guard and a function with no answer are reported as before"
+    with scenarios {
+  source = """
+    def steer(pressure, valve):
+        if pressure < 40:
+            valve.close()
+        elif pressure > 45:
+            valve.vent()
+        if pressure > 60:
+            return "high"
+        elif pressure > 100:
+            raise ValueError("off the scale")
+        return "low"
+
+    def warn(pressure):
+        if pressure > 100:
+            print("very high")
+    """
+  expect_report(source, "steer warn -r pressure=0..120 --follow", 1, """
+    wells.py:2: steer: has gaps
+      gap: 40 <= pressure <= 45
+        sample: pressure=42
+    wells.py:6: steer: complete
+      unreachable line 8: pressure > 100
+        line 6 takes 100 < pressure <= 120
+    wells.py:1: steer: always answers
+    wells.py:13: warn: has gaps
+      gap: 0 <= pressure <= 100
+        sample: pressure=50
+    """)
+}
+
+test "a function's entry comes before those of the functions inside it" with scenarios {
+  source = """
+    def survey(pressures, flow):
+        grade = lambda pressure: "idle" if pressure < 40 else None
+        if flow > 0:
+            return [grade(p) for p in pressures]
+    """
+  expect_report(source, "survey -r pressure=0..120 -r flow=0..90 --follow", 1, """
+    wells.py:3: survey: passes on
+    wells.py:1: survey: drops readings
+      dropped at the end: flow == 0
+        sample: pressure=60, flow=0
+    wells.py:2: survey.<lambda>: complete
+    wells.py:2: survey.<lambda>: drops readings
+      dropped at line 2: 40 <= pressure <= 120
+        sample: pressure=80, flow=40
+    """)
+}

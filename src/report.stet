@@ -51,6 +51,7 @@ fn reading_text(sensors: [Sensor], reading: Reading) -> Text {
 table verdict_text(verdict: Verdict) -> Str {
   :complete      => "complete"
   :has_gaps      => "has gaps"
+  :passes_on     => "passes on"
   :undecided     => "undecided"
   :never_reached => "never reached"
 }
@@ -68,10 +69,11 @@ pub fn Report.new(file: Str, sensors: [Sensor], lists_overlaps: Bool = false) ->
 }
 
 pub fn Report.add_function(edit self, function: Function) {
-  // A function is never passed if it has no chain, an unknown condition or an unhandled reading.
+  // A function is never passed if it has no chain, an unknown condition or an unhandled reading
+  // that isn't passed on.
   claim if @is_clean {
     old @is_clean and not function.chains.is_empty() and every chain in function.chains {
-      chain.is_interpreted() and chain.handles_all(ranges_of(@sensors))
+      chain.is_interpreted() and (chain.passes_on or chain.handles_all(ranges_of(@sensors)))
     }
   }
 

@@ -518,3 +518,67 @@ test "an inner function that only gives a variable values, or only reads it, can
   expect dropped_after("kind = 0\ndef count():\n nonlocal kind\n other = None\n {change}")
     .is_empty()
 }
+
+// The verdict on the first chain of a followed function that has this body.
+fn first_verdict(body: Str) -> Text {
+  copy followed("def f(p, given):\n {body}").lines[0].cut_last(':').1?.trim()
+    else panic("no verdict")
+}
+
+test "a chain passes on if each of its branches bears on the answer, at any depth" {
+  branch = each(
+    "return",
+    "raise High",
+    "exit()",
+    "kind += 1",
+    "other, kind = pair",
+    "spare: str = 'open'",
+    "log(kind := 1)",
+    "for _ in tries:\n   if is_open(): return 1",
+  )
+  chain = "if p < 40: kind = 1\n elif p > 60:\n  {branch}"
+  expect first_verdict("{chain}\n return kind if given else spare") == "passes on"
+}
+
+test "a chain keeps its gaps if one branch has no bearing on the answer" {
+  branch = each(
+    "log(p)",
+    "given = 1",
+    "other = 1",
+    "shared = 1",
+    "kind: str",
+    "kind.name = 1",
+    "[kind for kind in kinds]",
+    "def inner(): return 1",
+  )
+  ending = "return kind if is_open() else given if is_shut() else shared if given else (other,)"
+  expect first_verdict("global shared\n if p < 40: kind = 1\n elif p > 60:\n  {branch}\n {ending}")
+    == "has gaps"
+}
+
+test "a lone if passes on only if it assigns nothing" {
+  (start, verdict) = each(
+    ("if p > 60: warn([well.name for well in wells])", "passes on"),
+    ("if p > 60: count += 1", "has gaps"),
+    ("if p > 60: given.is_high = True", "has gaps"),
+    ("if p > 60:\n  if given: p_max = p", "has gaps"),
+    ("if p < 10: raise Low\n if p > 60: warn()", "has gaps"),
+    ("class Inner:\n  if p > 60: kind = 1", "has gaps"),
+  )
+  expect first_verdict("{start}\n kind = 0\n return kind") == verdict
+}
+
+test "a chain in a loop keeps its gaps, but not one in its else" {
+  expect first_verdict("while given:\n  with lock:\n   if p < 40: return 1") == "has gaps"
+  expect first_verdict("while given: pass\n else:\n  if p < 40: return 1") == "passes on"
+}
+
+test "a chain that passes on still lists its unreachable branches" {
+  report = followed("def f(p):\n if p > 50: return 1\n if p > 80: return 2\n log(p)\n return 3")
+  expect not report.is_clean and report.text() == """
+    w.py:2: f: passes on
+      unreachable line 3: p > 80
+        line 2 takes 80 < p <= 100
+    w.py:1: f: always answers
+    """
+}

@@ -9,6 +9,7 @@ from reader.definitions import definitions_in
 from reader.exits import Exits
 from reader.following import Follower, gives_answers
 from reader.helpers import Helpers
+from reader.leftovers import Leftovers
 from reader.names import Scope, Script, path_of
 from stet import Function, Problem
 
@@ -45,8 +46,9 @@ def definitions_named(name, defined):
 def function_of(definition, script, lines, follows):
     try:
         scope = Scope(definition, script)
-        chains = ChainFinder(scope, lines).chains_in(definition.node)
-        flow = Follower(scope).flow() if follows and chains and gives_answers(definition) else None
+        leftovers = Leftovers(definition) if follows and gives_answers(definition) else None
+        chains = ChainFinder(scope, lines, leftovers).chains_in(definition.node)
+        flow = Follower(scope).flow() if leftovers and chains else None
         return Function(definition.name, definition.node.lineno, chains, flow)
     except RecursionError:
         raise Problem.not_python(f"line {definition.node.lineno}: {definition.name} is nested too deeply")

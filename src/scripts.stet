@@ -12,6 +12,7 @@ pub fn Function.without_defaults(self) -> Function {
   claim identical(result.flow, @flow)
   claim every at, chain in @chains {
     result.chains[at].line == chain.line
+      and result.chains[at].passes_on == chain.passes_on
       and identical(result.chains[at].reached_when, chain.reached_when)
       and identical(
         result.chains[at].branches,

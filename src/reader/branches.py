@@ -78,9 +78,10 @@ class ChainFinder:
     miss some ways out, so a chain may be checked on readings that never get to it, but never on too few.
     """
 
-    def __init__(self, scope, source_lines):
+    def __init__(self, scope, source_lines, leftovers):
         self.scope = scope
         self.source_lines = source_lines
+        self.leftovers = leftovers  # None, unless the function is followed.
         self.chains = []
 
     def chains_in(self, definition, path=()):
@@ -101,20 +102,22 @@ class ChainFinder:
         statement = pending.popleft()
         match statement:
             case ast.If():
-                return self.visit_chain(statement.lineno, self.if_arms(statement, pending), path)
+                return self.visit_chain(statement, self.if_arms(statement, pending), path)
             case ast.Match():
-                return self.visit_chain(statement.lineno, case_arms(statement), path)
+                return self.visit_chain(statement, case_arms(statement), path)
         for choice in choices_in(statement):
-            self.visit_chain(choice.lineno, self.expression_arms(choice), path)
+            self.visit_chain(choice, self.expression_arms(choice), path)
         for block in inner_blocks(statement):
             self.visit_block(block, path)
         if isinstance(statement, ast.ClassDef):
-            self.chains += ChainFinder(self.scope.in_class(statement), self.source_lines).chains_in(statement, path)
+            finder = ChainFinder(self.scope.in_class(statement), self.source_lines, self.leftovers)
+            self.chains += finder.chains_in(statement, path)
         return ALWAYS if is_way_out(statement, self.scope) else NEVER
 
-    def visit_chain(self, line, arms, path):
-        branches = []
-        self.chains.append(Chain(line, all_of(path), branches))
+    def visit_chain(self, start, arms, path):
+        arms, branches = list(arms), []
+        passes_on = bool(self.leftovers) and self.leftovers.are_passed_on(start, [body for _, body in arms], self.scope)
+        self.chains.append(Chain(start.lineno, all_of(path), branches, passes_on))
         failed, exits = [], []
         staying = []  # The failed conditions whose branches may not leave.
         for branch, body in arms:

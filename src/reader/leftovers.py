@@ -1,0 +1,40 @@
+"""Tells which chains of a followed function pass their leftover readings on."""
+import ast
+
+from .assignments import choices_of
+from .bindings import parameters_of
+from .definitions import own_nodes
+from .helpers import nodes_of
+
+LOOPS = (ast.For, ast.AsyncFor, ast.While)
+
+
+def assigned_in(statements):
+    """Returns the names, attributes and items that some code assigns to."""
+    nodes = list(own_nodes(statements))
+    only_annotated = {node.target for node in nodes if isinstance(node, ast.AnnAssign) and not node.value}
+    return [node for node in nodes if isinstance(getattr(node, "ctx", None), ast.Store) and node not in only_annotated]
+
+
+class Leftovers:
+    def __init__(self, definition):
+        laps = [statement for node in nodes_of(definition.node) if isinstance(node, LOOPS) for statement in node.body]
+        self.in_loops = {node for statement in laps for node in ast.walk(statement)}
+
+        returns = [node for node in own_nodes(definition.statements) if isinstance(node, ast.Return)]
+        returned = {value.id for node in returns for value in choices_of(node.value) if isinstance(value, ast.Name)}
+        parameters = {parameter.arg for parameter in parameters_of(definition.node)}
+        self.results = (returned & definition.variables.keys()) - parameters
+
+    def are_passed_on(self, start, bodies, scope):
+        """Takes the node that starts a chain, and the bodies of its branches."""
+        if start in self.in_loops:
+            return False
+        is_lone = isinstance(start, ast.If) and len(bodies) == 1
+        return (is_lone and not assigned_in([start])) or all(self.bears_on_answer(body, scope) for body in bodies)
+
+    def bears_on_answer(self, body, scope):
+        names = {target.id for target in assigned_in(body) if isinstance(target, ast.Name)}
+        return any(name in self.results and name not in scope.class_attributes for name in names) or any(
+            isinstance(node, (ast.Return, ast.Raise)) or scope.is_exit(ast.Expr(node)) for node in own_nodes(body)
+        )
