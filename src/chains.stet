@@ -3,8 +3,29 @@ import ./conditions { Condition, Unknown }
 import ./regions { Reading, Region, covers, merged, merged_if_grown }
 import ./samples { sample_of }
 
-// An `else` is a default branch, whose condition always holds.
-pub data Branch { line: Int, source: Text, condition: Condition, is_default: Bool = false }
+// An `else` is a default branch, whose condition always holds. A guard is a branch of a followed
+// function that ends in a `raise` or an exit.
+pub data Branch {
+  line: Int,
+  source: Text,
+  condition: Condition,
+  is_default: Bool = false,
+  is_guard: Bool = false,
+}
+
+// A guard against what shouldn't happen isn't expected to be reached.
+spec fn Branch.is_excused(self, ranges: Region) -> Bool {
+  @is_guard
+    and (@is_default or every reading: Reading {
+      if ranges.has(reading) { @condition.at(reading) == :no }
+    })
+}
+
+fn Branch.is_precaution(self, ranges: Region) -> Bool {
+  claim result == @is_excused(ranges)
+
+  @is_guard and (@is_default or not has_readings(@condition.where_possible([ranges])))
+}
 
 // `reached_when` holds wherever the code before the chain lets a reading get to it. A chain that
 // passes its leftover readings on has no gaps, since they're followed to the function's answer.
@@ -52,7 +73,8 @@ pub spec fn Chain.is_faultless(self, ranges: Region) -> Bool {
     and (@passes_on or @handles_all(ranges))
     and (any reading: Reading { @may_get(ranges, reading) })
     and every index in 0..@branches.size {
-      any reading: Reading { @may_enter(index, ranges, reading) }
+      @branches[index].is_excused(ranges)
+        or any reading: Reading { @may_enter(index, ranges, reading) }
     }
 }
 
@@ -112,10 +134,11 @@ pub data Analysis {
   undecided: List<Region>,  // Whether these readings are handled rests on the unknowns.
   unknowns: List<Unknown>,
   is_reachable: List<Bool>,  // for each branch
+  is_dead: List<Bool>,       // for each branch: it's unreachable, and isn't a precaution
 }
 
 pub fn Analysis.is_clean(self) -> Bool {
-  (@verdict == :complete or @verdict == :passes_on) and not @is_reachable.has(false)
+  (@verdict == :complete or @verdict == :passes_on) and not @is_dead.has(true)
 }
 
 pub fn Chain.analyze(self, ranges: Region) -> Analysis {
@@ -141,6 +164,11 @@ pub fn Chain.analyze(self, ranges: Region) -> Analysis {
   claim result.is_reachable.size == @branches.size
   claim every index, is_reachable in result.is_reachable {
     is_reachable == any reading: Reading { @may_enter(index, ranges, reading) }
+  }
+
+  claim result.is_dead.size == @branches.size
+  claim every index, is_dead in result.is_dead {
+    is_dead == not (result.is_reachable[index] or @branches[index].is_excused(ranges))
   }
 
   // A complete chain has been understood in full, and no reading slips through it.
@@ -188,7 +216,11 @@ pub fn Chain.analyze(self, ranges: Region) -> Analysis {
   gaps = merged(left.unhandled).map(region => Gap { region, sample: sample_of(region) })
   unknowns = @branches.flat_map(branch => branch.condition.unknowns())
   verdict = verdict_for(is_reached, has_leftovers, @passes_on, not unknowns.is_empty())
-  Analysis { verdict, gaps, undecided: merged(left.undecided), unknowns, is_reachable }
+  is_dead = List.filled_by(
+    @branches.size,
+    at => not (is_reachable[at] or @branches[at].is_precaution(ranges)),
+  )
+  Analysis { verdict, gaps, undecided: merged(left.undecided), unknowns, is_reachable, is_dead }
 }
 
 table verdict_for(

@@ -472,3 +472,54 @@ test "a function's entry comes before those of the functions inside it" with sce
         sample: pressure=80, flow=40
     """)
 }
+
+test "a guard and a warning pass on, and the real gap is dropped at the end" with scenarios {
+  source = """
+    def classify(pressure, temperature):
+        if pressure < 0:
+            raise ValueError("bad reading")
+        print("classifying")
+        if temperature > 330:
+            print("very hot")
+        if pressure < 40:
+            return "idle"
+        elif pressure > 45:
+            return "open"
+    """
+  expect_report(source, "classify -r pressure=0..120 -r temperature=0..350 --follow", 1, """
+    wells.py:2: classify: passes on
+    wells.py:5: classify: passes on
+    wells.py:7: classify: passes on
+    wells.py:1: classify: drops readings
+      dropped at the end: 40 <= pressure <= 45
+        sample: pressure=42, temperature=100
+    """)
+}
+
+test "a default that's overridden and an else that can't happen are no findings" with scenarios {
+  source = """
+    def alarm(pressure):
+        level = "ok"
+        if pressure > 40:
+            level = "warn"
+        if pressure > 55:
+            level = "trip"
+        return level
+
+    def valve(pressure, lock):
+        with lock:
+            if pressure < 40:
+                return "shut"
+            elif pressure >= 40:
+                return "open"
+            else:
+                raise RuntimeError("can't happen")
+    """
+  expect_report(source, "alarm valve -r pressure=0..120 --follow", 0, """
+    wells.py:3: alarm: passes on
+    wells.py:5: alarm: passes on
+    wells.py:1: alarm: always answers
+    wells.py:11: valve: complete
+    wells.py:9: valve: always answers
+    """)
+}

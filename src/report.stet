@@ -77,7 +77,8 @@ pub fn Report.add_function(edit self, function: Function) {
     }
   }
 
-  // It's passed just when, besides that, its chains and all of their branches can be reached.
+  // It's passed just when, besides that, its chains and all of their branches can be reached,
+  // apart from precautions.
   claim @is_clean
     == (old @is_clean
       and not function.chains.is_empty()
@@ -145,7 +146,7 @@ fn details(
   for region in analysis.undecided { lines.push("  possible gap: {region_text(sensors, region)}") }
 
   for at, branch in chain.branches {
-    if not analysis.is_reachable[at] {
+    if analysis.is_dead[at] {
       lines.push("  unreachable line {branch.line}: {branch.source}")
       lines += why_unreachable(sensors, chain, at)
     } else if lists_overlaps and not branch.is_default {

@@ -582,3 +582,33 @@ test "a chain that passes on still lists its unreachable branches" {
     w.py:1: f: always answers
     """
 }
+
+test "an unreachable guard is no finding if it's an else, or outside the ranges" {
+  guard = each("else:", "elif p < 0:", "elif not 0 <= p <= 100:")
+  ending = each("raise Bad", "log(p); exit()")
+  report =
+    followed("def f(p):\n for _ in tries:\n  if p >= 0: log(p)\n  {guard} {ending}\n return 1")
+  expect report.is_clean and report.text() == "w.py:3: f: complete\nw.py:1: f: always answers"
+}
+
+test "any other unreachable branch is a finding" {
+  branch = each(
+    "elif p < 0: return 2",
+    "else: return 2",
+    "elif p >= 100: raise Bad",
+    "elif p < 0:\n  with lock: raise Bad",
+  )
+  report = followed("def f(p):\n if p >= 0: return 1\n {branch}")
+  expect not report.is_clean and report.lines[1].starts_with("  unreachable line 3: ")
+}
+
+test "a guard isn't excused because its readings left before its chain" {
+  report = followed("def f(p):\n if p > 90: return 1\n log(p)\n if p > 95: raise Bad\n return 2")
+  expect not report.is_clean and report.lines.has("  unreachable line 4: p > 95")
+}
+
+test "a guard isn't excused in a function that isn't followed" {
+  source = "def f(p):\n if p < 0: raise Bad\n else: "
+  expect followed(source + "log(p)").lines.has("  unreachable line 2: p < 0")
+  expect report_on(source + "return 1").lines.has("  unreachable line 2: p < 0")
+}

@@ -7,6 +7,7 @@ from stet import Branch, Chain
 from .bindings import DEFINITIONS, start_of
 from .comparisons import ALWAYS, NEVER, all_of, any_of, condition_of, opposite, unknown
 from .definitions import children_in_scope
+from .leftovers import is_guard
 from .names import source_of
 
 WAYS_OUT = (ast.Return, ast.Raise, ast.Break, ast.Continue)
@@ -121,7 +122,7 @@ class ChainFinder:
         failed, exits = [], []
         staying = []  # The failed conditions whose branches may not leave.
         for branch, body in arms:
-            branches.append(branch)
+            branches.append(branch._replace(is_guard=True) if self.leftovers and is_guard(body, self.scope) else branch)
             leaves = self.visit_block(body, [*path, *failed, branch.condition])
             if leaves != NEVER:
                 exits.append(all_of([*staying, branch.condition, leaves]))

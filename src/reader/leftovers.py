@@ -1,4 +1,4 @@
-"""Tells which chains of a followed function pass their leftover readings on."""
+"""Tells which chains of a followed function pass their leftover readings on, and which branches are guards."""
 import ast
 
 from .assignments import choices_of
@@ -14,6 +14,10 @@ def assigned_in(statements):
     nodes = list(own_nodes(statements))
     only_annotated = {node.target for node in nodes if isinstance(node, ast.AnnAssign) and not node.value}
     return [node for node in nodes if isinstance(getattr(node, "ctx", None), ast.Store) and node not in only_annotated]
+
+
+def is_guard(body, scope):
+    return isinstance(body[-1], ast.Raise) or scope.is_exit(body[-1])
 
 
 class Leftovers:
