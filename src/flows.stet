@@ -1,11 +1,13 @@
 // Follows readings through a function, to its answer or to the place where it drops them.
 import ./chains { Gap }
 import ./conditions { Condition }
+import ./intervals { Interval }
 import ./regions { Reading, Region, covers, merged, merged_if_grown, without }
 import ./samples { sample_of }
 
-// Which readings may take a step. A condition's unknown parts may go either way, each time.
-pub type Move = always | holds(Condition) | does_not_hold(Condition)
+// Which readings may take a step. A condition's unknown parts may go either way, each time. After
+// `new_reading`, as in a loop's next lap, that sensor may be anywhere in its range.
+pub type Move = always | holds(Condition) | does_not_hold(Condition) | new_reading(sensor: Size)
 
 pub data Step { move: Move, to: Size }
 
@@ -17,7 +19,7 @@ pub type Point = junction(List<Step>) | answer | drop(line: Int?)
 // earlier one.
 pub data Flow { points: List<Point> }
 
-fn Move.apply(self, regions: [Region]) -> List<Region> {
+fn Move.apply(self, regions: [Region], ranges: Region) -> List<Region> {
   match self {
     :always => copy regions
     :holds(condition) => merged_if_grown(condition.where_possible(regions), regions.size)
@@ -25,7 +27,14 @@ fn Move.apply(self, regions: [Region]) -> List<Region> {
       split = condition.split(regions)
       merged_if_grown(split.no + split.maybe, regions.size)
     }
+    :new_reading(sensor) => widened(regions, sensor, ranges.sides[sensor])
   }
+}
+
+fn widened(regions: [Region], sensor: Size, range: Interval) -> List<Region> {
+  var wide = List<Region>()
+  for region in regions { wide = joined(wide, [region.with_side(sensor, range)]) }
+  wide
 }
 
 // No reading is added twice, or each fork that joins up again would double the regions.
@@ -46,7 +55,8 @@ fn Flow.arrivals(self, ranges: Region) -> List<List<Region>> {
     var next = at + 1
     if @points[at] is :junction(steps) and not fresh.is_empty() {
       for step in steps {
-        waiting[step.to] = joined(replace(edit waiting[step.to], []), step.move.apply(fresh))
+        waiting[step.to] =
+          joined(replace(edit waiting[step.to], []), step.move.apply(fresh, ranges))
         next = min(next, step.to)
       }
     }

@@ -1,5 +1,5 @@
 import ./conditions { Unknown }
-import ./intervals { Interval, excluding, including }
+import ./intervals { excluding, including }
 import ./levels { level_of }
 
 const unknown: Condition = :unknown(Unknown { line: 1, source: "is_open()", reason: "a call" })

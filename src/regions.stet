@@ -14,7 +14,7 @@ pub spec fn covers(regions: [Region], reading: Reading) -> Bool {
   any region in regions { region.has(reading) }
 }
 
-fn Region.with_side(self, sensor: Size, side: Interval) -> Region {
+pub fn Region.with_side(self, sensor: Size, side: Interval) -> Region {
   var sides = copy @sides
   sides[sensor] = side
   Region { sides }

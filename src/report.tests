@@ -612,3 +612,28 @@ test "a guard isn't excused in a function that isn't followed" {
   expect followed(source + "log(p)").lines.has("  unreachable line 2: p < 0")
   expect report_on(source + "return 1").lines.has("  unreachable line 2: p < 0")
 }
+
+test "a sensor that a loop sets may have had other readings in earlier laps" {
+  start = each(
+    "for p in pressures:\n  pass",
+    "while p := read():\n  pass",
+    "for row in rows:\n  p = row.p",
+  )
+  (first, second) = each(("1", "None"), ("None", "1"))
+  report = followed("""
+    def f():
+     kind = {first}
+     {start}
+      if p < 40: kind = {second}
+      else: return kind
+     return 0
+    """)
+  expect not report.is_clean
+    and report.lines.last() == "  possibly dropped at line 6: 40 <= p <= 100"
+}
+
+test "a reading isn't sure to be dropped if an earlier lap's may have given it a value" {
+  source = "def f():\n kind = None\n for p in pressures:\n  if p < 40: kind = 1\n return kind"
+  expect followed(source).lines.last_items(2)
+    == ["w.py:1: f: may drop readings", "  possibly dropped at line 5: 0 <= p <= 100"]
+}

@@ -3,6 +3,8 @@ import ast
 from functools import cache
 from typing import Callable, NamedTuple
 
+from stet import Move
+
 from .assignments import names_in, set_out_of_sight, unpacked
 from .bindings import names_bound_by, parameters_of, start_of
 from .branches import if_links, returns_value
@@ -150,7 +152,11 @@ class Follower:
             return after
 
         # A handler may be entered from any point, but only these points, and its try's start, can be told apart.
-        return self.graph.node((Setting(values), self.graph.fork(after, context.on_error)))
+        after = self.graph.fork(after, context.on_error)
+        for path, sensor in self.scope.script.sensors.items():
+            if path[0] in values:
+                after = self.graph.node((Move.new_reading(sensor.position), after))
+        return self.graph.node((Setting(values), after))
 
     def cases(self, cases, after, context):
         rest = after
