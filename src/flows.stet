@@ -45,7 +45,12 @@ fn joined(take regions: List<Region>, take more: List<Region>) -> List<Region> {
   merged_if_grown(regions, size_before)
 }
 
-// The readings that may get to each point.
+// Whether the readings that get to a point have to be kept: it's an ending, or it closes a loop.
+fn Flow.is_remembered(self, at: Size) -> Bool {
+  if @points[at] is :junction(steps) { steps.any(step => step.to <= at) } else { true }
+}
+
+// The readings that may get to each point that's remembered.
 fn Flow.arrivals(self, ranges: Region) -> List<List<Region>> {
   var arrived = List.filled(@points.size, List<Region>()), waiting = copy arrived, at = 0
   waiting[0] = [ranges]
@@ -61,7 +66,7 @@ fn Flow.arrivals(self, ranges: Region) -> List<List<Region>> {
       }
     }
 
-    arrived[at] += fresh
+    if @is_remembered(at) { arrived[at] += fresh }
     at = next
   }
 

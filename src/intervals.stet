@@ -86,3 +86,14 @@ pub fn Interval.followed_by(self, next: Interval) -> Interval? {
 
   if @last() + 1 == next.first() { Interval { low: @low, high: next.high } } else { none }
 }
+
+// The smallest interval that holds both.
+pub fn Interval.stretched_over(self, other: Interval) -> Interval {
+  claim result.first() == min(@first(), other.first())
+    and result.last() == max(@last(), other.last())
+
+  Interval {
+    low: if other.first() < @first() { other.low } else { @low },
+    high: if other.last() > @last() { other.high } else { @high },
+  }
+}

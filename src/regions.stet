@@ -132,33 +132,59 @@ fn Region.meets(self, other: Region) -> Bool {
   true
 }
 
-// The parts of this region that are outside another.
-fn Region.outside(self, other: Region) -> List<Region> {
-  require other.sides.size == @sides.size
-  claim every reading: Reading {
-    covers(result, reading) == (@has(reading) and not other.has(reading))
-  }
-
-  var parts = List<Region>(), core = self
-  for sensor, side in other.sides {
-    if core.below(sensor, side.low.opposite()) is some(part) { parts.push(part) }
-    core = core.above(sensor, side.low) else return [self]
-    if core.above(sensor, side.high.opposite()) is some(part) { parts.push(part) }
-    core = core.below(sensor, side.high) else return [self]
-  }
-
-  parts
+// How many of this region's limits on one sensor lie beyond another region's.
+fn Region.overhangs(self, other: Region, sensor: Size) -> Int {
+  (side, across) = (@sides[sensor], other.sides[sensor])
+  Int(side.first() < across.first()) + Int(side.last() > across.last())
 }
 
-// How many parts `outside` would make, if the two regions meet.
-fn Region.count_outside(self, other: Region) -> Int {
-  var count = 0
-  for sensor, side in @sides {
-    if side.first() < other.sides[sensor].first() { count += 1 }
-    if side.last() > other.sides[sensor].last() { count += 1 }
+// Cuts this region in two at a limit of one of the others. Returns nothing if one of them holds it
+// all.
+fn Region.cut_by(self, others: [Region]) -> List<Region> {
+  require others.all(other => other.sides.size == @sides.size)
+  claim every reading: Reading {
+    if not covers(others, reading) { covers(result, reading) == @has(reading) }
   }
 
-  count
+  // Without this care, each sensor's cuts could multiply those of the others. It takes the region
+  // that needs the fewest cuts, and the sensor that the most regions need cut.
+  sensors = List.filled_by(@sides.size, sensor => sensor)
+  simplest =
+    others.min_by(other => sensors.sum(sensor => @overhangs(other, sensor))) else return [self]
+  to_cut = sensors.filter(sensor => @overhangs(simplest, sensor) > 0)
+  sensor =
+    to_cut.max_by(sensor => others.count(other => @overhangs(other, sensor) > 0)) else return []
+
+  side = simplest.sides[sensor]
+  high = if @sides[sensor].first() < side.first() { side.low.opposite() } else { side.high }
+  [@below(sensor, high), @above(sensor, high.opposite())].filter_map(part => part)
+}
+
+// The smallest region that holds them all.
+fn hull_of(regions: [Region]) -> Region {
+  require regions.size > 0
+  claim every reading: Reading {
+    if covers(regions, reading) { result.has(reading) }
+  }
+
+  var hull = regions[0]
+  for region in regions {
+    for sensor, side in region.sides {
+      hull.sides[sensor] = hull.sides[sensor].stretched_over(side)
+    }
+  }
+
+  hull
+}
+
+// Some regions, with the others that are still to be taken from them.
+data Subtraction { regions: List<Region>, others: List<Region> }
+
+// Keeps just the others that are near, so that thousands needn't each be compared with thousands.
+fn Subtraction.new(regions: [Region], others: [Region]) -> Subtraction {
+  if regions.is_empty() { return Subtraction { regions: [], others: [] } }
+  hull = hull_of(regions)
+  Subtraction { regions: copy regions, others: others.filter(other => hull.meets(other)) }
 }
 
 // The readings of some regions that are in none of the others.
@@ -167,14 +193,16 @@ pub fn without(regions: [Region], others: [Region]) -> List<Region> {
     covers(result, reading) == (covers(regions, reading) and not covers(others, reading))
   }
 
-  var kept = List<Region>(), pending = copy regions
-  while pending.pop() is some(region) {
-    // The simplest cut comes first, or each sensor's cuts could multiply those of the others.
-    in_the_way = others.filter(other => region.meets(other))
-    if in_the_way.min_by(other => region.count_outside(other)) is some(other) {
-      pending += region.outside(other)
+  var kept = List<Region>(), pending: List<Subtraction> = [Subtraction(regions, others)]
+  while pending.pop() is some(job) {
+    if job.others.is_empty() {
+      kept += job.regions
+    } else if job.regions is [region] {
+      pending.push(Subtraction(region.cut_by(job.others), job.others))
     } else {
-      kept.push(region)
+      half = job.regions.size / 2
+      pending.push(Subtraction(job.regions[half..], job.others))
+      pending.push(Subtraction(job.regions[..half], job.others))
     }
   }
 

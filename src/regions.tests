@@ -54,3 +54,21 @@ test "taking away a staircase leaves one region, whatever the order of its senso
 
   expect without([box(List.filled(40, (0.0, 9.0)))], steps) == [box(List.filled(40, low))]
 }
+
+test "a sensor that many regions limit is cut first, wherever it comes in the order" {
+  // Each of 40 sensors matters only for its own stretch of one more.
+  shared_at = each(0, 20, 39)
+  others = List
+    .filled_by(41, own => own)
+    .filter(own => own != shared_at)
+    .map(own => box(List.filled_by(41, sensor => if sensor == shared_at {
+      (F64(own), F64(own + 1))
+    } else if sensor == own {
+      high
+    } else {
+      (0.0, 50.0)
+    })))
+
+  // Two regions are left of each of those stretches, and two stretches are whole.
+  expect without([box(List.filled(41, (0.0, 50.0)))], others).size == 2 * 40 + 2
+}

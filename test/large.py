@@ -6,11 +6,11 @@ import re
 import subprocess
 
 
-def run_on(lines, sensors, seconds=None):
+def run_on(lines, sensors, seconds=None, options=()):
     with open("large.txt", "w") as file:
         file.write(f"def f({', '.join(sensors)}):\n" + "".join(f" {line}\n" for line in lines))
     command = [os.environ["PROGRAM"], "large.txt", "f", *(f"--range={sensor}=0..1000" for sensor in sensors)]
-    run = subprocess.run(command, capture_output=True, text=True, timeout=seconds)
+    run = subprocess.run([*command, *options], capture_output=True, text=True, timeout=seconds)
     assert not run.stderr, run.stderr
     return run.returncode, run.stdout
 
@@ -50,3 +50,15 @@ assert code == 0 and printed.count(": complete\n") == 500
 writes = [f"row.loc['k{at}'] = row.iloc[{at}]" for at in range(3000)]
 code, printed = run_on(["cells = row.at", *writes, "if p >= 0: pass"], "p", seconds=30)
 assert code == 0
+
+# The same long chains are followed: through a variable, and from inside a loop and a try.
+grades = [f"{branch}: kind = {at % 2 or None}" for at, branch in enumerate(ladder)]
+code, printed = run_on([*grades, "return kind"], "p", seconds=30, options=["--follow"])
+assert code == 1 and printed.count("  dropped at line 902: ") == 451 and "possibly" not in printed
+
+is_handled = eval("lambda p, t, q: " + " or ".join(boxes[:400]))
+retries = ["while more():", " try:", *(f"  if {box}: return 1" for box in boxes[:400]), " except Busy: pass"]
+code, printed = run_on(retries, "ptq", seconds=60, options=["--follow"])
+samples = re.findall(r"  dropped at the end: .*\n    sample: (.*)", printed)
+assert code == 1 and len(samples) > 1000
+assert not any(eval(f"is_handled({sample})") for sample in samples)

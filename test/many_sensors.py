@@ -46,9 +46,22 @@ def bodies(rng):
         yield [" " * at + f"if not ({test}):" for at, test in enumerate(tests)] + [" " * len(tests) + "pass"]
 
 
+def followed_bodies(rng):
+    for alarm in ALARMS:
+        tests = list(for_each_sensor(rng, [alarm]))
+        yield [f"if {test}: warn()" for test in tests] + ["if t < 5: return 1"]
+        yield [f"if {test}: kind = 1" for test in tests] + ["return kind"]
+        yield ["kind = 0", *(f"if {test}: kind = None" for test in tests), "return kind"]
+        yield ["while more():", " try:", *(f"  if {test}: return 1" for test in tests), " except Stop: pass"]
+
+
 rng = random.Random(int(os.environ.get("SEED", 1)))
 ranges = [f"--range={sensor}=0..1000" for sensor in [*SENSORS, "t"]]
-for body, options in itertools.product(bodies(rng), [[], ["--overlaps"]]):
+cases = itertools.chain(
+    itertools.product(bodies(rng), [[], ["--overlaps"], ["--follow"]]),
+    itertools.product(followed_bodies(rng), [["--follow"]]),
+)
+for body, options in cases:
     with open("many.txt", "w") as file:
         file.write("def f():\n" + "".join(f" {line}\n" for line in body))
     rng.shuffle(ranges)
