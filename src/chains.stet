@@ -117,7 +117,7 @@ fn Remainder.subtract(edit self, condition: Condition) -> Bool {
   is_reachable
 }
 
-fn has_readings(regions: [Region]) -> Bool {
+pub fn has_readings(regions: [Region]) -> Bool {
   claim result == any reading: Reading { covers(regions, reading) }
 
   prove if regions.size > 0 { covers(regions, regions[0].lowest()) }

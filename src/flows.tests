@@ -1,5 +1,5 @@
 import ./conditions { Unknown }
-import ./intervals { excluding, including }
+import ./intervals { Interval, excluding, including }
 import ./levels { level_of }
 
 const unknown: Condition = :unknown(Unknown { line: 1, source: "is_open()", reason: "a call" })
@@ -23,7 +23,7 @@ fn drops_of(points: [Point]) -> List<Drop> { Flow { points: copy points }.drops(
 test "a reading that has only one way to go is sure to be dropped" {
   sure = [Gap { region: span(40.0, 100.0), sample: [level_of(70.0)] }]
   expect drops_of([test_of(:under(0, 40.0), 1, 2), :answer, :drop(7)])
-    == [Drop { line: 7, sure, possible: [] }]
+    == [Drop { at: 2, line: 7, sure, possible: [] }]
 }
 
 test "a place that no reading gets to isn't listed" {

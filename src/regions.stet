@@ -162,7 +162,7 @@ fn Region.cut_by(self, others: [Region]) -> List<Region> {
 
 // The smallest region that holds them all.
 fn hull_of(regions: [Region]) -> Region {
-  require regions.size > 0
+  require regions.size > 0, regions.all(region => region.sides.size == regions[0].sides.size)
   claim every reading: Reading {
     if covers(regions, reading) { result.has(reading) }
   }
@@ -180,8 +180,16 @@ fn hull_of(regions: [Region]) -> Region {
 // Some regions, with the others that are still to be taken from them.
 data Subtraction { regions: List<Region>, others: List<Region> }
 
+spec fn Subtraction.leaves(self, reading: Reading) -> Bool {
+  covers(@regions, reading) and not covers(@others, reading)
+}
+
 // Keeps just the others that are near, so that thousands needn't each be compared with thousands.
 fn Subtraction.new(regions: [Region], others: [Region]) -> Subtraction {
+  claim every reading: Reading {
+    result.leaves(reading) == (covers(regions, reading) and not covers(others, reading))
+  }
+
   if regions.is_empty() { return Subtraction { regions: [], others: [] } }
   hull = hull_of(regions)
   Subtraction { regions: copy regions, others: others.filter(other => hull.meets(other)) }
@@ -195,6 +203,11 @@ pub fn without(regions: [Region], others: [Region]) -> List<Region> {
 
   var kept = List<Region>(), pending: List<Subtraction> = [Subtraction(regions, others)]
   while pending.pop() is some(job) {
+    invariant every reading: Reading {
+      (covers(kept, reading) or any waiting in pending { waiting.leaves(reading) })
+        == (covers(regions, reading) and not covers(others, reading))
+    }
+
     if job.others.is_empty() {
       kept += job.regions
     } else if job.regions is [region] {

@@ -78,10 +78,11 @@ pub fn Report.add_function(edit self, function: Function) {
   }
 
   // It's passed just when, besides that, its chains and all of their branches can be reached,
-  // apart from precautions.
+  // apart from precautions, and it can't drop a reading.
   claim @is_clean
     == (old @is_clean
       and not function.chains.is_empty()
+      and not (function.flow is some(flow) and flow.may_drop(ranges_of(@sensors)))
       and every chain in function.chains { chain.is_faultless(ranges_of(@sensors)) })
 
   if function.chains.is_empty() {
