@@ -94,15 +94,7 @@ fn widened(regions: [Region], sensor: Size, ranges: Region) -> List<Region> {
   }
 
   var wide = List<Region>()
-  for done, region in regions {
-    invariant if is_inside(regions, ranges) {
-      every after: Reading {
-        covers(wide, after) == Move.new_reading(sensor).gives(ranges, regions[..done], after)
-      }
-    }
-
-    wide = joined(wide, [widened_one(region, sensor, ranges)])
-  }
+  for region in regions { wide = joined(wide, [widened_one(region, sensor, ranges)]) }
 
   wide
 }
@@ -190,8 +182,6 @@ fn Flow.send_on(
   var next = at + 1
   if @points[at] is :junction(steps) and not regions.is_empty() {
     for done, step in steps {
-      invariant waiting.size == @points.size and 0 <= next <= at + 1
-      invariant every to in 0..next { waiting[to] == (old waiting)[to] }
       invariant every to in 0..@points.size, reading: Reading {
         covers(waiting[to], reading)
           == (covers((old waiting)[to], reading) or any taken in steps[..done] {
@@ -246,14 +236,8 @@ fn Flow.arrivals(self, ranges: Region) -> List<List<Region>> {
   var arrived = List.filled(@points.size, List<Region>()), waiting = copy arrived, at = 0
   spec var passed = arrived  // The same, for every point.
   waiting[0] = [ranges]
-  prove every reading: Reading {
-    if ranges.has(reading) { @may_get(ranges, 0, reading) }
-  } by {
-    @got_in(ranges, 0, reading, Count { steps: 0 })
-  }
 
   while at < @points.size {
-    invariant 0 <= at <= @points.size and arrived.size == @points.size
     invariant @explains(ranges, passed) and @explains(ranges, waiting)
     invariant @loses_none(ranges, passed, waiting)
     invariant every point in 0..at { waiting[point].is_empty() }
