@@ -96,7 +96,7 @@
 - A reading that's sure to be dropped, but at either of two places, is only possibly dropped at each.
 - A variable is set to `None` by any assignment of a `None` that's written out, as in `kind, count = None, 0` or
   `(kind := None)`, or of another local variable that's `None` or unset. `del` unsets it, and so does the end
-  of its `except ... as`.
+  of its `except ... as`. A `+=` gives no value to one that has none.
 - A parameter starts with a value, even if its default is `None`. A global, or a variable of an enclosing
   function, is always an answer.
 - What an inner function sets through `nonlocal`, or a comprehension through `:=`, may be set at any time.

@@ -439,7 +439,6 @@ test "a None is followed through other variables, and through tuples" {
 
 test "any other binding gives a variable a value" {
   binding = each(
-    "kind += 1",
     "kind, other = pair",
     "*kind, other = None, None",
     "kind = None, None",
@@ -449,6 +448,10 @@ test "any other binding gives a variable a value" {
     "with lock as kind: pass",
   )
   expect dropped_after("kind = None\nif p >= 40:\n {binding}") == low_is_dropped
+}
+
+test "a += gives no value to a variable that has none, so it can't hide a gap" {
+  expect dropped_after("if p >= 40: kind = 'open'\nkind += '!'") == low_is_dropped
 }
 
 test "a parameter and a global are answers, until a parameter is set to None" {

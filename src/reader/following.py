@@ -83,8 +83,6 @@ class Follower:
                 return self.assignment(targets, value, after, context)
             case ast.AnnAssign(target=target, value=value):
                 return self.assignment([target], value, after, context) if value else after
-            case ast.AugAssign(target=target):
-                after = self.filling(names_in(target), after, context)
             case ast.Import(names=names) | ast.ImportFrom(names=names):
                 return self.filling(names_in(*names), after, context)
             case ast.FunctionDef(name=name) | ast.AsyncFunctionDef(name=name):
