@@ -48,17 +48,70 @@ It's reported under a dotted name, such as `survey.grade` or `survey.<lambda>`, 
 | `-r`, `--range NAME=LOW..HIGH` | A sensor, named as in the code: `flow`, `well.flow` or `row['flow']`. Both limits are included, unless there's a `<` on that side, as in `'flow=0<..<90'`. |
 | `--ignore-else` | Count the readings that fall to an `else` as gaps. |
 | `--overlaps` | Also list what earlier branches steal from a branch that can still be reached. |
+| `--follow` | Follow each reading to the function's answer, as below. It can't be used with `--ignore-else`. |
 
 | Verdict | Meaning |
 |-|-|
 | `complete` | Every condition was interpreted, and every reading that gets to the chain is handled. |
 | `has gaps` | Some readings fail every condition. |
+| `passes on` | With `--follow`: some readings fail every condition, and are followed from there. |
 | `undecided` | No gap is certain, but a condition couldn't be interpreted. |
 | `never reached` | No reading in the ranges gets to the chain. |
 
 Readings that only an uninterpreted condition could handle are listed as a `possible gap`, with no
-sample. The exit code is 0 if every chain is complete and every branch reachable, 1 if not or if a
-named function has no chain anywhere inside it, and 2 if the check couldn't be made.
+sample. Without `--follow`, the exit code is 0 if every chain is complete and every branch reachable, 1 if not
+or if a named function has no chain anywhere inside it, and 2 if the check couldn't be made.
+
+## Following readings
+A guard that raises, a lone warning and a default that's overridden all have gaps, though no reading is lost.
+`--follow` says which readings get no answer. Given:
+
+```python
+def classify(pressure):
+    if pressure < 0:
+        raise ValueError("bad reading")
+    elif pressure > 100:
+        return None
+    kind = None
+    if pressure < 40:
+        kind = "idle"
+    elif pressure > 45:
+        kind = "open"
+    return kind
+```
+
+it prints:
+
+    $ out/gapfinder wells.py classify --range pressure=0..120 --follow
+    wells.py:2: classify: passes on
+    wells.py:7: classify: passes on
+    wells.py:1: classify: drops readings
+      dropped at line 5: 100 < pressure <= 120
+        sample: pressure=110
+      dropped at line 11: 40 <= pressure <= 45
+        sample: pressure=42
+
+A function is followed if it has a chain of its own, returns something other than `None`, and doesn't yield. A lambda
+returns its body. It **drops** a reading if it runs off its end, meets a bare `return`, or returns `None` or a local
+variable that's unset or was last set to `None`. Conditional expressions are followed, whether returned or assigned.
+Any other returned value is an answer, and so is a `raise` or an exit that leaves the function.
+
+A condition that can't be interpreted may go either way, a loop may run any number of laps, and a handler may be
+entered from any point in its `try`. A `with` is plain code, though it may swallow a `raise` or an exit written inside
+it. A reading that only may be dropped at a place is listed as `possibly dropped`, with no sample.
+
+| Verdict | Meaning | Exit code |
+|-|-|-|
+| `drops readings` | Some reading is sure to be dropped at one place. | 1 |
+| `may drop readings` | Some are possibly dropped. | 1 |
+| `always answers` | None is dropped. | 0, unless there's another finding |
+
+Two things are no findings in a followed function:
+- **A chain that passes on** lists no gaps. That's one outside any loop, if it's a lone `if` that assigns nothing, or
+  if each branch holds a `return`, a `raise`, an exit, or an assignment to a local variable that's returned by itself
+  and isn't a parameter. It's still `undecided` if a condition can't be interpreted.
+- **An unreachable guard** isn't listed, if it's an `else` or no reading in the ranges satisfies it. A guard is a branch
+  that ends in a `raise` or an exit.
 
 ## What it understands
 - **Chains:** `if`/`elif`/`else`, runs of `if ...: return`, and `a if ... else b`, even inside a larger
@@ -84,22 +137,33 @@ Merely giving `well` to a call like this doesn't make a chain on `well.p` undeci
 `well.p`, or a limit, the report can be wrong: a chain that drops readings can be called "complete", and a branch
 that's taken can be called "unreachable". Check such code by hand.
 
+"Always answers" doesn't mean that the answer is never `None`. A returned call may still give `None`, and so may an
+attribute, an item, a parameter, a global or `a or b`, whether it's returned directly or through a variable. Nor does
+`--follow` see an error that isn't written as a `raise`, outside a `try`. So it misses a use of an unset variable such as
+`return kind.upper()`, and the way out of `with suppress(KeyError): return table[pressure]`.
+
 ## What's proved
 The proofs start once the conditions and the ranges' limits have been read in, and stop before the
 findings are put into words. Between those points, they hold for any conditions and ranges. Comparisons
 are exact ones between floats, so they cover whether each limit is included.
 - A range has just the floats between its limits, with or without each limit.
-- The gaps are exactly the readings in range that may get to the chain and fail all of its conditions.
+- The gaps are exactly the readings in range that may get to the chain and fail all of its conditions,
+  unless it passes them on.
 - Each sample is in its gap and in range, and fails all of the chain's conditions.
 - A chain is complete only if it has no uninterpreted condition and leaves no reading unhandled.
 - A branch is unreachable just when no reading could enter it, taking each uninterpreted part to
   be free to go either way.
 - Whichever uninterpreted parts turn out to be true, a branch that takes a reading isn't called
-  unreachable, and a reading that gets to the chain and isn't taken is in a gap or a possible gap.
+  unreachable, and a reading that gets to the chain and isn't taken is in a gap or a possible gap, or is passed on.
 - The readings that a branch is said to steal are exactly those that it's the first to be sure to
   accept, out of those that the later branch may accept.
-- A function in the report leaves it clean just when it has a chain, every chain is complete, and every
-  branch can be reached. Which functions get into the report is only tested.
+- A function in the report leaves it clean just when it has a chain, every chain is complete or passes on, every
+  branch can be reached or is a guard that's excused as above, and, if it's followed, no reading may be dropped.
+  Which functions get into the report or are followed, which chains pass on, and which branches are guards is
+  only tested.
+- For `--follow`, a function is first turned into a graph of the ways through it, which is only tested. In that graph,
+  a place lists exactly the readings that some run, of any length, may drop there. They're `dropped` just when no run
+  can end anywhere else with them. So those, and their samples, are in range and never get to an answer.
 - Dropping a function's `else` branches, for `--ignore-else`, drops them from all of its chains and
   changes nothing else.
 
@@ -113,13 +177,14 @@ It isn't proved that the command never crashes.
 ## What's only tested
 Everything on the Python side is only tested: finding functions and their chains, working out which
 readings get to them, telling an exit from a call that comes back, resolving constants, converting
-conditions, noticing that one can't be interpreted or that a sensor changes, and never running the script.
+conditions, noticing that one can't be interpreted or that a sensor changes, tracing variables and the ways
+through a function for `--follow`, and never running the script.
 So are parsing ranges, matching each to its sensor, acting on the options, printing and the exit code.
 
 `test/against_python.py` compares the printed reports on 600 random functions with what Python does when
 it runs them, at every limit and the floats on both sides of it.
-- It checks verdicts, gaps, samples, unreachable branches and who takes which readings, with each
-  option, both and neither.
+- It checks verdicts, gaps, samples, unreachable branches and who takes which readings, with
+  `--overlaps`, `--ignore-else`, both and neither.
 - The functions have `if` chains, conditional expressions, returned values, `raise`, exits, loops, `try`,
   `with` and classes. Their sensors are names, attributes or items, which some of them change.
 - The match has to be exact, up to a function's first uninterpreted condition, or the end of its first
@@ -137,8 +202,13 @@ once and in order, and a limit or a sensor that's interpreted has to have the va
 `test/exits.py` runs 300 scripts that may give `exit` another meaning. A call that comes back must keep no
 reading from a later chain, and one that nothing has touched has to.
 
+`test/following.py` checks `--follow` on 600 random functions with variables, loops, `try` and `with`. What's listed
+as dropped has to match a slow model exactly, and no run in Python may contradict it. Passing on, guards, `:=` and
+`nonlocal` have only written-out cases.
+
 `match` statements, repeated definitions, and the other ways to set a name have only written-out cases.
 `test/large.py` runs chains of about 1,000 branches, and 500 inner functions, in a few seconds at most, and
-`test/many_sensors.py` runs functions with 30 sensors. Time and memory double with each sensor
+`test/many_sensors.py` runs functions with 30 sensors. On 1,000 branches that overlap in three sensors, `--follow` takes
+about 10 to 20 seconds, which is 3 to 6 times as long as without it. Time and memory double with each sensor
 that has a hole cut in the middle of its range, as by `a != 999 and b != 999`. Twenty such sensors take
 about 8 seconds and 2 GB.

@@ -43,7 +43,7 @@ def before(move, fact):
 
 
 def junctions_of(steps, start, endings):
-    """Maps the start, the endings and each junction that leads to one, to their steps. They're in their nodes' order."""
+    """Maps the start, the endings and each junction that leads to one, to their steps, in their nodes' order."""
     ways_in = [[] for _ in steps]
     for source, ways_out in enumerate(steps):
         for move, target in ways_out:
