@@ -1,11 +1,11 @@
 # Notes
 
 ## Open questions
-- `--follow` takes every loop to run any number of laps, as its ticket says. So a function that ends in a
-  `while True:` "may drop readings" at its end, though it can't get there. Should that loop be an exception?
-- A `with` is plain code, as that ticket says, so it swallows no error from a call, a lookup, an `assert` or an
-  unset variable. `with suppress(KeyError): return table[p]` then "always answers", though it can give `None`.
-  Should `suppress` be read as a `try`?
+- The multiple of a step that's nearest to halfway may be outside the region, and rules 2 and 11 outrank it. So
+  `40 < p <= 45` with a step of 5 gives 45, though the tie would go to 40. And `40 < p < 45`, which has no
+  multiple, gives 42 as it does with no step. Should the report mark a sample that the rig can't be set to?
+- Only a loop that's written `while True:` never ends by its test. Should `while 1:` count too? For now, a function
+  that ends in one "may drop readings".
 
 ## Rules that must always hold
 1. Whether a limit itself is included is respected exactly.
@@ -24,6 +24,10 @@
     code is then 1.
 11. A reading listed as `dropped`, its sample included, is within my ranges and never gets a value back.
 12. Nothing that `--follow` adds or excuses shows in a report without it.
+13. A step changes nothing but samples: regions, verdicts and the exit code are the same without it.
+
+Rules 10 and 11 have one limit: a `with` on anything but a call named `suppress` is taken to swallow only a `raise` or
+an exit that's written inside it.
 
 ## Other rules
 - A reading is any finite Python float in its range. So `p <= 10` followed by `p >= 11` leaves a gap.
@@ -109,4 +113,15 @@
 - A variable is returned by itself in `return kind`, and in `return kind if ... else other`.
 - For passing readings on, an assignment is `=`, `:=`, `+=` or the like, or the target of a `for` or a `with`.
   One to an attribute or an item keeps a lone `if` from passing on. What's in an inner definition doesn't count.
-- An `if` that continues a chain, as after a guard, isn't lone. A loop's `else` is outside that loop.
+- A chain's last `if` assigns something if its condition does, by `:=`. What the earlier branches assign doesn't
+  count against it.
+- A loop's `else` is outside that loop. That of a `while True:` is never run.
+- A reading that goes round a `while True:` forever isn't dropped. A chain after that loop is still checked.
+- A call is named `suppress` if that's its last name, as in `contextlib.suppress(...)`, wherever it comes from.
+  Its handler isn't a bare `except:`, and its `try` holds the later items of the same `with`.
+
+## Other rules of `--step`
+- Halfway is between the limits as the report prints them, whether or not they're included.
+- A multiple stands for the float that's nearest to it, as it would in Python. That float has to be in the region.
+- A STEP's point needs a digit on each side, so `.5` and `5.` are refused. So are a sign, an exponent and a space.
+- `row["p"]` isn't the NAME of a range for `row['p']`. Spaces around a range's name may be left out.
