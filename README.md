@@ -96,9 +96,10 @@ returns its body. It **drops** a reading if it runs off its end, meets a bare `r
 variable that's unset or was last set to `None`. Conditional expressions are followed, whether returned or assigned.
 Any other returned value is an answer, and so is a `raise` or an exit that leaves the function.
 
-A condition that can't be interpreted may go either way, a loop may run any number of laps, and a handler may be
-entered from any point in its `try`. A `with` is plain code, though it may swallow a `raise` or an exit written inside
-it. A reading that only may be dropped at a place is listed as `possibly dropped`, with no sample.
+A condition that can't be interpreted may go either way, and a loop may run any number of laps, though a `while True:`
+never ends by its test. A handler may be entered from any point in its `try`. A `with` is plain code, though it may
+swallow a `raise` or an exit written inside it. A reading that only may be dropped at a place is listed as
+`possibly dropped`, with no sample.
 
 | Verdict | Meaning | Exit code |
 |-|-|-|

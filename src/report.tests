@@ -365,11 +365,25 @@ test "a possible drop is a finding, even if every chain is complete" {
 }
 
 test "a loop may run any number of laps, and only a break skips its else" {
-  start = each("for _ in tries:", "async for _ in tries:", "while more():", "while True:")
+  start = each("for _ in tries:", "async for _ in tries:", "while more():", "while 1:")
   expect dropped_by("{start}\n if p < 40: return 1")
     == ["dropped at the end: 40 <= p <= 100", "possibly dropped at the end: 0 <= p < 40"]
   expect dropped_by("{start}\n if p < 40: break\n if p < 60: continue\n return\nelse: return 1")
     == ["possibly dropped at line 6: 60 <= p <= 100", "possibly dropped at the end: 0 <= p < 40"]
+}
+
+test "a while True ends only by a break, and never runs its else" {
+  expect dropped_by("while True:\n if p < 40: return 1").is_empty()
+  expect dropped_by("while True: pass\nelse: return").is_empty()
+  expect dropped_by("while True:\n for _ in tries: break").is_empty()
+  expect dropped_by("while True:\n if p < 40: break\n if p < 60: return\nelse: return 1")
+    == ["dropped at line 5: 40 <= p < 60", "dropped at the end: 0 <= p < 40"]
+}
+
+test "a while True has at least one lap, and may be left for a handler" {
+  expect dropped_by("while True:\n kind = read()\n if is_open(): break\nreturn kind").is_empty()
+  expect dropped_by("try:\n while True: read()\nexcept Low: pass")
+    == ["dropped at the end: 0 <= p <= 100"]
 }
 
 test "any case of a match may be taken, or none" {

@@ -48,7 +48,8 @@ def statement(depth, sensors, is_in_loop):
         ways_out = [f"return {value(sensors)}"] * 2 + ["return", "raise Stop", "exit()"]
         return [rng.choice([*settings, *ways_out, "risk()", "del a", *["break", "continue"] * 2 * is_in_loop])]
     test, other_test = f"if {condition(sensors)}:", f"elif {condition(sensors)}:"
-    loop, handler = rng.choice(["for _ in laps():", "while maybe():"]), rng.choice(["except Stop:", "except:"])
+    loop = rng.choice(["for _ in laps():", "while maybe():", "while True:"])
+    handler = rng.choice(["except Stop:", "except:"])
     openings = rng.choice([
         *[[test], [test, "else:"], [test, other_test], [test, other_test, "else:"]] * 2,
         *[[loop], [loop, "else:"], ["with lock():"], ["try:", "finally:"]],
@@ -100,6 +101,11 @@ class NotingLines(ast.NodeTransformer):
     def visit_Return(self, node):
         node.value = ast.Tuple([ast.Constant(node.lineno), node.value or ast.Constant(None)], ast.Load())
         return node
+
+    def visit_While(self, node):
+        if isinstance(node.test, ast.Constant):  # Only an error can end some of these, so give each lap a risk of one.
+            node.test = ast.parse("risk()", mode="eval").body
+        return self.generic_visit(node)
 
 
 def run_in_python(call, p, t, lines):

@@ -101,7 +101,8 @@ def loop(node, runs):
             new = {run._replace(t=level) for run in new for level in LEVELS}
         results |= block(node.body, new)
         runs = those(results, ON, CONTINUE)
-    return others(results, ON, CONTINUE, BREAK) | going(those(results, BREAK)) | block(node.orelse, at_start)
+    done = set() if isinstance(node, ast.While) and ast.unparse(node.test) == "True" else at_start
+    return others(results, ON, CONTINUE, BREAK) | going(those(results, BREAK)) | block(node.orelse, done)
 
 
 def try_statement(node, runs):

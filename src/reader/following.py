@@ -170,7 +170,9 @@ class Follower:
         start = self.graph.node()
         lap = self.block(loop.body, start, context._replace(on_break=after, on_continue=start))
         if isinstance(loop, ast.While):
-            self.graph.link(start, self.evaluation([loop.test], self.graph.fork(lap, done), context))
+            is_endless = isinstance(loop.test, ast.Constant) and loop.test.value is True
+            tested = lap if is_endless else self.graph.fork(lap, done)
+            self.graph.link(start, self.evaluation([loop.test], tested, context))
             return start
         self.graph.link(start, self.graph.fork(self.filling(names_in(loop.target), lap, context), done))
         return self.evaluation([loop.iter], start, context)
