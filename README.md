@@ -97,9 +97,9 @@ variable that's unset or was last set to `None`. Conditional expressions are fol
 Any other returned value is an answer, and so is a `raise` or an exit that leaves the function.
 
 A condition that can't be interpreted may go either way, and a loop may run any number of laps, though a `while True:`
-never ends by its test. A handler may be entered from any point in its `try`. A `with` is plain code, though it may
-swallow a `raise` or an exit written inside it. A reading that only may be dropped at a place is listed as
-`possibly dropped`, with no sample.
+never ends by its test. A handler may be entered from any point in its `try`. A `with` on a call named `suppress` is
+read as a `try` whose handler does nothing. Any other `with` is plain code, though it may swallow a `raise` or an exit
+written inside it. A reading that only may be dropped at a place is listed as `possibly dropped`, with no sample.
 
 | Verdict | Meaning | Exit code |
 |-|-|-|
@@ -141,7 +141,18 @@ that's taken can be called "unreachable". Check such code by hand.
 "Always answers" doesn't mean that the answer is never `None`. A returned call may still give `None`, and so may an
 attribute, an item, a parameter, a global or `a or b`, whether it's returned directly or through a variable. Nor does
 `--follow` see an error that isn't written as a `raise`, outside a `try`. So it misses a use of an unset variable such as
-`return kind.upper()`, and the way out of `with suppress(KeyError): return table[pressure]`.
+`return kind.upper()`.
+
+Only a `with` on a call named `suppress` is taken to swallow such an error. Any other may do so unseen, as your own
+context manager or a `suppress` under another name can:
+
+```python
+with ignoring(KeyError):
+    return table[pressure]
+```
+
+A function that ends like this "always answers", though it can give `None`. And a reading that's listed as `dropped`
+inside such a block may get a value from the code after it. Check such code by hand.
 
 ## What's proved
 The proofs start once the conditions and the ranges' limits have been read in, and stop before the

@@ -422,6 +422,23 @@ test "a handler may drop readings, and a chain in a loop keeps its gaps" with sc
     """)
 }
 
+test "a lookup inside a suppress may drop readings" with scenarios {
+  source = """
+    from contextlib import suppress
+
+    def look_up(pressure, table):
+        if pressure < 40:
+            return "idle"
+        with suppress(KeyError):
+            return table[pressure]
+    """
+  expect_report(source, "look_up -r pressure=0..120 --follow", 1, """
+    wells.py:4: look_up: passes on
+    wells.py:3: look_up: may drop readings
+      possibly dropped at the end: 40 <= pressure <= 120
+    """)
+}
+
 test "other gaps, a shadowed guard and a function with no answer are reported as before"
     with scenarios {
   source = """

@@ -397,6 +397,34 @@ test "a with may swallow a raise or an exit, and is otherwise plain code" {
     == ["dropped at the end: 60 <= p <= 100", "possibly dropped at the end: 0 <= p < 40"]
 }
 
+test "a with on a call named suppress is a try whose handler does nothing" {
+  items = each(
+    "suppress(Low)",
+    "contextlib.suppress(Low, High) as quiet",
+    "lock, suppress(Low)",
+    "suppress(Low), suppress(High), lock",
+  )
+  body = each("return read()", "raise Low", "\n while True: return 1")
+  expect dropped_by("if p < 40: return 1\nwith {items}: {body}")
+    == ["possibly dropped at the end: 40 <= p <= 100"]
+}
+
+test "a drop inside a suppress isn't sure, since the code after it may answer" {
+  expect dropped_by("with suppress(Low):\n read()\n return\nreturn 1")
+    == ["possibly dropped at line 5: 0 <= p <= 100"]
+}
+
+test "a suppress covers the items after it, but not those before it" {
+  expect dropped_by("with suppress(Low), read() as kind: pass\nreturn kind")
+    == ["possibly dropped at line 4: 0 <= p <= 100"]
+  expect dropped_by("with read() as kind, suppress(Low): pass\nreturn kind").is_empty()
+}
+
+test "no other with swallows an error that isn't written out" {
+  item = each("suppress", "suppressed(Low)", "suppress.all(Low)", "log(suppress(Low))")
+  expect dropped_by("with {item}: return read()").is_empty()
+}
+
 test "a handler may be entered from its try's body, but not from its else" {
   expect dropped_by("try: return None\nexcept Low: return 1")
     == ["possibly dropped at line 3: 0 <= p <= 100"]

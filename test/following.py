@@ -52,7 +52,7 @@ def statement(depth, sensors, is_in_loop):
     handler = rng.choice(["except Stop:", "except:"])
     openings = rng.choice([
         *[[test], [test, "else:"], [test, other_test], [test, other_test, "else:"]] * 2,
-        *[[loop], [loop, "else:"], ["with lock():"], ["try:", "finally:"]],
+        *[[loop], [loop, "else:"], ["with lock():"], ["with suppress(Stop, OSError):"], ["try:", "finally:"]],
         ["try:", *rng.choice([[handler], ["except OSError:", handler], [handler, "else:"], [handler, "finally:"]])],
     ])
     return [line for start in openings for line in [start, *block(depth - 1, sensors, is_in_loop or start == loop)]]
@@ -76,7 +76,7 @@ class Stop(Exception):
 class World:
     """What the functions call. It notes the last reading of t."""
 
-    Stop, exit, t = Stop, sys.exit, None
+    Stop, exit, suppress, t = Stop, sys.exit, contextlib.suppress, None
 
     def maybe():
         return chance(0.5)

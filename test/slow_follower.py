@@ -83,6 +83,9 @@ def statement(node, runs):
             return going(runs, BREAK)
         case ast.Continue():
             return going(runs, CONTINUE)
+        case ast.With(items=[ast.withitem(context_expr=ast.Call(func=ast.Name(id="suppress")))], body=body):
+            results = block(body, runs)
+            return results | going(those(results, RAISE, ERROR))
         case ast.With(body=body):
             results = block(body, runs)
             return results | going(those(results, RAISE))

@@ -11,6 +11,7 @@ from .branches import if_links, returns_value
 from .comparisons import condition_of
 from .definitions import COMPREHENSIONS, children_in_scope, own_nodes
 from .graphs import Graph
+from .helpers import last_name
 from .names import Scope
 from .variables import Fact, Setting, State
 
@@ -22,6 +23,15 @@ def gives_answers(definition):
 
 def has_effects(part, scope):
     return any(isinstance(node, ast.NamedExpr) or scope.is_exit(ast.Expr(node)) for node in own_nodes([part]))
+
+
+def with_suppress_as_try(items, body):
+    """Returns a `with`'s items up to its first `suppress(...)`, and all that runs inside those."""
+    for at, item in enumerate(items):
+        if isinstance(call := item.context_expr, ast.Call) and last_name(call.func) == "suppress":
+            handler = ast.ExceptHandler(type=call, name=None, body=[])
+            return items[: at + 1], [ast.Try([ast.With(items[at + 1 :], body)], [handler], orelse=[], finalbody=[])]
+    return items, body
 
 
 class Context(NamedTuple):
@@ -71,6 +81,7 @@ class Follower:
             case ast.Try() | ast.TryStar():
                 return self.try_statement(statement, after, context)
             case ast.With(items=items, body=body) | ast.AsyncWith(items=items, body=body):
+                items, body = with_suppress_as_try(items, body)
                 inside = context._replace(on_raise=self.graph.fork(after, context.on_raise))
                 rest = self.block(body, after, inside)
                 for item in reversed(items):
