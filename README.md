@@ -108,9 +108,10 @@ written inside it. A reading that only may be dropped at a place is listed as `p
 | `always answers` | None is dropped. | 0, unless there's another finding |
 
 Two things are no findings in a followed function:
-- **A chain that passes on** lists no gaps. That's one outside any loop, if it's a lone `if` that assigns nothing, or
-  if each branch holds a `return`, a `raise`, an exit, or an assignment to a local variable that's returned by itself
-  and isn't a parameter. It's still `undecided` if a condition can't be interpreted.
+- **A chain that passes on** lists no gaps. That's one outside any loop, if its last branch is an `if` of its own, not
+  an `elif`, that assigns nothing. A warning is such a branch, whether it's alone or directly after a guard. A chain
+  outside any loop also passes on if each branch holds a `return`, a `raise`, an exit, or an assignment to a local
+  variable that's returned by itself and isn't a parameter. It's still `undecided` if a condition can't be interpreted.
 - **An unreachable guard** isn't listed, if it's an `else` or no reading in the ranges satisfies it. A guard is a branch
   that ends in a `raise` or an exit.
 

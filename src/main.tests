@@ -540,3 +540,28 @@ test "a default that's overridden and an else that can't happen are no findings"
     wells.py:9: valve: always answers
     """)
 }
+
+test "a while True that answers and a warning directly after a guard are no findings"
+    with scenarios {
+  source = """
+    def poll(pressure):
+        while True:
+            if pressure < 40:
+                return "idle"
+            if pressure >= 40:
+                return "open"
+
+    def grade(pressure):
+        if pressure < 0:
+            raise ValueError("bad reading")
+        if pressure > 100:
+            print("very high")
+        return "ok"
+    """
+  expect_report(source, "poll grade -r pressure=0..120 --follow", 0, """
+    wells.py:3: poll: complete
+    wells.py:1: poll: always answers
+    wells.py:9: grade: passes on
+    wells.py:8: grade: always answers
+    """)
+}

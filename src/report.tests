@@ -607,10 +607,29 @@ test "a lone if passes on only if it assigns nothing" {
     ("if p > 60: count += 1", "has gaps"),
     ("if p > 60: given.is_high = True", "has gaps"),
     ("if p > 60:\n  if given: p_max = p", "has gaps"),
-    ("if p < 10: raise Low\n if p > 60: warn()", "has gaps"),
     ("class Inner:\n  if p > 60: kind = 1", "has gaps"),
   )
   expect first_verdict("{start}\n kind = 0\n return kind") == verdict
+}
+
+test "a chain passes on if its last branch is an if of its own that assigns nothing" {
+  guards = each("if p < 10: raise Low", "if p < 5: exit()\n elif p < 10: other = 1; return")
+  (last, verdict) = each(
+    ("if p > 60: warn()", "passes on"),
+    ("if p > 90: return\n if p > 60: warn()", "passes on"),
+    ("if p > 60 and is_open(): warn()", "undecided"),
+    ("elif p > 60: warn()", "has gaps"),
+    ("else:\n  if p > 60: warn()", "has gaps"),
+    ("if p > 90: warn()\n elif p > 60: warn()", "has gaps"),
+    ("if p > 60: given.is_high = True", "has gaps"),
+    ("if p > 60 and (note := read()): warn()", "has gaps"),
+  )
+  expect first_verdict("{guards}\n {last}\n return 1") == verdict
+}
+
+test "a warning after a guard keeps its gaps in a loop" {
+  expect first_verdict("while given:\n  if p < 10: raise Low\n  if p > 60: warn()\n return 1")
+    == "has gaps"
 }
 
 test "a chain in a loop keeps its gaps, but not one in its else" {

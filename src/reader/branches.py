@@ -103,11 +103,12 @@ class ChainFinder:
         statement = pending.popleft()
         match statement:
             case ast.If():
-                return self.visit_chain(statement, self.if_arms(statement, pending), path)
+                statements = [statement, *self.continuations(statement, pending)]
+                return self.visit_chain(statements, self.if_arms(statements), path)
             case ast.Match():
-                return self.visit_chain(statement, case_arms(statement), path)
+                return self.visit_chain([statement], case_arms(statement), path)
         for choice in choices_in(statement):
-            self.visit_chain(choice, self.expression_arms(choice), path)
+            self.visit_chain([choice], self.expression_arms(choice), path)
         for block in inner_blocks(statement):
             self.visit_block(block, path)
         if isinstance(statement, ast.ClassDef):
@@ -115,10 +116,10 @@ class ChainFinder:
             self.chains += finder.chains_in(statement, path)
         return ALWAYS if is_way_out(statement, self.scope) else NEVER
 
-    def visit_chain(self, start, arms, path):
+    def visit_chain(self, nodes, arms, path):
         arms, branches = list(arms), []
-        passes_on = bool(self.leftovers) and self.leftovers.are_passed_on(start, [body for _, body in arms], self.scope)
-        self.chains.append(Chain(start.lineno, all_of(path), branches, passes_on))
+        passes_on = bool(self.leftovers) and self.leftovers.are_passed_on(nodes, [body for _, body in arms], self.scope)
+        self.chains.append(Chain(nodes[0].lineno, all_of(path), branches, passes_on))
         failed, exits = [], []
         staying = []  # The failed conditions whose branches may not leave.
         for branch, body in arms:
@@ -131,27 +132,31 @@ class ChainFinder:
                 staying.append(failed[-1])
         return ALWAYS if branches[-1].is_default and not staying else any_of(exits)
 
-    def if_arms(self, statement, pending):
-        """Yields each branch with its body.
+    def continuations(self, statement, pending):
+        """Takes the statements that continue an `if`'s chain from `pending`, and yields them.
 
         While every branch leaves, an `if` that comes next acts as an `elif`, and the return of a value
         as an `else`.
         """
-        while True:
+        while isinstance(statement, ast.If) and pending:
             links = list(if_links(statement))
-            yield from ((self.branch(link.test), link.body) for link in links)
-            if body := links[-1].orelse:
-                yield default_branch(self.else_line(links[-1]), "else"), body
+            if links[-1].orelse or not all(always_leaves(link.body, self.scope) for link in links):
                 return
-            if not pending or not all(always_leaves(link.body, self.scope) for link in links):
-                return
-            if returns_value(pending[0]):
-                ending = pending.popleft()
-                yield default_branch(ending.lineno, source_of(ending)), [ending]
-                return
-            if not isinstance(pending[0], ast.If):
+            if not (isinstance(pending[0], ast.If) or returns_value(pending[0])):
                 return
             statement = pending.popleft()
+            yield statement
+
+    def if_arms(self, statements):
+        """Yields each branch with its body."""
+        for statement in statements:
+            if isinstance(statement, ast.Return):
+                yield default_branch(statement.lineno, source_of(statement)), [statement]
+            else:
+                links = list(if_links(statement))
+                yield from ((self.branch(link.test), link.body) for link in links)
+                if body := links[-1].orelse:
+                    yield default_branch(self.else_line(links[-1]), "else"), body
 
     def expression_arms(self, choice):
         """Yields the branches of `a if x else b if y else c`."""

@@ -30,12 +30,13 @@ class Leftovers:
         parameters = {parameter.arg for parameter in parameters_of(definition.node)}
         self.results = (returned & definition.variables.keys()) - parameters
 
-    def are_passed_on(self, start, bodies, scope):
-        """Takes the node that starts a chain, and the bodies of its branches."""
-        if start in self.in_loops:
+    def are_passed_on(self, nodes, bodies, scope):
+        """Takes the statements, or the expression, that a chain is made of, and the bodies of its branches."""
+        last = nodes[-1]
+        if last in self.in_loops:
             return False
-        is_lone = isinstance(start, ast.If) and len(bodies) == 1
-        return (is_lone and not assigned_in([start])) or all(self.bears_on_answer(body, scope) for body in bodies)
+        is_own_if = isinstance(last, ast.If) and not last.orelse
+        return (is_own_if and not assigned_in([last])) or all(self.bears_on_answer(body, scope) for body in bodies)
 
     def bears_on_answer(self, body, scope):
         names = {target.id for target in assigned_in(body) if isinstance(target, ast.Name)}
