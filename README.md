@@ -46,6 +46,7 @@ It's reported under a dotted name, such as `survey.grade` or `survey.<lambda>`, 
 | Option | Meaning |
 |-|-|
 | `-r`, `--range NAME=LOW..HIGH` | A sensor, named as in the code: `flow`, `well.flow` or `row['flow']`. Both limits are included, unless there's a `<` on that side, as in `'flow=0<..<90'`. |
+| `--step NAME=STEP` | Give that sensor's samples in multiples of STEP, as below. Each sensor may have one. |
 | `--ignore-else` | Count the readings that fall to an `else` as gaps. |
 | `--overlaps` | Also list what earlier branches steal from a branch that can still be reached. |
 | `--follow` | Follow each reading to the function's answer, as below. It can't be used with `--ignore-else`. |
@@ -61,6 +62,23 @@ It's reported under a dotted name, such as `survey.grade` or `survey.<lambda>`, 
 Readings that only an uninterpreted condition could handle are listed as a `possible gap`, with no
 sample. Without `--follow`, the exit code is 0 if every chain is complete and every branch reachable, 1 if not
 or if a named function has no chain anywhere inside it, and 2 if the check couldn't be made.
+
+## Samples for a test rig
+If a dial moves in fixed steps, add its step, as in `--step pressure=0.5`. The sample of a gap or of a dropped region
+then has the multiple that's nearest to halfway between the region's limits, or the range's if the region leaves the
+sensor out. A tie goes to the lower. Multiples count from zero and are decimal, so three steps of 0.1 are 0.3.
+
+A sample always stays in its region, so only the multiples in the region count. If there's none, the sensor keeps the
+value that it has with no step, and the rig can't be set to it.
+
+| Region | Step | Sample |
+|-|-|-|
+| `40 <= pressure <= 45` | 0.5 | 42.5 |
+| `40 <= pressure <= 45` | 5 | 40 |
+| `40 < pressure <= 45` | 5 | 45 |
+| `40 < pressure < 45` | 5 | 42 |
+
+NAME is written exactly as in a `--range`. STEP is from 0.000001 to 1000000, in digits with at most six decimals.
 
 ## Following readings
 A guard that raises, a lone warning and a default that's overridden all have gaps, though no reading is lost.

@@ -1,5 +1,6 @@
 // Subtracts a chain's conditions from the sensors' ranges, in branch order.
 import ./conditions { Condition, Unknown }
+import ./dials { Dial }
 import ./regions { Reading, Region, covers, merged, merged_if_grown }
 import ./samples { sample_of }
 
@@ -141,7 +142,7 @@ pub fn Analysis.is_clean(self) -> Bool {
   (@verdict == :complete or @verdict == :passes_on) and not @is_dead.has(true)
 }
 
-pub fn Chain.analyze(self, ranges: Region) -> Analysis {
+pub fn Chain.analyze(self, ranges: Region, dials: [Dial?]) -> Analysis {
   // The gaps are exactly the readings that fail every condition, unless those are passed on.
   claim every reading: Reading {
     (any gap in result.gaps { gap.region.has(reading) })
@@ -213,7 +214,7 @@ pub fn Chain.analyze(self, ranges: Region) -> Analysis {
 
   has_leftovers = has_readings(left.unhandled)
   if @passes_on { left = Remainder { unhandled: [] } }
-  gaps = merged(left.unhandled).map(region => Gap { region, sample: sample_of(region) })
+  gaps = merged(left.unhandled).map(region => Gap { region, sample: sample_of(region, dials) })
   unknowns = @branches.flat_map(branch => branch.condition.unknowns())
   verdict = verdict_for(is_reached, has_leftovers, @passes_on, not unknowns.is_empty())
   is_dead = List.filled_by(

@@ -8,7 +8,7 @@ fn span(low: Bound, high: Bound) -> Region { Region { sides: [Interval { low, hi
 // Analyzes a chain over one sensor, whose range is from 0 to 100.
 fn analyzed(conditions: [Condition], reached_when: Condition = :constant(true)) -> Analysis {
   branches = conditions.map(condition => Branch { line: 1, source: "", condition })
-  Chain { line: 1, reached_when, branches }.analyze(span(including(0.0), including(100.0)))
+  Chain { line: 1, reached_when, branches }.analyze(span(including(0.0), including(100.0)), [none])
 }
 
 fn over(limit: F64) -> Condition { :opposite(:at_most(0, limit)) }

@@ -3,9 +3,21 @@ import big { Integer }
 import ./intervals { Interval }
 import ./levels { Level, level_of, number_at }
 
-type StepSize = Decimal(6) where 0.000001 <= it <= 1_000_000
+type Millionths = Decimal(6)
+type StepSize = Millionths where 0.000001 <= it <= 1_000_000
 
 pub data Dial { step: StepSize }
+
+fn is_digits(text: Str) -> Bool {
+  not text.is_empty() and text.bytes.all(byte => byte.is_digit())
+}
+
+pub fn Dial.parse(step: Str) -> Dial? {
+  (whole, decimals) = step.cut('.')
+  if not is_digits(whole) { return none }
+  if decimals is some(digits) and not (is_digits(digits) and digits.size <= 6) { return none }
+  Dial { step: try StepSize.of(try Millionths.read(step)) }
+}
 
 // Stands for `digits` times 10 to the power of `exponent`.
 data Digits { digits: Int, exponent: Int }

@@ -4,6 +4,15 @@ fn setting(step: StepSize, low: Bound, high: Bound) -> F64? {
   Dial { step }.setting_in(Interval { low, high }).map(level => number_at(level))
 }
 
+test "a step is from 0.000001 to 1000000, in digits with at most six decimals" {
+  expect Dial.parse("0.000001") == Dial { step: 0.000001 }
+  expect Dial.parse(each("1000000", "1000000.000000")) == Dial { step: 1_000_000.0 }
+  expect Dial.parse(each("2.5", "2.50", "0".repeat(50) + "2.5")) == Dial { step: 2.5 }
+  expect Dial.parse(each("0", "0.000000", "1000000.000001", "9".repeat(50))) is none
+  expect Dial.parse(each("0.0000001", "0.5000000", ".5", "5.", "1.2.3", "")) is none
+  expect Dial.parse(each("-1", "+1", "1e3", "1.5e1", " 1", "1 ", "1_0", "1,5", "inf", "٣")) is none
+}
+
 test "a setting is the multiple that's nearest to halfway, counting from zero" {
   expect setting(0.5, including(40.0), including(45.0)) == 42.5
   expect setting(4.0, including(40.0), including(45.0)) == 44.0

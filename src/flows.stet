@@ -1,6 +1,7 @@
 // Follows readings through a function, to its answer or to the place where it drops them.
 import ./chains { Gap, has_readings }
 import ./conditions { Condition }
+import ./dials { Dial }
 import ./levels { Level }
 import ./regions { Reading, Region, covers, merged, merged_if_grown, without }
 import ./samples { sample_of }
@@ -338,7 +339,7 @@ pub spec fn Flow.may_drop(self, ranges: Region) -> Bool {
 }
 
 // The places where a reading may be dropped, in the order of their points.
-pub fn Flow.drops(self, ranges: Region) -> List<Drop> {
+pub fn Flow.drops(self, ranges: Region, dials: [Dial?]) -> List<Drop> {
   // Each place has just the readings that may get there, and is sure of those that can't end up
   // elsewhere.
   claim every drop in result { @is_exact(drop, ranges) }
@@ -377,7 +378,7 @@ pub fn Flow.drops(self, ranges: Region) -> List<Drop> {
       drops.push(Drop {
         at,
         line,
-        sure: sure.map(region => Gap { region, sample: sample_of(region) }),
+        sure: sure.map(region => Gap { region, sample: sample_of(region, dials) }),
         possible: merged(without(arrived[at], sure)),
       })
     }

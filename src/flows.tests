@@ -18,7 +18,9 @@ fn test_of(condition: Condition, yes: Size, no: Size) -> Point {
 fn fork(targets: [Size]) -> Point { :junction(targets.map(to => Step { move: :always, to })) }
 
 // Follows one sensor, whose range is from 0 up to 100.
-fn drops_of(points: [Point]) -> List<Drop> { Flow { points: copy points }.drops(span(0.0, 100.0)) }
+fn drops_of(points: [Point]) -> List<Drop> {
+  Flow { points: copy points }.drops(span(0.0, 100.0), [none])
+}
 
 test "a reading that has only one way to go is sure to be dropped" {
   sure = [Gap { region: span(40.0, 100.0), sample: [level_of(70.0)] }]

@@ -7,7 +7,7 @@ import printf
 import system
 import ./report { Report }
 import ./scripts { Problem, Scripts }
-import ./sensors { Sensor, parse_sensor }
+import ./sensors { Sensor, add_step, parse_sensor }
 
 type Names = List<Text> where it.size > 0
 
@@ -16,13 +16,17 @@ data Options {
   script: cli.File,
   functions: Names,  // a function's name, or Class.method
   ranges: Names,  // a sensor and its range, as in flow=0..90, or flow=0<..<90 to exclude the limits
+  steps: List<Text>,  // a sensor and the step that its samples should be in, as in flow=0.5
   overlaps: Bool,  // also list the readings that are stolen from branches that keep some
   ignore_else: Bool,  // count the readings that fall to an else as gaps
   follow: Bool,  // follow each reading to the function's answer, and list those that get none
 } where not (follow and ignore_else), "--follow can't be used with --ignore-else"
 
 Options is cli.Cli {
-  script as "SCRIPT", functions as "FUNCTION", ranges as "-r --range NAME=LOW..HIGH"
+  script as "SCRIPT",
+  functions as "FUNCTION",
+  ranges as "-r --range NAME=LOW..HIGH",
+  steps as "--step NAME=STEP"
 }
 
 type Failure { message: Text }
@@ -42,7 +46,13 @@ fn read_sensor(range: Str) -> Sensor {
 
 fn check_script(options: Options) -> Report {
   file = options.script.text()
-  sensors = options.ranges.map(range => read_sensor(range))
+  var sensors = options.ranges.map(range => read_sensor(range))
+  for step in options.steps {
+    add_step(edit sensors, options.ranges, step) catch e {
+      fail Failure { message: "--step {step}: {e.message}" }
+    }
+  }
+
   source = io.read(options.script.path()) catch e { fail Failure { message: "{e.unquoted()}" } }
   names = sensors.map(sensor => sensor.name)
   functions = Scripts.read(source, options.functions, names, options.follow) catch e {

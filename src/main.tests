@@ -565,3 +565,88 @@ test "a while True that answers and a warning directly after a guard are no find
     wells.py:8: grade: always answers
     """)
 }
+
+const two_limits = """
+  def classify(pressure, temperature):
+      if pressure < 40:
+          return "idle"
+      elif pressure > 45:
+          return "open"
+  """
+
+const two_ranges = "classify --range pressure=0..120 --range temperature=0..350"
+
+test "a sample is in steps, even for a sensor that its region leaves out" with scenarios {
+  expect_report(two_limits, "{two_ranges} --step pressure=0.5 --step temperature=25", 1, """
+    wells.py:2: classify: has gaps
+      gap: 40 <= pressure <= 45
+        sample: pressure=42.5, temperature=175
+    """)
+}
+
+test "a sensor with no step keeps its sample" with scenarios {
+  source = two_limits.replace("pressure > 45", "45 < pressure <= 100")
+  expect_report(source, "{two_ranges} --step pressure=4", 1, """
+    wells.py:2: classify: has gaps
+      gap: 40 <= pressure <= 45
+        sample: pressure=44, temperature=100
+      gap: 100 < pressure <= 120
+        sample: pressure=108, temperature=100
+    """)
+}
+
+test "so does one whose region has no multiple of its step" with scenarios {
+  expect_report(two_limits, "{two_ranges} --step pressure=25 --step temperature=25", 1, """
+    wells.py:2: classify: has gaps
+      gap: 40 <= pressure <= 45
+        sample: pressure=42, temperature=175
+    """)
+}
+
+test "steps are decimal, and may come in any order" with scenarios {
+  source = """
+    def classify(flow, row):
+        if flow < 0.1 or flow > 0.5:
+            return "steady"
+        elif row['air'] < -7 or row['air'] > -3:
+            return "trickle"
+    """
+  options = `-r flow=0..90 -r "row['air']=-30..30" --step "row['air']=2" --step flow=0.1`
+  expect_report(source, "classify {options}", 1, """
+    wells.py:2: classify: has gaps
+      gap: 0.1 <= flow <= 0.5 and -7 <= row['air'] <= -3
+        sample: flow=0.3, row['air']=-6
+    """)
+}
+
+test "the sample of a dropped region is in steps too" with scenarios {
+  source = """
+    def classify(pressure, flow):
+        if pressure > 100:
+            return None
+        if flow > 0:
+            return "open"
+    """
+  options = "-r pressure=0..120 -r flow=0..90 --step pressure=7 --step flow=2.5 --follow"
+  expect_report(source, "classify {options}", 1, """
+    wells.py:2: classify: passes on
+    wells.py:1: classify: drops readings
+      dropped at line 3: 100 < pressure <= 120
+        sample: pressure=112, flow=45
+      dropped at the end: 0 <= pressure <= 100 and flow == 0
+        sample: pressure=49, flow=0
+    """)
+}
+
+test "a bad step, or a second one for a sensor, is refused" with scenarios {
+  (steps, reason) = each(
+    ("flow=5", "flow=5: NAME has to be written exactly as in one of the ranges"),
+    ("p=0", "p=0: STEP has to be from 0.000001 to 1000000, in digits with at most six decimals"),
+    ("p", "p: expected NAME=STEP, as in pressure=0.5"),
+    ("p=1 --step t=1 --step p=1", "p=1: that sensor already has a step"),
+  )
+  with_tool(() => {
+    expect run_command("w.py leaky -r p=0..120 -r t=0..350 --step {steps}")
+      == refusal("--step {reason}")
+  })
+}

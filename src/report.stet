@@ -6,7 +6,7 @@ import ./intervals { Bound, Interval }
 import ./levels { Level, number_at }
 import ./regions { Reading, Region }
 import ./scripts { Function }
-import ./sensors { Sensor, ranges_of }
+import ./sensors { Sensor, dials_of, ranges_of }
 
 // The fewest digits that Python reads back as the same float.
 fn number_text(level: Level) -> Text {
@@ -91,14 +91,14 @@ pub fn Report.add_function(edit self, function: Function) {
   }
 
   for chain in function.chains {
-    analysis = chain.analyze(ranges_of(@sensors))
+    analysis = chain.analyze(ranges_of(@sensors), dials_of(@sensors))
     @lines.push("{@file}:{chain.line}: {function.name}: {verdict_text(analysis.verdict)}")
     @lines += details(@sensors, chain, analysis, @lists_overlaps)
     if not analysis.is_clean() { @is_clean = false }
   }
 
   if function.flow is some(flow) {
-    drops = flow.drops(ranges_of(@sensors))
+    drops = flow.drops(ranges_of(@sensors), dials_of(@sensors))
     @lines.push("{@file}:{function.line}: {function.name}: {drops_verdict(drops)}")
     for drop in drops { @lines += drop_lines(@sensors, drop) }
     if not drops.is_empty() { @is_clean = false }

@@ -1,4 +1,5 @@
 // Picks a reading to show for a region.
+import ./dials { Dial }
 import ./intervals { Interval }
 import ./levels { Level, level_of, number_at }
 import ./regions { Reading, Region }
@@ -20,8 +21,13 @@ fn sample_level(side: Interval) -> Level {
   side.first()
 }
 
-pub fn sample_of(region: Region) -> Reading {
+// `dials` has an item for each sensor. A sample has to be in its region, even if its dial can't be
+// set there.
+pub fn sample_of(region: Region, dials: [Dial?]) -> Reading {
   claim region.has(result)
 
-  region.sides.map(side => sample_level(side))
+  List.filled_by(region.sides.size, sensor => {
+    side = region.sides[sensor]
+    dials[sensor]?.setting_in(side) else sample_level(side)
+  })
 }

@@ -1,13 +1,16 @@
-// The sensors that the user names, with their ranges.
+// The sensors that the user names, with their ranges and steps.
 import big
+import ./dials { Dial }
 import ./intervals { Bound, Interval, between, bound }
 import ./regions { Region }
 
-pub data Sensor { name: Text, range: Interval }
+pub data Sensor { name: Text, range: Interval, dial: Dial? = none }
 
 pub fn ranges_of(sensors: [Sensor]) -> Region {
   Region { sides: sensors.map(sensor => sensor.range) }
 }
+
+pub fn dials_of(sensors: [Sensor]) -> List<Dial?> { sensors.map(sensor => sensor.dial) }
 
 pub table BadRange | message: Str {
   malformed        | "expected NAME=LOW..HIGH, as in pressure=0..120"
@@ -40,4 +43,22 @@ pub fn parse_sensor(text: Str) -> Sensor {
     parse_bound(high.trim_prefix("<"), not high.starts_with("<"), inward: -1),
   ) else fail BadRange.empty
   Sensor { name: name.trim(), range }
+}
+
+pub table BadStep | message: Str {
+  malformed       | "expected NAME=STEP, as in pressure=0.5"
+  no_range        | "NAME has to be written exactly as in one of the ranges"
+  bad_size        | "STEP has to be from 0.000001 to 1000000, in digits with at most six decimals"
+  repeated        | "that sensor already has a step"
+}
+
+// Reads NAME=STEP, and gives that sensor its dial. The sensors were parsed from `ranges`.
+pub fn add_step(edit sensors: List<Sensor>, ranges: [Text], text: Str) {
+  (name, some(step)) = text.cut_last('=') else fail BadStep.malformed
+  at = sensors.find_where(sensor => sensor.name == name)
+    else ranges.find_where(range => range.cut_last('=').0 == name)  // It has spaces around it.
+    else fail BadStep.no_range
+  dial = Dial.parse(step) else fail BadStep.bad_size
+  if sensors[at].dial is not none { fail BadStep.repeated }
+  sensors[at].dial = dial
 }

@@ -71,3 +71,18 @@ test "whole limits are compared with readings exactly, as in Python" (
     expect above.has(reading) == (order > 0 or (order == 0 and less == ""))
   }
 }
+
+// Which of these ranges' sensors have a dial, after one step.
+fn stepped_by(step: Str, ranges: List<Text>) -> List<Bool> {
+  var sensors = ranges.map(range => parse_sensor(range))
+  add_step(edit sensors, ranges, step)
+  dials_of(sensors).map(dial => dial is not none)
+}
+
+test "a step's name is written exactly as in a range" {
+  ranges: List<Text> = ["p=0..9", "row['a=b']=0..9", " t = 0..9"]
+  expect stepped_by("p=1", ranges) == [true, false, false]
+  expect stepped_by("row['a=b']=1", ranges) == [false, true, false]
+  expect stepped_by(each("t=1", " t =1"), ranges) == [false, false, true]
+  expect stepped_by(each("P=1", "p =1", "=1", `row["a=b"]=1`), ranges) fails BadStep.no_range
+}
