@@ -62,3 +62,10 @@ code, printed = run_on(retries, "ptq", seconds=60, options=["--follow"])
 samples = re.findall(r"  dropped at the end: .*\n    sample: (.*)", printed)
 assert code == 1 and len(samples) > 1000
 assert not any(eval(f"is_handled({sample})") for sample in samples)
+
+# Thousands of samples are given in steps, and each is still in its gap.
+steps = ["--step=p=0.000001", "--step=t=2.5", "--step=q=7"]
+code, printed = run_on((f"if {box}: return 1" for box in boxes[:400]), "ptq", seconds=60, options=steps)
+samples = re.findall(r"sample: (.*)", printed)
+assert code == 1 and len(samples) > 1000
+assert not any(eval(f"is_handled({sample})") for sample in samples)
