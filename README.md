@@ -175,7 +175,7 @@ inside such a block may get a value from the code after it. Check such code by h
 
 ## What's proved
 The proofs start once the conditions and the ranges' limits have been read in, and stop before the
-findings are put into words. Between those points, they hold for any conditions and ranges. Comparisons
+findings are put into words. Between those points, they hold for any conditions, ranges and steps. Comparisons
 are exact ones between floats, so they cover whether each limit is included.
 - A range has just the floats between its limits, with or without each limit.
 - The gaps are exactly the readings in range that may get to the chain and fail all of its conditions,
@@ -195,6 +195,8 @@ are exact ones between floats, so they cover whether each limit is included.
 - For `--follow`, a function is first turned into a graph of the ways through it, which is only tested. In that graph,
   a place lists exactly the readings that some run, of any length, may drop there. They're `dropped` just when no run
   can end anywhere else with them. So those, and their samples, are in range and never get to an answer.
+- No step changes which readings are in the gaps or are dropped, or whether a report is clean. That the printed regions
+  and verdicts stay the same is only tested.
 - Dropping a function's `else` branches, for `--ignore-else`, drops them from all of its chains and
   changes nothing else.
 
@@ -204,13 +206,15 @@ It isn't proved that the command never crashes.
 - The command can read only the script that it's given, and can write no file. Python runs in a
   sandbox, with only the system's libraries.
 - A comparison has to be about a sensor that has a range, and its limit can't be NaN.
+- A step's multiple goes into a sample only after a check that it's in the region.
 
 ## What's only tested
 Everything on the Python side is only tested: finding functions and their chains, working out which
 readings get to them, telling an exit from a call that comes back, resolving constants, converting
 conditions, noticing that one can't be interpreted or that a sensor changes, tracing variables and the ways
 through a function for `--follow`, and never running the script.
-So are parsing ranges, matching each to its sensor, acting on the options, printing and the exit code.
+So are parsing ranges and steps, matching each to its sensor, finding a step's nearest multiple, acting on the options,
+printing and the exit code.
 
 `test/against_python.py` compares the printed reports on 600 random functions with what Python does when
 it runs them, at every limit and the floats on both sides of it.
@@ -233,9 +237,12 @@ once and in order, and a limit or a sensor that's interpreted has to have the va
 `test/exits.py` runs 300 scripts that may give `exit` another meaning. A call that comes back must keep no
 reading from a later chain, and one that nothing has touched has to.
 
-`test/following.py` checks `--follow` on 600 random functions with variables, loops, `try` and `with`. What's listed
-as dropped has to match a slow model exactly, and no run in Python may contradict it. Passing on, guards, `:=` and
-`nonlocal` have only written-out cases.
+`test/following.py` checks `--follow` on 600 random functions with variables, loops, `while True:`, `try`, `with` and
+`suppress`. What's listed as dropped has to match a slow model exactly, and no run in Python may contradict it. Passing
+on, guards, `:=` and `nonlocal` have only written-out cases.
+
+`test/steps.py` runs 400 random functions with and without steps. Each sample has to match one that's worked out in exact
+fractions, and every other line has to stay the same.
 
 `match` statements, repeated definitions, and the other ways to set a name have only written-out cases.
 `test/large.py` runs chains of about 1,000 branches, and 500 inner functions, in a few seconds at most, and
