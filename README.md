@@ -174,31 +174,39 @@ A function that ends like this "always answers", though it can give `None`. And 
 inside such a block may get a value from the code after it. Check such code by hand.
 
 ## What's proved
-The proofs start once the conditions and the ranges' limits have been read in, and stop before the
-findings are put into words. Between those points, they hold for any conditions, ranges and steps. Comparisons
-are exact ones between floats, so they cover whether each limit is included.
-- A range has just the floats between its limits, with or without each limit.
-- The gaps are exactly the readings in range that may get to the chain and fail all of its conditions,
-  unless it passes them on.
+The command reads your script, works out its findings, and prints them. Only the middle part is proved, for any
+conditions, ranges and steps. So each rule below holds of the script as the command has read it.
+
+Reading it is only tested. That includes telling `>` from `>=`, working out a limit's value and which readings get to a
+chain, and noticing that a condition can't be interpreted or that a sensor changes. A mistake there can give a wrong
+"complete" or "always answers". [REVIEWS.md](REVIEWS.md) has the cases that reviews have found.
+
+**Chains**
+- Nothing is rounded. A range or a gap includes or excludes each of its limits exactly.
+- The gaps are exactly the readings in range that may get to the chain and fail all of its conditions. A chain that
+  passes its readings on has none.
 - Each sample is in its gap and in range, and fails all of the chain's conditions.
-- A chain is complete only if it has no uninterpreted condition and leaves no reading unhandled.
-- A branch is unreachable just when no reading could enter it, taking each uninterpreted part to
-  be free to go either way.
-- Whichever uninterpreted parts turn out to be true, a branch that takes a reading isn't called
-  unreachable, and a reading that gets to the chain and isn't taken is in a gap or a possible gap, or is passed on.
-- The readings that a branch is said to steal are exactly those that it's the first to be sure to
-  accept, out of those that the later branch may accept.
-- A function in the report leaves it clean just when it has a chain, every chain is complete or passes on, every
-  branch can be reached or is a guard that's excused as above, and, if it's followed, no reading may be dropped.
-  Which functions get into the report or are followed, which chains pass on, and which branches are guards is
-  only tested.
-- For `--follow`, a function is first turned into a graph of the ways through it, which is only tested. In that graph,
-  a place lists exactly the readings that some run, of any length, may drop there. They're `dropped` just when no run
-  can end anywhere else with them. So those, and their samples, are in range and never get to an answer.
-- No step changes which readings are in the gaps or are dropped, or whether a report is clean. That the printed regions
-  and verdicts stay the same is only tested.
-- Dropping a function's `else` branches, for `--ignore-else`, drops them from all of its chains and
-  changes nothing else.
+- A chain is complete only if every condition was interpreted, and every reading that gets to it is handled.
+- A branch is unreachable just when no reading could enter it, however the uninterpreted conditions turn out.
+- However they turn out, a reading that gets to a chain and takes no branch is in a gap or a possible gap, or is passed on.
+- "Line 6 takes" lists exactly the later branch's readings that line 6 is the first to be sure to accept.
+
+**Options**
+- `--follow` works from a map of the ways through a function. Each place lists exactly the readings that some way on
+  that map drops there. They're `dropped`, and not `possibly dropped`, just when no way ends anywhere else with them. So
+  they and their samples are in range, and no way gives them an answer. Drawing the map is only tested.
+- `--step` doesn't change which readings are in gaps or are dropped, or whether there's a finding. That the printed
+  regions and verdicts stay the same is only tested.
+- `--ignore-else` takes the `else` out of each of a function's chains, and changes nothing else.
+
+**Findings**
+
+A function in the report has no finding just when all of these hold:
+- It has a chain, and each of its chains is complete or passes on.
+- Each branch can be reached, or is an unreachable guard that `--follow` excuses.
+- If it's followed, it can't drop a reading.
+
+Which functions are reported or followed, which chains pass on, and which branches are guards is only tested.
 
 It isn't proved that the command never crashes.
 
