@@ -1,12 +1,5 @@
 # Notes
 
-## Open questions
-- The multiple of a step that's nearest to halfway may be outside the region, and rules 2 and 11 outrank it. So
-  `40 < p <= 45` with a step of 5 gives 45, though the tie would go to 40. And `40 < p < 45`, which has no
-  multiple, gives 42 as it does with no step. Should the report mark a sample that the rig can't be set to?
-- Only a loop that's written `while True:` never ends by its test. Should `while 1:` count too? For now, a function
-  that ends in one "may drop readings".
-
 ## Rules that must always hold
 1. Whether a limit itself is included is respected exactly.
 2. Every sample for a gap is within my ranges, and fails all of the chain's conditions.
@@ -115,6 +108,7 @@ an exit that's written inside it.
   One to an attribute or an item keeps a lone `if` from passing on. What's in an inner definition doesn't count.
 - A chain's last `if` assigns something if its condition does, by `:=`. What the earlier branches assign doesn't
   count against it.
+- `while 1:` counts as `while True:` does, in every rule. Any other loop may end by its test.
 - A loop's `else` is outside that loop. That of a `while True:` is never run.
 - A reading that goes round a `while True:` forever isn't dropped. A chain after that loop is still checked.
 - A call is named `suppress` if that's its last name, as in `contextlib.suppress(...)`, wherever it comes from.
@@ -123,5 +117,6 @@ an exit that's written inside it.
 ## Other rules of `--step`
 - Halfway is between the limits as the report prints them, whether or not they're included.
 - A multiple stands for the float that's nearest to it, as it would in Python. That float has to be in the region.
+- A sample whose region has no multiple of its step isn't marked.
 - A STEP's point needs a digit on each side, so `.5` and `5.` are refused. So are a sign, an exponent and a space.
 - `row["p"]` isn't the NAME of a range for `row['p']`. Spaces around a range's name may be left out.

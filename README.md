@@ -115,9 +115,9 @@ variable that's unset or was last set to `None`. Conditional expressions are fol
 Any other returned value is an answer, and so is a `raise` or an exit that leaves the function.
 
 A condition that can't be interpreted may go either way, and a loop may run any number of laps, though a `while True:`
-never ends by its test. A handler may be entered from any point in its `try`. A `with` on a call named `suppress` is
-read as a `try` whose handler does nothing. Any other `with` is plain code, though it may swallow a `raise` or an exit
-written inside it. A reading that only may be dropped at a place is listed as `possibly dropped`, with no sample.
+or a `while 1:` never ends by its test. A handler may be entered from any point in its `try`. A `with` on a call named
+`suppress` is read as a `try` whose handler does nothing. Any other `with` is plain code, though it may swallow a `raise`
+or an exit written inside it. A reading that only may be dropped at a place is listed as `possibly dropped`, with no sample.
 
 | Verdict | Meaning | Exit code |
 |-|-|-|

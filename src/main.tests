@@ -650,3 +650,19 @@ test "a bad step, or a second one for a sensor, is refused" with scenarios {
       == refusal("--step {reason}")
   })
 }
+
+test "a while 1 that answers is no finding" with scenarios {
+  source = """
+    def classify(p):
+        while 1:
+            if p < 40:
+                return "idle"
+            else:
+                return "open"
+    """
+  arguments = "classify -r p=0..120 --follow"
+  expect_report(source, arguments, 0, """
+    wells.py:3: classify: complete
+    wells.py:1: classify: always answers
+    """)
+}

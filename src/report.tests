@@ -365,18 +365,19 @@ test "a possible drop is a finding, even if every chain is complete" {
 }
 
 test "a loop may run any number of laps, and only a break skips its else" {
-  start = each("for _ in tries:", "async for _ in tries:", "while more():", "while 1:")
+  start = each("for _ in tries:", "async for _ in tries:", "while more():", "while 0:")
   expect dropped_by("{start}\n if p < 40: return 1")
     == ["dropped at the end: 40 <= p <= 100", "possibly dropped at the end: 0 <= p < 40"]
   expect dropped_by("{start}\n if p < 40: break\n if p < 60: continue\n return\nelse: return 1")
     == ["possibly dropped at line 6: 60 <= p <= 100", "possibly dropped at the end: 0 <= p < 40"]
 }
 
-test "a while True ends only by a break, and never runs its else" {
-  expect dropped_by("while True:\n if p < 40: return 1").is_empty()
-  expect dropped_by("while True: pass\nelse: return").is_empty()
-  expect dropped_by("while True:\n for _ in tries: break").is_empty()
-  expect dropped_by("while True:\n if p < 40: break\n if p < 60: return\nelse: return 1")
+test "a while True or a while 1 ends only by a break, and never runs its else" {
+  start = each("while True:", "while 1:")
+  expect dropped_by("{start}\n if p < 40: return 1").is_empty()
+  expect dropped_by("{start} pass\nelse: return").is_empty()
+  expect dropped_by("{start}\n for _ in tries: break").is_empty()
+  expect dropped_by("{start}\n if p < 40: break\n if p < 60: return\nelse: return 1")
     == ["dropped at line 5: 40 <= p < 60", "dropped at the end: 0 <= p < 40"]
 }
 

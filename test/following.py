@@ -48,7 +48,7 @@ def statement(depth, sensors, is_in_loop):
         ways_out = [f"return {value(sensors)}"] * 2 + ["return", "raise Stop", "exit()"]
         return [rng.choice([*settings, *ways_out, "risk()", "del a", *["break", "continue"] * 2 * is_in_loop])]
     test, other_test = f"if {condition(sensors)}:", f"elif {condition(sensors)}:"
-    loop = rng.choice(["for _ in laps():", "while maybe():", "while True:"])
+    loop = rng.choice(["for _ in laps():", "while maybe():", rng.choice(["while True:", "while 1:"])])
     handler = rng.choice(["except Stop:", "except:"])
     openings = rng.choice([
         *[[test], [test, "else:"], [test, other_test], [test, other_test, "else:"]] * 2,

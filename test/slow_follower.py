@@ -104,7 +104,7 @@ def loop(node, runs):
             new = {run._replace(t=level) for run in new for level in LEVELS}
         results |= block(node.body, new)
         runs = those(results, ON, CONTINUE)
-    done = set() if isinstance(node, ast.While) and ast.unparse(node.test) == "True" else at_start
+    done = set() if isinstance(node, ast.While) and ast.unparse(node.test) in ("True", "1") else at_start
     return others(results, ON, CONTINUE, BREAK) | going(those(results, BREAK)) | block(node.orelse, done)
 
 

@@ -25,6 +25,13 @@ def has_effects(part, scope):
     return any(isinstance(node, ast.NamedExpr) or scope.is_exit(ast.Expr(node)) for node in own_nodes([part]))
 
 
+def is_endless(loop):
+    match loop.test:
+        case ast.Constant(value=True | int(1)):
+            return True
+    return False
+
+
 def with_suppress_as_try(items, body):
     """Returns a `with`'s items up to its first `suppress(...)`, and all that runs inside those."""
     for at, item in enumerate(items):
@@ -181,8 +188,7 @@ class Follower:
         start = self.graph.node()
         lap = self.block(loop.body, start, context._replace(on_break=after, on_continue=start))
         if isinstance(loop, ast.While):
-            is_endless = isinstance(loop.test, ast.Constant) and loop.test.value is True
-            tested = lap if is_endless else self.graph.fork(lap, done)
+            tested = lap if is_endless(loop) else self.graph.fork(lap, done)
             self.graph.link(start, self.evaluation([loop.test], tested, context))
             return start
         self.graph.link(start, self.graph.fork(self.filling(names_in(loop.target), lap, context), done))
