@@ -666,3 +666,57 @@ test "a while 1 that answers is no finding" with scenarios {
     wells.py:1: classify: always answers
     """)
 }
+
+test "a column is changed under either of its spellings" with scenarios {
+  source = """
+    def by_dot(row):
+        row['p'] = row['p'] * 10
+        if row.p < 40:
+            return "idle"
+        elif row.p <= 120:
+            return "open"
+
+    def by_loc(row):
+        row.loc['p'] = row.p * 10
+        if row.p < 40:
+            return "idle"
+        elif row.p <= 120:
+            return "open"
+
+    def by_key(row):
+        row.p = row.p * 10
+        if row['p'] < 40:
+            return "idle"
+        elif row['p'] <= 120:
+            return "open"
+
+    def other(row):
+        row['t'] = row['t'] + 273
+        if row.p < 40:
+            return "idle"
+        elif row.p <= 120:
+            return "open"
+    """
+  arguments = `by_dot by_loc by_key other -r row.p=0..120 -r "row['p']=0..120"`
+  expect_report(source, arguments, 1, """
+    wells.py:3: by_dot: undecided
+      can't interpret line 3: row.p < 40
+        the function changes row.p
+      can't interpret line 5: row.p <= 120
+        the function changes row.p
+      possible gap: 0 <= row.p <= 120 and 0 <= row['p'] <= 120
+    wells.py:10: by_loc: undecided
+      can't interpret line 10: row.p < 40
+        the function changes row.p
+      can't interpret line 12: row.p <= 120
+        the function changes row.p
+      possible gap: 0 <= row.p <= 120 and 0 <= row['p'] <= 120
+    wells.py:17: by_key: undecided
+      can't interpret line 17: row['p'] < 40
+        the function changes row['p']
+      can't interpret line 19: row['p'] <= 120
+        the function changes row['p']
+      possible gap: 0 <= row.p <= 120 and 0 <= row['p'] <= 120
+    wells.py:24: other: complete
+    """)
+}
