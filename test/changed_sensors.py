@@ -21,16 +21,23 @@ class Well:
  def __init__(self): self.p = self.t = {READING}
 def new_dict(): return dict(p={READING}, t={READING})
 def new_series(): return Series(new_dict())
+def new_table(): return Series(head=new_series(), foot=new_series())
 def new_list(): return [1, {READING}, {OUT_OF_RANGE}, 0]
 def new_deque(): return deque([{READING}, {OUT_OF_RANGE}])
 """
 
 
 class Series(dict):
-    """Stands in for pandas', so the command doesn't get to see it."""
+    """Stands in for pandas', so the command doesn't get to see it. Each item is an attribute too."""
 
+    __setattr__, __delattr__ = dict.__setitem__, dict.__delitem__
     loc = at = property(lambda self: self)
     iloc = iat = property(lambda self: ByPosition(self))
+
+    def __getattr__(self, name):
+        if name not in self:
+            raise AttributeError(name)
+        return self[name]
 
 
 class ByPosition:
@@ -48,9 +55,18 @@ SERIES = (
     "new_series",
     ["X['p'] = NEW", "X.loc['p'] = NEW", "X.at['p'] *= NEW", "X.loc['P'.lower()] = NEW", "X.iloc[0] = NEW"]
     + ["X.iat[-2] = NEW", "X.at['t'], X.at['p'] = 0, NEW", "X.loc.__setitem__('p', NEW)"]
-    + ["cells = X.loc; cells['p'] = NEW", "for cells in [X.iloc]: cells[0] = NEW"],
+    + ["cells = X.loc; cells['p'] = NEW", "for cells in [X.iloc]: cells[0] = NEW"]
+    + ["X.p = NEW", "X.p += NEW", "setattr(X, 'p', NEW)", "setattr(X, 'P'.lower(), NEW)", "X.update(p=NEW)"],
     ["X['t'] = NEW", "X.loc['t'] = NEW", "X.at['t'] = X.iloc[0]", "del X.loc['t']"]
-    + ["cells = X.at; cells['t'] = NEW"],
+    + ["cells = X.at; cells['t'] = NEW", "X.t = NEW", "del X.t", "setattr(X, 't', NEW)"],
+)
+
+# Each step on the way to a sensor may be spelled either way.
+HEADS, CELLS = ["X.head", "X['head']", "X.loc['head']", "X.iloc[0]"], [".p", "['p']", ".at['p']"]
+TABLE = (
+    "new_table",
+    [f"{head}{cell} = NEW" for head in HEADS for cell in CELLS] + [f"{head} = Series(p=NEW)" for head in HEADS],
+    ["X.foot = NEW", "X['foot'] = NEW", "X.head.t = NEW", "X['head']['t'] = NEW"],
 )
 
 # For each sensor: what makes its holder, changes to the sensor, and changes that leave it alone.
@@ -78,10 +94,13 @@ KINDS = {
     "held[0]": ("new_deque", ["X.popleft()", "X.rotate()", "X.appendleft(NEW)", "X.extendleft([NEW])"], ["X[1] = 0"]),
     'held["p"]': SERIES,
     "held.loc['p']": SERIES,
+    "(held).p": SERIES,
+    "held['head'].p": TABLE,
 }
 
 # A built-in class that has the methods of each kind of holder.
-CLASSES = {"Well": "object", "new_dict": "dict", "new_series": "dict", "new_list": "list", "new_deque": "deque"}
+CLASSES = {"Well": "object", "new_list": "list", "new_deque": "deque"}
+CLASSES |= dict.fromkeys(["new_dict", "new_series", "new_table"], "dict")
 
 # Ways to give the object FROM the name TO.
 HANDOVERS = [
