@@ -1,5 +1,10 @@
 # Notes
 
+## Open questions
+- A helper's `row.notes[key] = 0`, or `rows.sort()` before `for row in rows`, has always made a chain on `row['p']`
+  undecided, though neither changes it. Those reports stay as they are, and so does the `complete` of a chain on `row.p`.
+  Should these false alarms go?
+
 ## Rules that must always hold
 1. Whether a limit itself is included is respected exactly.
 2. Every sample for a gap is within my ranges, and fails all of the chain's conditions.
@@ -18,6 +23,8 @@
 11. A reading listed as `dropped`, its sample included, is within my ranges and never gets a value back.
 12. Nothing that `--follow` adds or excuses shows in a report without it.
 13. A step changes nothing but samples: regions, verdicts and the exit code are the same without it.
+14. A chain is never called complete if its function, or a helper in my script that it calls by name, changes its
+    sensor in plain sight.
 
 Rules 10 and 11 have one limit: a `with` on anything but a call named `suppress` is taken to swallow only a `raise` or
 an exit that's written inside it.
@@ -51,11 +58,15 @@ an exit that's written inside it.
   a deque or a dict, such as `pop`, `sort` or `update`. Spellings such as `list.sort(row)` and
   `object.__setattr__(well, 'p', 0)` count too. `del row[0]` changes every item of `row`.
 - `self.p = read()` is a change, and not a new reading.
+- Whatever changes one of `row.p` and `row['p']` changes the other, at any step on the way to a sensor. So `row[key] = 0`
+  changes every attribute of `row`. Each spelling still needs its own range.
 - A write to `row.loc[KEY]` or `row.at[KEY]` counts as one to `row[KEY]`, and one to an item of `row.iloc` or
   `row.iat` may change every item of `row`. A sensor such as `row.loc['p']` is changed by what changes `row['p']`.
 - A change counts through another name, as in `for w in (well, spare): w.p = 0`. A name may
   stand for anything that went into its value, so after `w = copy(well)`, `w.p = 0` counts as changing
   `well.p`. Two parameters or globals are taken to be different objects.
+- A write under the other spelling doesn't count if it's plainly to something in or around the sensor's holder. So a
+  helper's `self.counts[kind] += 1` leaves `self.p` alone, and so does `wells.sort()` before `for well in wells`.
 - So does a change, to a global sensor too, by any of the script's functions, methods or classes
   that the function calls by name, directly or not, or through what one returns. A call stands for every
   definition of that name, and for the constructors of a class's bases.

@@ -142,7 +142,10 @@ Two things are no findings in a followed function:
 - **Limits:** numbers, infinity, names that the module, the function or one around it sets just once, and
   arithmetic on those.
 
-Any other condition is reported as one that it can't interpret. [NOTES.md](NOTES.md) has the details.
+Any other condition is reported as one that it can't interpret, and so is one whose sensor the function changes:
+- Whatever changes one of `row.p` and `row['p']` changes the other. Each spelling still needs its own range.
+
+[NOTES.md](NOTES.md) has the details.
 
 ## What it can't see
 Code that isn't plain to see is taken to change no sensor and no limit. The command follows calls of the

@@ -363,7 +363,8 @@ test "setting one attribute leaves the others alone" {
     "well.t = 0",
     "other.p = well.p",
     "well.head.p = 0",
-    "well['p'] = 0",
+    "well['t'] = 0",
+    "well[0] = 0",
     "p = well.p",
     "get().p = 0",
   )
@@ -631,7 +632,6 @@ test "an indexer changes nothing else" {
   (statement, sensor) = each(
     ("row.loc[0] = 0", "row[1]"),
     ("box.iloc[0] = row.iloc[0]", "row['p']"),
-    ("row.iloc[0] = 0", "row.p"),
     ("row.loc = box", "row['p']"),
     ("row.loc.p = 0", "row.p"),
     ("row.loc['last']['p'] = 0", "row['p']"),
@@ -642,4 +642,37 @@ test "an indexer changes nothing else" {
 
 test "merely giving a sensor's holder to a call doesn't change it" {
   expect not is_changed_by(each("print(row)", "for step in STEPS: step(row)"), "row['p']")
+}
+
+test "whatever changes an attribute changes the item of that name, and the other way round" {
+  statement = each(
+    "row.p = 0",
+    "row['p'] = 0",
+    "del row['p']",
+    "row[key] = 0",
+    "row.iloc[0] = 0",
+    "row.update(p=0)",
+    "setattr(row, name, 0)",
+    "vars(row)['p'] = 0",
+    "r = copy(row); r['p'] = 0",
+    "for r in [row]: r.p = 0",
+    "box.it = row; box['it'].p = 0",
+    "r = box; r = r.next; r = row; r['p'] = 0",
+  )
+  expect is_changed_by(statement, each("row.p", "row['p']", "row.loc['p']"))
+}
+
+test "no attribute is a numbered item" {
+  expect not is_changed_by("setattr(row, name, 0)", "row[0]")
+}
+
+test "an item of something in or around a sensor's holder isn't that holder's attribute" {
+  source = each(
+    "def count(w): w.counts[kind] += 1\ndef f(well):\n count(well)",
+    "def f(wells):\n wells.sort()\n for well in wells: pass",
+    "def f(queue):\n well = queue.pop(0)",
+  )
+  chains =
+    Scripts.read("{source}\n if well.p < 1: pass", ["f"], ["well.p"], follows: false)[0].chains
+  expect chains[0].branches[0].condition == :under(0, 1.0)
 }

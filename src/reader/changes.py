@@ -66,7 +66,10 @@ def spellings(place):
 
 
 def steps_match(a, b):
-    return a[0] == b[0] and (a[1] == b[1] or ... in (a[1], b[1]))
+    """In a table, `row.p` and `row['p']` are one value. But no attribute is `row[0]`."""
+    if a[0] != b[0] and not all(key is ... or isinstance(key, str) for key in (a[1], b[1])):
+        return False
+    return a[1] == b[1] or ... in (a[1], b[1])
 
 
 def overlap(a, b):
@@ -76,6 +79,10 @@ def overlap(a, b):
 
 def encloses(outer, inner):
     return len(outer) <= len(inner) and overlap(outer, inner)
+
+
+def coincide(a, b):
+    return len(a) == len(b) and overlap(a, b)
 
 
 def places_in(*nodes):
@@ -113,6 +120,19 @@ def handovers(node):
         case ast.Call(func=ast.Attribute(value=container, attr=method)) if method in KEEPING:
             return items_of(container), node.args + node.keywords
     return [], []
+
+
+def exact_source(node):
+    """Returns the one place whose very object this node hands over, or None if that's not so plain."""
+    match node:
+        case ast.Assign(targets=[target], value=value) if place_of(target):
+            match value:
+                case ast.Call(func=ast.Attribute(value=container, attr="pop" | "popleft"), args=[] | [_]):
+                    return (place := place_of(container)) and (*place, ANY_ITEM)
+            return place_of(value)
+        case ast.For(target=ast.Name(), iter=container) | ast.comprehension(target=ast.Name(), iter=container):
+            return (place := place_of(container)) and (*place, ANY_ITEM)
+    return None
 
 
 def assigned(target, value):
@@ -181,11 +201,12 @@ class Changes:
             self.writes += [(owner, ("attribute", key)) for owner, (kind, key) in self.writes if kind == "item"]
 
         # After `w = pick(a, b)`, what's in the place `w` may be anywhere in the places `a` and `b`.
-        self.sources = {}
+        self.sources, self.exact_sources = {}, {}
         for node in nodes:
             targets, values = handovers(node)
             for target in (spelling for place in targets for spelling in spellings(place)):
                 self.sources.setdefault(target[0], {}).setdefault(target, set()).update(places_in(*values))
+                self.exact_sources.setdefault(target[0], {}).setdefault(target, []).append(exact_source(node))
 
         self.writes += list(self.writes_through_indexers(nodes))
 
@@ -204,11 +225,36 @@ class Changes:
     def may_replace(self, path):
         """Whether a write may replace an attribute or an item on the way to a sensor."""
         return any(
-            steps_match(step, spelling[size]) and self.may_be(owner, spelling[:size])
+            steps_match(step, spelling[size])
+            and self.may_be(owner, spelling[:size])
+            and (step[0] == spelling[size][0] or not self.is_apart(owner, spelling[:size]))
             for spelling in spellings(path)
             for size in range(1, len(spelling))
             for owner, step in self.writes
         )
+
+    def is_apart(self, node, holder):
+        """Whether an expression plainly isn't the path `holder`, though one may be inside the other.
+
+        Without this, a method's `self.counts[kind] += 1` would be taken for a write to `self.p`.
+        """
+        ours, theirs = self.exact_places(place_of(node)), self.exact_places(holder)
+        return None not in ours | theirs and not any(coincide(a, b) for a in ours for b in theirs)
+
+    def exact_places(self, place):
+        """Returns each place that a place's object came from. None stands for those that aren't plain."""
+        found, followed, pending = set(), {}, [place]
+        while pending:
+            place = pending.pop()
+            if place and place not in found:
+                pending += spellings(place)
+                for target, sources in self.exact_sources.get(place[0], {}).items():
+                    if encloses(target, place):
+                        rest = place[len(target) :]
+                        goes_round = followed.setdefault(target, rest) != rest  # as after `w = w.next`
+                        pending += (source + rest if source and not goes_round else None for source in sources)
+            found.add(place)
+        return found
 
     def may_be(self, node, holder):
         """Whether an expression may give the same object as the path `holder`."""
@@ -220,7 +266,7 @@ class Changes:
         origins = self.traced(sources if places else places_in(node), holder)
 
         return (
-            any(len(place) == len(holder) and overlap(place, holder) for place in places)
+            any(coincide(place, holder) for place in places)
             or any(encloses(spelling, holder) for origin in origins for spelling in spellings(origin))
             or any(encloses(origin, place) for origin in holder_origins for place in places)
             or any(overlap(a, b) for a in origins for b in holder_origins)
