@@ -720,3 +720,44 @@ test "a column is changed under either of its spellings" with scenarios {
     wells.py:24: other: complete
     """)
 }
+
+test "an append or an extend moves a rolling window" with scenarios {
+  source = """
+    def one(window, latest):
+        window.append(latest)
+        if window[0] < 40:
+            return "idle"
+        elif window[0] <= 120:
+            return "open"
+
+    def many(window, latest):
+        window.extend(latest)
+        if window[0] < 40:
+            return "idle"
+        elif window[0] <= 120:
+            return "open"
+
+    def logged(window, log):
+        log.append(window[0])
+        if window[0] < 40:
+            return "idle"
+        elif window[0] <= 120:
+            return "open"
+    """
+  arguments = "one many logged -r window[0]=0..120"
+  expect_report(source, arguments, 1, """
+    wells.py:3: one: undecided
+      can't interpret line 3: window[0] < 40
+        the function changes window[0]
+      can't interpret line 5: window[0] <= 120
+        the function changes window[0]
+      possible gap: 0 <= window[0] <= 120
+    wells.py:10: many: undecided
+      can't interpret line 10: window[0] < 40
+        the function changes window[0]
+      can't interpret line 12: window[0] <= 120
+        the function changes window[0]
+      possible gap: 0 <= window[0] <= 120
+    wells.py:17: logged: complete
+    """)
+}
