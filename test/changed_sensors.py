@@ -5,11 +5,14 @@ Each random function hands an object from name to name, changes something throug
 a helper do so, and then compares a sensor. Some are inside another function, along with their helpers.
 Running one shows whether the sensor changed. Set SEED to try other functions.
 """
+import contextlib
+import itertools
 import os
 import random
 import re
 import subprocess
 import textwrap
+from collections import deque
 
 READING, OUT_OF_RANGE = 5, 99
 
@@ -23,7 +26,7 @@ def new_dict(): return dict(p={READING}, t={READING})
 def new_series(): return Series(new_dict())
 def new_table(): return Series(head=new_series(), foot=new_series())
 def new_list(): return [1, {READING}, {OUT_OF_RANGE}, 0]
-def new_deque(): return deque([{READING}, {OUT_OF_RANGE}])
+def new_deque(): return deque([{READING}, {OUT_OF_RANGE}], maxlen=2)
 """
 
 
@@ -69,6 +72,17 @@ TABLE = (
     ["X.foot = NEW", "X['foot'] = NEW", "X.head.t = NEW", "X['head']['t'] = NEW"],
 )
 
+
+def window_moves():
+    """Tries every method of a full deque, and yields each call that puts another reading at its front."""
+    for method, arguments in itertools.product(dir(deque), ["", "NEW", "[NEW]", "0", "0, NEW", str(READING)]):
+        call, window = f"X.{method}({arguments})", deque([READING, OUT_OF_RANGE], maxlen=2)
+        with contextlib.suppress(AttributeError, IndexError, TypeError, ValueError):
+            eval(call, dict(X=window, NEW=OUT_OF_RANGE))
+            if window[0] == OUT_OF_RANGE:
+                yield call
+
+
 # For each sensor: what makes its holder, changes to the sensor, and changes that leave it alone.
 KINDS = {
     "held.p": (
@@ -88,10 +102,10 @@ KINDS = {
     "held[1]": (
         "new_list",
         ["X[1] = NEW", "X[-3] = NEW", "X[:2] = 0, NEW", "del X[0]", "X.pop(0)", "X.remove(1)"]
-        + ["X.insert(1, NEW)", "X.sort()", "X.reverse()", "X.__delitem__(0)"],
-        ["X[0] = NEW", "X.append(NEW)"],
+        + ["X.insert(1, NEW)", "X.sort()", "X.reverse()", "X.__delitem__(0)", "X.append(NEW)"],
+        ["X[0] = NEW", "X.count(NEW)"],
     ),
-    "held[0]": ("new_deque", ["X.popleft()", "X.rotate()", "X.appendleft(NEW)", "X.extendleft([NEW])"], ["X[1] = 0"]),
+    "held[0]": ("new_deque", [*window_moves(), "same = X; same += [NEW]"], ["X[1] = 0", "X.count(NEW)"]),
     'held["p"]': SERIES,
     "held.loc['p']": SERIES,
     "(held).p": SERIES,
