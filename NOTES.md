@@ -60,13 +60,16 @@ an exit that's written inside it.
 - `self.p = read()` is a change, and not a new reading.
 - Whatever changes one of `row.p` and `row['p']` changes the other, at any step on the way to a sensor. So `row[key] = 0`
   changes every attribute of `row`. Each spelling still needs its own range.
+- `append` and `extend` may change every numbered item of what they're called on. So may a `+=` under another name, if
+  it adds a list or a tuple that's written out, or if that name was simply given the object, as by `w = window`.
 - A write to `row.loc[KEY]` or `row.at[KEY]` counts as one to `row[KEY]`, and one to an item of `row.iloc` or
   `row.iat` may change every item of `row`. A sensor such as `row.loc['p']` is changed by what changes `row['p']`.
 - A change counts through another name, as in `for w in (well, spare): w.p = 0`. A name may
   stand for anything that went into its value, so after `w = copy(well)`, `w.p = 0` counts as changing
   `well.p`. Two parameters or globals are taken to be different objects.
-- A write under the other spelling doesn't count if it's plainly to something in or around the sensor's holder. So a
-  helper's `self.counts[kind] += 1` leaves `self.p` alone, and so does `wells.sort()` before `for well in wells`.
+- An `append`, an `extend` or a write under the other spelling doesn't count if it's plainly to something in or around
+  the sensor's holder. So a helper's `self.counts[kind] += 1` leaves `self.p` alone, and so does `wells.sort()` before
+  `for well in wells`.
 - So does a change, to a global sensor too, by any of the script's functions, methods or classes
   that the function calls by name, directly or not, or through what one returns. A call stands for every
   definition of that name, and for the constructors of a class's bases.

@@ -144,6 +144,8 @@ Two things are no findings in a followed function:
 
 Any other condition is reported as one that it can't interpret, and so is one whose sensor the function changes:
 - Whatever changes one of `row.p` and `row['p']` changes the other. Each spelling still needs its own range.
+- `append` and `extend` may change every numbered item of what they're called on, such as `window[0]`, since a full
+  rolling window pushes its oldest reading out. This goes for a plain list too, as a script doesn't say which it has.
 
 [NOTES.md](NOTES.md) has the details.
 

@@ -676,3 +676,25 @@ test "an item of something in or around a sensor's holder isn't that holder's at
     Scripts.read("{source}\n if well.p < 1: pass", ["f"], ["well.p"], follows: false)[0].chains
   expect chains[0].branches[0].condition == :under(0, 1.0)
 }
+
+test "an append or an extend may change every numbered item, and no other" {
+  statement = each(
+    "row.append(0)",
+    "row.extend(box)",
+    "deque.append(row, 0)",
+    "r = row; r += box",
+    "for r in (row, box): r += [0]",
+  )
+  expect is_changed_by(statement, each("row[0]", "row[7]", "row[0].p", "row.iloc[0]"))
+  expect not is_changed_by(statement, each("row['p']", "row.p"))
+}
+
+test "adding to something else doesn't move a window" {
+  (statement, sensor) = each(
+    ("box.append(row)", "row[0]"),
+    ("row.append(0)", "row['p'][0]"),
+    ("total = sum(row); total += box", "row[0]"),
+    ("r = row; r.log.append(0)", "row.window[0]"),
+  )
+  expect not is_changed_by(statement, sensor)
+}

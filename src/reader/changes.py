@@ -10,13 +10,15 @@ from .bindings import names_bound_by
 from .helpers import last_name
 
 ANY_ITEM, ANY_ATTRIBUTE = ("item", ...), ("attribute", ...)
+ANY_NUMBERED = ("numbered item", ...)  # Only a write has this step.
 
-# Methods of the built-in containers. The first may replace or move any item, and the second keep
-# what they're given.
+# Methods of the built-in containers. The first may replace or move any item, the second may push the
+# oldest items out of a full deque, and the third keep what they're given.
 REARRANGING = {
     *["clear", "insert", "pop", "popitem", "remove", "reverse", "sort", "update"],
     *["appendleft", "extendleft", "popleft", "rotate", "__ior__"],
 }
+FILLING = {"append", "extend", "__iadd__", "__init__"}
 KEEPING = {"add", "append", "appendleft", "extend", "extendleft", "insert", "setdefault", "update"}
 
 # pandas' indexers, whose items are their owner's. The first two use the same keys, and the others positions.
@@ -67,6 +69,8 @@ def spellings(place):
 
 def steps_match(a, b):
     """In a table, `row.p` and `row['p']` are one value. But no attribute is `row[0]`."""
+    if a == ANY_NUMBERED:
+        return b == ANY_ITEM or isinstance(b[1], int)
     if a[0] != b[0] and not all(key is ... or isinstance(key, str) for key in (a[1], b[1])):
         return False
     return a[1] == b[1] or ... in (a[1], b[1])
@@ -161,6 +165,10 @@ def write_by(node):
             return owner, ANY_ITEM
         case ast.AugAssign(target=owner, op=ast.BitOr()):
             return owner, ANY_ITEM
+        case ast.Call(func=ast.Attribute(value=owner, attr=method)) if method in FILLING:
+            return owner, ANY_NUMBERED
+        case ast.AugAssign(target=owner, op=ast.Add(), value=ast.List() | ast.Tuple() | ast.ListComp()):
+            return owner, ANY_NUMBERED
         case (
             ast.Call(func=ast.Name(id="setattr" | "delattr"), args=[owner, name, *_])
             | ast.Call(func=ast.Attribute(value=owner, attr="__setattr__" | "__delattr__"), args=[name, *_])
@@ -189,6 +197,15 @@ def is_indexer(node):
     return isinstance(node, ast.Attribute) and node.attr in INDEXERS
 
 
+def writes_along(path, writes):
+    """Yields each write that matches a step of a path: its owner, that step's, and whether the steps are of a kind."""
+    for spelling in spellings(path):
+        for size in range(1, len(spelling)):
+            for owner, step in writes:
+                if steps_match(step, spelling[size]):
+                    yield owner, spelling[:size], step[0] == spelling[size][0]
+
+
 class Changes:
     """What a function's nodes change. It doesn't matter in what order they run, or whether they do."""
 
@@ -199,6 +216,10 @@ class Changes:
         # `vars(well)` is traced to `well`, and a write to one of its items is one to an attribute.
         if any(map(is_attribute_dict, nodes)):
             self.writes += [(owner, ("attribute", key)) for owner, (kind, key) in self.writes if kind == "item"]
+
+        # `w += more` extends a deque, but `total += more` changes nothing that went into `total`.
+        sums = [node.target for node in nodes if isinstance(node, ast.AugAssign) and isinstance(node.op, ast.Add)]
+        self.writes_if_plain = [(target, ANY_NUMBERED) for target in sums]
 
         # After `w = pick(a, b)`, what's in the place `w` may be anywhere in the places `a` and `b`.
         self.sources, self.exact_sources = {}, {}
@@ -225,21 +246,23 @@ class Changes:
     def may_replace(self, path):
         """Whether a write may replace an attribute or an item on the way to a sensor."""
         return any(
-            steps_match(step, spelling[size])
-            and self.may_be(owner, spelling[:size])
-            and (step[0] == spelling[size][0] or not self.is_apart(owner, spelling[:size]))
-            for spelling in spellings(path)
-            for size in range(1, len(spelling))
-            for owner, step in self.writes
-        )
+            self.may_be(owner, holder) and (is_same_kind or not self.is_apart(owner, holder))
+            for owner, holder, is_same_kind in writes_along(path, self.writes)
+        ) or any(self.is_plainly(owner, holder) for owner, holder, _ in writes_along(path, self.writes_if_plain))
+
+    def is_plainly(self, node, holder):
+        """Whether an expression is just another name for the path `holder`, in some run."""
+        ours, theirs = self.exact_places(place_of(node)), self.exact_places(holder)
+        return any(coincide(a, b) for a in ours - {None} for b in theirs - {None})
 
     def is_apart(self, node, holder):
         """Whether an expression plainly isn't the path `holder`, though one may be inside the other.
 
-        Without this, a method's `self.counts[kind] += 1` would be taken for a write to `self.p`.
+        Without this, a helper's `self.counts[kind] += 1` would change `self.p`, and its `self.log.append(kind)`
+        would change `self.window[0]`.
         """
-        ours, theirs = self.exact_places(place_of(node)), self.exact_places(holder)
-        return None not in ours | theirs and not any(coincide(a, b) for a in ours for b in theirs)
+        are_plain = None not in self.exact_places(place_of(node)) | self.exact_places(holder)
+        return are_plain and not self.is_plainly(node, holder)
 
     def exact_places(self, place):
         """Returns each place that a place's object came from. None stands for those that aren't plain."""
