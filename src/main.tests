@@ -761,3 +761,44 @@ test "an append or an extend moves a rolling window" with scenarios {
     wells.py:17: logged: complete
     """)
 }
+
+test "a class method may change its own class" with scenarios {
+  source = """
+    class Well:
+        p = 13
+
+        @classmethod
+        def to_kpa(cls):
+            cls.p = cls.p * 10
+
+        @classmethod
+        def grade(cls):
+            cls.to_kpa()
+            if cls.p < 40:
+                return "idle"
+            elif cls.p <= 120:
+                return "open"
+
+    def classify():
+        Well.to_kpa()
+        if Well.p < 40:
+            return "idle"
+        elif Well.p <= 120:
+            return "open"
+    """
+  arguments = "Well.grade classify -r cls.p=0..120 -r Well.p=0..120"
+  expect_report(source, arguments, 1, """
+    wells.py:11: Well.grade: undecided
+      can't interpret line 11: cls.p < 40
+        the function changes cls.p
+      can't interpret line 13: cls.p <= 120
+        the function changes cls.p
+      possible gap: 0 <= cls.p <= 120 and 0 <= Well.p <= 120
+    wells.py:18: classify: undecided
+      can't interpret line 18: Well.p < 40
+        the function changes Well.p
+      can't interpret line 20: Well.p <= 120
+        the function changes Well.p
+      possible gap: 0 <= cls.p <= 120 and 0 <= Well.p <= 120
+    """)
+}
