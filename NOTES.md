@@ -73,6 +73,9 @@ an exit that's written inside it.
 - So does a change, to a global sensor too, by any of the script's functions, methods or classes
   that the function calls by name, directly or not, or through what one returns. A call stands for every
   definition of that name, and for the constructors of a class's bases.
+- A class method's `cls` is what it's called on. If that may be an instance, it's the method's own class too.
+- A change to `Well.p` is one to the `p` of its heirs, and to `cls.p` and `self.p` in their methods. In those, one to
+  `cls.p` or `type(self).p` is one to `Well.p`. No other name, such as `well`, is taken to be an instance of `Well`.
 - Imported names, parameters' defaults, class attributes, names that any function declares `global`,
   and names set in a branch or before an `import *` aren't constants. Nor is a local before it's set, or
   a global such as `__HIGH` in a method.

@@ -146,6 +146,7 @@ Any other condition is reported as one that it can't interpret, and so is one wh
 - Whatever changes one of `row.p` and `row['p']` changes the other. Each spelling still needs its own range.
 - `append` and `extend` may change every numbered item of what they're called on, such as `window[0]`, since a full
   rolling window pushes its oldest reading out. This goes for a plain list too, as a script doesn't say which it has.
+- A class method's write to `cls.p` changes `Well.p`, and the `cls.p` or `self.p` of that class's other methods.
 
 [NOTES.md](NOTES.md) has the details.
 

@@ -698,3 +698,19 @@ test "adding to something else doesn't move a window" {
   )
   expect not is_changed_by(statement, sensor)
 }
+
+test "a class method changes the class that it's called on, and its heirs" {
+  (call, sensor, is_changed) = each(
+    ("A.scale()", "B.p", true),
+    ("B.scale()", "B.p", true),
+    ("B.scale()", "A.p", false),
+    ("well.scale()", "A.p", true),
+    ("well.scale()", "well.p", true),
+    ("A.scale()", "well.p", false),
+    ("spare = A.make(); spare.p = 0", "B.p", false),
+  )
+  classes = "class A:\n @classmethod\n def scale(cls): cls.p *= 10\nclass B(A): pass"
+  source = "{classes}\ndef f(well):\n {call}\n if {sensor} < 1: pass"
+  chains = Scripts.read(source, ["f"], [sensor], follows: false)[0].chains
+  expect (chains[0].branches[0].condition is :unknown(_)) == is_changed
+}

@@ -63,8 +63,9 @@ def check(decorator, first, change, target):
     for sensor, verdict in zip(sensors, verdicts, strict=True):
         assert sensor in handled or verdict == "undecided", f"a change to {sensor} went unnoticed in{source}"
 
-        # Another part stays as it is. So does another class, unless the call may be of either's method.
-        stays = not sensor.endswith(f".{target}") or is_named and sensor.startswith("Pump") != change.startswith("Pump")
+        # Nothing changes a `t`. Nor does another class change, unless the call may be of either's method.
+        is_other_class = is_named and sensor.startswith("Pump") != change.startswith("Pump")
+        stays = sensor.endswith((".t", "['t']")) or is_other_class
         assert not stays or verdict == "complete", f"nothing changes {sensor} in{source}"
     return len(sensors) - len(handled)
 

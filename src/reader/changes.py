@@ -11,6 +11,7 @@ from .helpers import last_name
 
 ANY_ITEM, ANY_ATTRIBUTE = ("item", ...), ("attribute", ...)
 ANY_NUMBERED = ("numbered item", ...)  # Only a write has this step.
+ITS_CLASS = ("attribute", "__class__")
 
 # Methods of the built-in containers. The first may replace or move any item, the second may push the
 # oldest items out of a full deque, and the third keep what they're given.
@@ -49,6 +50,8 @@ def place_of(node):
             return (*place, ("attribute", name))
         case ast.Subscript(value=owner, slice=key) if not isinstance(key, ast.Slice) and (place := place_of(owner)):
             return (*place, item_step(key))
+        case ast.Call(func=ast.Name(id="type"), args=[owner]) if place := place_of(owner):
+            return (*place, ITS_CLASS)
     return None
 
 
@@ -248,7 +251,14 @@ class Changes:
         return any(
             self.may_be(owner, holder) and (is_same_kind or not self.is_apart(owner, holder))
             for owner, holder, is_same_kind in writes_along(path, self.writes)
-        ) or any(self.is_plainly(owner, holder) for owner, holder, _ in writes_along(path, self.writes_if_plain))
+        ) or self.plainly_replaces(path[:1], path[1:])
+
+    def plainly_replaces(self, start, steps):
+        """Whether a write to the very object at `start`, or to one along the steps from it, replaces the next."""
+        return any(
+            len(holder) >= len(start) and self.is_plainly(owner, holder)
+            for owner, holder, _ in writes_along(start + steps, self.writes + self.writes_if_plain)
+        )
 
     def is_plainly(self, node, holder):
         """Whether an expression is just another name for the path `holder`, in some run."""

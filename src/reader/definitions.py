@@ -41,6 +41,10 @@ class Definition:
         self.is_in_class = is_in_class  # Whether there's a class between the two.
         self.loop_variables = loop_variables  # Those of the comprehensions between the two.
 
+    @property
+    def class_name(self):
+        return self.name.split(".")[-2] if self.is_in_class else None
+
     @cached_property
     def inner(self):
         return definitions_in(self.node.body, self)

@@ -37,6 +37,10 @@ def last_name(node):
     return None
 
 
+def is_decorated(function, name):
+    return name in map(last_name, function.decorator_list)
+
+
 def passed(positional, keywords, function):
     """Yields each parameter with each expression that may go into it."""
     signature, parameters = function.args, parameters_of(function)
@@ -76,10 +80,10 @@ def by_called_name(definitions):
     """Maps a name to the definitions that have it, and a class's name to its constructors."""
     found = {}
     for definition in definitions:
-        *outer_names, name = definition.name.split(".")
+        name = definition.node.name
         found.setdefault(name, []).append(definition)
         if definition.is_in_class and name in CONSTRUCTORS:
-            found.setdefault(outer_names[-1], []).append(definition)
+            found.setdefault(definition.class_name, []).append(definition)
     return found
 
 
@@ -109,6 +113,8 @@ class Helpers:
                 positional = self.implied_arguments(call, caller.node, callee.node) + call.args
                 for parameter, value in passed(positional, call.keywords, callee.node):
                     found.append(ast.Assign([ast.Name(parameter.arg)], value))
+                if self.is_on_an_instance(call, caller.node, callee):
+                    found.append(ast.Assign([ast.Name(parameters_of(callee.node)[0].arg)], ast.Name(callee.class_name)))
                 if callee not in seen:
                     seen.add(callee)
                     pending.append(callee)
@@ -134,13 +140,24 @@ class Helpers:
 
     def implied_arguments(self, call, caller, callee):
         """Returns what Python passes ahead of a call's own arguments, as it does a method's `self`."""
-        decorators = [last_name(decorator) for decorator in callee.decorator_list]
-        if last_name(call.func) != callee.name or "classmethod" in decorators:
-            return [ast.Constant(None)]  # This stands for the new object, or the class.
-        if not isinstance(call.func, ast.Attribute) or "staticmethod" in decorators:
-            return []
+        if last_name(call.func) != callee.name:
+            return [call.func if callee.name == "__new__" else ast.Constant(None)]  # None stands for the new object.
+        is_class_method = is_decorated(callee, "classmethod")
+        if not isinstance(call.func, ast.Attribute) or is_decorated(callee, "staticmethod"):
+            return [ast.Constant(None)] if is_class_method else []
         match call.func.value:
             case ast.Call(func=ast.Name(id="super")):
                 return [ast.Name(parameter.arg) for parameter in parameters_of(caller)[:1]]
             case owner:
-                return [] if last_name(owner) in self.bases else [owner]
+                return [] if last_name(owner) in self.bases and not is_class_method else [owner]
+
+    def is_on_an_instance(self, call, caller, callee):
+        """Whether a class method may be called on something that doesn't show which class it gets."""
+        if not (callee.class_name and is_decorated(callee.node, "classmethod") and parameters_of(callee.node)):
+            return False
+        own_class = parameters_of(caller)[:1] if is_decorated(caller, "classmethod") else []
+        return any(
+            last_name(owner) not in [*self.bases, *(as_written(parameter.arg) for parameter in own_class)]
+            for owner in self.implied_arguments(call, caller, callee.node)
+            if not isinstance(owner, ast.Constant)
+        )

@@ -6,6 +6,7 @@ from typing import NamedTuple
 
 from .bindings import bindings_in, declared_global, may_set_any_global, parameters_of, start_of
 from .changes import Changes
+from .classes import classes_holding
 from .definitions import own_nodes
 from .helpers import nodes_of
 
@@ -46,7 +47,13 @@ def replaced_by(definition, paths, helpers):
     assigned = bindings_in(node for node in nodes if not isinstance(node, ast.Global))
     replaced = (declared_global(nodes) & assigned.keys()) - parameters
     changes = Changes(nodes)
-    return {path for path in paths if path[0] in replaced or changes.may_replace(path)}
+    return {
+        path
+        for path in paths
+        if path[0] in replaced
+        or changes.may_replace(path)
+        or any(changes.plainly_replaces(holder, path[1:]) for holder in classes_holding(path, definition, helpers))
+    }
 
 
 class Script:

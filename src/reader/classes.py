@@ -1,0 +1,29 @@
+"""Finds the other names of a sensor that a class holds, as `Well.p` may be for `cls.p` or `self.p`."""
+from .bindings import parameters_of
+from .changes import ITS_CLASS
+from .helpers import is_decorated
+
+
+def classes_holding(path, definition, helpers):
+    """Returns the places through which a function may change a path, when they stand in for its first name."""
+    name, receiver = path[0], receiver_of(definition)
+    holders = {(name, ITS_CLASS)}
+    kind = definition.class_name if name == receiver else name
+    if kind in helpers.bases:
+        # An heir's `p` only hides its base's. But the two share `row`, and so `row['p']`.
+        is_shared = len(path) > 2
+        heirs = [heir for heir in helpers.bases if kind in helpers.with_ancestors(heir)]
+        ancestors = helpers.with_ancestors(kind)
+        holders |= {(other,) for other in ancestors + (heirs if is_shared or name == receiver else [])}
+        if receiver and definition.class_name in ancestors + heirs:
+            holders.add((receiver, ITS_CLASS))
+            if is_shared or is_decorated(definition.node, "classmethod"):
+                holders.add((receiver,))
+    return holders
+
+
+def receiver_of(definition):
+    """Returns the name of a method's `self` or `cls`, or else None."""
+    if definition.class_name and not is_decorated(definition.node, "staticmethod"):
+        return next((parameter.arg for parameter in parameters_of(definition.node)), None)
+    return None
