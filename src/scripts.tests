@@ -714,3 +714,17 @@ test "a class method changes the class that it's called on, and its heirs" {
   chains = Scripts.read(source, ["f"], [sensor], follows: false)[0].chains
   expect (chains[0].branches[0].condition is :unknown(_)) == is_changed
 }
+
+test "a helper may be written as a lambda" {
+  helper = "to_kpa = lambda r: r.update(t=r['t'] * 10)"
+  source = each("{helper}\ndef f(row):", "def f(row):\n {helper}")
+  expect last_condition("{source}\n to_kpa(row)\n if row['t'] < 1: pass") is :unknown(_)
+  expect last_condition("{source}\n to_kpa(spare)\n if row['t'] < 1: pass") == :under(1, 1.0)
+}
+
+test "a helper may import a sensor's holder for itself" {
+  start = "from plant import row\ndef to_kpa():\n from plant import"
+  end = "def f():\n to_kpa()\n if row['t'] < 1: pass"
+  expect last_condition("{start} row\n row['t'] *= 10\n{end}") is :unknown(_)
+  expect last_condition("{start} spare as row\n row['t'] *= 10\n{end}") == :under(1, 1.0)
+}
