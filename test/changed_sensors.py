@@ -5,13 +5,16 @@ Each random function hands an object from name to name, changes something throug
 a helper do so, and then compares a sensor. Some are inside another function, along with their helpers.
 Running one shows whether the sensor changed. Set SEED to try other functions.
 """
+import ast
 import contextlib
 import itertools
 import os
 import random
 import re
 import subprocess
+import sys
 import textwrap
+import types
 from collections import deque
 
 READING, OUT_OF_RANGE = 5, 99
@@ -20,6 +23,7 @@ HEADER = f"""
 from collections import deque
 from contextlib import nullcontext
 from typing import Generic, T
+import plant
 class Well:
  def __init__(self): self.p = self.t = {READING}
 def new_dict(): return dict(p={READING}, t={READING})
@@ -168,6 +172,26 @@ CALLS = [
     ("HELPER_kind([FROM]).HELPER()", "class HELPER_kind(list):\n def HELPER(self):\n  [TO] = super().copy()\n  BODY"),
 ]
 
+# The same for a change that's an expression. These helpers are lambdas.
+LAMBDA_CALLS = [
+    ("HELPER(FROM)", "HELPER = lambda TO: BODY"),
+    ("HELPER(OTHER, TO=FROM)", "HELPER: object = lambda unused, TO: BODY"),
+    ("HELPER(FROM)", "HELPER_idle, HELPER = print, (lambda TO: BODY) if True else print"),
+    ("(HELPER := lambda TO: BODY) and HELPER(FROM)", ""),
+    ("HELPER_kind().HELPER(FROM, OTHER)", "class HELPER_kind:\n HELPER = lambda self, TO, unused: BODY"),
+    ("HELPER_box.HELPER(FROM, OTHER)", "HELPER_box = Well()\nHELPER_box.HELPER = lambda TO, unused: BODY"),
+    ("(lambda unused, TO: BODY)(OTHER, FROM)", ""),
+    ("list(map(lambda TO: BODY, [FROM]))", ""),
+    ("[FROM].sort(key=lambda TO: BODY)", ""),
+]
+
+# Ways for a helper to import the object that was left in the module `plant`, which the script imports too.
+IMPORTS = [
+    "import plant; TO = plant.HELPER_box[0]",
+    "import plant as site; TO = site.HELPER_box[0]",
+]
+CALLS += [("plant.HELPER_box = [FROM]; HELPER()", f"def HELPER():\n  {way}\n  BODY") for way in IMPORTS]
+
 # Ways for a helper to hand back the object that was left in a global, each with the helper's definition.
 RESULTS = [
     ("TO = HELPER()", "def HELPER(): return HELPER_box[0]"),
@@ -175,21 +199,25 @@ RESULTS = [
     ("TO = HELPER()", "def HELPER_first(): return HELPER_box[0]\ndef HELPER(): return HELPER_first()"),
     ("for TO in HELPER(): pass", "def HELPER(): yield HELPER_box[0]"),
     ("[TO] = HELPER()", "def HELPER(): yield from HELPER_box"),
+    ("TO = HELPER()", "HELPER = lambda: HELPER_box[0]"),
     ("TO = HELPER_kind().HELPER()", "class HELPER_kind:\n def HELPER(self): return HELPER_box[0]"),
 ]
 
 
 def through_helper(rng, helper, change):
     """Moves a change to X into a helper. Returns a call that makes the change, and the helper's definition."""
-    call, definition = rng.choice(CALLS)
+    is_expression = [type(statement) for statement in ast.parse(change).body] == [ast.Expr] and ":=" not in change
+    call, definition = rng.choice(CALLS + LAMBDA_CALLS * is_expression)
     if definition.startswith("class") and rng.random() < 0.5:
         called = re.match(r"\w+", call)[0]
         call = call.replace(called, "HELPER_heir", 1)
         definition += f"\nclass HELPER_between({called}, Generic[T]): pass"
         definition += f"\nclass HELPER_heir({rng.choice(['HELPER_between', 'HELPER_between[int]'])}): pass"
     to = rng.choice(["held", "spare", "passed"])  # Its names have nothing to do with its caller's.
-    call = call.replace("HELPER", helper).replace("TO", to).replace("FROM", "X")
+    if "BODY" in call:
+        to = f"{helper}_given"
     body = change.replace("X", to).replace("OTHER", "None")
+    call = call.replace("HELPER", helper).replace("TO", to).replace("FROM", "X").replace("BODY", body)
     return call, definition.replace("HELPER", helper).replace("TO", to).replace("BODY", body) + "\n"
 
 
@@ -279,6 +307,7 @@ def check(rng, sensor):
         assert not stays or verdicts[name] == "complete", f"nothing changes {sensor} in\n{text}"
 
 
+sys.modules["plant"] = types.ModuleType("plant")
 rng = random.Random(int(os.environ.get("SEED", 1)))
 for sensor in KINDS:
     check(rng, sensor)
