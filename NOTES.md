@@ -73,6 +73,9 @@ an exit that's written inside it.
 - So does a change, to a global sensor too, by any of the script's functions, methods or classes
   that the function calls by name, directly or not, or through what one returns. A call stands for every
   definition of that name, and for the constructors of a class's bases.
+- A lambda is a helper too: under a name that it's assigned to, where it's called as it's written, and where it's written
+  in a call of `map`, `filter`, `sorted`, `sort`, `min` or `max`, which may give it anything else in that call.
+- What a function imports for itself may be what any other import of the same thing gives, under whatever name.
 - A class method's `cls` is what it's called on. If that may be an instance, it's the method's own class too.
 - A change to `Well.p` is one to the `p` of its heirs, and to `cls.p` and `self.p` in their methods. In those, one to
   `cls.p` or `type(self).p` is one to `Well.p`. No other name, such as `well`, is taken to be an instance of `Well`.

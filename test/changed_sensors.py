@@ -182,7 +182,7 @@ LAMBDA_CALLS = [
     ("HELPER_box.HELPER(FROM, OTHER)", "HELPER_box = Well()\nHELPER_box.HELPER = lambda TO, unused: BODY"),
     ("(lambda unused, TO: BODY)(OTHER, FROM)", ""),
     ("list(map(lambda TO: BODY, [FROM]))", ""),
-    ("[FROM].sort(key=lambda TO: BODY)", ""),
+    ("HELPER_all = [FROM]; HELPER_all.sort(key=lambda TO: BODY)", ""),
 ]
 
 # Ways for a helper to import the object that was left in the module `plant`, which the script imports too.

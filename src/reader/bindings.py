@@ -37,6 +37,15 @@ def bindings_in(nodes):
     return bindings
 
 
+def imports_by(node):
+    """Yields each name in an import, with what it stands for."""
+    match node:
+        case ast.Import(names=names):
+            yield from ((alias, alias.name) for alias in names)
+        case ast.ImportFrom(module=module, names=names, level=level):
+            yield from ((alias, f"{'.' * level}{module}.{alias.name}") for alias in names)
+
+
 def is_declaration(node):
     return isinstance(node, (ast.Global, ast.Nonlocal))
 

@@ -7,22 +7,13 @@ import builtins
 import sys
 from functools import cached_property
 
-from .bindings import bindings_in, is_declaration, may_set_any_global, start_of
+from .bindings import bindings_in, imports_by, is_declaration, may_set_any_global, start_of
 from .constants import module_level_nodes
 from .helpers import last_name
 
 EXITS = {"sys.exit", "builtins.exit", "builtins.quit"}
 MODULES = {"sys": "sys", "builtins": "builtins", "__builtins__": "builtins"}
 UNKNOWN = "?"
-
-
-def imports_by(node):
-    """Yields each name in an import, with what it stands for."""
-    match node:
-        case ast.Import(names=names):
-            yield from ((alias, alias.name) for alias in names)
-        case ast.ImportFrom(module=module, names=names, level=level):
-            yield from ((alias, f"{'.' * level}{module}.{alias.name}") for alias in names)
 
 
 class Exits:

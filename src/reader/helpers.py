@@ -4,8 +4,9 @@ A call is taken to run every definition that has its name, whatever class that's
 """
 import ast
 
-from .bindings import bindings_in, declared_global, parameters_of
+from .bindings import bindings_in, declared_global, imports_by, names_bound_by, parameters_of, start_of
 from .definitions import definitions_in
+from .lambdas import as_helper, calls_made_by, namings_in, own_name
 
 CONSTRUCTORS = ("__new__", "__init__")
 
@@ -17,13 +18,16 @@ def nodes_of(function):
     return [node for part in [function.args, *function.body] for node in ast.walk(part)]
 
 
-def set_locals_apart(function):
+def set_locals_apart(function, shared_imports):
     """Renames a local such as `well` to `well@12`, after its function's line."""
     nodes = parameters_of(function) + [node for statement in function.body for node in ast.walk(statement)]
     local = bindings_in(nodes).keys() - declared_global(nodes)
+    local -= bindings_in(node for node in nodes if node in shared_imports).keys()
     for node in nodes:
         if (field := NAME_FIELDS.get(type(node))) and (name := getattr(node, field)) in local:
             setattr(node, field, f"{name}@{function.lineno}")
+        elif isinstance(node, ast.alias) and (name := names_bound_by(node)[0]) in local:
+            node.asname = f"{name}@{function.lineno}"
 
 
 def as_written(name):
@@ -34,6 +38,8 @@ def last_name(node):
     match node:
         case ast.Name(id=name) | ast.Attribute(attr=name):
             return as_written(name)
+        case ast.Lambda():
+            return own_name(node)
     return None
 
 
@@ -87,28 +93,66 @@ def by_called_name(definitions):
     return found
 
 
+def named_lambdas(nodes, outer=None):
+    """Yields each variable or attribute that a lambda is put in, with the lambda's definition under that name."""
+    in_classes = [statement for node in nodes if isinstance(node, ast.ClassDef) for statement in node.body]
+    methods = {target for target, _ in namings_in(in_classes)}
+    for target, node in namings_in(nodes):
+        yield target, as_helper(node, last_name(target), outer, is_method=target in methods)
+
+
+def inner_helpers(outermost):
+    nodes = nodes_of(outermost.node)
+    lambdas = [as_helper(node, own_name(node), outermost) for node in nodes if isinstance(node, ast.Lambda)]
+    return outermost.family()[1:] + lambdas + [definition for _, definition in named_lambdas(nodes, outermost)]
+
+
+def other_imports(nodes):
+    """Maps the position of each name in an import to the names that the script's other imports give the same thing."""
+    by_meaning = {}
+    for alias, meaning in (pair for node in nodes for pair in imports_by(node)):
+        is_package = "." in alias.name and not alias.asname  # `import a.b` gives `a`.
+        by_meaning.setdefault(names_bound_by(alias)[0] if is_package else meaning, []).append(alias)
+    return {
+        start_of(alias): {names_bound_by(other)[0] for other in aliases if other is not alias}
+        for aliases in by_meaning.values()
+        for alias in aliases
+    }
+
+
 class Helpers:
     def __init__(self, module):
         """Renames the locals of the script's functions in place."""
         self.bases = {}
-        for node in ast.walk(module):
+        nodes = list(ast.walk(module))
+        for node in nodes:
             if isinstance(node, ast.ClassDef):
                 bases = [base.value if isinstance(base, ast.Subscript) else base for base in node.bases]
                 self.bases.setdefault(node.name, []).extend(map(last_name, bases))
 
+        self.other_imports = other_imports(nodes)
+        shared_imports = {
+            node
+            for node in nodes
+            if isinstance(node, ast.alias) and names_bound_by(node)[0] in self.other_imports[start_of(node)]
+        }
         definitions = definitions_in(module.body)
         for definition in definitions:
-            set_locals_apart(definition.node)
-        self.by_name = by_called_name(definitions)
+            set_locals_apart(definition.node, shared_imports)
+        lambdas = [definition for target, definition in named_lambdas(nodes) if "@" not in getattr(target, "id", "")]
+        for definition in lambdas:
+            set_locals_apart(definition.node, shared_imports)
+        self.by_name = by_called_name(definitions + lambdas)
         self.inner_by_name = {}  # The same for what's inside each outermost function, once it's needed.
 
     def nodes_run_by(self, definition):
-        """Returns the nodes of a function and of all that it calls, and an assignment for each argument and result."""
+        """Returns the nodes of a function and of all that it calls, and an assignment for each object handed on."""
         found, seen, pending = [], {definition}, [definition]
         while pending:
             caller = pending.pop()
             found += nodes_of(caller.node)
             found += (ast.Assign([ast.Name(f"{name}()")], value) for name, value in results_of(caller.node))
+            found += self.imports_in(caller.node)
             for call, callee in self.calls_in(caller):
                 positional = self.implied_arguments(call, caller.node, callee.node) + call.args
                 for parameter, value in passed(positional, call.keywords, callee.node):
@@ -120,16 +164,24 @@ class Helpers:
                     pending.append(callee)
         return found
 
+    def imports_in(self, function):
+        """Yields an assignment to each imported variable from the other names of what it's given."""
+        for node in nodes_of(function):
+            if isinstance(node, ast.alias):
+                [name] = names_bound_by(node)
+                others = self.other_imports[start_of(node)] - {name}
+                yield from (ast.Assign([ast.Name(name)], ast.Name(other)) for other in others)
+
     def calls_in(self, definition):
         """Yields each call with each definition that it may run."""
         outermost = [definition, *definition.enclosing()][-1]
         if outermost not in self.inner_by_name:
-            self.inner_by_name[outermost] = by_called_name(outermost.family()[1:])
+            self.inner_by_name[outermost] = by_called_name(inner_helpers(outermost))
         inner = self.inner_by_name[outermost]
         for node in nodes_of(definition.node):
-            if isinstance(node, ast.Call):
-                for name in self.with_ancestors(last_name(node.func)):
-                    yield from ((node, callee) for callee in inner.get(name, []) + self.by_name.get(name, []))
+            for call in calls_made_by(node) if isinstance(node, ast.Call) else []:
+                for name in self.with_ancestors(last_name(call.func)):
+                    yield from ((call, callee) for callee in inner.get(name, []) + self.by_name.get(name, []))
 
     def with_ancestors(self, name):
         """Returns a name and, if it's a class's, those of the classes whose constructors it may inherit."""

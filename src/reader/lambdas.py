@@ -1,0 +1,54 @@
+"""Finds the names by which lambdas are called, so that they can be helpers as other functions are."""
+import ast
+
+from .definitions import Definition
+
+
+def own_name(node):
+    """Returns the name for a call of a lambda where it's written."""
+    return f"<lambda {node.lineno}:{node.col_offset}>"
+
+
+def namings_in(nodes):
+    """Yields each lambda that an assignment may put in a variable or an attribute, with that target."""
+    for node in nodes:
+        match node:
+            case ast.Assign(targets=targets, value=value):
+                yield from ((target, found) for found in lambdas_given_by(value) for target in targets_in(targets))
+            case ast.AnnAssign(target=target, value=value) | ast.NamedExpr(target=target, value=value):
+                yield from ((part, found) for found in lambdas_given_by(value) for part in targets_in([target]))
+
+
+def targets_in(targets):
+    parts = (part for target in targets for part in ast.walk(target))
+    return [part for part in parts if isinstance(part, (ast.Name, ast.Attribute)) and isinstance(part.ctx, ast.Store)]
+
+
+def lambdas_given_by(value):
+    pending = [value]
+    for node in pending:
+        if isinstance(node, ast.Lambda):
+            yield node
+        elif isinstance(node, (ast.Tuple, ast.IfExp, ast.BoolOp)):
+            pending += ast.iter_child_nodes(node)
+
+
+def as_helper(node, name, outer=None, is_method=False):
+    """Returns the definition that a lambda would have, if it were a `def` of this name."""
+    decorators = [] if is_method else [ast.Name("staticmethod")]
+    function = ast.FunctionDef(name, node.args, [ast.Return(node.body)], decorators)
+    return Definition(name, ast.copy_location(function, node), outer, False, frozenset())
+
+
+def calls_made_by(call):
+    """Returns a call, and those that `map`, `sorted` or the like makes of a lambda that's written in it."""
+    match call.func:
+        case ast.Name(id="filter" | "map" | "max" | "min" | "sorted"):
+            given = []
+        case ast.Attribute(value=owner, attr="sort"):
+            given = [owner]
+        case _:
+            return [call]
+    given += call.args + [keyword.value for keyword in call.keywords]
+    items = [ast.Starred(value) for value in given if not isinstance(value, ast.Lambda)]
+    return [call, *(ast.Call(value, items, []) for value in given if isinstance(value, ast.Lambda))]
