@@ -802,3 +802,31 @@ test "a class method may change its own class" with scenarios {
       possible gap: 0 <= cls.p <= 120 and 0 <= Well.p <= 120
     """)
 }
+
+test "a helper may change a global whose name it uses for something else too" with scenarios {
+  source = """
+    from plant import well, spares
+
+    def to_kpa():
+        OTHER_USE
+        well.p = well.p * 10
+
+    def classify():
+        to_kpa()
+        if well.p < 40:
+            return "idle"
+        elif well.p <= 120:
+            return "open"
+    """
+  other_use = each("print([well.name for well in spares])", "spares.sort(key=lambda well: well.p)")
+  arguments = "classify -r well.p=0..120 --follow"
+  expect_report(source.replace("OTHER_USE", other_use), arguments, 1, """
+    wells.py:9: classify: undecided
+      can't interpret line 9: well.p < 40
+        the function changes well.p
+      can't interpret line 11: well.p <= 120
+        the function changes well.p
+    wells.py:7: classify: may drop readings
+      possibly dropped at the end: 0 <= well.p <= 120
+    """)
+}
