@@ -1,0 +1,85 @@
+#!/usr/bin/env python3
+"""Checks that variables with the same name are told apart, just as Python tells them apart.
+
+Each random function has a chain on `well.p`. Before that, its helper runs functions, classes, lambdas and
+comprehensions inside one another, which may have a `well` of their own, and may change one. The chain has to be
+undecided just when running the function shows that its sensor changed. Set SEED to try other functions.
+"""
+import collections
+import itertools
+import os
+import random
+import re
+import subprocess
+import textwrap
+import types
+
+CHANGE = "setattr(well, 'p', 99)"
+
+# In these, CODE is more of the same, and NAME is a name that's used just once.
+EXPRESSIONS = [
+    "[CODE for well in [spare]]",
+    "{0: CODE for _ in 'a' for well in [spare]}",
+    "list(0 for well in [spare] if CODE)",
+    "[CODE for well in [well]]",
+    "[CODE for _ in 'a']",
+    f"[0 for well in [{CHANGE}]]",
+    "(lambda well: CODE)(spare)",
+    "(lambda well: CODE)(well)",
+    "(lambda: CODE)()",
+    "(lambda: [(well := spare), CODE])()",
+    "(lambda well, unused=CODE: 0)(spare)",
+    "sorted([spare], key=lambda well: CODE)",
+]
+STATEMENTS = [
+    "def NAME(well):\nCODE\nNAME(spare)",
+    "def NAME(well):\nCODE\nNAME(well)",
+    "def NAME(well=well):\nCODE\nNAME()",
+    "def NAME():\nCODE\nNAME()",
+    "def NAME():\n for well in [spare]: pass\nCODE\nNAME()",
+    "def NAME():\n global well\nCODE\nNAME()",
+    "class NAME:\n well = spare\n def NAME_run(self):\n CODE\nNAME().NAME_run()",
+]
+
+rng = random.Random(int(os.environ.get("SEED", 1)))
+names = (f"g{at}" for at in itertools.count())
+
+
+def expression(depth):
+    if not depth or rng.random() < 0.3:
+        return rng.choice([CHANGE, "well.p"])
+    return rng.choice(EXPRESSIONS).replace("CODE", expression(depth - 1))
+
+
+def statement(depth):
+    if not depth or rng.random() < 0.5:
+        return expression(2)
+    text = rng.choice(STATEMENTS).replace("NAME", next(names))
+    return re.sub("( *)CODE", lambda found: textwrap.indent(block(depth - 1), found[1]), text)
+
+
+def block(depth):
+    return textwrap.indent("\n".join(statement(depth) for _ in range(rng.randint(1, 2))), " ")
+
+
+def function(name):
+    return f"def {name}_helper():\n{block(2)}\ndef {name}():\n {name}_helper()\n if 2 <= well.p <= 9: return True\n"
+
+
+functions = {f"f{at}": function(f"f{at}") for at in range(1000)}
+source = "".join(functions.values())
+with open("names.txt", "w") as file:
+    file.write(source)
+command = [os.environ["PROGRAM"], "names.txt", *functions, "--range=well.p=2..9"]
+run = subprocess.run(command, capture_output=True, text=True)
+assert (run.returncode, run.stderr) == (1, ""), run.stderr
+verdicts = dict(re.findall(r"^names\.txt:\d+: (f\d+): (.+)", run.stdout, flags=re.M))
+
+exec(source, script := {})
+expected = {}
+for name in functions:
+    script.update(well=types.SimpleNamespace(p=5), spare=types.SimpleNamespace(p=5))
+    expected[name] = "complete" if script[name]() else "undecided"
+wrong = sorted((name for name in functions if verdicts[name] != expected[name]), key=lambda name: len(functions[name]))
+assert not wrong, f"{len(wrong)} verdicts are wrong, as is {verdicts[wrong[0]]} in\n{functions[wrong[0]]}"
+assert min(collections.Counter(expected.values()).values()) > 200
