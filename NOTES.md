@@ -73,6 +73,7 @@ an exit that's written inside it.
 - So does a change, to a global sensor too, by any of the script's functions, methods or classes
   that the function calls by name, directly or not, or through what one returns. A call stands for every
   definition of that name, and for the constructors of a class's bases.
+- The variables of a helper's inner functions, lambdas, comprehensions and classes are their own, as in Python.
 - A lambda is a helper too: under a name that it's assigned to, where it's called as it's written, and where it's written
   in a call of `map`, `filter`, `sorted`, `sort`, `min` or `max`, which may give it anything else in that call.
 - What a function imports for itself may be what any other import of the same thing gives, under whatever name.

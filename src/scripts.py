@@ -11,6 +11,7 @@ from reader.following import Follower, gives_answers
 from reader.helpers import Helpers
 from reader.leftovers import Leftovers
 from reader.names import Scope, Script, path_of
+from reader.renaming import Renamed
 from stet import Function, Problem
 
 # What the parser raises. It reports input that's nested too deeply as a lack of memory.
@@ -24,7 +25,7 @@ def read(source, functions, sensors, follows):
     paths = sensor_paths(sensors)
     module = parse(source)
     lines = lines_of(source)
-    helpers = Helpers(parse(source))  # It changes the tree, so it gets one of its own.
+    helpers = Helpers(Renamed(parse(source), from_depth=1))
     script = Script(paths, constants_of(module), helpers, Exits(module))
     defined = [inner for definition in definitions_in(module.body) for inner in definition.family()]
     named = [definition for name in functions for definition in definitions_named(name, defined)]

@@ -728,3 +728,8 @@ test "a helper may import a sensor's holder for itself" {
   expect last_condition("{start} row\n row['t'] *= 10\n{end}") is :unknown(_)
   expect last_condition("{start} spare as row\n row['t'] *= 10\n{end}") == :under(1, 1.0)
 }
+
+test "a helper's inner function that's handed on may be given the local that it hides" {
+  helper = "def h(row):\n def scale(row): row['t'] *= 10\n retry(scale, row)"
+  expect last_condition("{helper}\ndef f(row):\n h(row)\n if row['t'] < 1: pass") is :unknown(_)
+}

@@ -1,12 +1,12 @@
 """Finds the other names of a sensor that a class holds, as `Well.p` may be for `cls.p` or `self.p`."""
-from .bindings import parameters_of
 from .changes import ITS_CLASS
 from .helpers import is_decorated
+from .renaming import receiver_of
 
 
 def classes_holding(path, definition, helpers):
     """Returns the places through which a function may change a path, when they stand in for its first name."""
-    name, receiver = path[0], receiver_of(definition)
+    name, receiver = path[0], definition.class_name and receiver_of(definition.node)
     holders = {(name, ITS_CLASS)}
     kind = definition.class_name if name == receiver else name
     if kind in helpers.bases:
@@ -20,10 +20,3 @@ def classes_holding(path, definition, helpers):
             if is_shared or is_decorated(definition.node, "classmethod"):
                 holders.add((receiver,))
     return holders
-
-
-def receiver_of(definition):
-    """Returns the name of a method's `self` or `cls`, or else None."""
-    if definition.class_name and not is_decorated(definition.node, "staticmethod"):
-        return next((parameter.arg for parameter in parameters_of(definition.node)), None)
-    return None

@@ -4,34 +4,23 @@ A call is taken to run every definition that has its name, whatever class that's
 """
 import ast
 
-from .bindings import bindings_in, declared_global, imports_by, names_bound_by, parameters_of, start_of
+from .bindings import parameters_of
 from .definitions import definitions_in
 from .lambdas import as_helper, calls_made_by, namings_in, own_name
 
 CONSTRUCTORS = ("__new__", "__init__")
-
-# The field that holds a variable's name, in each kind of node that can hand an object on.
-NAME_FIELDS = {ast.Name: "id", ast.arg: "arg", ast.MatchAs: "name", ast.MatchStar: "name", ast.MatchMapping: "rest"}
 
 
 def nodes_of(function):
     return [node for part in [function.args, *function.body] for node in ast.walk(part)]
 
 
-def set_locals_apart(function, shared_imports):
-    """Renames a local such as `well` to `well@12`, after its function's line."""
-    nodes = parameters_of(function) + [node for statement in function.body for node in ast.walk(statement)]
-    local = bindings_in(nodes).keys() - declared_global(nodes)
-    local -= bindings_in(node for node in nodes if node in shared_imports).keys()
-    for node in nodes:
-        if (field := NAME_FIELDS.get(type(node))) and (name := getattr(node, field)) in local:
-            setattr(node, field, f"{name}@{function.lineno}")
-        elif isinstance(node, ast.alias) and (name := names_bound_by(node)[0]) in local:
-            node.asname = f"{name}@{function.lineno}"
-
-
 def as_written(name):
     return name.partition("@")[0]
+
+
+def is_local(target):
+    return isinstance(target, ast.Name) and target.id != as_written(target.id)
 
 
 def last_name(node):
@@ -107,42 +96,18 @@ def inner_helpers(outermost):
     return outermost.family()[1:] + lambdas + [definition for _, definition in named_lambdas(nodes, outermost)]
 
 
-def other_imports(nodes):
-    """Maps the position of each name in an import to the names that the script's other imports give the same thing."""
-    by_meaning = {}
-    for alias, meaning in (pair for node in nodes for pair in imports_by(node)):
-        is_package = "." in alias.name and not alias.asname  # `import a.b` gives `a`.
-        by_meaning.setdefault(names_bound_by(alias)[0] if is_package else meaning, []).append(alias)
-    return {
-        start_of(alias): {names_bound_by(other)[0] for other in aliases if other is not alias}
-        for aliases in by_meaning.values()
-        for alias in aliases
-    }
-
-
 class Helpers:
-    def __init__(self, module):
-        """Renames the locals of the script's functions in place."""
+    def __init__(self, renamed):
+        """Takes a tree in which every local has a name of its own."""
         self.bases = {}
-        nodes = list(ast.walk(module))
-        for node in nodes:
+        for node in renamed.spaces:
             if isinstance(node, ast.ClassDef):
                 bases = [base.value if isinstance(base, ast.Subscript) else base for base in node.bases]
                 self.bases.setdefault(node.name, []).extend(map(last_name, bases))
 
-        self.other_imports = other_imports(nodes)
-        shared_imports = {
-            node
-            for node in nodes
-            if isinstance(node, ast.alias) and names_bound_by(node)[0] in self.other_imports[start_of(node)]
-        }
-        definitions = definitions_in(module.body)
-        for definition in definitions:
-            set_locals_apart(definition.node, shared_imports)
-        lambdas = [definition for target, definition in named_lambdas(nodes) if "@" not in getattr(target, "id", "")]
-        for definition in lambdas:
-            set_locals_apart(definition.node, shared_imports)
-        self.by_name = by_called_name(definitions + lambdas)
+        self.implied = renamed.implied
+        lambdas = [definition for target, definition in named_lambdas(renamed.spaces) if not is_local(target)]
+        self.by_name = by_called_name(definitions_in(renamed.module.body) + lambdas)
         self.inner_by_name = {}  # The same for what's inside each outermost function, once it's needed.
 
     def nodes_run_by(self, definition):
@@ -152,7 +117,6 @@ class Helpers:
             caller = pending.pop()
             found += nodes_of(caller.node)
             found += (ast.Assign([ast.Name(f"{name}()")], value) for name, value in results_of(caller.node))
-            found += self.imports_in(caller.node)
             for call, callee in self.calls_in(caller):
                 positional = self.implied_arguments(call, caller.node, callee.node) + call.args
                 for parameter, value in passed(positional, call.keywords, callee.node):
@@ -162,15 +126,7 @@ class Helpers:
                 if callee not in seen:
                     seen.add(callee)
                     pending.append(callee)
-        return found
-
-    def imports_in(self, function):
-        """Yields an assignment to each imported variable from the other names of what it's given."""
-        for node in nodes_of(function):
-            if isinstance(node, ast.alias):
-                [name] = names_bound_by(node)
-                others = self.other_imports[start_of(node)] - {name}
-                yield from (ast.Assign([ast.Name(name)], ast.Name(other)) for other in others)
+        return found + [assignment for node in found for assignment in self.implied.get(node, [])]
 
     def calls_in(self, definition):
         """Yields each call with each definition that it may run."""

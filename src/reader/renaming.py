@@ -1,0 +1,110 @@
+"""Gives variables names of their own, as `well@12` is for the `well` of namespace 12."""
+import ast
+
+from .bindings import FUNCTIONS, imports_by, names_bound_by, parameters_of
+from .helpers import as_written, is_decorated, last_name
+from .lambdas import calls_made_by, namings_in
+from .namespaces import namespaces_in
+
+# The field that holds a variable's name, in each kind of node that can hand an object on.
+NAME_FIELDS = {
+    ast.Name: "id",
+    ast.arg: "arg",
+    ast.alias: "asname",
+    ast.MatchAs: "name",
+    ast.MatchStar: "name",
+    ast.MatchMapping: "rest",
+}
+
+
+class Renamed:
+    """A script's tree, in which the variables of the namespaces from some depth on have been renamed."""
+
+    def __init__(self, module, from_depth):
+        self.module, self.from_depth = module, from_depth
+        self.spaces = namespaces_in(module)
+        self.other_imports = other_imports(self.spaces)
+        self.handed_on = functions_handed_on(self.spaces)
+
+        # An `import plant` gives the same object as any other `import plant`, so the two keep one name.
+        self.kept = {
+            (self.spaces[alias], name_of(alias))
+            for alias, others in self.other_imports.items()
+            if name_of(alias) in others
+        }
+
+        # For the nodes of some variables, assignments that say what else those may hold.
+        self.implied = {}
+        for node, space in self.spaces.items():
+            if type(node) in NAME_FIELDS and (name := name_of(node)):
+                renamed = self.name_in(space, name)
+                setattr(node, NAME_FIELDS[type(node)], renamed)
+                for other in self.others_held_by(node, space, name) - {renamed}:
+                    self.implied.setdefault(node, []).append(ast.Assign([ast.Name(renamed)], ast.Name(other)))
+
+    def name_in(self, space, name):
+        owner = space.owner_of(name)
+        if not owner or owner.depth < self.from_depth or (owner, name) in self.kept:
+            return name
+
+        # An inner class's methods share their `self`, so what one puts in it is there for the others.
+        is_in_inner_class = owner.outer.depth and isinstance(owner.outer.node, ast.ClassDef)
+        return f"{name}@{(owner.outer if is_in_inner_class and name == receiver_of(owner.node) else owner).number}"
+
+    def others_held_by(self, node, space, name):
+        match node, space.node:
+            case ast.alias(), _:
+                return self.other_imports[node]
+            case ast.Name(ctx=ast.Load()), ast.ClassDef() if name in space.bound:
+                return {self.name_in(space.outer, name)}  # It's read from outside, until the class sets it.
+            case ast.arg(), function if function in self.handed_on:
+                # There's no telling what it's given, so it may be the local that it hides.
+                return {self.name_in(space.outer, name)} - {name}
+        return set()
+
+
+def name_of(node):
+    return node.id if isinstance(node, ast.Name) else next(iter(names_bound_by(node)), None)
+
+
+def receiver_of(method):
+    """Returns the name of a method's `self` or `cls`, or else None."""
+    if isinstance(method, FUNCTIONS) and not is_decorated(method, "staticmethod"):
+        return next((as_written(parameter.arg) for parameter in parameters_of(method)), None)
+    return None
+
+
+def other_imports(nodes):
+    """Maps each name in an import to the names that the script's other imports give the same thing."""
+    by_meaning = {}
+    for alias, meaning in (pair for node in nodes for pair in imports_by(node)):
+        is_package = "." in alias.name and not alias.asname  # `import a.b` gives `a`.
+        by_meaning.setdefault(name_of(alias) if is_package else meaning, []).append(alias)
+    return {
+        alias: {name_of(other) for other in aliases if other is not alias}
+        for aliases in by_meaning.values()
+        for alias in aliases
+    }
+
+
+def functions_handed_on(spaces):
+    """Returns the inner functions and lambdas that may be called under another name."""
+    inside = [node for node, space in spaces.items() if space.depth]
+    called = {made.func for node in inside if isinstance(node, ast.Call) for made in calls_made_by(node)}
+
+    def key(node, name):
+        return next(space for space in spaces[node].and_enclosing() if space.depth == 1), name
+
+    read = [node for node in inside if isinstance(getattr(node, "ctx", None), ast.Load) and node not in called]
+    mentioned = {key(node, last_name(node)) for node in read}
+    names = {}
+    for target, node in namings_in(inside):
+        names.setdefault(node, []).append(last_name(target))
+
+    def is_handed_on(node):
+        if isinstance(node, ast.Lambda):
+            return any(key(node, name) in mentioned for name in names[node]) if node in names else node not in called
+        decorators = set(map(last_name, node.decorator_list)) - {"classmethod", "staticmethod"}
+        return bool(decorators) or key(node, node.name) in mentioned
+
+    return {node for node in inside if isinstance(node, (*FUNCTIONS, ast.Lambda)) and is_handed_on(node)}
