@@ -830,3 +830,25 @@ test "a helper may change a global whose name it uses for something else too" wi
       possibly dropped at the end: 0 <= well.p <= 120
     """)
 }
+
+test "an inner variable with a sensor's name doesn't change that sensor" with scenarios {
+  source = """
+    def classify(p, past):
+        def grade(p):
+            if p < 40:
+                return "idle"
+            elif p <= 120:
+                return "open"
+        past = sorted(past, key=lambda p: -p)
+        print([grade(p) for p in past])
+        if p < 40:
+            return "idle"
+        elif p <= 120:
+            return "open"
+    """
+  arguments = "classify -r p=0..120"
+  expect_report(source, arguments, 0, """
+    wells.py:9: classify: complete
+    wells.py:3: classify.grade: complete
+    """)
+}
