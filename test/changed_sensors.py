@@ -279,10 +279,9 @@ def enclosed(rng, name, sensor):
     call = parameters if rng.random() < 0.5 else "()"
     text = text.replace(f"{name}_inner{parameters}", f"{name}_inner{call}")
 
-    # The outer function counts its helpers' code as its own. So a name that they share is one variable
-    # to it, and their `super()` is its first parameter.
+    # The outer function counts its helpers' code as its own. So their `super()` is its first parameter.
     helpers = text.partition(f"def {name}_inner(")[0]
-    stays &= not re.search(r"\b(held|spare|super)\b", helpers)
+    stays &= "super" not in helpers
     return f"def {name}{parameters}:\n{textwrap.indent(text, ' ')} return {name}_inner{call}\n", stays
 
 

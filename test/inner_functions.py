@@ -122,12 +122,13 @@ class Function:
             self.bound.append("LIMIT")
 
     def has_to_be_interpreted(self):
-        """Whether its sensor and its limit are each bound just once, counting the code inside their owners."""
+        """Whether its sensor is bound just once, and its limit's name too, counting the code inside its owner."""
 
         def times_bound(name, within):
             return sum(function.bound.count(name) for function in within.family())
 
-        if times_bound("p", self.owner_of("p")) > 1:
+        owner = self.owner_of("p")
+        if sum(function.bound.count("p") for function in owner.family() if function.owner_of("p") is owner) > 1:
             return False
         if owner := self.owner_of("LIMIT"):
             return owner.is_plain and times_bound("LIMIT", owner) == 1

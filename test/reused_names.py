@@ -1,9 +1,9 @@
 #!/usr/bin/env python3
 """Checks that variables with the same name are told apart, just as Python tells them apart.
 
-Each random function has a chain on `well.p`. Before that, its helper runs functions, classes, lambdas and
-comprehensions inside one another, which may have a `well` of their own, and may change one. The chain has to be
-undecided just when running the function shows that its sensor changed. Set SEED to try other functions.
+Each random function has a chain on `well.p`. Before that, it or its helper runs functions, classes, lambdas and
+comprehensions inside one another, which may have a `well` of their own, and may change or replace one. The chain has
+to be undecided just when running the function shows that its sensor changed. Set SEED to try other functions.
 """
 import collections
 import itertools
@@ -41,6 +41,18 @@ STATEMENTS = [
     "class NAME:\n well = spare\n def NAME_run(self):\n CODE\nNAME().NAME_run()",
 ]
 
+# Ways to put another object in some `well`.
+REPLACEMENTS = [
+    "[(well := other) for _ in 'a']",
+    "(lambda: (well := other))()",
+    "(lambda unused=(well := other): 0)()",
+    "def swap():\n  nonlocal well\n  well = other\n swap()",
+    "def swap():\n  well = other\n swap()",
+    "def swap(well):\n  def inner():\n   nonlocal well\n   well = other\n  inner()\n swap(0)",
+    "class Swap: well = other",
+    "class Swap:\n  nonlocal well\n  well = other",
+]
+
 rng = random.Random(int(os.environ.get("SEED", 1)))
 names = (f"g{at}" for at in itertools.count())
 
@@ -63,23 +75,38 @@ def block(depth):
 
 
 def function(name):
-    return f"def {name}_helper():\n{block(2)}\ndef {name}():\n {name}_helper()\n if 2 <= well.p <= 9: return True\n"
+    """Its `well` is a global, a parameter, or a parameter of the function around it."""
+    chain = " if 2 <= well.p <= 9: return True\n"
+    match rng.randrange(4):
+        case 0:
+            return f"def {name}_helper():\n{block(2)}\ndef {name}():\n {name}_helper()\n{chain}"
+        case 1:
+            return f"def {name}():\n{block(2)}\n{chain}"
+
+    # NOTES.md doesn't promise to tell a parameter from the global of its name, so these leave the global alone.
+    code = block(2).replace("global well", "pass")
+    if rng.random() < 0.3:
+        code += f"\n {rng.choice(REPLACEMENTS)}"
+    if rng.random() < 0.5:
+        return f"def {name}(well):\n{code}\n{chain}"
+    return f"def {name}(well):\n{code}\n def grade():\n {chain} return grade()\n"
 
 
-functions = {f"f{at}": function(f"f{at}") for at in range(1000)}
+functions = {f"f{at}": function(f"f{at}") for at in range(2000)}
 source = "".join(functions.values())
 with open("names.txt", "w") as file:
     file.write(source)
 command = [os.environ["PROGRAM"], "names.txt", *functions, "--range=well.p=2..9"]
 run = subprocess.run(command, capture_output=True, text=True)
 assert (run.returncode, run.stderr) == (1, ""), run.stderr
-verdicts = dict(re.findall(r"^names\.txt:\d+: (f\d+): (.+)", run.stdout, flags=re.M))
+verdicts = dict(re.findall(r"^names\.txt:\d+: (f\d+)\S*: (.+)", run.stdout, flags=re.M))
 
-exec(source, script := {})
+exec(source, script := dict(other=types.SimpleNamespace(p=99)))
 expected = {}
 for name in functions:
     script.update(well=types.SimpleNamespace(p=5), spare=types.SimpleNamespace(p=5))
-    expected[name] = "complete" if script[name]() else "undecided"
+    arguments = [types.SimpleNamespace(p=5)] * script[name].__code__.co_argcount
+    expected[name] = "complete" if script[name](*arguments) else "undecided"
 wrong = sorted((name for name in functions if verdicts[name] != expected[name]), key=lambda name: len(functions[name]))
 assert not wrong, f"{len(wrong)} verdicts are wrong, as is {verdicts[wrong[0]]} in\n{functions[wrong[0]]}"
 assert min(collections.Counter(expected.values()).values()) > 200
