@@ -51,8 +51,13 @@ an exit that's written inside it.
   to a loop, a `try`, a `with` or a class is taken to get to each of its blocks, and past it.
 - An `assert` and a `while`'s test keep no readings out, so a gap may be reported that no run gets to.
 - A comparison isn't interpreted if the function sets its sensor more than once (a parameter, a bare
-  annotation, a comprehension's variable and an inner function's variable each count as once), or sets it
-  only later.
+  annotation and a `global` or `nonlocal` line each count as once), or sets it only later.
+- The variables of inner functions, lambdas, comprehensions and classes are their own, as in Python, in a helper too. So
+  one with a sensor's name doesn't change it, though `nonlocal` or a comprehension's `:=` may. One with a limit's name
+  still keeps that limit from being a constant in the function around it.
+- An inner function or a lambda that's handed on, and not only called by name, may be given what its parameter hides.
+- A comparison of a comprehension's variable isn't interpreted if it's written before the `for`, or if the function
+  sets another variable of that name, or has read one.
 - Nor is it if the function may change the sensor as an attribute or an item, anywhere: by assigning
   to it, by `del`, `|=`, `setattr` or `delattr`, through `vars` or `__dict__`, or by a method of a list,
   a deque or a dict, such as `pop`, `sort` or `update`. Spellings such as `list.sort(row)` and
@@ -73,7 +78,6 @@ an exit that's written inside it.
 - So does a change, to a global sensor too, by any of the script's functions, methods or classes
   that the function calls by name, directly or not, or through what one returns. A call stands for every
   definition of that name, and for the constructors of a class's bases.
-- The variables of a helper's inner functions, lambdas, comprehensions and classes are their own, as in Python.
 - A lambda is a helper too: under a name that it's assigned to, where it's called as it's written, and where it's written
   in a call of `map`, `filter`, `sorted`, `sort`, `min` or `max`, which may give it anything else in that call.
 - What a function imports for itself may be what any other import of the same thing gives, under whatever name.

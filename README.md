@@ -147,6 +147,8 @@ Any other condition is reported as one that it can't interpret, and so is one wh
 - `append` and `extend` may change every numbered item of what they're called on, such as `window[0]`, since a full
   rolling window pushes its oldest reading out. This goes for a plain list too, as a script doesn't say which it has.
 - A class method's write to `cls.p` changes `Well.p`, and the `cls.p` or `self.p` of that class's other methods.
+- An inner function, a lambda or a comprehension may have a variable with the sensor's name, which is no change. A
+  change from inside one, as by `nonlocal` or `:=`, still counts.
 
 [NOTES.md](NOTES.md) has the details.
 

@@ -1,16 +1,18 @@
 """The Python side of scripts.stet."""
 import ast
+import gc
 import warnings
 from importlib.util import decode_source
 
 from reader.branches import ChainFinder
 from reader.constants import constants_of
-from reader.definitions import definitions_in
+from reader.definitions import all_definitions_in
 from reader.exits import Exits
 from reader.following import Follower, gives_answers
 from reader.helpers import Helpers
 from reader.leftovers import Leftovers
 from reader.names import Scope, Script, path_of
+from reader.namespaces import namespaces_in
 from reader.renaming import Renamed
 from stet import Function, Problem
 
@@ -20,14 +22,17 @@ PARSE_ERRORS = (SyntaxError, ValueError, RecursionError, MemoryError)
 # The parser warns of things such as odd escapes in strings, which aren't this command's business.
 warnings.simplefilter("ignore")
 
+# A script's trees are kept to the end, so looking through them for garbage only takes time.
+gc.set_threshold(1_000_000)
+
 
 def read(source, functions, sensors, follows):
     paths = sensor_paths(sensors)
     module = parse(source)
     lines = lines_of(source)
-    helpers = Helpers(Renamed(parse(source), from_depth=1))
-    script = Script(paths, constants_of(module), helpers, Exits(module))
-    defined = [inner for definition in definitions_in(module.body) for inner in definition.family()]
+    defined = all_definitions_in(module)
+    helpers = Helpers(defined, Renamed(parse(source), from_depth=2), Renamed(parse(source), from_depth=1))
+    script = Script(paths, constants_of(module), namespaces_in(module), helpers, Exits(module))
     named = [definition for name in functions for definition in definitions_named(name, defined)]
     chosen = dict.fromkeys(inner for definition in named for inner in definition.family())
     checked = {definition: function_of(definition, script, lines, follows) for definition in chosen}

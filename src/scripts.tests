@@ -733,3 +733,46 @@ test "a helper's inner function that's handed on may be given the local that it 
   helper = "def h(row):\n def scale(row): row['t'] *= 10\n retry(scale, row)"
   expect last_condition("{helper}\ndef f(row):\n h(row)\n if row['t'] < 1: pass") is :unknown(_)
 }
+
+test "an inner scope's own variable doesn't change a sensor of that name" {
+  other = each(
+    "def g(p): p += 1",
+    "async def g(): p = 0",
+    "def g():\n  global p\n  p = 0",
+    "g = lambda p: -p",
+    "g = lambda: (p := 0)",
+    "[g(p) for p in past]",
+    "class C: p = 0",
+  )
+  expect last_condition("def f(p):\n {other}\n if p < 1: pass") == :under(0, 1.0)
+  expect last_condition("def f(p):\n if p < 1: pass\n {other}") == :under(0, 1.0)
+  expect inside(other, "p < 1") == :under(0, 1.0)
+}
+
+test "a real change from inside one still counts" {
+  change =
+    each("def g():\n  nonlocal p\n  p = 0", "[(p := x) for x in past]", "def g(x=(p := 0)): pass")
+  expect last_condition("def f(p):\n {change}\n if p < 1: pass") is :unknown(_)
+}
+
+test "so does one by an inner function that may be given what it hides" {
+  change = each(
+    "for step in [lambda row: row.update(t=0)]: step(row)",
+    "def scale(row): row['t'] *= 10\n retry(scale, row)",
+    "class C:\n  def keep(c, r): c.r = r\n  def run(c): c.r['t'] = 0\n x = C(); x.keep(row); x.run()",
+    "class C:\n  row = row\n  row['t'] = 0",
+  )
+  source = "def f({each("row", "")}):\n {change}\n if row['t'] < 1: pass"
+  expect last_condition(source) is :unknown(_)
+}
+
+test "a global isn't taken for the parameter of the function around it" {
+  source =
+    "def vent():\n global p\n p = 0\ndef f(p):\n def g():\n  global p\n  vent()\n  if p < 1: 0"
+  expect last_condition(source) is :unknown(_)
+}
+
+test "a chain on a comprehension's variable isn't one on the sensor that it hides" {
+  chain = each("[1 if p < 1 else 0 for p in past]", "[0 for p in past if (1 if p < 1 else 0)]")
+  expect last_condition("def f({each("p", "")}):\n if p < 5: return\n {chain}") is :unknown(_)
+}

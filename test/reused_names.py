@@ -107,6 +107,10 @@ for name in functions:
     script.update(well=types.SimpleNamespace(p=5), spare=types.SimpleNamespace(p=5))
     arguments = [types.SimpleNamespace(p=5)] * script[name].__code__.co_argcount
     expected[name] = "complete" if script[name](*arguments) else "undecided"
+
+    # A declaration counts as setting a variable, so two in the function with the chain are a change.
+    if "_helper" not in functions[name] and functions[name].count("global well") > 1:
+        expected[name] = "undecided"
 wrong = sorted((name for name in functions if verdicts[name] != expected[name]), key=lambda name: len(functions[name]))
 assert not wrong, f"{len(wrong)} verdicts are wrong, as is {verdicts[wrong[0]]} in\n{functions[wrong[0]]}"
 assert min(collections.Counter(expected.values()).values()) > 200

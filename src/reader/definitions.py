@@ -2,7 +2,7 @@
 import ast
 from functools import cached_property
 
-from .bindings import DEFINITIONS, FUNCTIONS, bindings_in, is_declaration, parameters_of, start_of
+from .bindings import DEFINITIONS, FUNCTIONS, bindings_in, declared_global, is_declaration, parameters_of, start_of
 
 COMPREHENSIONS = (ast.ListComp, ast.SetComp, ast.DictComp, ast.GeneratorExp)
 
@@ -62,10 +62,16 @@ class Definition:
         bindings = bindings_in([*parameters_of(self.node), *own_nodes(self.node.body)])
         return {name: nodes for name, nodes in bindings.items() if not any(map(is_declaration, nodes))}
 
+    @cached_property
+    def globals(self):
+        return declared_global(own_nodes(self.node.body))
+
     def owner_of(self, name):
         """Returns the definition whose variable a name is here, or None if it's a global."""
         if name in self.variables:
             return self
+        if name in self.globals:
+            return None
         return self.outer if name in self.loop_variables else self.outer and self.outer.owner_of(name)
 
     def enclosing(self):
@@ -96,3 +102,7 @@ def definitions_in(body, outer=None):
             loop_variables |= bindings_in(part for loop in node.generators for part in ast.walk(loop.target)).keys()
         pending += ((child, classes, loop_variables) for child in children_in_scope(node))
     return sorted(found, key=lambda definition: start_of(definition.node))
+
+
+def all_definitions_in(module):
+    return [inner for definition in definitions_in(module.body) for inner in definition.family()]

@@ -3,14 +3,16 @@
 A call is taken to run every definition that has its name, whatever class that's in.
 """
 import ast
+from functools import cache
 
 from .bindings import parameters_of
-from .definitions import definitions_in
+from .definitions import all_definitions_in, definitions_in
 from .lambdas import as_helper, calls_made_by, namings_in, own_name
 
 CONSTRUCTORS = ("__new__", "__init__")
 
 
+@cache
 def nodes_of(function):
     return [node for part in [function.args, *function.body] for node in ast.walk(part)]
 
@@ -97,22 +99,28 @@ def inner_helpers(outermost):
 
 
 class Helpers:
-    def __init__(self, renamed):
-        """Takes a tree in which every local has a name of its own."""
+    def __init__(self, defined, as_checked, as_called):
+        """Takes the script's definitions, and two renamed trees: one to start from, and one to find helpers in.
+
+        Where a function is checked, its outermost variables keep their names. So its parameter `well` is taken
+        for a helper's global `well`, which it often is.
+        """
+        self.starts = dict(zip(defined, all_definitions_in(as_checked.module)))
         self.bases = {}
-        for node in renamed.spaces:
+        for node in as_called.spaces:
             if isinstance(node, ast.ClassDef):
                 bases = [base.value if isinstance(base, ast.Subscript) else base for base in node.bases]
                 self.bases.setdefault(node.name, []).extend(map(last_name, bases))
 
-        self.implied = renamed.implied
-        lambdas = [definition for target, definition in named_lambdas(renamed.spaces) if not is_local(target)]
-        self.by_name = by_called_name(definitions_in(renamed.module.body) + lambdas)
+        self.implied = as_checked.implied | as_called.implied
+        lambdas = [definition for target, definition in named_lambdas(as_called.spaces) if not is_local(target)]
+        self.by_name = by_called_name(definitions_in(as_called.module.body) + lambdas)
         self.inner_by_name = {}  # The same for what's inside each outermost function, once it's needed.
 
     def nodes_run_by(self, definition):
         """Returns the nodes of a function and of all that it calls, and an assignment for each object handed on."""
-        found, seen, pending = [], {definition}, [definition]
+        start = self.starts[definition]
+        found, seen, pending = [], {start}, [start]
         while pending:
             caller = pending.pop()
             found += nodes_of(caller.node)

@@ -7,8 +7,9 @@ from typing import NamedTuple
 from .bindings import bindings_in, declared_global, may_set_any_global, parameters_of, start_of
 from .changes import Changes
 from .classes import classes_holding
-from .definitions import own_nodes
+from .definitions import COMPREHENSIONS, own_nodes
 from .helpers import nodes_of
+from .renaming import name_for
 
 
 class Uninterpretable(Exception):
@@ -38,30 +39,47 @@ def path_of(node):
     return None
 
 
-def replaced_by(definition, paths, helpers):
-    """Returns the paths in which a function or its helpers may replace a global, an attribute or an item."""
-    nodes = helpers.nodes_run_by(definition)
-    parameters = {parameter.arg for parameter in parameters_of(definition.node)}
-    if may_set_any_global(nodes):
-        return set(paths) - {(name,) for name in parameters}
-    assigned = bindings_in(node for node in nodes if not isinstance(node, ast.Global))
-    replaced = (declared_global(nodes) & assigned.keys()) - parameters
-    changes = Changes(nodes)
-    return {
-        path
-        for path in paths
-        if path[0] in replaced
-        or changes.may_replace(path)
-        or any(changes.plainly_replaces(holder, path[1:]) for holder in classes_holding(path, definition, helpers))
-    }
+class Replacements:
+    """The globals, attributes and items that a function or its helpers may replace."""
+
+    def __init__(self, definition, helpers):
+        self.definition, self.helpers = definition, helpers
+        self.nodes = helpers.nodes_run_by(definition)
+        self.parameters = {parameter.arg for parameter in parameters_of(definition.node)}
+        self.may_set_any_global = may_set_any_global(self.nodes)
+        assigned = bindings_in(node for node in self.nodes if not isinstance(node, ast.Global))
+        self.globals = (declared_global(self.nodes) & assigned.keys()) - self.parameters
+        self.include = cache(self.include)
+
+    @cached_property
+    def changes(self):
+        return Changes(self.nodes)
+
+    def include(self, path, space):
+        """Whether there's one on the way to a sensor that's compared in this namespace."""
+        if self.may_set_any_global:
+            return len(path) > 1 or path[0] not in self.parameters
+        if path[0] in self.globals or len(path) == 1:
+            return path[0] in self.globals
+
+        # An inner namespace's variable often holds the one that it hides.
+        def spelled(place):
+            names = [name_for(place[0], inner) for inner in space.and_enclosing() if inner.depth > 1]
+            return [(name, *place[1:]) for name in [place[0], *names]]
+
+        classes = classes_holding(path, self.definition, self.helpers)
+        return any(map(self.changes.may_replace, spelled(path))) or any(
+            self.changes.plainly_replaces(holder, path[1:]) for place in classes for holder in spelled(place)
+        )
 
 
 class Script:
     """What the scopes of one script's functions share."""
 
-    def __init__(self, sensor_paths, constants, helpers, exits):
+    def __init__(self, sensor_paths, constants, spaces, helpers, exits):
         self.sensors = {path: Sensor(position) for position, path in enumerate(sensor_paths)}
         self.constants = constants
+        self.spaces = spaces
         self.helpers = helpers
         self.exits = exits
         self.scope_of = cache(lambda definition: Scope(definition, self))  # for enclosing functions
@@ -106,18 +124,35 @@ class Scope:
         return self.script.scope_of(owner) if owner and owner is not self.definition else self
 
     @cached_property
-    def replaced(self):
-        return replaced_by(self.definition, self.script.sensors, self.script.helpers)
+    def replacements(self):
+        return Replacements(self.definition, self.script.helpers)
 
     def may_change(self, path, use):
         """After `p = p * 10`, a comparison of p is no longer about the reading in p's range."""
-        if len(self.bindings.get(path[0], [])) > 1 or self.is_set_later(path[0], use):
+        if self.is_set_again(path[0], use):
             return True
 
         # Only a parameter is a new reading. Anything else may be what an enclosing function changes.
         is_parameter = any(parameter.arg == path[0] for parameter in parameters_of(self.definition.node))
         enclosing = [] if is_parameter else map(self.script.scope_of, self.definition.enclosing())
-        return any(path in scope.replaced for scope in [self, *enclosing])
+        return any(scope.replacements.include(path, self.script.spaces[use]) for scope in [self, *enclosing])
+
+    def is_set_again(self, name, use):
+        """Whether the variable that a name is at `use` is set more than once, or only later."""
+        owner = self.script.spaces[use].owner_of(name)
+
+        def is_same(node):
+            return self.script.spaces[node].owner_of(name) is owner
+
+        bindings = self.bindings.get(name, [])
+        if owner and isinstance(owner.node, COMPREHENSIONS):
+            # Its chain is part of this function, where the earlier conditions may be about another variable.
+            others = [node for node in nodes_of(self.definition.node) if path_of(node) == (name,) and not is_same(node)]
+            if any(start_of(node) < start_of(use) for node in others):
+                return True
+        else:
+            bindings = list(filter(is_same, bindings))
+        return len(bindings) > 1 or any(start_of(binding) > start_of(use) for binding in bindings)
 
     def is_set_later(self, name, use):
         return any(start_of(binding) > start_of(use) for binding in self.bindings.get(name, []))

@@ -41,6 +41,8 @@ def namespaces_in(module):
     for node, space in pending:
         found[node] = space
         space.bound.update(names_bound_by(node))
+        if isinstance(node, (ast.Name, ast.Constant)):  # Most nodes are, and have nothing inside.
+            continue
         around = children_in_scope(node)
         match node:
             case ast.Global(names=names):

@@ -49,7 +49,7 @@ class Renamed:
 
         # An inner class's methods share their `self`, so what one puts in it is there for the others.
         is_in_inner_class = owner.outer.depth and isinstance(owner.outer.node, ast.ClassDef)
-        return f"{name}@{(owner.outer if is_in_inner_class and name == receiver_of(owner.node) else owner).number}"
+        return name_for(name, owner.outer if is_in_inner_class and name == receiver_of(owner.node) else owner)
 
     def others_held_by(self, node, space, name):
         match node, space.node:
@@ -58,9 +58,14 @@ class Renamed:
             case ast.Name(ctx=ast.Load()), ast.ClassDef() if name in space.bound:
                 return {self.name_in(space.outer, name)}  # It's read from outside, until the class sets it.
             case ast.arg(), function if function in self.handed_on:
-                # There's no telling what it's given, so it may be the local that it hides.
-                return {self.name_in(space.outer, name)} - {name}
+                # There's no telling what it's given, so it may be the variable that it hides.
+                hidden = self.name_in(space.outer, name)
+                return {hidden} if space.outer.owner_of(name) or self.from_depth > 1 else set()
         return set()
+
+
+def name_for(name, space):
+    return f"{name}@{space.number}"
 
 
 def name_of(node):
