@@ -852,3 +852,19 @@ test "an inner variable with a sensor's name doesn't change that sensor" with sc
     wells.py:3: classify.grade: complete
     """)
 }
+
+// A function with a trip rule for each well, and the options that give its sensors' ranges.
+fn trip_rules(wells: Size) -> (Text, Text) {
+  var source = "def trip(row):\n", ranges = ""
+  for n in 1..=wells {
+    source.add("    if row.p{n} > 100 and row.t{n} > 300 and row.q{n} < 5: return 'well {n}'\n")
+    ranges.add(" -r row.p{n}=0..120 -r row.t{n}=0..350 -r row.q{n}=0..90")
+  }
+
+  (source + "    return 'ok'\n", ranges)
+}
+
+test "a dozen wells' trip rules are checked promptly" with scenarios {
+  (source, ranges) = trip_rules(12)
+  expect_report(source, "trip{ranges}", 0, "wells.py:2: trip: complete")
+}
