@@ -1,7 +1,7 @@
 // Subtracts a chain's conditions from the sensors' ranges, in branch order.
 import ./conditions { Condition, Unknown }
 import ./dials { Dial }
-import ./regions { Reading, Region, covers, merged, merged_if_grown }
+import ./regions { Reading, Region, covers, has_readings, merged, merged_if_grown }
 import ./samples { sample_of }
 
 // An `else` is a default branch, whose condition always holds. A guard is a branch of a followed
@@ -116,13 +116,6 @@ fn Remainder.subtract(edit self, condition: Condition) -> Bool {
   @unhandled = merged_if_grown(unhandled.no, @unhandled.size)
   @undecided = merged_if_grown(unhandled.maybe + undecided.maybe + undecided.no, @undecided.size)
   is_reachable
-}
-
-pub fn has_readings(regions: [Region]) -> Bool {
-  claim result == any reading: Reading { covers(regions, reading) }
-
-  prove if regions.size > 0 { covers(regions, regions[0].lowest()) }
-  not regions.is_empty()
 }
 
 pub data Gap { region: Region, sample: Reading }

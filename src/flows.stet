@@ -1,9 +1,11 @@
 // Follows readings through a function, to its answer or to the place where it drops them.
-import ./chains { Gap, has_readings }
+import ./chains { Gap }
 import ./conditions { Condition }
 import ./dials { Dial }
-import ./levels { Level }
-import ./regions { Reading, Region, covers, merged, merged_if_grown, without }
+import ./regions {
+  Reading, Region, covers, differ_only_in, has_readings, is_inside, joined, merged, merged_if_grown,
+  widened, without,
+}
 import ./samples { sample_of }
 
 // Which readings may take a step. A condition's unknown parts may go either way, each time. After
@@ -26,9 +28,7 @@ spec fn Move.allows(self, ranges: Region, before: Reading, after: Reading) -> Bo
     :always => after == before
     :holds(condition) => after == before and condition.at(before) != :no
     :does_not_hold(condition) => after == before and condition.at(before) != :yes
-    :new_reading(sensor) => ranges.has(after)
-      and after.size == before.size
-      and every other, level in before { other == sensor or after[other] == level }
+    :new_reading(sensor) => ranges.has(after) and differ_only_in(sensor, before, after)
   }
 }
 
@@ -65,12 +65,6 @@ pub spec fn Flow.may_get(self, ranges: Region, at: Int, reading: Reading) -> Boo
   any count: Count { @gets_in(ranges, at, reading, count.steps) }
 }
 
-spec fn is_inside(regions: [Region], ranges: Region) -> Bool {
-  every reading: Reading {
-    if covers(regions, reading) { ranges.has(reading) }
-  }
-}
-
 fn Move.apply(self, regions: [Region], ranges: Region) -> List<Region> {
   claim if is_inside(regions, ranges) {
     every after: Reading { covers(result, after) == @gives(ranges, regions, after) }
@@ -85,63 +79,6 @@ fn Move.apply(self, regions: [Region], ranges: Region) -> List<Region> {
     }
     :new_reading(sensor) => widened(regions, sensor, ranges)
   }
-}
-
-fn widened(regions: [Region], sensor: Size, ranges: Region) -> List<Region> {
-  claim if is_inside(regions, ranges) {
-    every after: Reading {
-      covers(result, after) == Move.new_reading(sensor).gives(ranges, regions, after)
-    }
-  }
-
-  var wide = List<Region>()
-  for region in regions { wide = joined(wide, [widened_one(region, sensor, ranges)]) }
-
-  wide
-}
-
-fn widened_one(region: Region, sensor: Size, ranges: Region) -> Region {
-  claim if is_inside([region], ranges) {
-    every after: Reading {
-      result.has(after) == Move.new_reading(sensor).gives(ranges, [region], after)
-    }
-  }
-
-  wide = region.with_side(sensor, ranges.sides[sensor])
-  spec low = region.lowest()
-  prove every after: Reading {
-    if is_inside([region], ranges) and wide.has(after) {
-      Move.new_reading(sensor).gives(ranges, [region], after)
-    }
-  } by {
-    spec before = with_level(after, sensor, low[sensor])
-    prove covers([region], low) and ranges.has(low)
-    prove covers([region], before) and ranges.has(before)
-    prove Move.new_reading(sensor).allows(ranges, before, after)
-  }
-
-  wide
-}
-
-spec fn with_level(reading: Reading, sensor: Size, level: Level) -> Reading {
-  claim result.size == reading.size
-  claim every other, found in result {
-    found == if other == sensor { level } else { reading[other] }
-  }
-
-  range_list(0, reading.size).map(other => if other == sensor { level } else { reading[other] })
-}
-
-// No reading is added twice, or each fork that joins up again would double the regions.
-fn joined(take regions: List<Region>, take more: List<Region>) -> List<Region> {
-  claim every reading: Reading {
-    covers(result, reading) == (covers(old regions, reading) or covers(old more, reading))
-  }
-
-  if regions.is_empty() { return more }
-  size_before = max(regions.size, more.size)
-  regions += without(more, regions)
-  merged_if_grown(regions, size_before)
 }
 
 // Whether the readings that get to a point have to be kept: it's an ending, or it closes a loop.

@@ -221,3 +221,84 @@ pub fn without(regions: [Region], others: [Region]) -> List<Region> {
 
   kept
 }
+
+pub fn has_readings(regions: [Region]) -> Bool {
+  claim result == any reading: Reading { covers(regions, reading) }
+
+  prove if regions.size > 0 { covers(regions, regions[0].lowest()) }
+  not regions.is_empty()
+}
+
+pub spec fn is_inside(regions: [Region], ranges: Region) -> Bool {
+  every reading: Reading {
+    if covers(regions, reading) { ranges.has(reading) }
+  }
+}
+
+pub spec fn differ_only_in(sensor: Size, before: Reading, after: Reading) -> Bool {
+  after.size == before.size
+    and every other, level in before { other == sensor or after[other] == level }
+}
+
+// Whether a reading of the regions may become this one, if a sensor is read again.
+pub spec fn rereads(regions: [Region], sensor: Size, ranges: Region, after: Reading) -> Bool {
+  ranges.has(after) and any before: Reading {
+    covers(regions, before) and differ_only_in(sensor, before, after)
+  }
+}
+
+// The regions, with one sensor anywhere in its range.
+pub fn widened(regions: [Region], sensor: Size, ranges: Region) -> List<Region> {
+  claim if is_inside(regions, ranges) {
+    every after: Reading {
+      covers(result, after) == rereads(regions, sensor, ranges, after)
+    }
+  }
+
+  var wide = List<Region>()
+  for region in regions { wide = joined(wide, [widened_one(region, sensor, ranges)]) }
+
+  wide
+}
+
+fn widened_one(region: Region, sensor: Size, ranges: Region) -> Region {
+  claim if is_inside([region], ranges) {
+    every after: Reading {
+      result.has(after) == rereads([region], sensor, ranges, after)
+    }
+  }
+
+  wide = region.with_side(sensor, ranges.sides[sensor])
+  spec low = region.lowest()
+  prove every after: Reading {
+    if is_inside([region], ranges) and wide.has(after) { rereads([region], sensor, ranges, after) }
+  } by {
+    spec before = with_level(after, sensor, low[sensor])
+    prove covers([region], low) and ranges.has(low)
+    prove covers([region], before) and ranges.has(before)
+    prove differ_only_in(sensor, before, after)
+  }
+
+  wide
+}
+
+spec fn with_level(reading: Reading, sensor: Size, level: Level) -> Reading {
+  claim result.size == reading.size
+  claim every other, found in result {
+    found == if other == sensor { level } else { reading[other] }
+  }
+
+  range_list(0, reading.size).map(other => if other == sensor { level } else { reading[other] })
+}
+
+// No reading is added twice, or each fork that joins up again would double the regions.
+pub fn joined(take regions: List<Region>, take more: List<Region>) -> List<Region> {
+  claim every reading: Reading {
+    covers(result, reading) == (covers(old regions, reading) or covers(old more, reading))
+  }
+
+  if regions.is_empty() { return more }
+  size_before = max(regions.size, more.size)
+  regions += without(more, regions)
+  merged_if_grown(regions, size_before)
+}
