@@ -1,6 +1,7 @@
 // Subtracts a chain's conditions from the sensors' ranges, in branch order.
 import ./conditions { Condition, Unknown }
 import ./dials { Dial }
+import ./entries { entered, may_stop_at }
 import ./regions { Reading, Region, covers, has_readings, merged, merged_if_grown }
 import ./samples { sample_of }
 
@@ -118,6 +119,60 @@ fn Remainder.subtract(edit self, condition: Condition) -> Bool {
   is_reachable
 }
 
+// Whether any reading gets to a chain and to each of its branches, and what's left after them all.
+data Outcome { is_reached: Bool, is_reachable: List<Bool>, left: Remainder }
+
+spec fn Chain.has_outcome(self, outcome: Outcome, ranges: Region) -> Bool {
+  outcome.is_reached == (any reading: Reading { @may_get(ranges, reading) })
+    and outcome.is_reachable.size == @branches.size
+    and (every index, is_reachable in outcome.is_reachable {
+      is_reachable == any reading: Reading { @may_enter(index, ranges, reading) }
+    })
+    and every reading: Reading {
+      covers(outcome.left.unhandled, reading)
+          == (@may_get(ranges, reading) and all_fail(@branches, reading))
+        and covers(outcome.left.undecided, reading)
+          == (@may_get(ranges, reading)
+            and may_pass(@branches, reading)
+            and not all_fail(@branches, reading))
+    }
+}
+
+fn Chain.outcome(self, ranges: Region) -> Outcome {
+  claim @has_outcome(result, ranges)
+
+  var left = Remainder { unhandled: @arrivals(ranges) }, is_reachable = List<Bool>()
+  is_reached = has_readings(left.unhandled)
+  for at, branch in @branches {
+    invariant every reading: Reading {
+      covers(left.unhandled, reading)
+        == (@may_get(ranges, reading) and all_fail(@branches[..at], reading))
+    }
+
+    invariant every reading: Reading {
+      covers(left.undecided, reading)
+        == (@may_get(ranges, reading)
+          and may_pass(@branches[..at], reading)
+          and not all_fail(@branches[..at], reading))
+    }
+
+    is_reachable.push(left.subtract(branch.condition))
+  }
+
+  Outcome { is_reached, is_reachable, left }
+}
+
+// A default leaves nothing to list, so the regions on the way to it needn't be kept.
+fn Chain.outcome_with_default(self, ranges: Region) -> Outcome {
+  proved require @branches.last()?.condition is some(:constant(true))
+  claim @has_outcome(result, ranges)
+
+  obstacles = @reached_when.obstacles()
+  conditions = obstacles + @branches.map(branch => branch.condition)
+  is_reachable = copy entered(conditions, ranges)[obstacles.size..]
+  Outcome { is_reached: is_reachable.has(true), is_reachable, left: Remainder { unhandled: [] } }
+}
+
 pub data Gap { region: Region, sample: Reading }
 
 pub type Verdict = complete | has_gaps | passes_on | undecided | never_reached
@@ -187,24 +242,10 @@ pub fn Chain.analyze(self, ranges: Region, dials: [Dial?]) -> Analysis {
     every gap in result.gaps { @taken(gap.sample, true_parts) is none }
   }
 
-  var left = Remainder { unhandled: @arrivals(ranges) }, is_reachable = List<Bool>()
-  is_reached = has_readings(left.unhandled)
-  for at, branch in @branches {
-    invariant every reading: Reading {
-      covers(left.unhandled, reading)
-        == (@may_get(ranges, reading) and all_fail(@branches[..at], reading))
-    }
-
-    invariant every reading: Reading {
-      covers(left.undecided, reading)
-        == (@may_get(ranges, reading)
-          and may_pass(@branches[..at], reading)
-          and not all_fail(@branches[..at], reading))
-    }
-
-    is_reachable.push(left.subtract(branch.condition))
-  }
-
+  ends_in_default = @branches.last()?.condition is some(:constant(true))
+  outcome = if ends_in_default { @outcome_with_default(ranges) } else { @outcome(ranges) }
+  (is_reached, is_reachable) = (outcome.is_reached, outcome.is_reachable)
+  var left = outcome.left
   has_leftovers = has_readings(left.unhandled)
   if @passes_on { left = Remainder { unhandled: [] } }
   gaps = merged(left.unhandled).map(region => Gap { region, sample: sample_of(region, dials) })

@@ -1,7 +1,7 @@
 // A branch's condition, and how it divides regions of readings.
 import ./intervals { Bound, excluding, including }
 import ./levels { Number, keeps_order, number_at }
-import ./regions { Reading, Region, covers, merged_if_grown }
+import ./regions { Reading, Region, covers, differ_only_in, merged_if_grown }
 
 // A part of a condition that couldn't be interpreted.
 pub data Unknown { line: Int, source: Text, reason: Text }
@@ -169,6 +169,43 @@ pub fn Condition.split(self, regions: [Region]) -> Split {
   possible = @divide_each(regions, in_doubt: true)
   certain = @divide_each(possible.yes, in_doubt: false)
   Split { yes: certain.yes, no: possible.no, maybe: certain.no }
+}
+
+pub fn Condition.reads(self, sensor: Size) -> Bool {
+  claim if not result {
+    every before: Reading, after: Reading {
+      if differ_only_in(sensor, before, after) { @at(before) == @at(after) }
+    }
+  }
+
+  match self {
+    :under(compared, _) | :at_most(compared, _) => compared == sensor
+    :opposite(inner) => inner.reads(sensor)
+    :both(left, right) | :either(left, right) => left.reads(sensor) or right.reads(sensor)
+    :constant(_) | :unknown(_) => false
+  }
+}
+
+// The parts of which any one is enough to make this condition fail, as an `and` has.
+pub fn Condition.obstacles(self) -> List<Condition> {
+  claim every reading: Reading {
+    (@at(reading) == :no) == any obstacle in result { obstacle.at(reading) == :yes }
+  }
+
+  match self {
+    :both(left, right) => left.obstacles() + right.obstacles()
+    :opposite(inner) => inner.alternatives()
+    else => [:opposite(self)]
+  }
+}
+
+// The parts of which any one is enough to make this condition hold, as an `or` has.
+fn Condition.alternatives(self) -> List<Condition> {
+  claim every reading: Reading {
+    (@at(reading) == :yes) == any part in result { part.at(reading) == :yes }
+  }
+
+  if self is :either(left, right) { left.alternatives() + right.alternatives() } else { [self] }
 }
 
 // The parts that couldn't be interpreted, in the order that they're written.

@@ -868,3 +868,23 @@ test "a dozen wells' trip rules are checked promptly" with scenarios {
   (source, ranges) = trip_rules(12)
   expect_report(source, "trip{ranges}", 0, "wells.py:2: trip: complete")
 }
+
+test "an unreachable rule among many wells is still listed" with scenarios {
+  (source, ranges) = trip_rules(each(20, 30))
+  dead = source.replace("row.p4 > 100 and row.t4 > 300 and row.q4 < 5", "row.p4 > 1000")
+  expect_report(dead, "trip{ranges} --follow", 1, """
+    wells.py:2: trip: complete
+      unreachable line 5: row.p4 > 1000
+        no reading that gets to the chain satisfies it
+    wells.py:1: trip: always answers
+    """)
+}
+
+test "a chain inside the last of many rules is checked promptly too" with scenarios {
+  (source, ranges) = trip_rules(30)
+  nested = source.replace("'well 30'", "'severe' if row.p30 > 110 else 'mild'")
+  expect_report(nested, "trip{ranges}", 0, """
+    wells.py:2: trip: complete
+    wells.py:31: trip: complete
+    """)
+}
