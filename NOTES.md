@@ -9,9 +9,9 @@
 1. Whether a limit itself is included is respected exactly.
 2. Every sample for a gap is within my ranges, and fails all of the chain's conditions.
 3. A chain with a condition that the command can't interpret is never called complete.
-4. No gap is missed: a reading that fails every condition is in a reported gap, unless `--follow` passes
-   it on.
-5. A branch that some reading can reach is never called unreachable.
+4. No gap is missed, however many wells there are: a reading that fails every condition is in a reported gap, unless
+   `--follow` passes it on.
+5. A branch that some reading can reach is never called unreachable, however many wells there are.
 6. My script is only read. It's never run or changed.
 7. A run never exits with 0 if a chain anywhere inside a chosen function has a gap, an unreachable
    branch or a condition that can't be interpreted. The only exceptions are those of `--follow`: a chain that
@@ -93,7 +93,7 @@ an exit that's written inside it.
 - NaN, and an int that no float equals, aren't interpreted as limits.
 - A bare sensor, as in `if flow:`, means `flow != 0`.
 - The cases of a `match` statement are never interpreted.
-- Sensors are taken to be independent. Time and memory may double with each that has a hole in its range.
+- Sensors are taken to be independent.
 - Any other code isn't plain to see, and is taken to change no sensor and no limit. That goes for imported code,
   properties, decorators, `__enter__`, a helper that's called under another name, a global that holds another
   (`WELLS = [well]`), and an array's `*=` under another name. Merely giving `well` to a call doesn't make a

@@ -152,6 +152,29 @@ Any other condition is reported as one that it can't interpret, and so is one wh
 
 [NOTES.md](NOTES.md) has the details.
 
+## How long it takes
+A chain that ends in a default, and in which no two branches share a sensor, takes well under a second for 30 wells, with
+or without `--follow`. Its unreachable branches are still listed.
+
+```python
+def trip(row):
+    if row.p1 > 100 and row.t1 > 300 and row.q1 < 5: return 'well 1'
+    if row.p2 > 100 and row.t2 > 300 and row.q2 < 5: return 'well 2'
+    return 'ok'
+```
+
+Other shapes may be slow. Each such rule can more than triple the time and memory, so that twelve take half a minute and
+2 GB. That goes for:
+- A chain with no default, or with `--ignore-else`, and one whose branches share many sensors.
+- A report with thousands of regions to list. `--overlaps` gives one, and so does a late branch that drops its
+  readings, or whose readings are all stolen.
+- A later chain, if only some of the rules before it leave the function.
+- `--follow` on a function that may drop readings, if the branches go on to different places. For example, some return,
+  while others go round a loop or raise to a handler.
+
+Time and memory also double with each sensor that has a hole cut in the middle of its range, as by
+`a != 999 and b != 999`. Twenty such sensors take about 8 seconds and 2 GB.
+
 ## What it can't see
 Code that isn't plain to see is taken to change no sensor and no limit. The command follows calls of the
 script's own functions by their names, but it doesn't look into imported code, or into a function that's called
@@ -263,6 +286,5 @@ fractions, and every other line has to stay the same.
 `match` statements, repeated definitions, and the other ways to set a name have only written-out cases.
 `test/large.py` runs chains of about 1,000 branches, and 500 inner functions, in a few seconds at most, and
 `test/many_sensors.py` runs functions with 30 sensors. On 1,000 branches that overlap in three sensors, `--follow` takes
-about 10 to 20 seconds, which is 3 to 6 times as long as without it. Time and memory double with each sensor
-that has a hole cut in the middle of its range, as by `a != 999 and b != 999`. Twenty such sensors take
-about 8 seconds and 2 GB.
+about 10 to 20 seconds, which is 3 to 6 times as long as without it. `test/many_wells.py` checks the verdicts and
+unreachable branches of 65 random chains with a rule for each of 30 wells, and gives each 10 seconds. No speed is proved.

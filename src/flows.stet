@@ -1,4 +1,6 @@
 // Follows readings through a function, to its answer or to the place where it drops them.
+part shortcuts
+
 import ./chains { Gap }
 import ./conditions { Condition }
 import ./dials { Dial }
@@ -208,7 +210,23 @@ proof fn Flow.goes_on(self, ranges: Region, from: Int, regions: [Region]) {
     if @carries(ranges, from, regions, to, reading) { @may_get(ranges, to, reading) }
   }
 
-  prove every to: Int, before: Reading, after: Reading, count: Count {
+  prove every to: Int, before: Reading, after: Reading {
+    if covers(regions, before) and @leads(ranges, from, before, to, after) {
+      @may_get(ranges, to, after)
+    }
+  } by {
+    @takes_step(ranges, from, before)
+  }
+}
+
+proof fn Flow.takes_step(self, ranges: Region, from: Int, before: Reading) {
+  claim every to: Int, after: Reading {
+    if @may_get(ranges, from, before) and @leads(ranges, from, before, to, after) {
+      @may_get(ranges, to, after)
+    }
+  }
+
+  prove every to: Int, after: Reading, count: Count {
     if @gets_in(ranges, from, before, count.steps) and @leads(ranges, from, before, to, after) {
       @may_get(ranges, to, after)
     }
@@ -300,7 +318,8 @@ pub fn Flow.drops(self, ranges: Region, dials: [Dial?]) -> List<Drop> {
     }
   }
 
-  arrived = @arrivals(ranges)
+  if not @has_way_to_drop(ranges) { return [] }
+  arrived = @endings(ranges)
   var drops = List<Drop>()
   for at, point in @points {
     invariant every drop in drops { @is_exact(drop, ranges) }

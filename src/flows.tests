@@ -60,3 +60,21 @@ test "forks that join up again don't multiply the regions" {
   forks = List.filled_by(100, at => fork([at + 1, at + 1]))
   expect drops_of(forks + [:drop(none)])[0].sure.size == 1
 }
+
+fn straightened_start(points: [Point]) -> Point {
+  Flow { points: copy points }.straightened(span(0.0, 100.0)).points[0]
+}
+
+test "a test is skipped if every reading goes on to the same points, whichever way it goes" {
+  dead_drop = [test_of(:under(0, 40.0), 2, 1), test_of(:under(0, 0.0), 3, 2), :answer, :drop(none)]
+  expect straightened_start(dead_drop) == fork([2])
+
+  handled = [test_of(:under(0, 40.0), 1, 2), fork([3, 4]), fork([3, 4]), :answer, :drop(none)]
+  expect straightened_start(handled) == fork([3, 4])
+}
+
+test "a test is kept if it decides where a reading goes" {
+  start = test_of(:under(0, 40.0), 1, 2)
+  other_way = each(fork([0]), fork([3]), fork([2, 3]))
+  expect straightened_start([start, other_way, :answer, :drop(none)]) == start
+}

@@ -49,6 +49,8 @@ FORMS = [
         lambda *chain: ["try:", *indented(ladder(*chain)), "except KeyError: kind = None", "return kind"],
         "may drop readings",
     ),
+    (lambda *chain: ["for row in rows:", *indented(ladder(*chain)), "return kind"], "may drop readings"),
+    (lambda *chain: [*ladder(*chain), "if row.P0 < 1: kind = None", "return kind"], "drops readings"),
 ]
 
 
@@ -86,10 +88,11 @@ def check(form, fate, options, has_unknown, has_catch_all, has_drop):
         raise SystemExit(f"no report within 10 seconds, with {options}, on\n{source}")
 
     assert (run.returncode, run.stderr) == (1, ""), run.stderr
-    (first, verdict), *followed = re.findall(r"^wells\.txt:(\d+): f: (.+)", run.stdout, flags=re.M)
+    (first, verdict), *others = re.findall(r"^wells\.txt:(\d+): f: (.+)", run.stdout, flags=re.M)
+    followed = [said for line, said in others if line == "1"]
     unreachable = [int(line) - int(first) for line in re.findall(r"^  unreachable line (\d+)", run.stdout, flags=re.M)]
     expected = "complete" if is_interpreted else "undecided", dead, [fate] * len(options)
-    assert (verdict, unreachable, [said for _, said in followed]) == expected, source + run.stdout
+    assert (verdict, unreachable, followed) == expected, source + run.stdout
 
 
 for (form, fate), has_unknown, has_catch_all in itertools.product(FORMS, [False, True], [False, True]):
