@@ -144,6 +144,7 @@ fn Chain.outcome(self, ranges: Region) -> Outcome {
   var left = Remainder { unhandled: @arrivals(ranges) }, is_reachable = List<Bool>()
   is_reached = has_readings(left.unhandled)
   for at, branch in @branches {
+    // These say what the two parts of the remainder mean.
     invariant every reading: Reading {
       covers(left.unhandled, reading)
         == (@may_get(ranges, reading) and all_fail(@branches[..at], reading))

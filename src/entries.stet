@@ -33,7 +33,8 @@ pub fn entered(conditions: [Condition], ranges: Region) -> List<Bool> {
   var left: List<Region> = [ranges], found = List<Bool>()
   for at, condition in conditions {
     invariant is_inside(left, ranges) and found.size == at
-    invariant every index in 0..at { found[index] == any_stops_at(conditions, 0, index, [ranges]) }
+
+    // What's left may not be the readings that are really left, but it enters the same conditions.
     invariant every index in at..conditions.size {
       any_stops_at(conditions, at, index, left) == any_stops_at(conditions, 0, index, [ranges])
     }
@@ -67,20 +68,8 @@ fn with_cuts_forgotten(
 
   var wide = copy regions
   for sensor in 0..ranges.sides.size {
-    invariant is_inside(wide, ranges)
-    invariant every index in last + 1..conditions.size {
-      any_stops_at(conditions, last + 1, index, wide)
-        == any_stops_at(conditions, last + 1, index, regions)
-    }
-
     if conditions[last].reads(sensor) and not is_read_from(conditions, last + 1, sensor) {
-      spec narrow = wide
       wide = widened(wide, sensor, ranges)
-      prove every reading: Reading {
-        if covers(narrow, reading) {
-          differ_only_in(sensor, reading, reading) and covers(wide, reading)
-        }
-      }
     }
   }
 

@@ -178,6 +178,7 @@ fn Flow.arrivals(self, ranges: Region) -> List<List<Region>> {
   waiting[0] = [ranges]
 
   while at < @points.size {
+    // No reading is made up, and none is lost.
     invariant @explains(ranges, passed) and @explains(ranges, waiting)
     invariant @loses_none(ranges, passed, waiting)
     invariant every point in 0..at { waiting[point].is_empty() }

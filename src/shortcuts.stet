@@ -217,7 +217,6 @@ fn Flow.straightened(self, ranges: Region) -> Flow {
     }),
   }
 
-  prove @is_straight_in(straight, ranges, fates)
   prove every at: Int, reading: Reading, count: Count {
     if @gets_in(ranges, at, reading, count.steps) { straight.keeps_up(ranges, fates, at, reading) }
   } by {
@@ -284,9 +283,6 @@ proof fn Flow.goes_straight_on(
   claim if straight.may_get(ranges, at, reading) { straight.keeps_up(ranges, fates, at, reading) }
 
   straight.takes_step(ranges, at, reading)
-  if fate_in(fates, at) is some(goals) {
-    prove every goal in goals { straight.leads(ranges, at, reading, goal, reading) }
-  }
 }
 
 proof fn Flow.keeps_step(
@@ -305,7 +301,6 @@ proof fn Flow.keeps_step(
 
   @goes_straight_on(straight, ranges, fates, to, after)
   if fate_in(fates, from) is none {
-    prove straight.leads(ranges, from, before, to, after)
     straight.takes_step(ranges, from, before)
   } else if to > from and fate_in(fates, to) is some(goals) {
     prove every goal in goals {
@@ -328,7 +323,6 @@ proof fn Flow.loses_no_run(
   require @is_straight_in(straight, ranges, fates)
   claim if @gets_in(ranges, at, reading, steps) { straight.keeps_up(ranges, fates, at, reading) }
 
-  straight.got_in(ranges, at, reading, Count { steps: 0 })
   @goes_straight_on(straight, ranges, fates, at, reading)
   if steps > 0 {
     prove every from: Int, before: Reading {
@@ -354,7 +348,6 @@ proof fn Flow.adds_no_run(
   require @is_straight_in(straight, ranges, fates)
   claim if straight.gets_in(ranges, at, reading, steps) { @may_get(ranges, at, reading) }
 
-  @got_in(ranges, at, reading, Count { steps: 0 })
   if steps > 0 {
     prove every from: Int, before: Reading {
       if straight.gets_in(ranges, from, before, steps - 1)
