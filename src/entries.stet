@@ -46,7 +46,9 @@ pub fn entered(conditions: [Condition], ranges: Region) -> List<Bool> {
       any_stops_at(conditions, at + 1, index, passing) == any_stops_at(conditions, at, index, left)
     }
 
-    left = with_cuts_forgotten(passing, conditions, at, ranges)
+    // Forgetting thousands of cuts takes time, which the last condition alone wouldn't repay.
+    has_more = at + 2 < conditions.size
+    left = if has_more { with_cuts_forgotten(passing, conditions, at, ranges) } else { passing }
   }
 
   found
