@@ -74,7 +74,7 @@ an exit that's written inside it.
   `well.p`. Two parameters or globals are taken to be different objects.
 - An `append`, an `extend` or a write under the other spelling doesn't count if it's plainly to something in or around
   the sensor's holder. So a helper's `self.counts[kind] += 1` leaves `self.p` alone, and so does `wells.sort()` before
-  `for well in wells`.
+  `for well in wells`. But an assignment such as `wells['p'] = 0` counts, since that may be a table's column.
 - So does a change, to a global sensor too, by any of the script's functions, methods or classes
   that the function calls by name, directly or not, or through what one returns. A call stands for every
   definition of that name, and for the constructors of a class's bases.

@@ -670,6 +670,7 @@ test "an item of something in or around a sensor's holder isn't that holder's at
   source = each(
     "def count(w): w.counts[kind] += 1\ndef f(well):\n count(well)",
     "def f(wells):\n wells.sort()\n for well in wells: pass",
+    "def f(well):\n w = None\n w = well\n w.counts[kind] += 1",
     "def f(queue):\n well = queue.pop(0)",
   )
   chains =
@@ -775,4 +776,12 @@ test "a global isn't taken for the parameter of the function around it" {
 test "a chain on a comprehension's variable isn't one on the sensor that it hides" {
   chain = each("[1 if p < 1 else 0 for p in past]", "[0 for p in past if (1 if p < 1 else 0)]")
   expect last_condition("def f({each("p", "")}):\n if p < 5: return\n {chain}") is :unknown(_)
+}
+
+test "an assignment to a table's column changes its rows under either spelling" {
+  change = each("table['p'] *= 10", "table.p *= 10", "table[key] *= 10", "table.loc[:, 'p'] = 0")
+  sensor = each("row.p", "row['p']")
+  source = "def f(table):\n {change}\n for row in table:\n  if {sensor} < 1: pass"
+  chains = Scripts.read(source, ["f"], [sensor], follows: false)[0].chains
+  expect chains[0].branches[0].condition is :unknown(_)
 }

@@ -220,6 +220,9 @@ class Changes:
         if any(map(is_attribute_dict, nodes)):
             self.writes += [(owner, ("attribute", key)) for owner, (kind, key) in self.writes if kind == "item"]
 
+        targets = [node for node in nodes if isinstance(node, (ast.Attribute, ast.Subscript))]
+        self.assigned_into = {node.value for node in targets if isinstance(node.ctx, ast.Store)}
+
         # `w += more` extends a deque, but `total += more` changes nothing that went into `total`.
         sums = [node.target for node in nodes if isinstance(node, ast.AugAssign) and isinstance(node.op, ast.Add)]
         self.writes_if_plain = [(target, ANY_NUMBERED) for target in sums]
@@ -230,7 +233,8 @@ class Changes:
             targets, values = handovers(node)
             for target in (spelling for place in targets for spelling in spellings(place)):
                 self.sources.setdefault(target[0], {}).setdefault(target, set()).update(places_in(*values))
-                self.exact_sources.setdefault(target[0], {}).setdefault(target, []).append(exact_source(node))
+                if any(places_in(*values)):
+                    self.exact_sources.setdefault(target[0], {}).setdefault(target, []).append(exact_source(node))
 
         self.writes += list(self.writes_through_indexers(nodes))
 
@@ -271,8 +275,11 @@ class Changes:
         Without this, a helper's `self.counts[kind] += 1` would change `self.p`, and its `self.log.append(kind)`
         would change `self.window[0]`.
         """
-        are_plain = None not in self.exact_places(place_of(node)) | self.exact_places(holder)
-        return are_plain and not self.is_plainly(node, holder)
+        ours, theirs = self.exact_places(place_of(node)), self.exact_places(holder)
+
+        # An assignment to a table's column changes each of its rows.
+        reaches = encloses if node in self.assigned_into else coincide
+        return None not in ours | theirs and not any(reaches(a, b) for a in ours for b in theirs)
 
     def exact_places(self, place):
         """Returns each place that a place's object came from. None stands for those that aren't plain."""
