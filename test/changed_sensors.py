@@ -16,6 +16,7 @@ import sys
 import textwrap
 import types
 from collections import deque
+from concurrent.futures import ThreadPoolExecutor
 
 READING, OUT_OF_RANGE = 5, 99
 
@@ -285,18 +286,19 @@ def enclosed(rng, name, sensor):
     return f"def {name}{parameters}:\n{textwrap.indent(text, ' ')} return {name}_inner{call}\n", stays
 
 
-def check(rng, sensor):
+def check(kind, sensor):
+    rng, script_name = random.Random(f"{os.environ.get('SEED', 1)} {sensor}"), f"changes{kind}.txt"
     functions = {f"f{at}": random_function(rng, f"f{at}", sensor) for at in range(1000)}
     functions |= {f"f{at}": enclosed(rng, f"f{at}", sensor) for at in range(1000, 1300)}
     source = HEADER + "".join(text for text, _ in functions.values())
-    with open("changes.txt", "w") as file:
+    with open(script_name, "w") as file:
         file.write(source)
-    command = [os.environ["PROGRAM"], "changes.txt", *functions, f"--range={sensor}=2..9"]
+    command = [os.environ["PROGRAM"], script_name, *functions, f"--range={sensor}=2..9"]
     run = subprocess.run(command, capture_output=True, text=True)
     assert (run.returncode, run.stderr) == (1, ""), run.stderr
-    verdicts = dict(re.findall(r"^changes\.txt:\d+: (f\d+)\S*: (.+)", run.stdout, flags=re.M))  # The last chain's.
+    verdicts = dict(re.findall(r"^changes\d+\.txt:\d+: (f\d+)\S*: (.+)", run.stdout, flags=re.M))  # The last chain's.
 
-    exec(source, script := {"Series": Series})
+    exec(source.replace("plant", f"plant{kind}"), script := {"Series": Series})
     new = script[KINDS[sensor][0]]
     dropped = {name for name in functions if not script[name](new(), new())}
     assert len(dropped) > 100
@@ -306,7 +308,6 @@ def check(rng, sensor):
         assert not stays or verdicts[name] == "complete", f"nothing changes {sensor} in\n{text}"
 
 
-sys.modules["plant"] = types.ModuleType("plant")
-rng = random.Random(int(os.environ.get("SEED", 1)))
-for sensor in KINDS:
-    check(rng, sensor)
+sys.modules.update({f"plant{kind}": types.ModuleType("plant") for kind in range(len(KINDS))})
+with ThreadPoolExecutor(4) as pool:
+    list(pool.map(check, itertools.count(), KINDS))
