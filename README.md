@@ -188,6 +188,9 @@ Merely giving `well` to a call like this doesn't make a chain on `well.p` undeci
 `well.p`, or a limit, the report can be wrong: a chain that drops readings can be called "complete", and a branch
 that's taken can be called "unreachable". Check such code by hand.
 
+The same goes for a `well` that one helper stores in an object and another changes there, as by `rig.attach(well)` and
+`rig.scale()`. And a change to `Well.p` isn't taken to change `well.p`, since nothing says that `well` is a `Well`.
+
 "Always answers" doesn't mean that the answer is never `None`. A returned call may still give `None`, and so may an
 attribute, an item, a parameter, a global or `a or b`, whether it's returned directly or through a variable. Nor does
 `--follow` see an error that isn't written as a `raise`, outside a `try`. So it misses a use of an unset variable such as
@@ -206,7 +209,8 @@ inside such a block may get a value from the code after it. Check such code by h
 
 ## What's proved
 The command reads your script, works out its findings, and prints them. Only the middle part is proved, for any
-conditions, ranges and steps. So each rule below holds of the script as the command has read it.
+conditions, ranges and steps, and however many sensors there are. So each rule below holds of the script as the command
+has read it.
 
 Reading it is only tested. That includes telling `>` from `>=`, working out a limit's value and which readings get to a
 chain, and noticing that a condition can't be interpreted or that a sensor changes. A mistake there can give a wrong
@@ -265,20 +269,23 @@ it runs them, at every limit and the floats on both sides of it.
   block of a loop, a `try`, a `with` or a class. After that, and in a loop with no laps, a report may also cover
   readings that never get to the chain, but mustn't miss one that does.
 
-`test/changed_sensors.py` runs 7,800 random functions that change something through a series of other
-names and helpers, or through a stand-in for pandas' `loc` and `iloc`. A chain whose sensor did change has to
-be undecided. One whose sensor can't has to be complete, unless it's an inner function whose helpers share its
-names or use `super()`. `test/changed_limits.py` does the like for 200 scripts that may set a limit in a
-roundabout way.
+`test/changed_sensors.py` runs 10,400 random functions that change something through a series of other names, helpers,
+lambdas and imports. Some use a full deque, or a stand-in for a pandas row, with `loc`, `iloc` and both spellings of each
+column. A chain whose sensor did change has to be undecided. One whose sensor can't has to be complete, unless it's an
+inner function whose helpers use `super()`. `test/changed_limits.py` does the like for 200 scripts that may set a limit in
+a roundabout way, and `test/changed_classes.py` for about 100 that change a class's attribute.
+
+`test/reused_names.py` runs 2,000 random functions in which inner functions, lambdas, comprehensions and classes reuse a
+sensor's name. A chain has to be undecided just when its sensor changed, or is declared `global` twice.
 
 `test/inner_functions.py` runs 800 random functions with others inside them. Every chain has to be reported,
 once and in order, and a limit or a sensor that's interpreted has to have the value that Python finds in it.
 `test/exits.py` runs 300 scripts that may give `exit` another meaning. A call that comes back must keep no
 reading from a later chain, and one that nothing has touched has to.
 
-`test/following.py` checks `--follow` on 600 random functions with variables, loops, `while True:`, `try`, `with` and
-`suppress`. What's listed as dropped has to match a slow model exactly, and no run in Python may contradict it. Passing
-on, guards, `:=` and `nonlocal` have only written-out cases.
+`test/following.py` checks `--follow` on 600 random functions with variables, loops, `while True:`, `while 1:`, `try`,
+`with` and `suppress`. What's listed as dropped has to match a slow model exactly, and no run in Python may contradict it.
+Passing on, guards, `:=` and `nonlocal` have only written-out cases.
 
 `test/steps.py` runs 400 random functions with and without steps. Each sample has to match one that's worked out in exact
 fractions, and every other line has to stay the same.
