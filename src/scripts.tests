@@ -785,3 +785,13 @@ test "an assignment to a table's column changes its rows under either spelling" 
   chains = Scripts.read(source, ["f"], [sensor], follows: false)[0].chains
   expect chains[0].branches[0].condition is :unknown(_)
 }
+
+test "one helper may store a sensor's holder in an object, and another change it there" {
+  (store, change) =
+    each(("r.it = w", "r.it['t'] = 0"), ("r.slots[0] = w", "for each in r.slots: each.t = 0"))
+  (attached, is_changed) = each(("row", true), ("spare", false))
+  helpers = "class Rig:\n def attach(r, w): {store}\n def scale(r):\n  {change}"
+  calls = "rig.attach({attached}); rig.scale()"
+  source = "{helpers}\ndef f(row, spare, rig):\n {calls}\n if row['t'] < 1: pass"
+  expect (last_condition(source) is :unknown(_)) == is_changed
+}
