@@ -4,8 +4,6 @@
 - A helper's `row.notes[key] = 0`, or `rows.sort()` before `for row in rows`, has always made a chain on `row['p']`
   undecided, though neither changes it. Those reports stay as they are, and so does the `complete` of a chain on `row.p`.
   Should these false alarms go?
-- Is it "in plain sight" if `rig.attach(well)` stores a well, and `rig.scale()` then changes it? For now it isn't, and
-  the chain is complete.
 
 ## Rules that must always hold
 1. Whether a limit itself is included is respected exactly.
@@ -98,8 +96,8 @@ an exit that's written inside it.
 - Sensors are taken to be independent.
 - Any other code isn't plain to see, and is taken to change no sensor and no limit. That goes for imported code,
   properties, decorators, `__enter__`, a helper that's called under another name, a global that holds another
-  (`WELLS = [well]`), an object that one helper stores in another for a second helper to find, and an array's `*=` under
-  another name. Merely giving `well` to a call doesn't make a chain undecided.
+  (`WELLS = [well]`), an object that one helper leaves for the next by anything but a plain assignment, `append` or
+  `add`, and an array's `*=` under another name. Merely giving `well` to a call doesn't make a chain undecided.
 - If a name is defined twice, both definitions are checked.
 - The chains of the functions, methods and lambdas inside a chosen function follow its own, in the order
   that the definitions are written. One that's chosen twice is reported once, at the first place.

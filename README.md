@@ -188,8 +188,9 @@ Merely giving `well` to a call like this doesn't make a chain on `well.p` undeci
 `well.p`, or a limit, the report can be wrong: a chain that drops readings can be called "complete", and a branch
 that's taken can be called "unreachable". Check such code by hand.
 
-The same goes for a `well` that one helper stores in an object and another changes there, as by `rig.attach(well)` and
-`rig.scale()`. And a change to `Well.p` isn't taken to change `well.p`, since nothing says that `well` is a `Well`.
+The same goes for a `well` that one helper stores in an object and another changes there, unless it's stored as plainly
+as by `self.well = well` or `self.wells.append(well)`. And a change to `Well.p` isn't taken to change `well.p`, since
+nothing says that `well` is a `Well`.
 
 "Always answers" doesn't mean that the answer is never `None`. A returned call may still give `None`, and so may an
 attribute, an item, a parameter, a global or `a or b`, whether it's returned directly or through a variable. Nor does

@@ -787,8 +787,11 @@ test "an assignment to a table's column changes its rows under either spelling" 
 }
 
 test "one helper may store a sensor's holder in an object, and another change it there" {
-  (store, change) =
-    each(("r.it = w", "r.it['t'] = 0"), ("r.slots[0] = w", "for each in r.slots: each.t = 0"))
+  (store, change) = each(
+    ("r.it = w", "r.it['t'] = 0"),
+    ("r.slots[0] = w", "for each in r.slots: each.t = 0"),
+    ("r.slots.append(w)", "for each in r.slots: each.t = 0"),
+  )
   (attached, is_changed) = each(("row", true), ("spare", false))
   helpers = "class Rig:\n def attach(r, w): {store}\n def scale(r):\n  {change}"
   calls = "rig.attach({attached}); rig.scale()"

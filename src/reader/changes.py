@@ -137,6 +137,8 @@ def exact_source(node):
                 case ast.Call(func=ast.Attribute(value=container, attr="pop" | "popleft"), args=[] | [_]):
                     return (place := place_of(container)) and (*place, ANY_ITEM)
             return place_of(value)
+        case ast.Call(func=ast.Attribute(value=container, attr="append" | "add"), args=[value]) if place_of(container):
+            return place_of(value)
         case ast.For(target=ast.Name(), iter=container) | ast.comprehension(target=ast.Name(), iter=container):
             return (place := place_of(container)) and (*place, ANY_ITEM)
     return None
@@ -236,7 +238,22 @@ class Changes:
                 if any(places_in(*values)):
                     self.exact_sources.setdefault(target[0], {}).setdefault(target, []).append(exact_source(node))
 
+        self.share_stored_places()
         self.writes += list(self.writes_through_indexers(nodes))
+
+    def share_stored_places(self):
+        """After `r = rig` and `r.it = well`, the place `rig.it` has `well` in it too."""
+        stored = [
+            (other + target[1:], source)
+            for name, by_target in self.exact_sources.items()
+            if any(len(target) > 1 for target in by_target)
+            for other in self.exact_places((name,)) - {None, (name,)}
+            for target, sources in by_target.items()
+            for source in sources
+            if source and len(target) > 1
+        ]
+        for target, source in stored:
+            self.exact_sources.setdefault(target[0], {}).setdefault(target, []).append(source)
 
     def writes_through_indexers(self, nodes):
         """Yields a write to `row` for each to an item of `row.loc`, even under a name as in `cells = row.loc`."""
