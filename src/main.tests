@@ -888,3 +888,166 @@ test "a chain inside the last of many rules is checked promptly too" with scenar
     wells.py:31: trip: complete
     """)
 }
+
+test "--overlaps lists every thief, within a range that leaves out its limits" with scenarios {
+  source = """
+    def classify(p, t):
+        if p < 40:
+            return "idle"
+        elif p < 60 and t > 200:
+            return "dry"
+        elif p <= 100:
+            return "open"
+    """
+  expect_report(source, "classify -r 'p=0<..<120' -r t=0..350 --overlaps", 1, """
+    wells.py:2: classify: has gaps
+      gap: 100 < p < 120
+        sample: p=110, t=100
+      overlapped line 4: p < 60 and t > 200
+        line 2 takes 0 < p < 40 and 200 < t <= 350
+      overlapped line 6: p <= 100
+        line 2 takes 0 < p < 40
+        line 4 takes 40 <= p < 60 and 200 < t <= 350
+    """)
+}
+
+test "--ignore-else still reports a named function that has no chain" with scenarios {
+  source = """
+    def classify(p):
+        if p < 40:
+            return "idle"
+        elif p > 45:
+            return "open"
+        else:
+            return "unknown"
+
+    def log(p):
+        print(p)
+    """
+  expect_report(source, "classify log -r p=0..120 --ignore-else", 1, """
+    wells.py:2: classify: has gaps
+      gap: 40 <= p <= 45
+        sample: p=42
+    wells.py:9: log: no chain to check
+    """)
+}
+
+test "a write to another object counts only under the sensor's own spelling" with scenarios {
+  source = """
+    class Well:
+        def count(self, kind):
+            self.counts[kind] += 1
+        def classify(self, kind):
+            self.count(kind)
+            if self.p <= 120: return "open"
+
+    def clear(row, key):
+        row.notes[key] = 0
+
+    def by_key(row, key):
+        clear(row, key)
+        if row['p'] <= 120: return "open"
+    """
+  expect_report(source, `Well.classify by_key -r self.p=0..120 -r "row['p']=0..120"`, 1, """
+    wells.py:6: Well.classify: complete
+    wells.py:13: by_key: undecided
+      can't interpret line 13: row['p'] <= 120
+        the function changes row['p']
+      possible gap: 0 <= self.p <= 120 and 0 <= row['p'] <= 120
+    """)
+}
+
+test "a helper may be a lambda, or import a sensor's module under another name" with scenarios {
+  source = """
+    import plant
+
+    to_kpa = lambda row: row.update(p=row['p'] * 10)
+
+    def rescale():
+        import plant as site
+        site.p = site.p * 10
+
+    def by_lambda(row):
+        to_kpa(row)
+        if row['p'] <= 120: return "open"
+
+    def by_import():
+        rescale()
+        if plant.p <= 120: return "open"
+    """
+  expect_report(source, `by_lambda by_import -r "row['p']=0..120" -r plant.p=0..120`, 1, """
+    wells.py:11: by_lambda: undecided
+      can't interpret line 11: row['p'] <= 120
+        the function changes row['p']
+      possible gap: 0 <= row['p'] <= 120 and 0 <= plant.p <= 120
+    wells.py:15: by_import: undecided
+      can't interpret line 15: plant.p <= 120
+        the function changes plant.p
+      possible gap: 0 <= row['p'] <= 120 and 0 <= plant.p <= 120
+    """)
+}
+
+test "a well that one helper stores is changed only if another changes it" with scenarios {
+  source = """
+    class Rig:
+        def attach(self, well):
+            self.well = well
+        def scale(self):
+            self.well.p *= 10
+
+    def scaled(rig, well):
+        rig.attach(well)
+        rig.scale()
+        if well.p <= 120: return "open"
+
+    def attached(rig, well):
+        rig.attach(well)
+        if well.p <= 120: return "open"
+    """
+  expect_report(source, "scaled attached -r well.p=0..120", 1, """
+    wells.py:10: scaled: undecided
+      can't interpret line 10: well.p <= 120
+        the function changes well.p
+      possible gap: 0 <= well.p <= 120
+    wells.py:14: attached: complete
+    """)
+}
+
+test "a comprehension may reuse a sensor's name, but not a limit's" with scenarios {
+  source = """
+    HIGH = 120
+
+    def sensor_reused(p, past):
+        peaks = [p for p in past]
+        if p <= HIGH: return peaks
+
+    def limit_reused(p, past):
+        peaks = [HIGH for HIGH in past]
+        if p <= HIGH: return peaks
+    """
+  expect_report(source, "sensor_reused limit_reused -r p=0..120", 1, """
+    wells.py:5: sensor_reused: complete
+    wells.py:9: limit_reused: undecided
+      can't interpret line 9: p <= HIGH
+        HIGH is neither a sensor with a range nor a constant
+      possible gap: 0 <= p <= 120
+    """)
+}
+
+test "a rule that drops its readings is found among several wells' rules" with scenarios {
+  (source, ranges) = trip_rules(3)
+  expect_report(source.replace("'well 1'", "None"), "trip{ranges} --follow", 1, """
+    wells.py:2: trip: complete
+    wells.py:1: trip: drops readings
+      dropped at line 2: 100 < row.p1 <= 120 and 300 < row.t1 <= 350 and 0 <= row.q1 < 5
+        sample: row.p1=110, row.t1=320, row.q1=2, row.p2=60, row.t2=100, row.q2=40, row.p3=60, row.t3=100, row.q3=40
+    """)
+}
+
+test "one misspelled function stops the whole report" with scenarios {
+  with_tool(() => {
+    write_file("wells.py", "def classify(p):\n    if p < 40: return \"idle\"\n")
+    expect run_command("wells.py classify clasify -r p=0..120")
+      == refusal("wells.py has no function named clasify")
+  })
+}
