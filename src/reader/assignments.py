@@ -2,9 +2,8 @@
 import ast
 from itertools import takewhile
 
-from .bindings import DEFINITIONS, bindings_in
-from .definitions import COMPREHENSIONS, own_nodes
-from .helpers import nodes_of
+from .bindings import bindings_in
+from .syntax import COMPREHENSIONS, DEFINITIONS, nodes_of, own_nodes
 from .variables import State
 
 SEQUENCES = (ast.Tuple, ast.List)

@@ -1,17 +1,6 @@
 """Finds where variables get their values."""
 import ast
 
-FUNCTIONS = (ast.FunctionDef, ast.AsyncFunctionDef)
-DEFINITIONS = (*FUNCTIONS, ast.ClassDef)
-
-
-def start_of(node):
-    return node.lineno, node.col_offset
-
-
-def parameters_of(function):
-    return [node for node in ast.iter_child_nodes(function.args) if isinstance(node, ast.arg)]
-
 
 def names_bound_by(node):
     """Returns the variables that this one node gives a value, deletes or redirects."""

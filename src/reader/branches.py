@@ -4,11 +4,9 @@ from collections import deque
 
 from stet import Branch, Chain
 
-from .bindings import DEFINITIONS, start_of
 from .comparisons import ALWAYS, NEVER, all_of, any_of, condition_of, opposite, unknown
-from .definitions import children_in_scope
 from .leftovers import is_guard
-from .names import source_of
+from .syntax import DEFINITIONS, children_in_scope, source_of, start_of
 
 WAYS_OUT = (ast.Return, ast.Raise, ast.Break, ast.Continue)
 

@@ -7,7 +7,7 @@ import ast
 from functools import cache
 
 from .bindings import names_bound_by
-from .helpers import last_name
+from .syntax import last_name
 
 ANY_ITEM, ANY_ATTRIBUTE = ("item", ...), ("attribute", ...)
 ANY_NUMBERED = ("numbered item", ...)  # Only a write has this step.

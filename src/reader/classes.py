@@ -1,7 +1,6 @@
 """Finds the other names of a sensor that a class holds, as `Well.p` may be for `cls.p` or `self.p`."""
 from .changes import ITS_CLASS
-from .helpers import is_decorated
-from .renaming import receiver_of
+from .syntax import is_decorated, receiver_of
 
 
 def classes_holding(path, definition, helpers):

@@ -4,7 +4,8 @@ import operator
 
 from stet import Condition, Unknown
 
-from .names import Sensor, Uninterpretable, source_of
+from .names import Sensor, Uninterpretable
+from .syntax import source_of
 
 ALWAYS = Condition.constant(True)
 NEVER = Condition.constant(False)

@@ -4,7 +4,8 @@ import math
 import operator
 import sys
 
-from .bindings import DEFINITIONS, bindings_in, may_set_any_global
+from .bindings import bindings_in, may_set_any_global
+from .syntax import DEFINITIONS
 
 ARITHMETIC = {
     ast.Add: operator.add,

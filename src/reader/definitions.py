@@ -2,28 +2,8 @@
 import ast
 from functools import cached_property
 
-from .bindings import DEFINITIONS, FUNCTIONS, bindings_in, declared_global, is_declaration, parameters_of, start_of
-
-COMPREHENSIONS = (ast.ListComp, ast.SetComp, ast.DictComp, ast.GeneratorExp)
-
-
-def children_in_scope(node):
-    """A definition's decorators and defaults belong to the scope around it. Its body doesn't."""
-    if isinstance(node, ast.Lambda):
-        return [node.args]
-    if isinstance(node, DEFINITIONS):
-        return [child for child in ast.iter_child_nodes(node) if not isinstance(child, ast.stmt)]
-    return list(ast.iter_child_nodes(node))
-
-
-def own_nodes(body):
-    """Yields a body's nodes, apart from inner bodies and parameters, and the variables of comprehensions."""
-    pending = list(body)
-    while pending:
-        node = pending.pop()
-        if not isinstance(node, ast.arg):
-            yield node
-        pending += [node.iter, *node.ifs] if isinstance(node, ast.comprehension) else children_in_scope(node)
+from .bindings import bindings_in, declared_global, is_declaration
+from .syntax import COMPREHENSIONS, FUNCTIONS, children_in_scope, own_nodes, parameters_of, start_of
 
 
 def as_function(node):

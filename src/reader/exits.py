@@ -7,9 +7,9 @@ import builtins
 import sys
 from functools import cached_property
 
-from .bindings import bindings_in, imports_by, is_declaration, may_set_any_global, start_of
+from .bindings import bindings_in, imports_by, is_declaration, may_set_any_global
 from .constants import module_level_nodes
-from .helpers import last_name
+from .syntax import last_name, start_of
 
 EXITS = {"sys.exit", "builtins.exit", "builtins.quit"}
 MODULES = {"sys": "sys", "builtins": "builtins", "__builtins__": "builtins"}

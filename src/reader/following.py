@@ -6,13 +6,12 @@ from typing import Callable, NamedTuple
 from stet import Move
 
 from .assignments import names_in, set_out_of_sight, unpacked
-from .bindings import names_bound_by, parameters_of, start_of
+from .bindings import names_bound_by
 from .branches import if_links, returns_value
 from .comparisons import condition_of
-from .definitions import COMPREHENSIONS, children_in_scope, own_nodes
 from .graphs import Graph
-from .helpers import last_name
 from .names import Scope
+from .syntax import COMPREHENSIONS, children_in_scope, last_name, own_nodes, parameters_of, start_of
 from .variables import Fact, Setting, State
 
 

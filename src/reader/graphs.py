@@ -1,7 +1,7 @@
 """The ways through a function, which become a Flow."""
 from stet import Flow, Move, Point, Step
 
-from .bindings import start_of
+from .syntax import start_of
 from .variables import junctions_of
 
 

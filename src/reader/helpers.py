@@ -3,39 +3,16 @@
 A call is taken to run every definition that has its name, whatever class that's in.
 """
 import ast
-from functools import cache
 
-from .bindings import parameters_of
 from .definitions import all_definitions_in, definitions_in
-from .lambdas import as_helper, calls_made_by, namings_in, own_name
+from .lambdas import as_helper, calls_made_by, namings_in
+from .syntax import as_written, is_decorated, last_name, nodes_of, own_name, parameters_of
 
 CONSTRUCTORS = ("__new__", "__init__")
 
 
-@cache
-def nodes_of(function):
-    return [node for part in [function.args, *function.body] for node in ast.walk(part)]
-
-
-def as_written(name):
-    return name.partition("@")[0]
-
-
 def is_local(target):
     return isinstance(target, ast.Name) and target.id != as_written(target.id)
-
-
-def last_name(node):
-    match node:
-        case ast.Name(id=name) | ast.Attribute(attr=name):
-            return as_written(name)
-        case ast.Lambda():
-            return own_name(node)
-    return None
-
-
-def is_decorated(function, name):
-    return name in map(last_name, function.decorator_list)
 
 
 def passed(positional, keywords, function):

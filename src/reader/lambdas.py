@@ -4,11 +4,6 @@ import ast
 from .definitions import Definition
 
 
-def own_name(node):
-    """Returns the name for a call of a lambda where it's written."""
-    return f"<lambda {node.lineno}:{node.col_offset}>"
-
-
 def namings_in(nodes):
     """Yields each lambda that an assignment may put in a variable or an attribute, with that target."""
     for node in nodes:

@@ -2,9 +2,7 @@
 import ast
 
 from .assignments import choices_of
-from .bindings import parameters_of
-from .definitions import own_nodes
-from .helpers import nodes_of
+from .syntax import nodes_of, own_nodes, parameters_of
 
 LOOPS = (ast.For, ast.AsyncFor, ast.While)
 

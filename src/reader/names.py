@@ -4,12 +4,11 @@ from copy import copy
 from functools import cache, cached_property
 from typing import NamedTuple
 
-from .bindings import bindings_in, declared_global, may_set_any_global, parameters_of, start_of
+from .bindings import bindings_in, declared_global, may_set_any_global
 from .changes import Changes
 from .classes import classes_holding
-from .definitions import COMPREHENSIONS, own_nodes
-from .helpers import nodes_of
 from .renaming import name_for
+from .syntax import COMPREHENSIONS, nodes_of, own_nodes, parameters_of, source_of, start_of
 
 
 class Uninterpretable(Exception):
@@ -18,13 +17,6 @@ class Uninterpretable(Exception):
 
 class Sensor(NamedTuple):
     position: int
-
-
-def source_of(node):
-    try:
-        return ast.unparse(node)
-    except ValueError:  # Python can parse, but not write, huge ints and some f-strings.
-        return f"the code at column {node.col_offset + 1}"
 
 
 def path_of(node):

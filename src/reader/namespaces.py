@@ -2,8 +2,8 @@
 import ast
 from itertools import count
 
-from .bindings import DEFINITIONS, names_bound_by, parameters_of
-from .definitions import COMPREHENSIONS, children_in_scope
+from .bindings import names_bound_by
+from .syntax import COMPREHENSIONS, DEFINITIONS, children_in_scope, parameters_of
 
 
 class Namespace:

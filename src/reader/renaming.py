@@ -1,10 +1,10 @@
 """Gives variables names of their own, as `well@12` is for the `well` of namespace 12."""
 import ast
 
-from .bindings import FUNCTIONS, imports_by, names_bound_by, parameters_of
-from .helpers import as_written, is_decorated, last_name
+from .bindings import imports_by, names_bound_by
 from .lambdas import calls_made_by, namings_in
 from .namespaces import namespaces_in
+from .syntax import FUNCTIONS, last_name, receiver_of
 
 # The field that holds a variable's name, in each kind of node that can hand an object on.
 NAME_FIELDS = {
@@ -70,13 +70,6 @@ def name_for(name, space):
 
 def name_of(node):
     return node.id if isinstance(node, ast.Name) else next(iter(names_bound_by(node)), None)
-
-
-def receiver_of(method):
-    """Returns the name of a method's `self` or `cls`, or else None."""
-    if isinstance(method, FUNCTIONS) and not is_decorated(method, "staticmethod"):
-        return next((as_written(parameter.arg) for parameter in parameters_of(method)), None)
-    return None
 
 
 def other_imports(nodes):
