@@ -12,7 +12,7 @@ from reader.following import Follower, gives_answers
 from reader.helpers import Helpers
 from reader.leftovers import Leftovers
 from reader.names import Scope, Script, path_of
-from reader.namespaces import namespaces_in
+from reader.namespaces import Namespaces
 from reader.renaming import Renamed
 from stet import Function, Problem
 
@@ -32,7 +32,8 @@ def read(source, functions, sensors, follows):
     lines = lines_of(source)
     defined = all_definitions_in(module)
     helpers = Helpers(defined, Renamed(parse(source), from_depth=2), Renamed(parse(source), from_depth=1))
-    script = Script(paths, constants_of(module), namespaces_in(module), helpers, Exits(module))
+    spaces = Namespaces(module)
+    script = Script(paths, constants_of(module, spaces), spaces, helpers, Exits(module, spaces))
     named = [definition for name in functions for definition in definitions_named(name, defined)]
     chosen = dict.fromkeys(inner for definition in named for inner in definition.family())
     checked = {definition: function_of(definition, script, lines, follows) for definition in chosen}
@@ -52,7 +53,7 @@ def definitions_named(name, defined):
 def function_of(definition, script, lines, follows):
     try:
         scope = Scope(definition, script)
-        leftovers = Leftovers(definition) if follows and gives_answers(definition) else None
+        leftovers = Leftovers(scope) if follows and gives_answers(definition) else None
         chains = ChainFinder(scope, lines, leftovers).chains_in(definition.node)
         flow = Follower(scope).flow() if leftovers and chains else None
         return Function(definition.name, definition.node.lineno, chains, flow)

@@ -798,3 +798,14 @@ test "one helper may store a sensor's holder in an object, and another change it
   source = "{helpers}\ndef f(row, spare, rig):\n {calls}\n if row['t'] < 1: pass"
   expect (last_condition(source) is :unknown(_)) == is_changed
 }
+
+test "a parameter's annotation runs in the function around it" {
+  expect last_condition("def f(p):\n def g(x: (p := 0)): pass\n if p < 1: pass") is :unknown(_)
+  expect inside("def h(x: (A := 2)): pass", "p < A") is :unknown(_)
+}
+
+test "a lambda may call a comprehension's variable" {
+  name = each("step", "exit")
+  source = "def f(steps): return [lambda p: {name}() if p < 1 else 0 for {name} in steps]"
+  expect Scripts.read(source, ["f"], ["p"], follows: true)[0].chains.size == 1
+}

@@ -79,5 +79,5 @@ def blanked_in(target, value, scope):
                 yield name
             case ast.Name(id=name), ast.Name(id=source) | ast.NamedExpr(target=ast.Name(id=source)):
                 # It isn't known when this runs, so only a parameter that's never set is sure to have a value.
-                if not all(isinstance(binding, ast.arg) for binding in scope.bindings.get(source, [])):
+                if not all(isinstance(binding, ast.arg) for binding in scope.namesakes.get(source, [])):
                     yield name

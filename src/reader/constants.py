@@ -4,8 +4,7 @@ import math
 import operator
 import sys
 
-from .bindings import bindings_in, may_set_any_global
-from .syntax import DEFINITIONS
+from .bindings import bindings_in
 
 ARITHMETIC = {
     ast.Add: operator.add,
@@ -40,17 +39,17 @@ class Constants:
         """In the class Well, Python reads `__HIGH` as `_Well__HIGH`."""
         return self.without({name for name in self.values if name.startswith("__") and not name.endswith("__")})
 
-    def inside(self, body, bindings):
-        """Returns the constants of an inner scope, whose bindings hide the names of this one.
+    def inside(self, body, namesakes):
+        """Returns the constants of an inner scope, whose names hide those of this one.
 
-        A name counts if its only binding is directly in `body`, and so not in a branch or a loop.
+        A name counts if its only namesake is directly in `body`, and so not in a branch or a loop.
         """
-        inner = self.without(bindings)
+        inner = self.without(namesakes)
         for statement in body:
             for name, value in inner.assigned_by(statement):
-                if len(bindings[name]) == 1:
+                if len(namesakes[name]) == 1:
                     inner.values[name] = value
-            if "*" in bindings and "*" in bindings_in(ast.walk(statement)):
+            if "*" in namesakes and "*" in bindings_in(ast.walk(statement)):
                 # `import *` may replace any number that has been set so far.
                 inner = inner.without_numbers()
         return inner
@@ -109,20 +108,6 @@ class Constants:
         return None
 
 
-def constants_of(module):
-    declared_global = [node for node in ast.walk(module) if isinstance(node, ast.Global)]
-    top_level = set(module_level_nodes(module))
-    constants = Constants({"float": FLOAT}).inside(module.body, bindings_in([*top_level, *declared_global]))
-    return constants.without_numbers() if may_set_any_global(ast.walk(module), top_level) else constants
-
-
-def module_level_nodes(module):
-    """Yields every node but the parameters and bodies of functions and classes."""
-    pending = [module]
-    while pending:
-        node = pending.pop()
-        if not isinstance(node, ast.arg):
-            yield node
-        for child in ast.iter_child_nodes(node):
-            if not (isinstance(node, DEFINITIONS) and isinstance(child, ast.stmt)):
-                pending.append(child)
+def constants_of(module, spaces):
+    constants = Constants({"float": FLOAT}).inside(module.body, spaces.global_namesakes)
+    return constants.without_numbers() if spaces.has_unseen_globals else constants

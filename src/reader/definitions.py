@@ -1,9 +1,9 @@
-"""Finds a script's functions, the ones inside them, and whose variables each one sees."""
+"""Finds a script's functions, and the ones inside them."""
 import ast
 from functools import cached_property
 
-from .bindings import bindings_in, declared_global, is_declaration
-from .syntax import COMPREHENSIONS, FUNCTIONS, children_in_scope, own_nodes, parameters_of, start_of
+from .bindings import bindings_in
+from .syntax import COMPREHENSIONS, FUNCTIONS, children_in_scope, start_of
 
 
 def as_function(node):
@@ -16,10 +16,11 @@ class Definition:
 
     def __init__(self, name, node, outer, is_in_class, loop_variables):
         self.name = name  # dotted
-        self.node = node
+        self.written = node  # The `def` or the lambda, as it is in the tree.
+        self.node = as_function(node) if isinstance(node, ast.Lambda) else node
         self.outer = outer  # The function that it's in, if any.
         self.is_in_class = is_in_class  # Whether there's a class between the two.
-        self.loop_variables = loop_variables  # Those of the comprehensions between the two.
+        self.loop_variables = loop_variables  # Those of the comprehensions that it's written in, anywhere.
 
     @property
     def class_name(self):
@@ -35,24 +36,6 @@ class Definition:
         if self.node.name == "<lambda>":
             return [ast.copy_location(ast.Return(self.node.body[0].value), self.node)]
         return self.node.body
-
-    @cached_property
-    def variables(self):
-        """Maps each of its own variables to the nodes that bind it there."""
-        bindings = bindings_in([*parameters_of(self.node), *own_nodes(self.node.body)])
-        return {name: nodes for name, nodes in bindings.items() if not any(map(is_declaration, nodes))}
-
-    @cached_property
-    def globals(self):
-        return declared_global(own_nodes(self.node.body))
-
-    def owner_of(self, name):
-        """Returns the definition whose variable a name is here, or None if it's a global."""
-        if name in self.variables:
-            return self
-        if name in self.globals:
-            return None
-        return self.outer if name in self.loop_variables else self.outer and self.outer.owner_of(name)
 
     def enclosing(self):
         """Returns the definitions that this one is inside, from the nearest."""
@@ -73,9 +56,8 @@ def definitions_in(body, outer=None):
     while pending:
         node, classes, loop_variables = pending.pop()
         if isinstance(node, FUNCTIONS) or (outer and isinstance(node, ast.Lambda)):
-            function = as_function(node) if isinstance(node, ast.Lambda) else node
-            name = (f"{outer.name}." if outer else "") + classes + function.name
-            found.append(Definition(name, function, outer, bool(classes), loop_variables))
+            name = (f"{outer.name}." if outer else "") + classes + getattr(node, "name", "<lambda>")
+            found.append(Definition(name, node, outer, bool(classes), loop_variables))
         elif isinstance(node, ast.ClassDef):
             pending += ((statement, f"{classes}{node.name}.", loop_variables) for statement in node.body)
         elif isinstance(node, COMPREHENSIONS):

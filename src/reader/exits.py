@@ -7,8 +7,7 @@ import builtins
 import sys
 from functools import cached_property
 
-from .bindings import bindings_in, imports_by, is_declaration, may_set_any_global
-from .constants import module_level_nodes
+from .bindings import bindings_in, imports_by, is_declaration
 from .syntax import last_name, start_of
 
 EXITS = {"sys.exit", "builtins.exit", "builtins.quit"}
@@ -17,24 +16,24 @@ UNKNOWN = "?"
 
 
 class Exits:
-    def __init__(self, module):
-        self.nodes = list(ast.walk(module))
+    def __init__(self, module, spaces):
+        self.spaces = spaces
+        self.nodes = list(spaces.at)
         self.imported = dict(pair for node in self.nodes for pair in imports_by(node))
         self.imports_by_name = bindings_in(self.imported)
         self.unconditional = {alias for statement in module.body for alias, _ in imports_by(statement)}
         self.declared = bindings_in(filter(is_declaration, self.nodes))
-        self.top_level = set(module_level_nodes(module))
-        self.globals = bindings_in([*self.top_level, *(node for node in self.nodes if isinstance(node, ast.Global))])
+        self.globals = spaces.global_namesakes  # As with a limit, any of these may give a global its meaning.
 
-    def is_exit(self, definition, name, attribute=None):
+    def is_exit(self, space, name, attribute=None):
         """Whether a function's call of `name`, or of `name.attribute`, is sure to stop the script."""
-        called = {f"{meaning}.{attribute}" if attribute else meaning for meaning in self.meanings(name, definition)}
+        called = {f"{meaning}.{attribute}" if attribute else meaning for meaning in self.meanings(name, space)}
         return called <= EXITS and not called & self.replaced
 
-    def meanings(self, name, definition):
-        """Returns all that a name may stand for in a function."""
-        owner = definition.owner_of(name)
-        bindings = owner.variables[name] + self.declared.get(name, []) if owner else self.globals.get(name, [])
+    def meanings(self, name, space):
+        """Returns all that a name may stand for in a function's namespace."""
+        owner = space.owner_of(name)
+        bindings = owner.bindings[name] + self.declared.get(name, []) if owner else self.globals.get(name, [])
         found = {self.imported.get(binding, UNKNOWN) for binding in bindings}
         if owner:
             return found
@@ -53,7 +52,7 @@ class Exits:
     @cached_property
     def replaced(self):
         """The exits that the script may put something else in place of, as by `sys.exit = print`."""
-        if may_set_any_global(self.nodes, self.top_level) or "__main__" in self.imported.values():
+        if self.spaces.has_unseen_globals or "__main__" in self.imported.values():
             return EXITS
         found, only_read = set(), set()
         for node in self.nodes:

@@ -57,7 +57,7 @@ class Follower:
     def __init__(self, scope):
         self.scope = scope
         self.graph = Graph()
-        self.variables = scope.definition.variables
+        self.variables = scope.space.variables
         self.set_out_of_sight = set_out_of_sight(scope)
 
     def flow(self):

@@ -19,14 +19,15 @@ def is_guard(body, scope):
 
 
 class Leftovers:
-    def __init__(self, definition):
+    def __init__(self, scope):
+        definition = scope.definition
         laps = [statement for node in nodes_of(definition.node) if isinstance(node, LOOPS) for statement in node.body]
         self.in_loops = {node for statement in laps for node in ast.walk(statement)}
 
         returns = [node for node in own_nodes(definition.statements) if isinstance(node, ast.Return)]
         returned = {value.id for node in returns for value in choices_of(node.value) if isinstance(value, ast.Name)}
         parameters = {parameter.arg for parameter in parameters_of(definition.node)}
-        self.results = (returned & definition.variables.keys()) - parameters
+        self.results = (returned & scope.space.variables) - parameters
 
     def are_passed_on(self, nodes, bodies, scope):
         """Takes the statements, or the expression, that a chain is made of, and the bodies of its branches."""

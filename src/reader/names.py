@@ -7,8 +7,9 @@ from typing import NamedTuple
 from .bindings import bindings_in, declared_global, may_set_any_global
 from .changes import Changes
 from .classes import classes_holding
+from .namespaces import namesakes_in
 from .renaming import name_for
-from .syntax import COMPREHENSIONS, nodes_of, own_nodes, parameters_of, source_of, start_of
+from .syntax import COMPREHENSIONS, nodes_of, parameters_of, source_of, start_of
 
 
 class Uninterpretable(Exception):
@@ -78,21 +79,24 @@ class Script:
 
 
 class Scope:
+    """What the names in one function's conditions stand for: sensors, constants and exits."""
+
     def __init__(self, definition, script):
         self.definition, self.script = definition, script
-        self.bindings = bindings_in(nodes_of(definition.node))  # These include its inner functions'.
+        self.space = script.spaces.inside[definition.written]
+        self.namesakes = namesakes_in(definition.node)
         self.class_attributes = {}
         self.around, self.unset = self.constants_around()
 
         # A local named as a sensor stands for the whole range, whatever value the code gives it.
         unfixed = {path[0]: [] for path in script.sensors}
-        self.constants = self.around.inside(definition.node.body, self.bindings | unfixed)
+        self.constants = self.around.inside(definition.node.body, self.namesakes | unfixed)
 
     def in_class(self, node):
         """Returns the scope of a class's body, which runs as part of this function."""
         scope = copy(self)
         scope.constants = self.constants.in_class()
-        scope.class_attributes = bindings_in(own_nodes(node.body))
+        scope.class_attributes = self.script.spaces.inside[node].bindings
         return scope
 
     def constants_around(self):
@@ -103,17 +107,24 @@ class Scope:
         constants, unset = self.script.constants, set()
         if self.definition.outer:
             outer = self.script.scope_of(self.definition.outer)
-            hiding = outer.definition.variables.keys() | self.definition.loop_variables
+            hiding = outer.space.variables | self.definition.loop_variables
             own = hiding & outer.constants.values.keys()
             later = {name for name in own if outer.is_set_later(name, self.definition.node)}
             constants = outer.around.without(hiding).with_some_of(outer.constants, own - later)
-            unset = (outer.unset | later) - self.definition.variables.keys()
+            unset = (outer.unset | later) - self.space.variables
         return constants.in_class() if self.definition.is_in_class else constants, unset
 
-    def owner_of(self, name):
-        """Returns the scope whose variable a name is. For a global, that's taken to be this one."""
-        owner = self.definition.owner_of(name)
-        return self.script.scope_of(owner) if owner and owner is not self.definition else self
+    def scope_to_search(self, name):
+        """Returns the scope in which to look for changes to a variable.
+
+        That's its owner's, but a comprehension is part of the function around it. For a global, it's this one.
+        """
+        owner, inner = self.space.owner_of(name), self.definition
+        while owner is not self.space and inner.outer:
+            if owner is self.script.spaces.inside[inner.outer.written] or name in inner.loop_variables:
+                return self.script.scope_of(inner.outer)
+            inner = inner.outer
+        return self
 
     @cached_property
     def replacements(self):
@@ -127,16 +138,16 @@ class Scope:
         # Only a parameter is a new reading. Anything else may be what an enclosing function changes.
         is_parameter = any(parameter.arg == path[0] for parameter in parameters_of(self.definition.node))
         enclosing = [] if is_parameter else map(self.script.scope_of, self.definition.enclosing())
-        return any(scope.replacements.include(path, self.script.spaces[use]) for scope in [self, *enclosing])
+        return any(scope.replacements.include(path, self.script.spaces.at[use]) for scope in [self, *enclosing])
 
     def is_set_again(self, name, use):
         """Whether the variable that a name is at `use` is set more than once, or only later."""
-        owner = self.script.spaces[use].owner_of(name)
+        owner = self.script.spaces.at[use].owner_of(name)
 
         def is_same(node):
-            return self.script.spaces[node].owner_of(name) is owner
+            return self.script.spaces.at[node].owner_of(name) is owner
 
-        bindings = self.bindings.get(name, [])
+        bindings = self.namesakes.get(name, [])
         if owner and isinstance(owner.node, COMPREHENSIONS):
             # Its chain is part of this function, where the earlier conditions may be about another variable.
             others = [node for node in nodes_of(self.definition.node) if path_of(node) == (name,) and not is_same(node)]
@@ -147,7 +158,7 @@ class Scope:
         return len(bindings) > 1 or any(start_of(binding) > start_of(use) for binding in bindings)
 
     def is_set_later(self, name, use):
-        return any(start_of(binding) > start_of(use) for binding in self.bindings.get(name, []))
+        return any(start_of(binding) > start_of(use) for binding in self.namesakes.get(name, []))
 
     def is_exit(self, statement):
         """Whether a statement only calls `sys.exit` or the like."""
@@ -158,13 +169,13 @@ class Scope:
                 pass
             case _:
                 return False
-        return name not in self.class_attributes and self.script.exits.is_exit(self.definition, name, attribute)
+        return name not in self.class_attributes and self.script.exits.is_exit(self.space, name, attribute)
 
     def operand(self, node):
         """Returns a Sensor or a number."""
         path = path_of(node)
         if path in self.script.sensors:
-            if path[0] in self.class_attributes or self.owner_of(path[0]).may_change(path, node):
+            if path[0] in self.class_attributes or self.scope_to_search(path[0]).may_change(path, node):
                 raise Uninterpretable(f"the function changes {source_of(node)}")
             return self.script.sensors[path]
         number = self.constants.value_of(node)

@@ -3,7 +3,7 @@ import ast
 
 from .bindings import imports_by, names_bound_by
 from .lambdas import calls_made_by, namings_in
-from .namespaces import namespaces_in
+from .namespaces import Namespaces
 from .syntax import FUNCTIONS, last_name, receiver_of
 
 # The field that holds a variable's name, in each kind of node that can hand an object on.
@@ -22,7 +22,7 @@ class Renamed:
 
     def __init__(self, module, from_depth):
         self.module, self.from_depth = module, from_depth
-        self.spaces = namespaces_in(module)
+        self.spaces = Namespaces(module).at
         self.other_imports = other_imports(self.spaces)
         self.handed_on = functions_handed_on(self.spaces)
 
@@ -55,7 +55,7 @@ class Renamed:
         match node, space.node:
             case ast.alias(), _:
                 return self.other_imports[node]
-            case ast.Name(ctx=ast.Load()), ast.ClassDef() if name in space.bound:
+            case ast.Name(ctx=ast.Load()), ast.ClassDef() if name in space.bindings:
                 return {self.name_in(space.outer, name)}  # It's read from outside, until the class sets it.
             case ast.arg(), function if function in self.handed_on:
                 # There's no telling what it's given, so it may be the variable that it hides.
