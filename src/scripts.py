@@ -11,8 +11,9 @@ from reader.exits import Exits
 from reader.following import Follower, gives_answers
 from reader.helpers import Helpers
 from reader.leftovers import Leftovers
-from reader.names import Scope, Script, path_of
+from reader.names import Scope, Script
 from reader.namespaces import Namespaces
+from reader.places import path_of
 from reader.renaming import Renamed
 from stet import Function, Problem
 

@@ -1,17 +1,12 @@
-"""Finds the attributes and items that a function may change, under whatever name it reaches them.
-
-A place is a path that may have a step such as ANY_ITEM, for the `[i]` of `wells[i].p`. What a helper
-returns is put in a place of its own, named as in `latest()`.
-"""
+"""Finds the attributes and items that a function may change, under whatever name it reaches them."""
 import ast
 from functools import cache
 
 from .bindings import names_bound_by
+from .places import (
+    ANY_ATTRIBUTE, ANY_ITEM, ANY_NUMBERED, ATTRIBUTE, INDEXERS, ITEM, Place, Result, Step, coincide, encloses, indexed_step, item_step, overlap, place_of, spellings, steps_match,
+)
 from .syntax import last_name
-
-ANY_ITEM, ANY_ATTRIBUTE = ("item", ...), ("attribute", ...)
-ANY_NUMBERED = ("numbered item", ...)  # Only a write has this step.
-ITS_CLASS = ("attribute", "__class__")
 
 # Methods of the built-in containers. The first may replace or move any item, the second may push the
 # oldest items out of a full deque, and the third keep what they're given.
@@ -22,74 +17,14 @@ REARRANGING = {
 FILLING = {"append", "extend", "__iadd__", "__init__"}
 KEEPING = {"add", "append", "appendleft", "extend", "extendleft", "insert", "setdefault", "update"}
 
-# pandas' indexers, whose items are their owner's. The first two use the same keys, and the others positions.
-BY_KEY = ("loc", "at")
-INDEXERS = (*BY_KEY, "iloc", "iat")
-
 # These make a new object, so only its items can be ones that have another name.
 FRESH = (ast.List, ast.Tuple, ast.Set, ast.Dict, ast.ListComp, ast.SetComp, ast.DictComp, ast.BinOp)
-
-
-def item_step(key):
-    return ("item", key.value) if isinstance(key, ast.Constant) else ANY_ITEM
 
 
 def removal_step(key):
     """`del row['t']` changes one item, but `del row[0]` moves all the later ones."""
     step = item_step(key)
-    return ANY_ITEM if isinstance(step[1], int) else step
-
-
-def place_of(node):
-    match node:
-        case ast.Name(id=name):
-            return (name,)
-        case ast.Attribute(attr="__dict__"):
-            return None  # Like `vars(well)`, it stands for anything in `well`.
-        case ast.Attribute(value=owner, attr=name) if place := place_of(owner):
-            return (*place, ("attribute", name))
-        case ast.Subscript(value=owner, slice=key) if not isinstance(key, ast.Slice) and (place := place_of(owner)):
-            return (*place, item_step(key))
-        case ast.Call(func=ast.Name(id="type"), args=[owner]) if place := place_of(owner):
-            return (*place, ITS_CLASS)
-    return None
-
-
-def indexed_step(indexer, step):
-    """Returns the item of `row` that an item of `row.loc` or the like may be."""
-    return step if indexer in BY_KEY else ANY_ITEM
-
-
-def spellings(place):
-    """Returns a place such as `row.loc['p']` both as it's written and as `row['p']`."""
-    steps = []
-    for step in place[1:]:
-        if step[0] == "item" and steps and steps[-1][0] == "attribute" and steps[-1][1] in INDEXERS:
-            step = indexed_step(steps.pop()[1], step)
-        steps.append(step)
-    return {place, (place[0], *steps)}
-
-
-def steps_match(a, b):
-    """In a table, `row.p` and `row['p']` are one value. But no attribute is `row[0]`."""
-    if a == ANY_NUMBERED:
-        return b == ANY_ITEM or isinstance(b[1], int)
-    if a[0] != b[0] and not all(key is ... or isinstance(key, str) for key in (a[1], b[1])):
-        return False
-    return a[1] == b[1] or ... in (a[1], b[1])
-
-
-def overlap(a, b):
-    """Whether two places may be the same, or one inside the other."""
-    return a[0] == b[0] and all(map(steps_match, a[1:], b[1:]))
-
-
-def encloses(outer, inner):
-    return len(outer) <= len(inner) and overlap(outer, inner)
-
-
-def coincide(a, b):
-    return len(a) == len(b) and overlap(a, b)
+    return ANY_ITEM if isinstance(step.key, int) else step
 
 
 def places_in(*nodes):
@@ -100,7 +35,7 @@ def places_in(*nodes):
         if place := place_of(node):
             yield place
         elif isinstance(node, ast.Call):
-            yield (f"{last_name(node.func)}()",)
+            yield Place(Result(last_name(node.func)))
             pending += node.args + node.keywords
             if not isinstance(node.func, ast.Name):
                 pending.append(node.func.value if isinstance(node.func, ast.Attribute) else node.func)
@@ -121,7 +56,7 @@ def handovers(node):
             return places_in(target), [value]
         case ast.Match(subject=subject, cases=cases):
             patterns = [part for case in cases for part in ast.walk(case.pattern)]
-            return [(name,) for part in patterns for name in names_bound_by(part)], [subject]
+            return [Place(name) for part in patterns for name in names_bound_by(part)], [subject]
         case ast.AugAssign(target=container, value=value):
             return items_of(container), [value]
         case ast.Call(func=ast.Attribute(value=container, attr=method)) if method in KEEPING:
@@ -135,12 +70,12 @@ def exact_source(node):
         case ast.Assign(targets=[target], value=value) if place_of(target):
             match value:
                 case ast.Call(func=ast.Attribute(value=container, attr="pop" | "popleft"), args=[] | [_]):
-                    return (place := place_of(container)) and (*place, ANY_ITEM)
+                    return (place := place_of(container)) and place.then(ANY_ITEM)
             return place_of(value)
         case ast.Call(func=ast.Attribute(value=container, attr="append" | "add"), args=[value]) if place_of(container):
             return place_of(value)
         case ast.For(target=ast.Name(), iter=container) | ast.comprehension(target=ast.Name(), iter=container):
-            return (place := place_of(container)) and (*place, ANY_ITEM)
+            return (place := place_of(container)) and place.then(ANY_ITEM)
     return None
 
 
@@ -149,14 +84,14 @@ def assigned(target, value):
 
 
 def items_of(container):
-    return [(*place, ANY_ITEM) for place in places_in(container)]
+    return [place.then(ANY_ITEM) for place in places_in(container)]
 
 
 def write_by(node):
     """Returns the object that this one node changes, and which of its attributes or items. Or else None."""
     match node:
         case ast.Attribute(value=owner, attr=name, ctx=ast.Store() | ast.Del()):
-            return owner, ANY_ATTRIBUTE if name == "__dict__" else ("attribute", name)
+            return owner, ANY_ATTRIBUTE if name == "__dict__" else Step(ATTRIBUTE, name)
         case (
             ast.Subscript(value=owner, slice=key, ctx=ast.Store())
             | ast.Call(func=ast.Attribute(value=owner, attr="__setitem__"), args=[key, *_])
@@ -178,7 +113,7 @@ def write_by(node):
             ast.Call(func=ast.Name(id="setattr" | "delattr"), args=[owner, name, *_])
             | ast.Call(func=ast.Attribute(value=owner, attr="__setattr__" | "__delattr__"), args=[name, *_])
         ):
-            return owner, ("attribute", name.value) if isinstance(name, ast.Constant) else ANY_ATTRIBUTE
+            return owner, Step(ATTRIBUTE, name.value) if isinstance(name, ast.Constant) else ANY_ATTRIBUTE
     return None
 
 
@@ -205,10 +140,10 @@ def is_indexer(node):
 def writes_along(path, writes):
     """Yields each write that matches a step of a path: its owner, that step's, and whether the steps are of a kind."""
     for spelling in spellings(path):
-        for size in range(1, len(spelling)):
+        for at, next_step in enumerate(spelling.steps):
             for owner, step in writes:
-                if steps_match(step, spelling[size]):
-                    yield owner, spelling[:size], step[0] == spelling[size][0]
+                if steps_match(step, next_step):
+                    yield owner, Place(spelling.variable, spelling.steps[:at]), step.kind == next_step.kind
 
 
 class Changes:
@@ -220,7 +155,7 @@ class Changes:
 
         # `vars(well)` is traced to `well`, and a write to one of its items is one to an attribute.
         if any(map(is_attribute_dict, nodes)):
-            self.writes += [(owner, ("attribute", key)) for owner, (kind, key) in self.writes if kind == "item"]
+            self.writes += [(owner, Step(ATTRIBUTE, step.key)) for owner, step in self.writes if step.kind == ITEM]
 
         targets = [node for node in nodes if isinstance(node, (ast.Attribute, ast.Subscript))]
         self.assigned_into = {node.value for node in targets if isinstance(node.ctx, ast.Store)}
@@ -234,9 +169,9 @@ class Changes:
         for node in nodes:
             targets, values = handovers(node)
             for target in (spelling for place in targets for spelling in spellings(place)):
-                self.sources.setdefault(target[0], {}).setdefault(target, set()).update(places_in(*values))
+                self.sources.setdefault(target.variable, {}).setdefault(target, set()).update(places_in(*values))
                 if any(places_in(*values)):
-                    self.exact_sources.setdefault(target[0], {}).setdefault(target, []).append(exact_source(node))
+                    self.exact_sources.setdefault(target.variable, {}).setdefault(target, []).append(exact_source(node))
 
         self.share_stored_places()
         self.writes += list(self.writes_through_indexers(nodes))
@@ -244,16 +179,16 @@ class Changes:
     def share_stored_places(self):
         """After `r = rig` and `r.it = well`, the place `rig.it` has `well` in it too."""
         stored = [
-            (other + target[1:], source)
+            (other.then(*target.steps), source)
             for name, by_target in self.exact_sources.items()
-            if any(len(target) > 1 for target in by_target)
-            for other in self.exact_places((name,)) - {None, (name,)}
+            if any(target.steps for target in by_target)
+            for other in self.exact_places(Place(name)) - {None, Place(name)}
             for target, sources in by_target.items()
             for source in sources
-            if source and len(target) > 1
+            if source and target.steps
         ]
         for target, source in stored:
-            self.exact_sources.setdefault(target[0], {}).setdefault(target, []).append(source)
+            self.exact_sources.setdefault(target.variable, {}).setdefault(target, []).append(source)
 
     def writes_through_indexers(self, nodes):
         """Yields a write to `row` for each to an item of `row.loc`, even under a name as in `cells = row.loc`."""
@@ -261,7 +196,7 @@ class Changes:
         handed_on = [node for node in nodes if is_indexer(node) and node not in subscripted]
         traced = cache(lambda *places: self.traced(places))
         for owner, step in self.writes:
-            if step[0] == "item":
+            if step.kind == ITEM:
                 indexers = [owner] if is_indexer(owner) else [
                     node for node in handed_on if traced(*places_in(node)) <= traced(*places_in(owner))
                 ]
@@ -272,13 +207,13 @@ class Changes:
         return any(
             self.may_be(owner, holder) and (is_same_kind or not self.is_apart(owner, holder))
             for owner, holder, is_same_kind in writes_along(path, self.writes)
-        ) or self.plainly_replaces(path[:1], path[1:])
+        ) or self.plainly_replaces(Place(path.variable), path.steps)
 
     def plainly_replaces(self, start, steps):
         """Whether a write to the very object at `start`, or to one along the steps from it, replaces the next."""
         return any(
-            len(holder) >= len(start) and self.is_plainly(owner, holder)
-            for owner, holder, _ in writes_along(start + steps, self.writes + self.writes_if_plain)
+            len(holder.steps) >= len(start.steps) and self.is_plainly(owner, holder)
+            for owner, holder, _ in writes_along(start.then(*steps), self.writes + self.writes_if_plain)
         )
 
     def is_plainly(self, node, holder):
@@ -305,11 +240,11 @@ class Changes:
             place = pending.pop()
             if place and place not in found:
                 pending += spellings(place)
-                for target, sources in self.exact_sources.get(place[0], {}).items():
+                for target, sources in self.exact_sources.get(place.variable, {}).items():
                     if encloses(target, place):
-                        rest = place[len(target) :]
+                        rest = place.steps[len(target.steps) :]
                         goes_round = followed.setdefault(target, rest) != rest  # as after `w = w.next`
-                        pending += (source + rest if source and not goes_round else None for source in sources)
+                        pending += (source.then(*rest) if source and not goes_round else None for source in sources)
             found.add(place)
         return found
 
@@ -330,7 +265,7 @@ class Changes:
         )
 
     def sources_of(self, place, applies, skipped=None):
-        for target, sources in self.sources.get(place[0], {}).items():
+        for target, sources in self.sources.get(place.variable, {}).items():
             if applies(target, place) and not (skipped and encloses(target, skipped)):
                 yield from sources
 
@@ -343,4 +278,4 @@ class Changes:
                 pending += self.sources_of(place, overlap, skipped)
 
         # Two calls of `Well()` give different objects, so a result counts only for what's put in it.
-        return {place for place in found if not place[0].endswith("()")}
+        return {place for place in found if not isinstance(place.variable, Result)}

@@ -169,7 +169,7 @@ class Follower:
         # A handler may be entered from any point, but only these points, and its try's start, can be told apart.
         after = self.graph.fork(after, context.on_error)
         for path, sensor in self.scope.script.sensors.items():
-            if path[0] in values:
+            if path.variable in values:
                 after = self.graph.node((Move.new_reading(sensor.position), after))
         return self.graph.node((Setting(values), after))
 

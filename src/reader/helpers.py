@@ -6,6 +6,7 @@ import ast
 
 from .definitions import all_definitions_in, definitions_in
 from .lambdas import as_helper, calls_made_by, namings_in
+from .places import Result
 from .syntax import as_written, is_decorated, last_name, nodes_of, own_name, parameters_of
 
 CONSTRUCTORS = ("__new__", "__init__")
@@ -101,7 +102,7 @@ class Helpers:
         while pending:
             caller = pending.pop()
             found += nodes_of(caller.node)
-            found += (ast.Assign([ast.Name(f"{name}()")], value) for name, value in results_of(caller.node))
+            found += (ast.Assign([ast.Name(Result(name))], value) for name, value in results_of(caller.node))
             for call, callee in self.calls_in(caller):
                 positional = self.implied_arguments(call, caller.node, callee.node) + call.args
                 for parameter, value in passed(positional, call.keywords, callee.node):

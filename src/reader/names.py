@@ -8,6 +8,7 @@ from .bindings import bindings_in, declared_global, may_set_any_global
 from .changes import Changes
 from .classes import classes_holding
 from .namespaces import namesakes_in
+from .places import Place, path_of
 from .renaming import name_for
 from .syntax import COMPREHENSIONS, nodes_of, parameters_of, source_of, start_of
 
@@ -18,18 +19,6 @@ class Uninterpretable(Exception):
 
 class Sensor(NamedTuple):
     position: int
-
-
-def path_of(node):
-    """Returns the steps of a name such as `flow`, `well.flow` or `row["flow"]`, or else None."""
-    match node:
-        case ast.Name(id=name):
-            return (name,)
-        case ast.Attribute(value=owner, attr=name) if path := path_of(owner):
-            return (*path, ("attribute", name))
-        case ast.Subscript(value=owner, slice=ast.Constant(value=key)) if path := path_of(owner):
-            return (*path, ("item", key))
-    return None
 
 
 class Replacements:
@@ -51,18 +40,18 @@ class Replacements:
     def include(self, path, space):
         """Whether there's one on the way to a sensor that's compared in this namespace."""
         if self.may_set_any_global:
-            return len(path) > 1 or path[0] not in self.parameters
-        if path[0] in self.globals or len(path) == 1:
-            return path[0] in self.globals
+            return bool(path.steps) or path.variable not in self.parameters
+        if path.variable in self.globals or not path.steps:
+            return path.variable in self.globals
 
         # An inner namespace's variable often holds the one that it hides.
         def spelled(place):
-            names = [name_for(place[0], inner) for inner in space.and_enclosing() if inner.depth > 1]
-            return [(name, *place[1:]) for name in [place[0], *names]]
+            names = [name_for(place.variable, inner) for inner in space.and_enclosing() if inner.depth > 1]
+            return [Place(name, place.steps) for name in [place.variable, *names]]
 
         classes = classes_holding(path, self.definition, self.helpers)
         return any(map(self.changes.may_replace, spelled(path))) or any(
-            self.changes.plainly_replaces(holder, path[1:]) for place in classes for holder in spelled(place)
+            self.changes.plainly_replaces(holder, path.steps) for place in classes for holder in spelled(place)
         )
 
 
@@ -89,7 +78,7 @@ class Scope:
         self.around, self.unset = self.constants_around()
 
         # A local named as a sensor stands for the whole range, whatever value the code gives it.
-        unfixed = {path[0]: [] for path in script.sensors}
+        unfixed = {path.variable: [] for path in script.sensors}
         self.constants = self.around.inside(definition.node.body, self.namesakes | unfixed)
 
     def in_class(self, node):
@@ -132,11 +121,11 @@ class Scope:
 
     def may_change(self, path, use):
         """After `p = p * 10`, a comparison of p is no longer about the reading in p's range."""
-        if self.is_set_again(path[0], use):
+        if self.is_set_again(path.variable, use):
             return True
 
         # Only a parameter is a new reading. Anything else may be what an enclosing function changes.
-        is_parameter = any(parameter.arg == path[0] for parameter in parameters_of(self.definition.node))
+        is_parameter = any(parameter.arg == path.variable for parameter in parameters_of(self.definition.node))
         enclosing = [] if is_parameter else map(self.script.scope_of, self.definition.enclosing())
         return any(scope.replacements.include(path, self.script.spaces.at[use]) for scope in [self, *enclosing])
 
@@ -150,8 +139,8 @@ class Scope:
         bindings = self.namesakes.get(name, [])
         if owner and isinstance(owner.node, COMPREHENSIONS):
             # Its chain is part of this function, where the earlier conditions may be about another variable.
-            others = [node for node in nodes_of(self.definition.node) if path_of(node) == (name,) and not is_same(node)]
-            if any(start_of(node) < start_of(use) for node in others):
+            others = [node for node in nodes_of(self.definition.node) if isinstance(node, ast.Name) and node.id == name]
+            if any(start_of(node) < start_of(use) and not is_same(node) for node in others):
                 return True
         else:
             bindings = list(filter(is_same, bindings))
@@ -175,7 +164,7 @@ class Scope:
         """Returns a Sensor or a number."""
         path = path_of(node)
         if path in self.script.sensors:
-            if path[0] in self.class_attributes or self.scope_to_search(path[0]).may_change(path, node):
+            if path.variable in self.class_attributes or self.scope_to_search(path.variable).may_change(path, node):
                 raise Uninterpretable(f"the function changes {source_of(node)}")
             return self.script.sensors[path]
         number = self.constants.value_of(node)
