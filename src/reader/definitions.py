@@ -6,18 +6,21 @@ from .bindings import bindings_in
 from .syntax import COMPREHENSIONS, FUNCTIONS, children_in_scope, start_of
 
 
-def as_function(node):
-    """Returns a `def` that has the same parameters and chains as a lambda."""
-    return ast.copy_location(ast.FunctionDef("<lambda>", node.args, [ast.Expr(node.body)], []), node)
+def as_function(node, name, is_static):
+    """Returns the `def` that a lambda would be, if it had this name."""
+    body = [ast.copy_location(ast.Return(node.body), node)]
+    decorators = [ast.Name("staticmethod")] if is_static else []
+    return ast.copy_location(ast.FunctionDef(name, node.args, body, decorators), node)
 
 
 class Definition:
-    """A function, a method or a lambda."""
+    """A function, a method or a lambda. Its `node` is always a `def`."""
 
-    def __init__(self, name, node, outer, is_in_class, loop_variables):
+    def __init__(self, name, written, outer, is_in_class=False, loop_variables=frozenset(), is_static=False):
+        """A lambda that `is_static` is given no `self`, even when it's called as an attribute."""
         self.name = name  # dotted
-        self.written = node  # The `def` or the lambda, as it is in the tree.
-        self.node = as_function(node) if isinstance(node, ast.Lambda) else node
+        self.written = written  # The `def` or the lambda, as it is in the tree.
+        self.node = as_function(written, name.split(".")[-1], is_static) if isinstance(written, ast.Lambda) else written
         self.outer = outer  # The function that it's in, if any.
         self.is_in_class = is_in_class  # Whether there's a class between the two.
         self.loop_variables = loop_variables  # Those of the comprehensions that it's written in, anywhere.
@@ -29,13 +32,6 @@ class Definition:
     @cached_property
     def inner(self):
         return definitions_in(self.node.body, self)
-
-    @cached_property
-    def statements(self):
-        """Its body, which for a lambda is a `return`."""
-        if self.node.name == "<lambda>":
-            return [ast.copy_location(ast.Return(self.node.body[0].value), self.node)]
-        return self.node.body
 
     def enclosing(self):
         """Returns the definitions that this one is inside, from the nearest."""

@@ -16,7 +16,7 @@ from .variables import Fact, Setting, State
 
 
 def gives_answers(definition):
-    nodes = list(own_nodes(definition.statements))
+    nodes = list(own_nodes(definition.node.body))
     return any(map(returns_value, nodes)) and not any(isinstance(node, (ast.Yield, ast.YieldFrom)) for node in nodes)
 
 
@@ -63,7 +63,7 @@ class Follower:
     def flow(self):
         graph = self.graph
         context = Context(self.scope, graph.nowhere, graph.nowhere, graph.answer, graph.nowhere, lambda ending: ending)
-        body = self.block(self.scope.definition.statements, graph.end, context)
+        body = self.block(self.scope.definition.node.body, graph.end, context)
         given = {parameter.arg: State.FILLED for parameter in parameters_of(self.scope.definition.node)}
         return graph.flow_from(graph.node((Setting(dict.fromkeys(self.variables, State.BLANK) | given), body)))
 

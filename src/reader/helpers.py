@@ -5,9 +5,9 @@ A call is taken to run every definition that has its name, whatever class that's
 import ast
 
 from .definitions import all_definitions_in, definitions_in
-from .lambdas import as_helper, calls_made_by, namings_in
+from .lambdas import calls_made_by, lambdas_as_helpers, named_lambdas
 from .places import Result
-from .syntax import as_written, is_decorated, last_name, nodes_of, own_name, parameters_of
+from .syntax import as_written, is_decorated, last_name, nodes_of, parameters_of
 
 CONSTRUCTORS = ("__new__", "__init__")
 
@@ -62,20 +62,6 @@ def by_called_name(definitions):
     return found
 
 
-def named_lambdas(nodes, outer=None):
-    """Yields each variable or attribute that a lambda is put in, with the lambda's definition under that name."""
-    in_classes = [statement for node in nodes if isinstance(node, ast.ClassDef) for statement in node.body]
-    methods = {target for target, _ in namings_in(in_classes)}
-    for target, node in namings_in(nodes):
-        yield target, as_helper(node, last_name(target), outer, is_method=target in methods)
-
-
-def inner_helpers(outermost):
-    nodes = nodes_of(outermost.node)
-    lambdas = [as_helper(node, own_name(node), outermost) for node in nodes if isinstance(node, ast.Lambda)]
-    return outermost.family()[1:] + lambdas + [definition for _, definition in named_lambdas(nodes, outermost)]
-
-
 class Helpers:
     def __init__(self, defined, as_checked, as_called):
         """Takes the script's definitions, and two renamed trees: one to start from, and one to find helpers in.
@@ -118,7 +104,7 @@ class Helpers:
         """Yields each call with each definition that it may run."""
         outermost = [definition, *definition.enclosing()][-1]
         if outermost not in self.inner_by_name:
-            self.inner_by_name[outermost] = by_called_name(inner_helpers(outermost))
+            self.inner_by_name[outermost] = by_called_name(outermost.family()[1:] + lambdas_as_helpers(outermost))
         inner = self.inner_by_name[outermost]
         for node in nodes_of(definition.node):
             for call in calls_made_by(node) if isinstance(node, ast.Call) else []:

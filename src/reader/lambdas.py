@@ -2,6 +2,23 @@
 import ast
 
 from .definitions import Definition
+from .syntax import last_name, nodes_of, own_name
+
+
+def named_lambdas(nodes, outer=None):
+    """Yields each variable or attribute that a lambda is put in, with the lambda's definition under that name."""
+    in_classes = [statement for node in nodes if isinstance(node, ast.ClassDef) for statement in node.body]
+    methods = {target for target, _ in namings_in(in_classes)}
+    for target, node in namings_in(nodes):
+        yield target, Definition(last_name(target), node, outer, is_static=target not in methods)
+
+
+def lambdas_as_helpers(outermost):
+    """Returns a definition for each name by which a lambda inside a function may be called."""
+    nodes = nodes_of(outermost.node)
+    lambdas = [node for node in nodes if isinstance(node, ast.Lambda)]
+    in_place = [Definition(own_name(node), node, outermost, is_static=True) for node in lambdas]
+    return in_place + [definition for _, definition in named_lambdas(nodes, outermost)]
 
 
 def namings_in(nodes):
@@ -26,13 +43,6 @@ def lambdas_given_by(value):
             yield node
         elif isinstance(node, (ast.Tuple, ast.IfExp, ast.BoolOp)):
             pending += ast.iter_child_nodes(node)
-
-
-def as_helper(node, name, outer=None, is_method=False):
-    """Returns the definition that a lambda would have, if it were a `def` of this name."""
-    decorators = [] if is_method else [ast.Name("staticmethod")]
-    function = ast.FunctionDef(name, node.args, [ast.Return(node.body)], decorators)
-    return Definition(name, ast.copy_location(function, node), outer, False, frozenset())
 
 
 def calls_made_by(call):

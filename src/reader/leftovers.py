@@ -24,7 +24,7 @@ class Leftovers:
         laps = [statement for node in nodes_of(definition.node) if isinstance(node, LOOPS) for statement in node.body]
         self.in_loops = {node for statement in laps for node in ast.walk(statement)}
 
-        returns = [node for node in own_nodes(definition.statements) if isinstance(node, ast.Return)]
+        returns = [node for node in own_nodes(definition.node.body) if isinstance(node, ast.Return)]
         returned = {value.id for node in returns for value in choices_of(node.value) if isinstance(value, ast.Name)}
         parameters = {parameter.arg for parameter in parameters_of(definition.node)}
         self.results = (returned & scope.space.variables) - parameters
