@@ -14,7 +14,6 @@ from reader.leftovers import Leftovers
 from reader.names import Scope, Script
 from reader.namespaces import Namespaces
 from reader.places import path_of
-from reader.renaming import Renamed
 from stet import Function, Problem
 
 # What the parser raises. It reports input that's nested too deeply as a lack of memory.
@@ -32,8 +31,8 @@ def read(source, functions, sensors, follows):
     module = parse(source)
     lines = lines_of(source)
     defined = all_definitions_in(module)
-    helpers = Helpers(defined, Renamed(parse(source), from_depth=2), Renamed(parse(source), from_depth=1))
     spaces = Namespaces(module)
+    helpers = Helpers(module, spaces, defined)
     script = Script(paths, constants_of(module, spaces), spaces, helpers, Exits(module, spaces))
     named = [definition for name in functions for definition in definitions_named(name, defined)]
     chosen = dict.fromkeys(inner for definition in named for inner in definition.family())

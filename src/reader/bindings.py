@@ -11,7 +11,7 @@ def names_bound_by(node):
             return [alias or name.partition(".")[0]]
         case ast.Global(names=names) | ast.Nonlocal(names=names):
             return names
-        case ast.MatchMapping(rest=str(name)):
+        case ast.MatchMapping(rest=name) if name:
             return [name]
     # Definitions, `except ... as` and capture patterns all call it `name`.
     return [node.name] if getattr(node, "name", None) else []

@@ -7,13 +7,14 @@ import ast
 from .definitions import all_definitions_in, definitions_in
 from .lambdas import calls_made_by, lambdas_as_helpers, named_lambdas
 from .places import Result
-from .syntax import as_written, is_decorated, last_name, nodes_of, parameters_of
+from .renaming import Renamed
+from .syntax import Local, as_written, is_decorated, last_name, nodes_of, parameters_of
 
 CONSTRUCTORS = ("__new__", "__init__")
 
 
 def is_local(target):
-    return isinstance(target, ast.Name) and target.id != as_written(target.id)
+    return isinstance(target, ast.Name) and isinstance(target.id, Local)
 
 
 def passed(positional, keywords, function):
@@ -63,21 +64,21 @@ def by_called_name(definitions):
 
 
 class Helpers:
-    def __init__(self, defined, as_checked, as_called):
-        """Takes the script's definitions, and two renamed trees: one to start from, and one to find helpers in.
-
-        Where a function is checked, its outermost variables keep their names. So its parameter `well` is taken
-        for a helper's global `well`, which it often is.
-        """
+    def __init__(self, module, spaces, defined):
+        # A function is read from one copy of the tree when it's checked, and from another when it's called. Where it's
+        # checked, its outermost variables keep their names, which are the sensors' own. So its parameter `well` is
+        # taken for a helper's global `well`, which it often is.
+        as_checked = Renamed(module, spaces, keeps_outermost=True)
+        as_called = Renamed(module, spaces, keeps_outermost=False)
         self.starts = dict(zip(defined, all_definitions_in(as_checked.module)))
         self.bases = {}
-        for node in as_called.spaces:
+        for node in as_called.nodes:
             if isinstance(node, ast.ClassDef):
                 bases = [base.value if isinstance(base, ast.Subscript) else base for base in node.bases]
                 self.bases.setdefault(node.name, []).extend(map(last_name, bases))
 
         self.implied = as_checked.implied | as_called.implied
-        lambdas = [definition for target, definition in named_lambdas(as_called.spaces) if not is_local(target)]
+        lambdas = [definition for target, definition in named_lambdas(as_called.nodes) if not is_local(target)]
         self.by_name = by_called_name(definitions_in(as_called.module.body) + lambdas)
         self.inner_by_name = {}  # The same for what's inside each outermost function, once it's needed.
 

@@ -8,8 +8,8 @@ from .bindings import bindings_in, declared_global, may_set_any_global
 from .changes import Changes
 from .classes import classes_holding
 from .namespaces import namesakes_in
-from .places import Place, path_of
-from .renaming import name_for
+from .places import path_of
+from .renaming import renamings_of
 from .syntax import COMPREHENSIONS, nodes_of, parameters_of, source_of, start_of
 
 
@@ -44,14 +44,11 @@ class Replacements:
         if path.variable in self.globals or not path.steps:
             return path.variable in self.globals
 
-        # An inner namespace's variable often holds the one that it hides.
-        def spelled(place):
-            names = [name_for(place.variable, inner) for inner in space.and_enclosing() if inner.depth > 1]
-            return [Place(name, place.steps) for name in [place.variable, *names]]
-
         classes = classes_holding(path, self.definition, self.helpers)
-        return any(map(self.changes.may_replace, spelled(path))) or any(
-            self.changes.plainly_replaces(holder, path.steps) for place in classes for holder in spelled(place)
+        return any(map(self.changes.may_replace, renamings_of(path, space))) or any(
+            self.changes.plainly_replaces(holder, path.steps)
+            for place in classes
+            for holder in renamings_of(place, space)
         )
 
 

@@ -8,7 +8,6 @@ alone, but `[HIGH for HIGH in past]` keeps the limit `HIGH` from being a constan
 """
 import ast
 from functools import cached_property
-from itertools import count
 
 from .bindings import bindings_in, may_set_any_global, names_bound_by
 from .syntax import COMPREHENSIONS, DEFINITIONS, children_in_scope, nodes_of, parameters_of
@@ -17,9 +16,8 @@ from .syntax import COMPREHENSIONS, DEFINITIONS, children_in_scope, nodes_of, pa
 class Namespace:
     """The variables of a function, a lambda, a comprehension, a class or the module."""
 
-    def __init__(self, node, outer, number):
+    def __init__(self, node, outer):
         self.node, self.outer = node, outer
-        self.number = number  # It's the same in each tree that's parsed from a script.
         self.bindings = {}  # For each name, the nodes that bind or declare it here.
         self.globals, self.nonlocals = set(), set()
 
@@ -53,10 +51,9 @@ class Namespaces:
     """All of a script's namespaces."""
 
     def __init__(self, module):
-        numbers = count()
         self.at = {}  # For each node, the namespace in which it reads or binds names.
         self.inside = {}  # For each definition, lambda and comprehension, its own.
-        pending = [(module, Namespace(module, None, next(numbers)))]
+        pending = [(module, Namespace(module, None))]
         for node, space in pending:
             self.at[node] = space
             for name in names_bound_by(node):
@@ -76,7 +73,7 @@ class Namespaces:
                     outside = (outer for outer in space.and_enclosing() if not isinstance(outer.node, COMPREHENSIONS))
                     pending.append((target, next(outside)))
                 case _ if isinstance(node, (*DEFINITIONS, ast.Lambda, *COMPREHENSIONS)):
-                    inner = self.inside[node] = Namespace(node, space, next(numbers))
+                    inner = self.inside[node] = Namespace(node, space)
                     pending += ((part, inner) for part in parts_inside(node))
                     if isinstance(node, COMPREHENSIONS):
                         around = [node.generators[0].iter]

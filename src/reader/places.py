@@ -31,7 +31,7 @@ class Result(NamedTuple):
 
 
 class Place(NamedTuple):
-    variable: object  # A name, or a Result.
+    variable: object  # A name, a Local or a Result.
     steps: tuple = ()
 
     def then(self, *steps):

@@ -1,10 +1,13 @@
-"""Gives variables names of their own, as `well@12` is for the `well` of namespace 12."""
+"""Copies a script's tree with a Local in place of each local variable's name.
+
+The code of a function and its helpers can then be searched as one, without taking one's `well` for another's.
+"""
 import ast
 
 from .bindings import imports_by, names_bound_by
 from .lambdas import calls_made_by, namings_in
-from .namespaces import Namespaces
-from .syntax import FUNCTIONS, last_name, receiver_of
+from .places import Place
+from .syntax import FUNCTIONS, Local, last_name, receiver_of
 
 # The field that holds a variable's name, in each kind of node that can hand an object on.
 NAME_FIELDS = {
@@ -18,38 +21,38 @@ NAME_FIELDS = {
 
 
 class Renamed:
-    """A script's tree, in which the variables of the namespaces from some depth on have been renamed."""
+    """A copy of a script's tree. With `keeps_outermost`, an outermost function's own variables aren't renamed."""
 
-    def __init__(self, module, from_depth):
-        self.module, self.from_depth = module, from_depth
-        self.spaces = Namespaces(module).at
-        self.other_imports = other_imports(self.spaces)
-        self.handed_on = functions_handed_on(self.spaces)
+    def __init__(self, module, spaces, keeps_outermost):
+        self.keeps_outermost = keeps_outermost
+        self.other_imports = other_imports(spaces.at)
+        self.handed_on = functions_handed_on(spaces.at)
 
         # An `import plant` gives the same object as any other `import plant`, so the two keep one name.
         self.kept = {
-            (self.spaces[alias], name_of(alias))
+            (spaces.at[alias], name_of(alias))
             for alias, others in self.other_imports.items()
             if name_of(alias) in others
         }
 
-        # For the nodes of some variables, assignments that say what else those may hold.
-        self.implied = {}
-        for node, space in self.spaces.items():
+        copies = copies_of(module)
+        self.module, self.nodes = copies[module], [copies[node] for node in spaces.at]
+        self.implied = {}  # For the nodes of some variables, assignments that say what else those may hold.
+        for node, space in spaces.at.items():
             if type(node) in NAME_FIELDS and (name := name_of(node)):
                 renamed = self.name_in(space, name)
-                setattr(node, NAME_FIELDS[type(node)], renamed)
+                setattr(copies[node], NAME_FIELDS[type(node)], renamed)
                 for other in self.others_held_by(node, space, name) - {renamed}:
-                    self.implied.setdefault(node, []).append(ast.Assign([ast.Name(renamed)], ast.Name(other)))
+                    self.implied.setdefault(copies[node], []).append(ast.Assign([ast.Name(renamed)], ast.Name(other)))
 
     def name_in(self, space, name):
         owner = space.owner_of(name)
-        if not owner or owner.depth < self.from_depth or (owner, name) in self.kept:
+        if not owner or owner.depth == 0 or (owner.depth == 1 and self.keeps_outermost) or (owner, name) in self.kept:
             return name
 
         # An inner class's methods share their `self`, so what one puts in it is there for the others.
         is_in_inner_class = owner.outer.depth and isinstance(owner.outer.node, ast.ClassDef)
-        return name_for(name, owner.outer if is_in_inner_class and name == receiver_of(owner.node) else owner)
+        return Local(name, owner.outer if is_in_inner_class and name == receiver_of(owner.node) else owner)
 
     def others_held_by(self, node, space, name):
         match node, space.node:
@@ -60,12 +63,30 @@ class Renamed:
             case ast.arg(), function if function in self.handed_on:
                 # There's no telling what it's given, so it may be the variable that it hides.
                 hidden = self.name_in(space.outer, name)
-                return {hidden} if space.outer.owner_of(name) or self.from_depth > 1 else set()
+                return {hidden} if space.outer.owner_of(name) or self.keeps_outermost else set()
         return set()
 
 
-def name_for(name, space):
-    return f"{name}@{space.number}"
+def copies_of(module):
+    """Maps each node to its place in a copy of the tree. A long chain's tree is too deep for `deepcopy`."""
+    copies = {node: ast.AST.__new__(type(node)) for node in ast.walk(module)}
+    for node, copy in copies.items():
+        for field, value in vars(node).items():
+            if isinstance(value, list):
+                value = [copies.get(item, item) for item in value]
+            elif isinstance(value, ast.AST):
+                value = copies[value]
+            setattr(copy, field, value)
+    return copies
+
+
+def renamings_of(place, space):
+    """Returns what a place in a checked function may be in the copy, if it's written in this namespace.
+
+    An inner namespace's variable often holds the one that it hides, so those of all the enclosing ones are included.
+    """
+    hiding = [Local(place.variable, inner) for inner in space.and_enclosing() if inner.depth > 1]
+    return [Place(variable, place.steps) for variable in [place.variable, *hiding]]
 
 
 def name_of(node):

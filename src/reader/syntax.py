@@ -1,6 +1,7 @@
 """Small questions about a syntax tree, which the other modules share."""
 import ast
 from functools import cache
+from typing import NamedTuple
 
 FUNCTIONS = (ast.FunctionDef, ast.AsyncFunctionDef)
 DEFINITIONS = (*FUNCTIONS, ast.ClassDef)
@@ -47,8 +48,15 @@ def nodes_of(function):
     return [node for part in [function.args, *function.body] for node in ast.walk(part)]
 
 
+class Local(NamedTuple):
+    """In a renamed copy of a tree, this stands in place of a local variable's name."""
+
+    written: str
+    owner: object  # Its Namespace.
+
+
 def as_written(name):
-    return name.partition("@")[0]
+    return name.written if isinstance(name, Local) else name
 
 
 def own_name(node):

@@ -76,7 +76,8 @@ class PlainTracer:
         """Yields more targets and sources. After `r = rig` and `r.it = well`, the place `rig.it` has `well` too."""
         for variable, by_target in self.sources.items():
             if inside := [target for target in by_target if target.steps]:
-                for other in self.origins(Place(variable)) - {UNTRACED, Place(variable)}:
+                _, *others = self.origins(Place(variable))
+                for other in filter(None, others):
                     for target in inside:
                         yield from ((other.then(*target.steps), source) for source in by_target[target] if source)
 
@@ -91,8 +92,8 @@ class PlainTracer:
         return UNTRACED not in ours | theirs and not any(meet(a, b) for a in ours for b in theirs)
 
     def origins(self, place):
-        """Returns a place, and each one that its object came from."""
-        found, followed, pending = set(), {}, [place or UNTRACED]
+        """Returns a place, and then each one that its object came from, always in the same order."""
+        found, followed, pending = {}, {}, [place or UNTRACED]
         while pending:
             place = pending.pop()
             if place and place not in found:
@@ -102,5 +103,5 @@ class PlainTracer:
                         rest = place.steps[len(target.steps) :]
                         goes_round = followed.setdefault(target, rest) != rest  # as after `w = w.next`
                         pending += (source.then(*rest) if source and not goes_round else UNTRACED for source in sources)
-            found.add(place)
-        return found
+            found[place] = True
+        return found.keys()
