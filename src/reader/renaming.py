@@ -69,14 +69,23 @@ class Renamed:
 
 def copies_of(module):
     """Maps each node to its place in a copy of the tree. A long chain's tree is too deep for `deepcopy`."""
-    copies = {node: ast.AST.__new__(type(node)) for node in ast.walk(module)}
-    for node, copy in copies.items():
-        for field, value in vars(node).items():
-            if isinstance(value, list):
-                value = [copies.get(item, item) for item in value]
-            elif isinstance(value, ast.AST):
-                value = copies[value]
-            setattr(copy, field, value)
+    copies, pending = {}, []
+
+    def copy_of(value):
+        if isinstance(value, list):
+            return list(map(copy_of, value))
+        if not isinstance(value, ast.AST):
+            return value
+        if value not in copies:
+            copies[value] = ast.AST.__new__(type(value))
+            pending.append(value)
+        return copies[value]
+
+    copy_of(module)
+    for node in pending:
+        fields = copies[node].__dict__ = vars(node).copy()
+        for name in node._fields:
+            fields[name] = copy_of(fields[name])
     return copies
 
 
