@@ -9,11 +9,10 @@ import collections
 import contextlib
 import functools
 import math
-import os
 import random
 import re
-import subprocess
 
+from harness import SEED, report_on
 from random_functions import HEADER, LIMITS, PARAMETERS, SPELLINGS, FunctionWriter, arguments
 
 RANGES = ["-2.5..2e19", "0<..<8.5"]
@@ -76,11 +75,11 @@ class Runs:
         )
 
 
-class Report:
+class Findings:
     """What was printed about one chain. Each line has to be understood."""
 
-    def __init__(self, text, sensors):
-        self.verdict, _, self.rest = text.partition("\n")
+    def __init__(self, entry, sensors):
+        self.verdict, self.rest = entry.verdict, entry.details
         self.unknown_lines = {int(line) for line in self.take(r"  can't interpret line (\d+): .+\n    .+\n")}
         gaps = self.take(r"  gap: (.+)\n    sample: {}=(.+), {}=(.+)\n".format(*map(re.escape, sensors)))
         self.gaps = [(region, (eval(p), eval(t))) for region, p, t in gaps]
@@ -176,44 +175,34 @@ def check_thefts(chain, at, kind, thefts, runs):
             wanted -= where(thief.test)
 
 
-def reports_by_line(names, sensors, options):
-    ranges = [f"--range={sensor}={limits}" for sensor, limits in zip(sensors, RANGES)]
-    command = [os.environ["PROGRAM"], "random.txt", *names, *ranges, *options]
-    run = subprocess.run(command, capture_output=True, text=True)
-    assert (run.returncode, run.stderr) == (1, ""), run.stderr
-    parts = re.split(r"^random\.txt:(\d+): f\d+: ", run.stdout, flags=re.M)
-    return dict(zip(map(int, parts[1::2]), parts[2::2]))
-
-
 def check_script(rng, sensors):
     """Checks one random script with each choice of options. Returns all that was printed."""
     lines = list(HEADER)
     functions = {f"f{at}": FunctionWriter(rng, lines, f"f{at}", sensors).chains for at in range(200)}
     source = "\n".join(lines) + "\n"
-    with open("random.txt", "w") as file:
-        file.write(source)
     exec(source, script := {})
     runs = {name: Runs(script, name) for name in functions}
 
     printed = ""
     for options in OPTIONS:
-        reports = reports_by_line(functions, sensors, options)
+        report = report_on(source, functions, dict(zip(sensors, RANGES)), options, exit_code=1)
+        entries = report.entries_by_line(functions)
         expected = {chain.line for chains in functions.values() for chain in chains}
-        assert set(reports) == expected, f"{len(reports)} chains were reported, and there are {len(expected)}"
-        printed += "".join(reports.values())
+        assert set(entries) == expected, f"{len(entries)} chains were reported, and there are {len(expected)}"
+        printed += "".join(f"{entry.verdict}\n{entry.details}" for entry in entries.values())
         for name, chains in functions.items():
             for chain in chains:
                 try:
-                    check_chain(chain, Report(reports[chain.line], sensors), runs[name], options)
+                    check_chain(chain, Findings(entries[chain.line], sensors), runs[name], options)
                 except AssertionError as error:
                     function = re.search(rf"^def {name}\(.*\n(?: .*\n)+", source, re.M)[0]
-                    error.add_note(f"{function}with {options}, line {chain.line}: {reports[chain.line]}")
+                    error.add_note(f"{function}with {options}, {entries[chain.line]}")
                     raise
     return printed
 
 
 def main():
-    rng = random.Random(int(os.environ.get("SEED", 1)))
+    rng = random.Random(SEED)
     printed = "".join(check_script(rng, sensors) for sensors in SPELLINGS)
 
     # A check shows nothing unless the functions give it something to look at.

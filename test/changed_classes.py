@@ -5,9 +5,9 @@ Each function reaches the class in one way to change something, and then compare
 every way. Running it shows which of them changed.
 """
 import itertools
-import os
 import re
-import subprocess
+
+from harness import report_on
 
 SCRIPT = """
 class Well:
@@ -51,12 +51,7 @@ def check(decorator, first, change, target):
     source = SCRIPT.replace("DECORATOR", decorator).replace("FIRST", first).replace("CHANGE", change)
     source = source.replace("TARGET", target)
     source += "".join(f"  if 2 <= {sensor} <= 9: handled.add({sensor!r})\n" for sensor in sensors)
-    with open("classes.txt", "w") as file:
-        file.write(source)
-    command = [os.environ["PROGRAM"], "classes.txt", "Heir.f", *(f"--range={sensor}=2..9" for sensor in sensors)]
-    run = subprocess.run(command, capture_output=True, text=True)
-    assert run.returncode in (0, 1) and not run.stderr, run.stderr
-    verdicts = re.findall(r"^classes\.txt:\d+: Heir\.f: (.+)", run.stdout, flags=re.M)
+    verdicts = [entry.verdict for entry in report_on(source, ["Heir.f"], dict.fromkeys(sensors, "2..9")).entries()]
 
     exec(source + "Heir().f()", dict(handled=(handled := set())))
     is_named = re.match(r"(Well|Heir|Pump)\.", change)
@@ -70,6 +65,10 @@ def check(decorator, first, change, target):
     return len(sensors) - len(handled)
 
 
-for (decorator, first, ways), target in itertools.product(METHODS, ["p", "row['p']"]):
-    for change in ["Pump.scale()", *changes_through(["Well", "Heir", *ways])]:
-        assert check(decorator, first, change, target) > 0
+def main():
+    for (decorator, first, ways), target in itertools.product(METHODS, ["p", "row['p']"]):
+        for change in ["Pump.scale()", *changes_through(["Well", "Heir", *ways])]:
+            assert check(decorator, first, change, target) > 0
+
+
+main()

@@ -4,11 +4,11 @@
 Each random script does a few things to a limit's name, in any order, and has a chain that's complete
 just if the limit is 40. Running it shows whether it is. Set SEED to try other scripts.
 """
-import os
 import random
-import subprocess
 import sys
 import types
+
+from harness import SEED, is_passed
 
 # These leave the limit alone, so a script with nothing else has to be interpreted.
 LOOKS = [
@@ -59,20 +59,16 @@ def handles_all(source):
         return False
 
 
-def is_passed(source):
-    with open("limits.txt", "w") as file:
-        file.write(source)
-    run = subprocess.run([os.environ["PROGRAM"], "limits.txt", "Well.f", "--range=p=0..99"], capture_output=True)
-    assert run.returncode in (0, 1) and not run.stderr, run.stderr
-    return run.returncode == 0
+def main():
+    rng = random.Random(SEED)
+    scripts = dict(random_script(rng) for _ in range(200))
+    leaky = [source for source in scripts if not handles_all(source)]
+    fixed = [source for source in scripts if scripts[source]]
+    assert len(leaky) > 40 and len(fixed) > 40
+    passed = [source for source in leaky if is_passed(source, "Well.f")]
+    assert not passed, f"{len(passed)} of {len(leaky)} chains that drop readings were passed, as in\n{passed[0]}"
+    for source in fixed:
+        assert is_passed(source, "Well.f"), f"nothing changes the limit in\n{source}"
 
 
-rng = random.Random(int(os.environ.get("SEED", 1)))
-scripts = dict(random_script(rng) for _ in range(200))
-leaky = [source for source in scripts if not handles_all(source)]
-fixed = [source for source in scripts if scripts[source]]
-assert len(leaky) > 40 and len(fixed) > 40
-passed = list(filter(is_passed, leaky))
-assert not passed, f"{len(passed)} of {len(leaky)} chains that drop readings were passed, as in\n{passed[0]}"
-for source in fixed:
-    assert is_passed(source), f"nothing changes the limit in\n{source}"
+main()

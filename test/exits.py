@@ -5,11 +5,11 @@ Each random script calls some spelling of `exit` for high readings, after doing 
 that name another meaning. Running it shows whether the call comes back. Set SEED to try other scripts.
 """
 import builtins
-import os
 import random
-import subprocess
 import sys
 import types
+
+from harness import SEED, is_passed
 
 # Each call, with the import that it needs and the module's function that it is.
 CALLS = [
@@ -105,20 +105,16 @@ def comes_back(source):
         sys.exit = real_exit
 
 
-def is_passed(source):
-    with open("exits.txt", "w") as file:
-        file.write(source)
-    run = subprocess.run([os.environ["PROGRAM"], "exits.txt", "f.g", "--range=p=0..99"], capture_output=True)
-    assert run.returncode in (0, 1) and not run.stderr, run.stderr
-    return run.returncode == 0
+def main():
+    rng = random.Random(SEED)
+    scripts = dict(random_script(rng) for _ in range(300))
+    leaky = list(filter(comes_back, scripts))
+    fixed = [source for source in scripts if scripts[source]]
+    assert len(leaky) > 40 and len(fixed) > 40 and not set(leaky) & set(fixed)
+    passed = [source for source in leaky if is_passed(source, "f.g")]
+    assert not passed, f"{len(passed)} of {len(leaky)} calls that come back were taken for exits, as in\n{passed[0]}"
+    failed = [source for source in fixed if not is_passed(source, "f.g")]
+    assert not failed, f"{len(failed)} of {len(fixed)} exits were taken for ordinary calls, as in\n{failed[0]}"
 
 
-rng = random.Random(int(os.environ.get("SEED", 1)))
-scripts = dict(random_script(rng) for _ in range(300))
-leaky = list(filter(comes_back, scripts))
-fixed = [source for source in scripts if scripts[source]]
-assert len(leaky) > 40 and len(fixed) > 40 and not set(leaky) & set(fixed)
-passed = list(filter(is_passed, leaky))
-assert not passed, f"{len(passed)} of {len(leaky)} calls that come back were taken for exits, as in\n{passed[0]}"
-failed = [source for source in fixed if not is_passed(source)]
-assert not failed, f"{len(failed)} of {len(fixed)} exits were taken for ordinary calls, as in\n{failed[0]}"
+main()

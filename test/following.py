@@ -8,16 +8,15 @@ import ast
 import collections
 import contextlib
 import itertools
-import os
 import random
 import re
-import subprocess
 import sys
 
+from harness import SEED, report_on
 from slow_follower import ANSWER, END, LEVELS, endings_of
 
 READINGS = list(itertools.product(LEVELS, LEVELS))
-rng = random.Random(int(os.environ.get("SEED", 1)))
+rng = random.Random(SEED)
 
 
 def chance(probability):
@@ -126,7 +125,7 @@ def run_in_python(call, p, t, lines):
 
 def listed_in(entry):
     """Maps each reading to what an entry says of it. Checks the entry's verdict, order and samples too."""
-    verdict, _, rest = entry.partition("\n")
+    verdict, rest = entry.verdict, entry.details
     pattern = r"  dropped at (.+): (.+)\n    sample: p=(.+), t=(.+)\n|  possibly dropped at (.+): (.+)\n"
     assert re.fullmatch(f"(?:{pattern})*", rest)
     listed, order = {reading: [] for reading in READINGS}, []
@@ -154,15 +153,9 @@ def check(node, entry, call, lines):
 def main():
     lines = [line for at in range(600) for line in function(f"f{at}")]
     source = "\n".join(lines) + "\n"
-    with open("following.txt", "w") as file:
-        file.write(source)
     nodes = ast.parse(source).body
     names = [node.name for node in nodes]
-    command = [os.environ["PROGRAM"], "following.txt", *names, "--range=p=0..3", "--range=t=0..3", "--follow"]
-    run = subprocess.run(command, capture_output=True, text=True)
-    assert (run.returncode, run.stderr) == (1, ""), run.stderr
-    parts = re.split(r"^following\.txt:(\d+): f\d+: ", run.stdout, flags=re.M)
-    entries = dict(zip(map(int, parts[1::2]), parts[2::2]))
+    entries = report_on(source, names, dict(p="0..3", t="0..3"), ["--follow"], exit_code=1).entries_by_line(names)
 
     script = dict(vars(World))
     exec(compile(ast.fix_missing_locations(NotingLines().visit(ast.parse(source))), "following.txt", "exec"), script)
@@ -174,7 +167,7 @@ def main():
             raise
 
     # A check shows nothing unless the functions give it something to look at.
-    verdicts = collections.Counter(entries[node.lineno].partition("\n")[0] for node in nodes)
+    verdicts = collections.Counter(entries[node.lineno].verdict for node in nodes)
     assert len(verdicts) == 3 and min(verdicts.values()) >= 50, verdicts
 
 

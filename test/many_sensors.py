@@ -6,9 +6,9 @@ two for every sensor, there would be a billion. Set SEED to try other functions.
 """
 import itertools
 import math
-import os
 import random
-import subprocess
+
+from harness import SEED, report_on
 
 SENSORS = [f"s{at}" for at in range(30)]
 
@@ -55,23 +55,24 @@ def followed_bodies(rng):
         yield ["while more():", " try:", *(f"  if {test}: return 1" for test in tests), " except Stop: pass"]
 
 
-rng = random.Random(int(os.environ.get("SEED", 1)))
-ranges = [f"--range={sensor}=0..1000" for sensor in [*SENSORS, "t"]]
-cases = itertools.chain(
-    itertools.product(bodies(rng), [[], ["--overlaps"], ["--follow"]]),
-    itertools.product(followed_bodies(rng), [["--follow"]]),
-)
-for body, options in cases:
-    with open("many.txt", "w") as file:
-        file.write("def f():\n" + "".join(f" {line}\n" for line in body))
-    rng.shuffle(ranges)
-    command = [os.environ["PROGRAM"], "many.txt", "f", *ranges, *options]
-    try:
-        run = subprocess.run(command, capture_output=True, text=True, timeout=10)
-    except subprocess.TimeoutExpired:
-        raise SystemExit(f"no report with {options} on a function that starts: {'; '.join(body)[:100]}")
-    assert run.returncode in (0, 1) and not run.stderr, run.stderr
+def check(body, sensors, options):
+    source = "def f():\n" + "".join(f" {line}\n" for line in body)
+    report = report_on(source, ["f"], dict.fromkeys(sensors, "0..1000"), options, seconds=10)
 
     # With a limit on t as well, what one branch takes from another has a region for each branch before it.
     staircases = math.comb(len(SENSORS), 3) if options and "t <=" in body[0] else 0
-    assert 0 < run.stdout.count("\n") < 3 * len(SENSORS) ** 2 + staircases, body[:4]
+    assert 0 < report.text.count("\n") < 3 * len(SENSORS) ** 2 + staircases, body[:4]
+
+
+def main():
+    rng, sensors = random.Random(SEED), [*SENSORS, "t"]
+    cases = itertools.chain(
+        itertools.product(bodies(rng), [[], ["--overlaps"], ["--follow"]]),
+        itertools.product(followed_bodies(rng), [["--follow"]]),
+    )
+    for body, options in cases:
+        rng.shuffle(sensors)
+        check(body, sensors, options)
+
+
+main()

@@ -5,14 +5,14 @@ Each random chain ends in a default, and no two of its rules share a sensor. So 
 well's readings shows which branches can be reached. Set SEED to try other chains.
 """
 import itertools
-import os
 import random
 import re
-import subprocess
+
+from harness import SEED, report_on
 
 WELLS = range(30)
 LEVELS = [0, 1, 1.5, 2, 3]  # Each range is 0..3.
-rng = random.Random(int(os.environ.get("SEED", 1)))
+rng = random.Random(SEED)
 
 # In these, P, T and Q are one well's sensors.
 SOMETIMES = [
@@ -77,28 +77,25 @@ def check(form, fate, options, has_unknown, has_catch_all, has_drop):
     is_interpreted = "armed" not in "".join(rules)
     body = form([re.sub("[PTQ]", rf"row.\g<0>{well}", rule) for well, rule in enumerate(rules)], answers)
     source = "".join(f"{line}\n" for line in ["def f():", *indented(body)])
-    with open("wells.txt", "w") as file:
-        file.write(source)
-    ranges = [f"--range=row.{sensor}{well}=0..3" for well in WELLS for sensor in "PTQ"]
-    rng.shuffle(ranges)
-    try:
-        command = [os.environ["PROGRAM"], "wells.txt", "f", *ranges, *options]
-        run = subprocess.run(command, capture_output=True, text=True, timeout=10)
-    except subprocess.TimeoutExpired:
-        raise SystemExit(f"no report within 10 seconds, with {options}, on\n{source}")
+    sensors = [f"row.{sensor}{well}" for well in WELLS for sensor in "PTQ"]
+    rng.shuffle(sensors)
+    report = report_on(source, ["f"], dict.fromkeys(sensors, "0..3"), options, exit_code=1, seconds=10)
 
-    assert (run.returncode, run.stderr) == (1, ""), run.stderr
-    (first, verdict), *others = re.findall(r"^wells\.txt:(\d+): f: (.+)", run.stdout, flags=re.M)
-    followed = [said for line, said in others if line == "1"]
-    unreachable = [int(line) - int(first) for line in re.findall(r"^  unreachable line (\d+)", run.stdout, flags=re.M)]
+    chain, *others = report.entries()
+    followed = [entry.verdict for entry in others if entry.line == 1]
+    unreachable = [int(line) - chain.line for line in re.findall(r"^  unreachable line (\d+)", report.text, flags=re.M)]
     expected = "complete" if is_interpreted else "undecided", dead, [fate] * len(options)
-    assert (verdict, unreachable, followed) == expected, source + run.stdout
+    assert (chain.verdict, unreachable, followed) == expected, source + report.text
 
 
-for (form, fate), has_unknown, has_catch_all in itertools.product(FORMS, [False, True], [False, True]):
-    for options in [], ["--follow"]:
-        check(form, fate, options, has_unknown, has_catch_all, has_drop=False)
+def main():
+    for (form, fate), has_unknown, has_catch_all in itertools.product(FORMS, [False, True], [False, True]):
+        for options in [], ["--follow"]:
+            check(form, fate, options, has_unknown, has_catch_all, has_drop=False)
 
-# An early branch that gives None drops only a few regions.
-for form, _ in FORMS[:3] * 3:
-    check(form, "drops readings", ["--follow"], has_unknown=False, has_catch_all=False, has_drop=True)
+    # An early branch that gives None drops only a few regions.
+    for form, _ in FORMS[:3] * 3:
+        check(form, "drops readings", ["--follow"], has_unknown=False, has_catch_all=False, has_drop=True)
+
+
+main()

@@ -7,12 +7,12 @@ to be undecided just when running the function shows that its sensor changed. Se
 """
 import collections
 import itertools
-import os
 import random
 import re
-import subprocess
 import textwrap
 import types
+
+from harness import SEED, report_on
 
 CHANGE = "setattr(well, 'p', 99)"
 
@@ -53,7 +53,7 @@ REPLACEMENTS = [
     "class Swap:\n  nonlocal well\n  well = other",
 ]
 
-rng = random.Random(int(os.environ.get("SEED", 1)))
+rng = random.Random(SEED)
 names = (f"g{at}" for at in itertools.count())
 
 
@@ -92,25 +92,28 @@ def function(name):
     return f"def {name}(well):\n{code}\n def grade():\n {chain} return grade()\n"
 
 
-functions = {f"f{at}": function(f"f{at}") for at in range(2000)}
-source = "".join(functions.values())
-with open("names.txt", "w") as file:
-    file.write(source)
-command = [os.environ["PROGRAM"], "names.txt", *functions, "--range=well.p=2..9"]
-run = subprocess.run(command, capture_output=True, text=True)
-assert (run.returncode, run.stderr) == (1, ""), run.stderr
-verdicts = dict(re.findall(r"^names\.txt:\d+: (f\d+)\S*: (.+)", run.stdout, flags=re.M))
-
-exec(source, script := dict(other=types.SimpleNamespace(p=99)))
-expected = {}
-for name in functions:
+def expected_verdict(script, name, text):
+    """Runs a function, to see whether its sensor changes."""
     script.update(well=types.SimpleNamespace(p=5), spare=types.SimpleNamespace(p=5))
     arguments = [types.SimpleNamespace(p=5)] * script[name].__code__.co_argcount
-    expected[name] = "complete" if script[name](*arguments) else "undecided"
+    is_handled = script[name](*arguments)
 
     # A declaration counts as setting a variable, so two in the function with the chain are a change.
-    if "_helper" not in functions[name] and functions[name].count("global well") > 1:
-        expected[name] = "undecided"
-wrong = sorted((name for name in functions if verdicts[name] != expected[name]), key=lambda name: len(functions[name]))
-assert not wrong, f"{len(wrong)} verdicts are wrong, as is {verdicts[wrong[0]]} in\n{functions[wrong[0]]}"
-assert min(collections.Counter(expected.values()).values()) > 200
+    is_declared_twice = "_helper" not in text and text.count("global well") > 1
+    return "complete" if is_handled and not is_declared_twice else "undecided"
+
+
+def main():
+    functions = {f"f{at}": function(f"f{at}") for at in range(2000)}
+    source = "".join(functions.values())
+    verdicts = report_on(source, functions, {"well.p": "2..9"}, exit_code=1).last_verdicts()
+
+    exec(source, script := dict(other=types.SimpleNamespace(p=99)))
+    expected = {name: expected_verdict(script, name, text) for name, text in functions.items()}
+    wrong = [name for name in functions if verdicts[name] != expected[name]]
+    wrong.sort(key=lambda name: len(functions[name]))
+    assert not wrong, f"{len(wrong)} verdicts are wrong, as is {verdicts[wrong[0]]} in\n{functions[wrong[0]]}"
+    assert min(collections.Counter(expected.values()).values()) > 200
+
+
+main()

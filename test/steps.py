@@ -5,16 +5,16 @@ Set SEED to try other functions and steps.
 """
 import collections
 import math
-import os
 import random
 import re
-import subprocess
 from fractions import Fraction
+
+from harness import SEED, report_on
 
 STEPS = ["0.000001", "0.000007", "0.05", "0.1", "0.3", "0.5", "1", "2.5", "7", "25", "999999.999999", "1000000"]
 RANGES = ["-30..30", "0<..<12.5", "-0.00002..0.00005", "-1e308..1.7e308", "-5e-324..4e15"]
 SENSORS = "ptq"
-rng = random.Random(int(os.environ.get("SEED", 1)))
+rng = random.Random(SEED)
 seen = collections.Counter()
 
 
@@ -68,18 +68,14 @@ def expected(side, step, without_step):
     return float(inside[0]) if inside else without_step
 
 
-def run(options):
-    done = subprocess.run([os.environ["PROGRAM"], "steps.txt", *options], capture_output=True, text=True)
-    assert (done.returncode, done.stderr) == (1, ""), done.stderr
-    return done.stdout.splitlines()
-
-
-def check(names, mode):
+def check(source, names, mode):
     ranges = {name: rng.choice(RANGES) for name in SENSORS}
     steps = {name: rng.choice(STEPS) for name in rng.sample(SENSORS, 2)}
     whole = sides_of(" and ".join(as_side(*pair) for pair in ranges.items()))
-    options = [*names, *mode, *(f"--range={name}={limits}" for name, limits in ranges.items())]
-    plain, stepped = run(options), run([*options, *(f"--step={name}={step}" for name, step in steps.items())])
+    plain, stepped = (
+        report_on(source, names, ranges, options, exit_code=1).text.splitlines()
+        for options in (mode, [*mode, *(f"--step={name}={step}" for name, step in steps.items())])
+    )
     for previous, before, after in zip(["", *plain[:-1]], plain, stepped, strict=True):
         if not before.startswith("    sample: "):
             assert after == before
@@ -93,10 +89,9 @@ def check(names, mode):
 
 def main():
     names = [f"f{at}" for at in range(400)]
-    with open("steps.txt", "w") as file:
-        file.write("".join(map(function, names)))
+    source = "".join(map(function, names))
     for mode in [[], ["--follow"]] * 10:
-        check(names, mode)
+        check(source, names, mode)
 
     # A check shows nothing unless the functions give it something to look at.
     assert all(seen[kind] >= 20 for kind in ["gap:", "dropped", "nearest", "tie", "next best", "none inside"]), seen
