@@ -8,15 +8,16 @@ Running one shows whether the sensor changed. Set SEED to try other functions.
 import ast
 import contextlib
 import itertools
-import os
 import random
 import re
-import subprocess
 import sys
 import textwrap
 import types
 from collections import deque
 from concurrent.futures import ThreadPoolExecutor
+from typing import NamedTuple
+
+from harness import SEED, report_on
 
 READING, OUT_OF_RANGE = 5, 99
 
@@ -59,8 +60,18 @@ class ByPosition:
         self.series[list(self.series)[position]] = value
 
 
-SERIES = (
+class Holder(NamedTuple):
+    """A kind of object that holds a sensor. In its statements, X is the object and NEW is a reading out of range."""
+
+    maker: str  # What HEADER has for making one.
+    built_in: str  # A built-in class that has its methods.
+    changes: list  # Statements that change the sensor.
+    others: list  # Statements that leave it alone.
+
+
+SERIES = Holder(
     "new_series",
+    "dict",
     ["X['p'] = NEW", "X.loc['p'] = NEW", "X.at['p'] *= NEW", "X.loc['P'.lower()] = NEW", "X.iloc[0] = NEW"]
     + ["X.iat[-2] = NEW", "X.at['t'], X.at['p'] = 0, NEW", "X.loc.__setitem__('p', NEW)"]
     + ["cells = X.loc; cells['p'] = NEW", "for cells in [X.iloc]: cells[0] = NEW"]
@@ -71,8 +82,9 @@ SERIES = (
 
 # Each step on the way to a sensor may be spelled either way.
 HEADS, CELLS = ["X.head", "X['head']", "X.loc['head']", "X.iloc[0]"], [".p", "['p']", ".at['p']"]
-TABLE = (
+TABLE = Holder(
     "new_table",
+    "dict",
     [f"{head}{cell} = NEW" for head in HEADS for cell in CELLS] + [f"{head} = Series(p=NEW)" for head in HEADS],
     ["X.foot = NEW", "X['foot'] = NEW", "X.head.t = NEW", "X['head']['t'] = NEW"],
 )
@@ -88,38 +100,42 @@ def window_moves():
                 yield call
 
 
-# For each sensor: what makes its holder, changes to the sensor, and changes that leave it alone.
+WELL = Holder(
+    "Well",
+    "object",
+    ["X.p = NEW", "X.p += NEW", "X.t, X.p = 0, NEW", "for X.p in [NEW]: pass"]
+    + ["setattr(X, 'p', NEW)", "setattr(X, 'P'.lower(), NEW)", "vars(X)['p'] = NEW", "X.__dict__.update(p=NEW)"]
+    + ["X.__setattr__('p', NEW)", "X.__dict__ = dict(p=NEW)"],
+    ["X.t = NEW", "del X.t", "X.note = X.p", "setattr(X, 't', NEW)", "vars(X)['t'] = NEW", "X.__setattr__('t', NEW)"],
+)
+DICT = Holder(
+    "new_dict",
+    "dict",
+    ["X['p'] = NEW", "X['P'.lower()] *= NEW", "X.update(p=NEW)", "same = X; same |= dict(p=NEW)"]
+    + ["X.__setitem__('p', NEW)", "X.__ior__(dict(p=NEW))"],
+    ["X['t'] = NEW", "del X['t']", "X.pop('t')", "X.get('p')", "X.__setitem__('t', NEW)", "X.__delitem__('t')"],
+)
+LIST = Holder(
+    "new_list",
+    "list",
+    ["X[1] = NEW", "X[-3] = NEW", "X[:2] = 0, NEW", "del X[0]", "X.pop(0)", "X.remove(1)"]
+    + ["X.insert(1, NEW)", "X.sort()", "X.reverse()", "X.__delitem__(0)", "X.append(NEW)"],
+    ["X[0] = NEW", "X.count(NEW)"],
+)
+WINDOW = Holder("new_deque", "deque", [*window_moves(), "same = X; same += [NEW]"], ["X[1] = 0", "X.count(NEW)"])
+
+# Each sensor, with what holds it. A sensor's text is its key here, and seeds its functions. So where a series has the
+# same sensor as an earlier holder, that's written in another way that means the same to Python and to the command.
 KINDS = {
-    "held.p": (
-        "Well",
-        ["X.p = NEW", "X.p += NEW", "X.t, X.p = 0, NEW", "for X.p in [NEW]: pass"]
-        + ["setattr(X, 'p', NEW)", "setattr(X, 'P'.lower(), NEW)", "vars(X)['p'] = NEW", "X.__dict__.update(p=NEW)"]
-        + ["X.__setattr__('p', NEW)", "X.__dict__ = dict(p=NEW)"],
-        ["X.t = NEW", "del X.t", "X.note = X.p", "setattr(X, 't', NEW)", "vars(X)['t'] = NEW"]
-        + ["X.__setattr__('t', NEW)"],
-    ),
-    "held['p']": (
-        "new_dict",
-        ["X['p'] = NEW", "X['P'.lower()] *= NEW", "X.update(p=NEW)", "same = X; same |= dict(p=NEW)"]
-        + ["X.__setitem__('p', NEW)", "X.__ior__(dict(p=NEW))"],
-        ["X['t'] = NEW", "del X['t']", "X.pop('t')", "X.get('p')", "X.__setitem__('t', NEW)", "X.__delitem__('t')"],
-    ),
-    "held[1]": (
-        "new_list",
-        ["X[1] = NEW", "X[-3] = NEW", "X[:2] = 0, NEW", "del X[0]", "X.pop(0)", "X.remove(1)"]
-        + ["X.insert(1, NEW)", "X.sort()", "X.reverse()", "X.__delitem__(0)", "X.append(NEW)"],
-        ["X[0] = NEW", "X.count(NEW)"],
-    ),
-    "held[0]": ("new_deque", [*window_moves(), "same = X; same += [NEW]"], ["X[1] = 0", "X.count(NEW)"]),
-    'held["p"]': SERIES,
+    "held.p": WELL,
+    "held['p']": DICT,
+    "held[1]": LIST,
+    "held[0]": WINDOW,
+    'held["p"]': SERIES,  # held['p'] again
     "held.loc['p']": SERIES,
-    "(held).p": SERIES,
+    "(held).p": SERIES,  # held.p again
     "held['head'].p": TABLE,
 }
-
-# A built-in class that has the methods of each kind of holder.
-CLASSES = {"Well": "object", "new_list": "list", "new_deque": "deque"}
-CLASSES |= dict.fromkeys(["new_dict", "new_series", "new_table"], "dict")
 
 # Ways to give the object FROM the name TO.
 HANDOVERS = [
@@ -224,7 +240,7 @@ def through_helper(rng, helper, change):
 
 def random_function(rng, name, sensor):
     """Returns the function's text, and whether the command has to see that its sensor stays as it is."""
-    maker, changes, others = KINDS[sensor]
+    kind = KINDS[sensor]
     lines, helpers = [], ""
 
     def hand_over(holder, names, ways):
@@ -247,22 +263,22 @@ def random_function(rng, name, sensor):
         last = hand_over(last, ["got"], [f"{name}_getter_box.append(FROM)\n {way}"])
 
     # An object can also be changed as its dict of attributes.
-    if maker == "Well" and rng.random() < 0.25:
-        maker, changes, others = KINDS["held['p']"]
+    if kind is WELL and rng.random() < 0.25:
+        kind = DICT
         last = hand_over(last, ["fields"], ["TO = vars(FROM)", "TO = FROM.__dict__"])
         last = hand_over(last, ["d"][: rng.randrange(2)], HANDOVERS)
 
-    change = rng.choice(changes if rng.random() < 0.75 else others)
+    change = rng.choice(kind.changes if rng.random() < 0.75 else kind.others)
     statement = change.replace("NEW", str(OUT_OF_RANGE))
     if rng.random() < 0.3:
-        statement = re.sub(r"^X\.(\w+)\(", rf"{CLASSES[maker]}.\1(X, ", statement)
+        statement = re.sub(r"^X\.(\w+)\(", rf"{kind.built_in}.\1(X, ", statement)
     for depth in range(rng.choice([0, 0, 1, 2])):
         statement, definition = through_helper(rng, f"{name}_helper{depth}", statement)
         helpers += definition
     statement = statement.replace("X", last).replace("OTHER", "held")
 
     # There's no telling what `exec` does, so it's only drawn for a change to the sensor.
-    stays = start == "spare" or change in others
+    stays = start == "spare" or change in kind.others
     lines.append(f"exec({statement!r})" if not stays and rng.random() < 0.05 else statement)
     if last != start and rng.random() < 0.3:
         lines.append(f"{last} = None")
@@ -286,20 +302,17 @@ def enclosed(rng, name, sensor):
     return f"def {name}{parameters}:\n{textwrap.indent(text, ' ')} return {name}_inner{call}\n", stays
 
 
-def check(kind, sensor):
-    rng, script_name = random.Random(f"{os.environ.get('SEED', 1)} {sensor}"), f"changes{kind}.txt"
+def check(number, sensor):
+    rng = random.Random(f"{SEED} {sensor}")
     functions = {f"f{at}": random_function(rng, f"f{at}", sensor) for at in range(1000)}
     functions |= {f"f{at}": enclosed(rng, f"f{at}", sensor) for at in range(1000, 1300)}
     source = HEADER + "".join(text for text, _ in functions.values())
-    with open(script_name, "w") as file:
-        file.write(source)
-    command = [os.environ["PROGRAM"], script_name, *functions, f"--range={sensor}=2..9"]
-    run = subprocess.run(command, capture_output=True, text=True)
-    assert (run.returncode, run.stderr) == (1, ""), run.stderr
-    verdicts = dict(re.findall(r"^changes\d+\.txt:\d+: (f\d+)\S*: (.+)", run.stdout, flags=re.M))  # The last chain's.
+    verdicts = report_on(source, functions, {sensor: "2..9"}, exit_code=1).last_verdicts()
 
-    exec(source.replace("plant", f"plant{kind}"), script := {"Series": Series})
-    new = script[KINDS[sensor][0]]
+    plant = f"plant{number}"  # The kinds are checked side by side, so each needs a module of its own.
+    sys.modules[plant] = types.ModuleType(plant)
+    exec(source.replace("plant", plant), script := {"Series": Series})
+    new = script[KINDS[sensor].maker]
     dropped = {name for name in functions if not script[name](new(), new())}
     assert len(dropped) > 100
     passed = [name for name in functions if name in dropped and verdicts[name] != "undecided"]
@@ -308,6 +321,9 @@ def check(kind, sensor):
         assert not stays or verdicts[name] == "complete", f"nothing changes {sensor} in\n{text}"
 
 
-sys.modules.update({f"plant{kind}": types.ModuleType("plant") for kind in range(len(KINDS))})
-with ThreadPoolExecutor(4) as pool:
-    list(pool.map(check, itertools.count(), KINDS))
+def main():
+    with ThreadPoolExecutor(4) as pool:
+        list(pool.map(check, itertools.count(), KINDS))
+
+
+main()

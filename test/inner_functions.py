@@ -7,10 +7,10 @@ Running each, where it's defined and again at the end, shows what Python finds. 
 """
 import collections
 import inspect
-import os
 import random
 import re
-import subprocess
+
+from harness import SEED, report_on
 
 READING, MODULE_LIMIT = 5, 40
 
@@ -121,7 +121,7 @@ class Function:
             inner.own.add("LIMIT")
             self.bound.append("LIMIT")
 
-    def has_to_be_interpreted(self):
+    def has_to_be_interpreted(self, source):
         """Whether its sensor is bound just once, and its limit's name too, counting the code inside its owner."""
 
         def times_bound(name, within):
@@ -135,7 +135,21 @@ class Function:
         return not times_bound("LIMIT", self) and f"global {self.limit};" not in source
 
 
-def values_found(functions):
+class Script:
+    def __init__(self, rng, count):
+        self.lines = []
+        self.outermost = [Function(rng, self.lines, f"f{at}") for at in range(count)]
+        for function in self.outermost:
+            function.add("", f"LIMIT = {MODULE_LIMIT}")
+            function.write("")
+        self.functions = [inner for function in self.outermost for inner in function.family()]
+        self.source = "\n".join(self.lines) + "\n"
+
+    def entries_for(self, names):
+        return report_on(self.source, names, {"p": "0..1000000"}, ["--ignore-else"], exit_code=1).entries()
+
+
+def values_found(script):
     """Runs the script. Returns the readings and limits that each line's chain was given."""
     found, defined = collections.defaultdict(set), []
 
@@ -157,64 +171,57 @@ def values_found(functions):
         call(function)
         return True
 
-    exec(source, script := dict(note=note, run=run, __file__="inner.txt"))
-    for function in functions:
-        call(script[function.name])
+    exec(script.source, module := dict(note=note, run=run, __file__=__file__))
+    for function in script.outermost:
+        call(module[function.name])
     for function in list(defined):
         call(function)
     return found
 
 
-def reports_on(names):
-    command = [os.environ["PROGRAM"], "inner.txt", *names, "--range=p=0..1000000", "--ignore-else"]
-    run = subprocess.run(command, capture_output=True, text=True)
-    assert (run.returncode, run.stderr) == (1, ""), run.stderr
-    return re.findall(r"^inner\.txt:(\d+): (\S+): (.+\n(?: .+\n)*)", run.stdout, flags=re.M)
-
-
-def check_choice(names):
+def check_choice(script, names):
     """Checks which chains are reported, and in what order."""
-    named = [function for name in names for function in everything if function.name == name]
+    named = [function for name in names for function in script.functions if function.name == name]
     chosen = [inner for function in named for inner in function.family()]
     expected = [
-        (str(function.chain_line or function.line), function.name, not function.chain_line)
+        (function.chain_line or function.line, function.name, not function.chain_line)
         for function in dict.fromkeys(chosen)
         if function.chain_line or (function.name in names and not any(inner.chain_line for inner in function.family()))
     ]
-    reported = [(line, name, text == "no chain to check\n") for line, name, text in reports_on(names)]
+    reported = [
+        (entry.line, entry.function, (entry.verdict, entry.details) == ("no chain to check", ""))
+        for entry in script.entries_for(names)
+    ]
     missed = [heading for heading in expected if heading not in reported]
     assert not missed, f"{len(missed)} of {len(expected)} weren't reported, such as {missed[0][1]}"
     assert reported == expected
 
 
-def check_values():
-    found = values_found(functions)
-    reports = {int(line): text for line, _, text in reports_on(function.name for function in functions)}
+def check_values(script):
+    found = values_found(script)
+    entries = {entry.line: entry for entry in script.entries_for(function.name for function in script.outermost)}
     counts = collections.Counter()
-    for function in everything:
+    for function in script.functions:
         if line := function.chain_line:
-            gap = re.search(r"^  gap: (\d+) <= p", reports[line], flags=re.M)
-            around = "\n".join(lines[max(0, line - 30) : line])
+            gap = re.search(r"^  gap: (\d+) <= p", entries[line].details, flags=re.M)
+            around = "\n".join(script.lines[max(0, line - 30) : line])
             if gap:
-                assert found[line] <= {(READING, int(gap[1]))}, f"{around}\n{reports[line]}Python found {found[line]}"
+                assert found[line] <= {(READING, int(gap[1]))}, f"{around}\n{entries[line]}\nPython found {found[line]}"
                 counts["module" if int(gap[1]) == MODULE_LIMIT else "function"] += bool(found[line])
             else:
-                assert reports[line].startswith("undecided") and not function.has_to_be_interpreted(), around
+                assert entries[line].verdict == "undecided", around
+                assert not function.has_to_be_interpreted(script.source), around
                 counts["undecided"] += 1
     assert len(counts) == 3 and min(counts.values()) > 50, counts
 
 
-rng = random.Random(int(os.environ.get("SEED", 1)))
-lines = []
-functions = [Function(rng, lines, f"f{at}") for at in range(800)]
-for function in functions:
-    function.add("", f"LIMIT = {MODULE_LIMIT}")
-    function.write("")
-everything = [inner for function in functions for inner in function.family()]
-source = "\n".join(lines) + "\n"
-with open("inner.txt", "w") as file:
-    file.write(source)
+def main():
+    rng = random.Random(SEED)
+    script = Script(rng, 800)
+    check_choice(script, [function.name for function in script.outermost])
+    drawn = rng.choices(script.functions, k=800)
+    check_choice(script, [function.name for function in drawn if "<" not in function.name])
+    check_values(script)
 
-check_choice([function.name for function in functions])
-check_choice([function.name for function in rng.choices(everything, k=800) if "<" not in function.name])
-check_values()
+
+main()
