@@ -1,6 +1,8 @@
-// What the tests of the Python side share. They all go through the Scripts port.
+// What the tests of the Python side share. Each reads a script through the Scripts port.
 import ../conditions { Condition }
+import ../report { Report }
 import ../scripts { Function, Scripts }
+import ../sensors { parse_sensor }
 
 const usual_sensors: List<Text> = ["p", "row['t']"]
 
@@ -20,3 +22,12 @@ pub fn converted(test: Str) -> Condition { last_condition("def f(p, row):\n  if 
 pub fn inside(before: Str, test: Str, later: Str = "pass") -> Condition {
   last_condition("A = 1\ndef f(p, row):\n {before}\n def g():\n  if {test}: pass\n {later}")
 }
+
+// Reports on the function f, each of whose sensors ranges from 0 to 100.
+pub fn report_on(source: Str, names: [Text] = ["p", "t"], follows: Bool = false) -> Report {
+  var report = Report.new("w.py", names.map(name => parse_sensor("{name}=0..100")))
+  for function in Scripts.read(source, ["f"], names, follows) { report.add_function(function) }
+  report
+}
+
+pub fn followed(source: Str) -> Report { report_on(source, ["p"], follows: true) }
