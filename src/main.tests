@@ -25,6 +25,16 @@ fn refusal(message: Str) -> CommandResult {
   CommandResult { exit_code: 2, stderr: "gapfinder: {message}\n" }
 }
 
+// Runs the command on wells.py, which has this source.
+fn expect_report(source: Str, arguments: Str, exit_code: u8, report: Str) {
+  with_tool(() => {
+    write_file("wells.py", source)
+    expect run_command("wells.py {arguments}") == CommandResult { exit_code, stdout: "{report}\n" }
+  })
+}
+
+// --- Exit codes and refusals ---
+
 test "a complete chain exits with 0, and a gap in any function with 1" with scenarios {
   with_tool(() => {
     expect run_command("w.py sound -r p=0..120")
@@ -74,6 +84,24 @@ test "a check that can't be made exits with 2" with scenarios {
   })
 }
 
+test "one misspelled function stops the whole report" with scenarios {
+  with_tool(() => {
+    write_file("wells.py", "def classify(p):\n    if p < 40: return \"idle\"\n")
+    expect run_command("wells.py classify clasify -r p=0..120")
+      == refusal("wells.py has no function named clasify")
+  })
+}
+
+test "--follow can't be used with --ignore-else" with scenarios {
+  with_tool(() => {
+    run = run_command("w.py sound -r p=0..120 --follow --ignore-else")
+    expect run.exit_code == 2 and run.stdout == ""
+    expect run.stderr.contains("--follow can't be used with --ignore-else")
+  })
+}
+
+// --- --overlaps and --ignore-else ---
+
 test "--overlaps lists what's stolen from a branch that can still be reached" with scenarios {
   with_tool(() => {
     expect run_command("w.py leaky -r p=50..120 -r t=0..350 --overlaps") == CommandResult {
@@ -88,6 +116,28 @@ test "--overlaps lists what's stolen from a branch that can still be reached" wi
         """,
     }
   })
+}
+
+test "--overlaps lists every thief, within a range that leaves out its limits" with scenarios {
+  source = """
+    def classify(p, t):
+        if p < 40:
+            return "idle"
+        elif p < 60 and t > 200:
+            return "dry"
+        elif p <= 100:
+            return "open"
+    """
+  expect_report(source, "classify -r 'p=0<..<120' -r t=0..350 --overlaps", 1, """
+    wells.py:2: classify: has gaps
+      gap: 100 < p < 120
+        sample: p=110, t=100
+      overlapped line 4: p < 60 and t > 200
+        line 2 takes 0 < p < 40 and 200 < t <= 350
+      overlapped line 6: p <= 100
+        line 2 takes 0 < p < 40
+        line 4 takes 40 <= p < 60 and 200 < t <= 350
+    """)
 }
 
 test "--ignore-else shows what a catch-all hides" with scenarios {
@@ -146,6 +196,29 @@ test "--ignore-else applies to every chain of every function" with scenarios {
   })
 }
 
+test "--ignore-else still reports a named function that has no chain" with scenarios {
+  source = """
+    def classify(p):
+        if p < 40:
+            return "idle"
+        elif p > 45:
+            return "open"
+        else:
+            return "unknown"
+
+    def log(p):
+        print(p)
+    """
+  expect_report(source, "classify log -r p=0..120 --ignore-else", 1, """
+    wells.py:2: classify: has gaps
+      gap: 40 <= p <= 45
+        sample: p=42
+    wells.py:9: log: no chain to check
+    """)
+}
+
+// --- Inner functions ---
+
 const survey = """
   HIGH = 45
 
@@ -160,14 +233,6 @@ const survey = """
       else:
           return []
   """
-
-// Runs the command on wells.py, which has this source.
-fn expect_report(source: Str, arguments: Str, exit_code: u8, report: Str) {
-  with_tool(() => {
-    write_file("wells.py", source)
-    expect run_command("wells.py {arguments}") == CommandResult { exit_code, stdout: "{report}\n" }
-  })
-}
 
 test "a function inside a chosen one is checked after it" with scenarios {
   expect_report(survey, "survey -r pressure=0..120 -r flow=0..90", 1, """
@@ -255,6 +320,8 @@ test "an inner function is checked on the whole of each range" with scenarios {
     """)
 }
 
+// --- Calls that stop the script ---
+
 test "readings that stop the script don't get to a later chain" with scenarios {
   source = """
     import sys
@@ -305,6 +372,51 @@ test "Python's own exit is a raise, and the script's own quit is an ordinary cal
     """)
 }
 
+// --- Changed sensors ---
+
+test "an inner variable with a sensor's name doesn't change that sensor" with scenarios {
+  source = """
+    def classify(p, past):
+        def grade(p):
+            if p < 40:
+                return "idle"
+            elif p <= 120:
+                return "open"
+        past = sorted(past, key=lambda p: -p)
+        print([grade(p) for p in past])
+        if p < 40:
+            return "idle"
+        elif p <= 120:
+            return "open"
+    """
+  arguments = "classify -r p=0..120"
+  expect_report(source, arguments, 0, """
+    wells.py:9: classify: complete
+    wells.py:3: classify.grade: complete
+    """)
+}
+
+test "a comprehension may reuse a sensor's name, but not a limit's" with scenarios {
+  source = """
+    HIGH = 120
+
+    def sensor_reused(p, past):
+        peaks = [p for p in past]
+        if p <= HIGH: return peaks
+
+    def limit_reused(p, past):
+        peaks = [HIGH for HIGH in past]
+        if p <= HIGH: return peaks
+    """
+  expect_report(source, "sensor_reused limit_reused -r p=0..120", 1, """
+    wells.py:5: sensor_reused: complete
+    wells.py:9: limit_reused: undecided
+      can't interpret line 9: p <= HIGH
+        HIGH is neither a sensor with a range nor a constant
+      possible gap: 0 <= p <= 120
+    """)
+}
+
 test "a sensor that's written through loc isn't interpreted" with scenarios {
   source = """
     def scaled(row):
@@ -326,12 +438,274 @@ test "a sensor that's written through loc isn't interpreted" with scenarios {
     """)
 }
 
-test "--follow can't be used with --ignore-else" with scenarios {
-  with_tool(() => {
-    run = run_command("w.py sound -r p=0..120 --follow --ignore-else")
-    expect run.exit_code == 2 and run.stdout == ""
-    expect run.stderr.contains("--follow can't be used with --ignore-else")
-  })
+test "a column is changed under either of its spellings" with scenarios {
+  source = """
+    def by_dot(row):
+        row['p'] = row['p'] * 10
+        if row.p < 40:
+            return "idle"
+        elif row.p <= 120:
+            return "open"
+
+    def by_loc(row):
+        row.loc['p'] = row.p * 10
+        if row.p < 40:
+            return "idle"
+        elif row.p <= 120:
+            return "open"
+
+    def by_key(row):
+        row.p = row.p * 10
+        if row['p'] < 40:
+            return "idle"
+        elif row['p'] <= 120:
+            return "open"
+
+    def other(row):
+        row['t'] = row['t'] + 273
+        if row.p < 40:
+            return "idle"
+        elif row.p <= 120:
+            return "open"
+    """
+  arguments = `by_dot by_loc by_key other -r row.p=0..120 -r "row['p']=0..120"`
+  expect_report(source, arguments, 1, """
+    wells.py:3: by_dot: undecided
+      can't interpret line 3: row.p < 40
+        the function changes row.p
+      can't interpret line 5: row.p <= 120
+        the function changes row.p
+      possible gap: 0 <= row.p <= 120 and 0 <= row['p'] <= 120
+    wells.py:10: by_loc: undecided
+      can't interpret line 10: row.p < 40
+        the function changes row.p
+      can't interpret line 12: row.p <= 120
+        the function changes row.p
+      possible gap: 0 <= row.p <= 120 and 0 <= row['p'] <= 120
+    wells.py:17: by_key: undecided
+      can't interpret line 17: row['p'] < 40
+        the function changes row['p']
+      can't interpret line 19: row['p'] <= 120
+        the function changes row['p']
+      possible gap: 0 <= row.p <= 120 and 0 <= row['p'] <= 120
+    wells.py:24: other: complete
+    """)
+}
+
+test "an append or an extend moves a rolling window" with scenarios {
+  source = """
+    def one(window, latest):
+        window.append(latest)
+        if window[0] < 40:
+            return "idle"
+        elif window[0] <= 120:
+            return "open"
+
+    def many(window, latest):
+        window.extend(latest)
+        if window[0] < 40:
+            return "idle"
+        elif window[0] <= 120:
+            return "open"
+
+    def logged(window, log):
+        log.append(window[0])
+        if window[0] < 40:
+            return "idle"
+        elif window[0] <= 120:
+            return "open"
+    """
+  arguments = "one many logged -r window[0]=0..120"
+  expect_report(source, arguments, 1, """
+    wells.py:3: one: undecided
+      can't interpret line 3: window[0] < 40
+        the function changes window[0]
+      can't interpret line 5: window[0] <= 120
+        the function changes window[0]
+      possible gap: 0 <= window[0] <= 120
+    wells.py:10: many: undecided
+      can't interpret line 10: window[0] < 40
+        the function changes window[0]
+      can't interpret line 12: window[0] <= 120
+        the function changes window[0]
+      possible gap: 0 <= window[0] <= 120
+    wells.py:17: logged: complete
+    """)
+}
+
+test "a write to another object counts only under the sensor's own spelling" with scenarios {
+  source = """
+    class Well:
+        def count(self, kind):
+            self.counts[kind] += 1
+        def classify(self, kind):
+            self.count(kind)
+            if self.p <= 120: return "open"
+
+    def clear(row, key):
+        row.notes[key] = 0
+
+    def by_key(row, key):
+        clear(row, key)
+        if row['p'] <= 120: return "open"
+    """
+  expect_report(source, `Well.classify by_key -r self.p=0..120 -r "row['p']=0..120"`, 1, """
+    wells.py:6: Well.classify: complete
+    wells.py:13: by_key: undecided
+      can't interpret line 13: row['p'] <= 120
+        the function changes row['p']
+      possible gap: 0 <= self.p <= 120 and 0 <= row['p'] <= 120
+    """)
+}
+
+test "a class method may change its own class" with scenarios {
+  source = """
+    class Well:
+        p = 13
+
+        @classmethod
+        def to_kpa(cls):
+            cls.p = cls.p * 10
+
+        @classmethod
+        def grade(cls):
+            cls.to_kpa()
+            if cls.p < 40:
+                return "idle"
+            elif cls.p <= 120:
+                return "open"
+
+    def classify():
+        Well.to_kpa()
+        if Well.p < 40:
+            return "idle"
+        elif Well.p <= 120:
+            return "open"
+    """
+  arguments = "Well.grade classify -r cls.p=0..120 -r Well.p=0..120"
+  expect_report(source, arguments, 1, """
+    wells.py:11: Well.grade: undecided
+      can't interpret line 11: cls.p < 40
+        the function changes cls.p
+      can't interpret line 13: cls.p <= 120
+        the function changes cls.p
+      possible gap: 0 <= cls.p <= 120 and 0 <= Well.p <= 120
+    wells.py:18: classify: undecided
+      can't interpret line 18: Well.p < 40
+        the function changes Well.p
+      can't interpret line 20: Well.p <= 120
+        the function changes Well.p
+      possible gap: 0 <= cls.p <= 120 and 0 <= Well.p <= 120
+    """)
+}
+
+test "a helper may change a global whose name it uses for something else too" with scenarios {
+  source = """
+    from plant import well, spares
+
+    def to_kpa():
+        OTHER_USE
+        well.p = well.p * 10
+
+    def classify():
+        to_kpa()
+        if well.p < 40:
+            return "idle"
+        elif well.p <= 120:
+            return "open"
+    """
+  other_use = each("print([well.name for well in spares])", "spares.sort(key=lambda well: well.p)")
+  arguments = "classify -r well.p=0..120 --follow"
+  expect_report(source.replace("OTHER_USE", other_use), arguments, 1, """
+    wells.py:9: classify: undecided
+      can't interpret line 9: well.p < 40
+        the function changes well.p
+      can't interpret line 11: well.p <= 120
+        the function changes well.p
+    wells.py:7: classify: may drop readings
+      possibly dropped at the end: 0 <= well.p <= 120
+    """)
+}
+
+test "a helper may be a lambda, or import a sensor's module under another name" with scenarios {
+  source = """
+    import plant
+
+    to_kpa = lambda row: row.update(p=row['p'] * 10)
+
+    def rescale():
+        import plant as site
+        site.p = site.p * 10
+
+    def by_lambda(row):
+        to_kpa(row)
+        if row['p'] <= 120: return "open"
+
+    def by_import():
+        rescale()
+        if plant.p <= 120: return "open"
+    """
+  expect_report(source, `by_lambda by_import -r "row['p']=0..120" -r plant.p=0..120`, 1, """
+    wells.py:11: by_lambda: undecided
+      can't interpret line 11: row['p'] <= 120
+        the function changes row['p']
+      possible gap: 0 <= row['p'] <= 120 and 0 <= plant.p <= 120
+    wells.py:15: by_import: undecided
+      can't interpret line 15: plant.p <= 120
+        the function changes plant.p
+      possible gap: 0 <= row['p'] <= 120 and 0 <= plant.p <= 120
+    """)
+}
+
+test "a well that one helper stores is changed only if another changes it" with scenarios {
+  source = """
+    class Rig:
+        def attach(self, well):
+            self.well = well
+        def scale(self):
+            self.well.p *= 10
+
+    def scaled(rig, well):
+        rig.attach(well)
+        rig.scale()
+        if well.p <= 120: return "open"
+
+    def attached(rig, well):
+        rig.attach(well)
+        if well.p <= 120: return "open"
+    """
+  expect_report(source, "scaled attached -r well.p=0..120", 1, """
+    wells.py:10: scaled: undecided
+      can't interpret line 10: well.p <= 120
+        the function changes well.p
+      possible gap: 0 <= well.p <= 120
+    wells.py:14: attached: complete
+    """)
+}
+
+// --- --follow: readings that are dropped ---
+
+test "a guard and a warning pass on, and the real gap is dropped at the end" with scenarios {
+  source = """
+    def classify(pressure, temperature):
+        if pressure < 0:
+            raise ValueError("bad reading")
+        print("classifying")
+        if temperature > 330:
+            print("very hot")
+        if pressure < 40:
+            return "idle"
+        elif pressure > 45:
+            return "open"
+    """
+  expect_report(source, "classify -r pressure=0..120 -r temperature=0..350 --follow", 1, """
+    wells.py:2: classify: passes on
+    wells.py:5: classify: passes on
+    wells.py:7: classify: passes on
+    wells.py:1: classify: drops readings
+      dropped at the end: 40 <= pressure <= 45
+        sample: pressure=42, temperature=100
+    """)
 }
 
 test "a bare return, an unset variable and one that's None all drop readings" with scenarios {
@@ -439,38 +813,6 @@ test "a lookup inside a suppress may drop readings" with scenarios {
     """)
 }
 
-test "other gaps, a shadowed guard and a function with no answer are reported as before"
-    with scenarios {
-  source = """
-    def steer(pressure, valve):
-        if pressure < 40:
-            valve.close()
-        elif pressure > 45:
-            valve.vent()
-        if pressure > 60:
-            return "high"
-        elif pressure > 100:
-            raise ValueError("off the scale")
-        return "low"
-
-    def warn(pressure):
-        if pressure > 100:
-            print("very high")
-    """
-  expect_report(source, "steer warn -r pressure=0..120 --follow", 1, """
-    wells.py:2: steer: has gaps
-      gap: 40 <= pressure <= 45
-        sample: pressure=42
-    wells.py:6: steer: complete
-      unreachable line 8: pressure > 100
-        line 6 takes 100 < pressure <= 120
-    wells.py:1: steer: always answers
-    wells.py:13: warn: has gaps
-      gap: 0 <= pressure <= 100
-        sample: pressure=50
-    """)
-}
-
 test "a function's entry comes before those of the functions inside it" with scenarios {
   source = """
     def survey(pressures, flow):
@@ -490,28 +832,7 @@ test "a function's entry comes before those of the functions inside it" with sce
     """)
 }
 
-test "a guard and a warning pass on, and the real gap is dropped at the end" with scenarios {
-  source = """
-    def classify(pressure, temperature):
-        if pressure < 0:
-            raise ValueError("bad reading")
-        print("classifying")
-        if temperature > 330:
-            print("very hot")
-        if pressure < 40:
-            return "idle"
-        elif pressure > 45:
-            return "open"
-    """
-  expect_report(source, "classify -r pressure=0..120 -r temperature=0..350 --follow", 1, """
-    wells.py:2: classify: passes on
-    wells.py:5: classify: passes on
-    wells.py:7: classify: passes on
-    wells.py:1: classify: drops readings
-      dropped at the end: 40 <= pressure <= 45
-        sample: pressure=42, temperature=100
-    """)
-}
+// --- --follow: what is and isn't a finding ---
 
 test "a default that's overridden and an else that can't happen are no findings" with scenarios {
   source = """
@@ -565,6 +886,56 @@ test "a while True that answers and a warning directly after a guard are no find
     wells.py:8: grade: always answers
     """)
 }
+
+test "a while 1 that answers is no finding" with scenarios {
+  source = """
+    def classify(p):
+        while 1:
+            if p < 40:
+                return "idle"
+            else:
+                return "open"
+    """
+  arguments = "classify -r p=0..120 --follow"
+  expect_report(source, arguments, 0, """
+    wells.py:3: classify: complete
+    wells.py:1: classify: always answers
+    """)
+}
+
+test "other gaps, a shadowed guard and the gaps of a function with no answer are findings"
+    with scenarios {
+  source = """
+    def steer(pressure, valve):
+        if pressure < 40:
+            valve.close()
+        elif pressure > 45:
+            valve.vent()
+        if pressure > 60:
+            return "high"
+        elif pressure > 100:
+            raise ValueError("off the scale")
+        return "low"
+
+    def warn(pressure):
+        if pressure > 100:
+            print("very high")
+    """
+  expect_report(source, "steer warn -r pressure=0..120 --follow", 1, """
+    wells.py:2: steer: has gaps
+      gap: 40 <= pressure <= 45
+        sample: pressure=42
+    wells.py:6: steer: complete
+      unreachable line 8: pressure > 100
+        line 6 takes 100 < pressure <= 120
+    wells.py:1: steer: always answers
+    wells.py:13: warn: has gaps
+      gap: 0 <= pressure <= 100
+        sample: pressure=50
+    """)
+}
+
+// --- --step ---
 
 const two_limits = """
   def classify(pressure, temperature):
@@ -651,207 +1022,7 @@ test "a bad step, or a second one for a sensor, is refused" with scenarios {
   })
 }
 
-test "a while 1 that answers is no finding" with scenarios {
-  source = """
-    def classify(p):
-        while 1:
-            if p < 40:
-                return "idle"
-            else:
-                return "open"
-    """
-  arguments = "classify -r p=0..120 --follow"
-  expect_report(source, arguments, 0, """
-    wells.py:3: classify: complete
-    wells.py:1: classify: always answers
-    """)
-}
-
-test "a column is changed under either of its spellings" with scenarios {
-  source = """
-    def by_dot(row):
-        row['p'] = row['p'] * 10
-        if row.p < 40:
-            return "idle"
-        elif row.p <= 120:
-            return "open"
-
-    def by_loc(row):
-        row.loc['p'] = row.p * 10
-        if row.p < 40:
-            return "idle"
-        elif row.p <= 120:
-            return "open"
-
-    def by_key(row):
-        row.p = row.p * 10
-        if row['p'] < 40:
-            return "idle"
-        elif row['p'] <= 120:
-            return "open"
-
-    def other(row):
-        row['t'] = row['t'] + 273
-        if row.p < 40:
-            return "idle"
-        elif row.p <= 120:
-            return "open"
-    """
-  arguments = `by_dot by_loc by_key other -r row.p=0..120 -r "row['p']=0..120"`
-  expect_report(source, arguments, 1, """
-    wells.py:3: by_dot: undecided
-      can't interpret line 3: row.p < 40
-        the function changes row.p
-      can't interpret line 5: row.p <= 120
-        the function changes row.p
-      possible gap: 0 <= row.p <= 120 and 0 <= row['p'] <= 120
-    wells.py:10: by_loc: undecided
-      can't interpret line 10: row.p < 40
-        the function changes row.p
-      can't interpret line 12: row.p <= 120
-        the function changes row.p
-      possible gap: 0 <= row.p <= 120 and 0 <= row['p'] <= 120
-    wells.py:17: by_key: undecided
-      can't interpret line 17: row['p'] < 40
-        the function changes row['p']
-      can't interpret line 19: row['p'] <= 120
-        the function changes row['p']
-      possible gap: 0 <= row.p <= 120 and 0 <= row['p'] <= 120
-    wells.py:24: other: complete
-    """)
-}
-
-test "an append or an extend moves a rolling window" with scenarios {
-  source = """
-    def one(window, latest):
-        window.append(latest)
-        if window[0] < 40:
-            return "idle"
-        elif window[0] <= 120:
-            return "open"
-
-    def many(window, latest):
-        window.extend(latest)
-        if window[0] < 40:
-            return "idle"
-        elif window[0] <= 120:
-            return "open"
-
-    def logged(window, log):
-        log.append(window[0])
-        if window[0] < 40:
-            return "idle"
-        elif window[0] <= 120:
-            return "open"
-    """
-  arguments = "one many logged -r window[0]=0..120"
-  expect_report(source, arguments, 1, """
-    wells.py:3: one: undecided
-      can't interpret line 3: window[0] < 40
-        the function changes window[0]
-      can't interpret line 5: window[0] <= 120
-        the function changes window[0]
-      possible gap: 0 <= window[0] <= 120
-    wells.py:10: many: undecided
-      can't interpret line 10: window[0] < 40
-        the function changes window[0]
-      can't interpret line 12: window[0] <= 120
-        the function changes window[0]
-      possible gap: 0 <= window[0] <= 120
-    wells.py:17: logged: complete
-    """)
-}
-
-test "a class method may change its own class" with scenarios {
-  source = """
-    class Well:
-        p = 13
-
-        @classmethod
-        def to_kpa(cls):
-            cls.p = cls.p * 10
-
-        @classmethod
-        def grade(cls):
-            cls.to_kpa()
-            if cls.p < 40:
-                return "idle"
-            elif cls.p <= 120:
-                return "open"
-
-    def classify():
-        Well.to_kpa()
-        if Well.p < 40:
-            return "idle"
-        elif Well.p <= 120:
-            return "open"
-    """
-  arguments = "Well.grade classify -r cls.p=0..120 -r Well.p=0..120"
-  expect_report(source, arguments, 1, """
-    wells.py:11: Well.grade: undecided
-      can't interpret line 11: cls.p < 40
-        the function changes cls.p
-      can't interpret line 13: cls.p <= 120
-        the function changes cls.p
-      possible gap: 0 <= cls.p <= 120 and 0 <= Well.p <= 120
-    wells.py:18: classify: undecided
-      can't interpret line 18: Well.p < 40
-        the function changes Well.p
-      can't interpret line 20: Well.p <= 120
-        the function changes Well.p
-      possible gap: 0 <= cls.p <= 120 and 0 <= Well.p <= 120
-    """)
-}
-
-test "a helper may change a global whose name it uses for something else too" with scenarios {
-  source = """
-    from plant import well, spares
-
-    def to_kpa():
-        OTHER_USE
-        well.p = well.p * 10
-
-    def classify():
-        to_kpa()
-        if well.p < 40:
-            return "idle"
-        elif well.p <= 120:
-            return "open"
-    """
-  other_use = each("print([well.name for well in spares])", "spares.sort(key=lambda well: well.p)")
-  arguments = "classify -r well.p=0..120 --follow"
-  expect_report(source.replace("OTHER_USE", other_use), arguments, 1, """
-    wells.py:9: classify: undecided
-      can't interpret line 9: well.p < 40
-        the function changes well.p
-      can't interpret line 11: well.p <= 120
-        the function changes well.p
-    wells.py:7: classify: may drop readings
-      possibly dropped at the end: 0 <= well.p <= 120
-    """)
-}
-
-test "an inner variable with a sensor's name doesn't change that sensor" with scenarios {
-  source = """
-    def classify(p, past):
-        def grade(p):
-            if p < 40:
-                return "idle"
-            elif p <= 120:
-                return "open"
-        past = sorted(past, key=lambda p: -p)
-        print([grade(p) for p in past])
-        if p < 40:
-            return "idle"
-        elif p <= 120:
-            return "open"
-    """
-  arguments = "classify -r p=0..120"
-  expect_report(source, arguments, 0, """
-    wells.py:9: classify: complete
-    wells.py:3: classify.grade: complete
-    """)
-}
+// --- Many wells ---
 
 // A function with a trip rule for each well, and the options that give its sensors' ranges.
 fn trip_rules(wells: Size) -> (Text, Text) {
@@ -889,151 +1060,6 @@ test "a chain inside the last of many rules is checked promptly too" with scenar
     """)
 }
 
-test "--overlaps lists every thief, within a range that leaves out its limits" with scenarios {
-  source = """
-    def classify(p, t):
-        if p < 40:
-            return "idle"
-        elif p < 60 and t > 200:
-            return "dry"
-        elif p <= 100:
-            return "open"
-    """
-  expect_report(source, "classify -r 'p=0<..<120' -r t=0..350 --overlaps", 1, """
-    wells.py:2: classify: has gaps
-      gap: 100 < p < 120
-        sample: p=110, t=100
-      overlapped line 4: p < 60 and t > 200
-        line 2 takes 0 < p < 40 and 200 < t <= 350
-      overlapped line 6: p <= 100
-        line 2 takes 0 < p < 40
-        line 4 takes 40 <= p < 60 and 200 < t <= 350
-    """)
-}
-
-test "--ignore-else still reports a named function that has no chain" with scenarios {
-  source = """
-    def classify(p):
-        if p < 40:
-            return "idle"
-        elif p > 45:
-            return "open"
-        else:
-            return "unknown"
-
-    def log(p):
-        print(p)
-    """
-  expect_report(source, "classify log -r p=0..120 --ignore-else", 1, """
-    wells.py:2: classify: has gaps
-      gap: 40 <= p <= 45
-        sample: p=42
-    wells.py:9: log: no chain to check
-    """)
-}
-
-test "a write to another object counts only under the sensor's own spelling" with scenarios {
-  source = """
-    class Well:
-        def count(self, kind):
-            self.counts[kind] += 1
-        def classify(self, kind):
-            self.count(kind)
-            if self.p <= 120: return "open"
-
-    def clear(row, key):
-        row.notes[key] = 0
-
-    def by_key(row, key):
-        clear(row, key)
-        if row['p'] <= 120: return "open"
-    """
-  expect_report(source, `Well.classify by_key -r self.p=0..120 -r "row['p']=0..120"`, 1, """
-    wells.py:6: Well.classify: complete
-    wells.py:13: by_key: undecided
-      can't interpret line 13: row['p'] <= 120
-        the function changes row['p']
-      possible gap: 0 <= self.p <= 120 and 0 <= row['p'] <= 120
-    """)
-}
-
-test "a helper may be a lambda, or import a sensor's module under another name" with scenarios {
-  source = """
-    import plant
-
-    to_kpa = lambda row: row.update(p=row['p'] * 10)
-
-    def rescale():
-        import plant as site
-        site.p = site.p * 10
-
-    def by_lambda(row):
-        to_kpa(row)
-        if row['p'] <= 120: return "open"
-
-    def by_import():
-        rescale()
-        if plant.p <= 120: return "open"
-    """
-  expect_report(source, `by_lambda by_import -r "row['p']=0..120" -r plant.p=0..120`, 1, """
-    wells.py:11: by_lambda: undecided
-      can't interpret line 11: row['p'] <= 120
-        the function changes row['p']
-      possible gap: 0 <= row['p'] <= 120 and 0 <= plant.p <= 120
-    wells.py:15: by_import: undecided
-      can't interpret line 15: plant.p <= 120
-        the function changes plant.p
-      possible gap: 0 <= row['p'] <= 120 and 0 <= plant.p <= 120
-    """)
-}
-
-test "a well that one helper stores is changed only if another changes it" with scenarios {
-  source = """
-    class Rig:
-        def attach(self, well):
-            self.well = well
-        def scale(self):
-            self.well.p *= 10
-
-    def scaled(rig, well):
-        rig.attach(well)
-        rig.scale()
-        if well.p <= 120: return "open"
-
-    def attached(rig, well):
-        rig.attach(well)
-        if well.p <= 120: return "open"
-    """
-  expect_report(source, "scaled attached -r well.p=0..120", 1, """
-    wells.py:10: scaled: undecided
-      can't interpret line 10: well.p <= 120
-        the function changes well.p
-      possible gap: 0 <= well.p <= 120
-    wells.py:14: attached: complete
-    """)
-}
-
-test "a comprehension may reuse a sensor's name, but not a limit's" with scenarios {
-  source = """
-    HIGH = 120
-
-    def sensor_reused(p, past):
-        peaks = [p for p in past]
-        if p <= HIGH: return peaks
-
-    def limit_reused(p, past):
-        peaks = [HIGH for HIGH in past]
-        if p <= HIGH: return peaks
-    """
-  expect_report(source, "sensor_reused limit_reused -r p=0..120", 1, """
-    wells.py:5: sensor_reused: complete
-    wells.py:9: limit_reused: undecided
-      can't interpret line 9: p <= HIGH
-        HIGH is neither a sensor with a range nor a constant
-      possible gap: 0 <= p <= 120
-    """)
-}
-
 test "a rule that drops its readings is found among several wells' rules" with scenarios {
   (source, ranges) = trip_rules(3)
   expect_report(source.replace("'well 1'", "None"), "trip{ranges} --follow", 1, """
@@ -1042,12 +1068,4 @@ test "a rule that drops its readings is found among several wells' rules" with s
       dropped at line 2: 100 < row.p1 <= 120 and 300 < row.t1 <= 350 and 0 <= row.q1 < 5
         sample: row.p1=110, row.t1=320, row.q1=2, row.p2=60, row.t2=100, row.q2=40, row.p3=60, row.t3=100, row.q3=40
     """)
-}
-
-test "one misspelled function stops the whole report" with scenarios {
-  with_tool(() => {
-    write_file("wells.py", "def classify(p):\n    if p < 40: return \"idle\"\n")
-    expect run_command("wells.py classify clasify -r p=0..120")
-      == refusal("wells.py has no function named clasify")
-  })
 }
