@@ -3,7 +3,7 @@ import ./conditions { Condition, Unknown }
 import ./dials { Dial }
 import ./entries { entered, may_stop_at }
 import ./regions { Reading, Region, covers, has_readings, merged, merged_if_grown }
-import ./samples { sample_of }
+import ./samples { SampledRegion, sample_of }
 
 // An `else` is a default branch, whose condition always holds. A guard is a branch of a followed
 // function that ends in a `raise` or an exit.
@@ -174,13 +174,11 @@ fn Chain.outcome_with_default(self, ranges: Region) -> Outcome {
   Outcome { is_reached: is_reachable.has(true), is_reachable, left: Remainder { unhandled: [] } }
 }
 
-pub data Gap { region: Region, sample: Reading }
-
 pub type Verdict = complete | has_gaps | passes_on | undecided | never_reached
 
 pub data Analysis {
   verdict: Verdict,
-  gaps: List<Gap>,
+  gaps: List<SampledRegion>,
   undecided: List<Region>,  // Whether these readings are handled rests on the unknowns.
   unknowns: List<Unknown>,
   is_reachable: List<Bool>,  // for each branch
@@ -249,7 +247,8 @@ pub fn Chain.analyze(self, ranges: Region, dials: [Dial?]) -> Analysis {
   var left = outcome.left
   has_leftovers = has_readings(left.unhandled)
   if @passes_on { left = Remainder { unhandled: [] } }
-  gaps = merged(left.unhandled).map(region => Gap { region, sample: sample_of(region, dials) })
+  gaps =
+    merged(left.unhandled).map(region => SampledRegion { region, sample: sample_of(region, dials) })
   unknowns = @branches.flat_map(branch => branch.condition.unknowns())
   verdict = verdict_for(is_reached, has_leftovers, @passes_on, not unknowns.is_empty())
   is_dead = List.filled_by(

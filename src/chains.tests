@@ -17,7 +17,7 @@ test "a limit that both neighbors exclude is a gap of one reading" {
   analysis = analyzed([:under(0, 40.0), over(40.0)])
   expect analysis.verdict == :has_gaps
   expect analysis.gaps
-    == [Gap { region: span(including(40.0), including(40.0)), sample: [level_of(40.0)] }]
+    == [SampledRegion { region: span(including(40.0), including(40.0)), sample: [level_of(40.0)] }]
 }
 
 test "a limit that one neighbor includes leaves no gap" {

@@ -1,14 +1,13 @@
 // Follows readings through a function, to its answer or to the place where it drops them.
 part shortcuts
 
-import ./chains { Gap }
 import ./conditions { Condition }
 import ./dials { Dial }
 import ./regions {
   Reading, Region, covers, differ_only_in, has_readings, is_inside, joined, merged, merged_if_grown,
   widened, without,
 }
-import ./samples { sample_of }
+import ./samples { SampledRegion, sample_of }
 
 // Which readings may take a step. A condition's unknown parts may go either way, each time. After
 // `new_reading`, as in a loop's next lap, that sensor may be anywhere in its range.
@@ -261,10 +260,10 @@ proof fn Flow.misses_none(
 }
 
 // The readings that are dropped at one point. Those in `sure` can't end up anywhere else.
-pub data Drop { at: Size, line: Int?, sure: List<Gap>, possible: List<Region> }
+pub data Drop { at: Size, line: Int?, sure: List<SampledRegion>, possible: List<Region> }
 
 spec fn Drop.is_sure_of(self, reading: Reading) -> Bool {
-  any gap in @sure { gap.region.has(reading) }
+  any sampled in @sure { sampled.region.has(reading) }
 }
 
 spec fn Flow.may_end_elsewhere(self, ranges: Region, at: Int, reading: Reading) -> Bool {
@@ -278,7 +277,7 @@ spec fn Flow.is_exact(self, drop: Drop, ranges: Region) -> Bool {
     and @points[drop.at] is :drop(line)
     and line == drop.line
     and (any reading: Reading { @may_get(ranges, drop.at, reading) })
-    and (every gap in drop.sure { gap.region.has(gap.sample) })
+    and (every sampled in drop.sure { sampled.region.has(sampled.sample) })
     and every reading: Reading {
       drop.is_sure_of(reading)
           == (@may_get(ranges, drop.at, reading)
@@ -335,7 +334,7 @@ pub fn Flow.drops(self, ranges: Region, dials: [Dial?]) -> List<Drop> {
       drops.push(Drop {
         at,
         line,
-        sure: sure.map(region => Gap { region, sample: sample_of(region, dials) }),
+        sure: sure.map(region => SampledRegion { region, sample: sample_of(region, dials) }),
         possible: merged(without(arrived[at], sure)),
       })
     }

@@ -23,7 +23,7 @@ fn drops_of(points: [Point]) -> List<Drop> {
 }
 
 test "a reading that has only one way to go is sure to be dropped" {
-  sure = [Gap { region: span(40.0, 100.0), sample: [level_of(70.0)] }]
+  sure = [SampledRegion { region: span(40.0, 100.0), sample: [level_of(70.0)] }]
   expect drops_of([test_of(:under(0, 40.0), 1, 2), :answer, :drop(7)])
     == [Drop { at: 2, line: 7, sure, possible: [] }]
 }
@@ -35,13 +35,14 @@ test "a place that no reading gets to isn't listed" {
 test "a reading that may end up at an answer, or at another drop, is only possibly dropped" {
   other = each(Point.answer, Point.drop(3))
   drops = drops_of([test_of(:both(:under(0, 40.0), unknown), 1, 2), other, :drop(none)])
-  expect drops.last()?.sure.map(gap => gap.region) == [span(40.0, 100.0)]
+  expect drops.last()?.sure.map(sampled => sampled.region) == [span(40.0, 100.0)]
   expect drops.last()?.possible == [span(0.0, 40.0)]
 }
 
 test "a reading is sure to be dropped if both ways of an unknown condition lead there" {
   drops = drops_of([test_of(unknown, 1, 2), fork([3]), fork([3]), :drop(none)])
-  expect drops[0].sure.map(gap => gap.region) == [span(0.0, 100.0)] and drops[0].possible.is_empty()
+  expect drops[0].sure.map(sampled => sampled.region) == [span(0.0, 100.0)]
+    and drops[0].possible.is_empty()
 }
 
 test "readings are followed back round a loop" {
@@ -53,7 +54,8 @@ test "readings are followed back round a loop" {
     :drop(1),
     :answer,
   ])
-  expect drops[0].sure.map(gap => gap.region) == [span(0.0, 40.0)] and drops[0].possible.is_empty()
+  expect drops[0].sure.map(sampled => sampled.region) == [span(0.0, 40.0)]
+    and drops[0].possible.is_empty()
 }
 
 test "forks that join up again don't multiply the regions" {

@@ -113,9 +113,9 @@ fn drops_verdict(drops: [Drop]) -> Str {
 fn drop_lines(sensors: [Sensor], drop: Drop) -> List<Text> {
   place = if drop.line is some(line) { "line {line}" } else { "the end" }
   var lines = List<Text>()
-  for gap in drop.sure {
-    lines.push("  dropped at {place}: {region_text(sensors, gap.region)}")
-    lines.push("    sample: {reading_text(sensors, gap.sample)}")
+  for sampled in drop.sure {
+    lines.push("  dropped at {place}: {region_text(sensors, sampled.region)}")
+    lines.push("    sample: {reading_text(sensors, sampled.sample)}")
   }
 
   for region in drop.possible {

@@ -4,6 +4,9 @@ import ./intervals { Interval }
 import ./levels { Level, level_of, number_at }
 import ./regions { Reading, Region }
 
+// A gap or a dropped region, with the reading that a report shows for it.
+pub data SampledRegion { region: Region, sample: Reading }
+
 const most_digits = 17  // No float needs more.
 
 // The interval's middle, cut to as few digits as will keep it clear of both limits.
