@@ -1,5 +1,5 @@
 // Follows readings through a function, to its answer or to the place where it drops them.
-part shortcuts
+part fates, ways_to_drop
 
 import ./conditions { Condition }
 import ./dials { Dial }
@@ -80,6 +80,24 @@ fn Move.apply(self, regions: [Region], ranges: Region) -> List<Region> {
     }
     :new_reading(sensor) => widened(regions, sensor, ranges)
   }
+}
+
+// The readings in range that a step may give.
+fn Move.results(self, ranges: Region) -> List<Region> {
+  claim every after: Reading {
+    covers(result, after)
+      == any before: Reading { ranges.has(before) and @allows(ranges, before, after) }
+  }
+
+  @apply([ranges], ranges)
+}
+
+fn straight_to(targets: [Size]) -> Point {
+  claim result is :junction(steps)
+    and steps.size == targets.size
+    and every at, step in steps { step.to == targets[at] and step.move is :always }
+
+  :junction(targets.map(to => Step { move: :always, to }))
 }
 
 // Whether the readings that get to a point have to be kept: it's an ending, or it closes a loop.
@@ -319,7 +337,7 @@ pub fn Flow.drops(self, ranges: Region, dials: [Dial?]) -> List<Drop> {
   }
 
   if not @has_way_to_drop(ranges) { return [] }
-  arrived = @endings(ranges)
+  arrived = @arrivals_at_endings(ranges)
   var drops = List<Drop>()
   for at, point in @points {
     invariant every drop in drops { @is_exact(drop, ranges) }

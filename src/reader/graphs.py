@@ -33,15 +33,15 @@ class Graph:
             self.drops[statement] = self.node()
         return self.drops[statement]
 
-    def endings(self):
+    def ending_points(self):
         """Maps the nodes where a run can end to their points, in the order that a report lists them."""
         drops = {self.drops[statement]: Point.drop(statement.lineno) for statement in sorted(self.drops, key=start_of)}
         return drops | {self.end: Point.drop(None), self.answer: Point.answer}
 
     def flow_from(self, start):
-        endings = self.endings()
+        endings = self.ending_points()
         junctions = junctions_of(self.steps, start, endings)
-        leads_to = shortcuts(junctions)
+        leads_to = pass_throughs(junctions)
         kept = [junction for junction in reversed(junctions) if junction not in leads_to and junction[0] not in endings]
         position = {junction: at + 1 for at, junction in enumerate([*kept, *((node, None) for node in endings)])}
 
@@ -52,7 +52,7 @@ class Graph:
         return Flow([*map(point, ways), *endings.values()])
 
 
-def shortcuts(junctions):
+def pass_throughs(junctions):
     """Maps each junction that sends every reading the same way to where that leads, so it cuts no region in vain."""
     leads_to, passed = {}, set()
     for junction, steps in junctions.items():

@@ -1,11 +1,11 @@
-// Plainer flows that say as much, so that a long chain's tests don't cut regions in vain.
+// Skips the tests that don't decide where a reading goes, so that they don't cut regions in vain.
 part of flows
 
 // The tests of so few sensors can't make many regions.
 const few_sensors = 8
 
 // The readings that may get to each ending.
-fn Flow.endings(self, ranges: Region) -> List<List<Region>> {
+fn Flow.arrivals_at_endings(self, ranges: Region) -> List<List<Region>> {
   claim result.size == @points.size
   claim every at in 0..@points.size, reading: Reading {
     if @points[at] is not :junction(_) {
@@ -13,7 +13,7 @@ fn Flow.endings(self, ranges: Region) -> List<List<Region>> {
     }
   }
 
-  // A shortcut may change how a report divides its readings into regions, so it's taken only at
+  // Skipping tests may change how a report divides its readings into regions, so it's done only at
   // need.
   sensors = List.filled_by(ranges.sides.size, sensor => sensor)
   if sensors.count(sensor => @reads(sensor)) <= few_sensors { return @arrivals(ranges) }
@@ -28,85 +28,6 @@ fn Move.reads(self, sensor: Size) -> Bool {
   match self {
     :holds(condition) | :does_not_hold(condition) => condition.reads(sensor)
     :always | :new_reading(_) => false
-  }
-}
-
-// The readings in range that a step may give.
-fn Move.results(self, ranges: Region) -> List<Region> {
-  claim every after: Reading {
-    covers(result, after)
-      == any before: Reading { ranges.has(before) and @allows(ranges, before, after) }
-  }
-
-  @apply([ranges], ranges)
-}
-
-fn straight_to(targets: [Size]) -> Point {
-  claim result is :junction(steps)
-    and steps.size == targets.size
-    and every at, step in steps { step.to == targets[at] and step.move is :always }
-
-  :junction(targets.map(to => Step { move: :always, to }))
-}
-
-// Whether there's a way to a drop, if each step that some reading may take is open to all.
-fn Flow.has_way_to_drop(self, ranges: Region) -> Bool {
-  claim if @may_drop(ranges) { result }
-
-  opened = Flow { points: @points.map(point => point.opened(ranges)) }
-  arrived = opened.arrivals(ranges)
-  spec low = ranges.lowest()
-  prove every at: Int, reading: Reading, count: Count {
-    if @gets_in(ranges, at, reading, count.steps) { opened.may_get(ranges, at, low) }
-  } by {
-    @is_outdone_by(opened, ranges, low, at, reading, count.steps)
-  }
-
-  for at, point in @points {
-    if point is :drop(_) and has_readings(arrived[at]) { return true }
-  }
-
-  false
-}
-
-fn Point.opened(self, ranges: Region) -> Point {
-  claim @is_open_in(result, ranges)
-
-  :junction(steps) = self else return self
-  straight_to(steps.filter(step => has_readings(step.move.results(ranges))).map(step => step.to))
-}
-
-spec fn Point.is_open_in(self, opened: Point, ranges: Region) -> Bool {
-  if self is :junction(steps) {
-    opened is :junction(ways) and every step in steps, before: Reading, after: Reading {
-      if ranges.has(before) and step.move.allows(ranges, before, after) {
-        any way in ways { way.to == step.to and way.move is :always }
-      }
-    }
-  } else {
-    opened is not :junction(_)
-  }
-}
-
-proof fn Flow.is_outdone_by(
-  self,
-  opened: Flow,
-  ranges: Region,
-  low: Reading,
-  at: Int,
-  reading: Reading,
-  steps: Int,
-) {
-  require ranges.has(low), opened.points.size == @points.size
-  require every from, point in @points { point.is_open_in(opened.points[from], ranges) }
-  claim if @gets_in(ranges, at, reading, steps) { opened.gets_in(ranges, at, low, steps) }
-
-  if steps > 0 {
-    prove every from: Int, before: Reading {
-      if @gets_in(ranges, from, before, steps - 1) { opened.gets_in(ranges, from, low, steps - 1) }
-    } by {
-      @is_outdone_by(opened, ranges, low, from, before, steps - 1)
-    }
   }
 }
 
