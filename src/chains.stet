@@ -38,7 +38,7 @@ pub data Chain {
   passes_on: Bool = false,
 }
 
-pub spec fn Chain.is_interpreted(self) -> Bool {
+spec fn Chain.is_interpreted(self) -> Bool {
   every branch in @branches { branch.condition.is_interpreted() }
 }
 
@@ -46,7 +46,7 @@ spec fn Chain.may_get(self, ranges: Region, reading: Reading) -> Bool {
   ranges.has(reading) and @reached_when.at(reading) != :no
 }
 
-pub spec fn Chain.handles_all(self, ranges: Region) -> Bool {
+spec fn Chain.handles_all(self, ranges: Region) -> Bool {
   every reading: Reading {
     if @may_get(ranges, reading) {
       any branch in @branches { branch.condition.at(reading) == :yes }

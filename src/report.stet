@@ -69,16 +69,9 @@ pub fn Report.new(file: Str, sensors: [Sensor], lists_overlaps: Bool = false) ->
 }
 
 pub fn Report.add_function(edit self, function: Function) {
-  // A function is never passed if it has no chain, an unknown condition or an unhandled reading
-  // that isn't passed on.
-  claim if @is_clean {
-    old @is_clean and not function.chains.is_empty() and every chain in function.chains {
-      chain.is_interpreted() and (chain.passes_on or chain.handles_all(ranges_of(@sensors)))
-    }
-  }
-
-  // It's passed just when, besides that, its chains and all of their branches can be reached,
-  // apart from precautions, and it can't drop a reading.
+  // A function is passed just when it has a chain, can't drop a reading, and has only faultless
+  // chains. So it's never passed with an unknown condition, or an unhandled reading that isn't
+  // passed on.
   claim @is_clean
     == (old @is_clean
       and not function.chains.is_empty()
