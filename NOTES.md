@@ -67,6 +67,7 @@ SPEC.md and README.md give the main rules. These are the rest.
   - A name that's set in a branch or before an `import *`, or that any function declares `global`.
   - A local before it's set.
   - In a function, a name that an inner function, a lambda, a comprehension or a class uses for a variable of its own.
+    The same goes for a global that a comprehension at the top level reuses.
   - Any global, if the script uses `exec`, `globals()` or `sys.modules[__name__]`, or `vars()` or `locals()` at its top
     level, other than to look up one name.
 - A name from an enclosing function hides the module's, as in Python. It's interpreted only if it would be in that

@@ -1,18 +1,18 @@
 # Threshold Gap Finder
 
-Reads Python functions that classify sensor readings. It reports the readings that no branch
-handles, with a sample for each gap, and the branches that no reading can reach. The script is
-parsed by Python's `ast` module, in a sandbox, and is never run.
+Scripts that classify wells by pressure, temperature and flow have their limits edited for years, until some readings
+fall between two branches. This command finds those readings, and gives a sample of each gap that you can try. It also
+finds the branches that no reading can reach, because an earlier branch takes them all.
 
-## Building
-With Python 3.11 or later installed:
+You give it a Python script, the functions to check, and the range of each sensor. It only reads the script, with
+Python's `ast` module in a sandbox, and never runs it.
+
+## Checking a function
+You need Stet, and Python 3.11 or later. Build the command from this folder:
 
     stet release -o out/gapfinder
 
-Keep the whole `out/` folder together, since it holds the Python half.
-
-## Using it
-Given this `wells.py`:
+If you move it, keep the whole `out/` folder together, since that holds the Python half. Now save this as `wells.py`:
 
 ```python
 HIGH = 45
@@ -28,7 +28,7 @@ def classify(pressure, temperature):
         return "vent"
 ```
 
-name the script, one or more functions (or `Class.method`), and each sensor's range:
+Name the script, one or more functions (or `Class.method`), and each sensor's range:
 
     $ out/gapfinder wells.py classify --range pressure=0..120 --range temperature=0..350
     wells.py:4: classify: has gaps
@@ -38,18 +38,11 @@ name the script, one or more functions (or `Class.method`), and each sensor's ra
         line 6 takes 90 <= pressure <= 120 and 0 <= temperature <= 200
         line 8 takes 90 <= pressure <= 120 and 200 < temperature <= 350
 
-A region leaves out the sensors that may be anywhere in their ranges.
+The report says that no branch handles a pressure from 40 to 45, such as 42. It also says that the branch on line 10
+never runs, since lines 6 and 8 take all of its readings. A region leaves out the sensors that may be anywhere in their
+ranges, so this gap is there at every temperature.
 
-Every function, method and lambda inside a chosen function is checked too, on the whole of each range.
-It's reported under a dotted name, such as `survey.grade` or `survey.<lambda>`, and can be chosen by it.
-
-| Option | Meaning |
-|-|-|
-| `-r`, `--range NAME=LOW..HIGH` | A sensor, named as in the code: `flow`, `well.flow` or `row['flow']`. Both limits are included, unless there's a `<` on that side, as in `'flow=0<..<90'`. |
-| `--step NAME=STEP` | Give that sensor's samples in multiples of STEP, as below. Each sensor may have one. |
-| `--ignore-else` | Count the readings that fall to an `else` as gaps. |
-| `--overlaps` | Also list what earlier branches steal from a branch that can still be reached. |
-| `--follow` | Follow each reading to the function's answer, as below. It can't be used with `--ignore-else`. |
+A *chain* is a series of conditions that are tried in turn, such as an `if` with its `elif`s. Each gets a verdict:
 
 | Verdict | Meaning |
 |-|-|
@@ -59,9 +52,24 @@ It's reported under a dotted name, such as `survey.grade` or `survey.<lambda>`, 
 | `undecided` | No gap is certain, but a condition couldn't be interpreted. |
 | `never reached` | No reading in the ranges gets to the chain. |
 
-Readings that only an uninterpreted condition could handle are listed as a `possible gap`, with no
-sample. Without `--follow`, the exit code is 0 if every chain is complete and every branch reachable, 1 if not
-or if a named function has no chain anywhere inside it, and 2 if the check couldn't be made.
+Readings that only an uninterpreted condition could handle are listed as a `possible gap`, with no sample.
+
+Every function, method and lambda inside a chosen function is checked too, on the whole of each range. It's reported
+under a dotted name, such as `survey.grade` or `survey.<lambda>`, and can be chosen by it. A function that you name has
+`no chain to check` if there's none anywhere inside it.
+
+Without `--follow`, the exit code is 0 if every chain is complete and every branch can be reached. It's 1 if not, or if
+a function has no chain to check. It's 2 if the check couldn't be made.
+
+The command takes these options:
+
+| Option | Meaning |
+|-|-|
+| `-r`, `--range NAME=LOW..HIGH` | A sensor, named as in the code: `flow`, `well.flow` or `row['flow']`. Both limits are included, unless there's a `<` on that side, as in `'flow=0<..<90'`. |
+| `--step NAME=STEP` | Give that sensor's samples in multiples of STEP, as below. Each sensor may have one. |
+| `--ignore-else` | Count the readings that fall to an `else` as gaps. |
+| `--overlaps` | Also list what earlier branches steal from a branch that can still be reached. |
+| `--follow` | Follow each reading to the function's answer, as below. It can't be used with `--ignore-else`. |
 
 ## Samples for a test rig
 If a dial moves in fixed steps, add its step, as in `--step pressure=0.5`. The sample of a gap or of a dropped region
@@ -69,7 +77,7 @@ then has the multiple that's nearest to halfway between the region's limits, or 
 sensor out. A tie goes to the lower. Multiples count from zero and are decimal, so three steps of 0.1 are 0.3.
 
 A sample always stays in its region, so only the multiples in the region count. If there's none, the sensor keeps the
-value that it has with no step, and the rig can't be set to it.
+value that it has with no step, and the rig can't be set to it. The report doesn't mark such a sample.
 
 | Region | Step | Sample |
 |-|-|-|
@@ -82,7 +90,7 @@ NAME is written exactly as in a `--range`. STEP is from 0.000001 to 1000000, in 
 
 ## Following readings
 A guard that raises, a lone warning and a default that's overridden all have gaps, though no reading is lost.
-`--follow` says which readings get no answer. Given:
+`--follow` says which readings get no answer. Put this in `wells.py`:
 
 ```python
 def classify(pressure):
@@ -98,7 +106,7 @@ def classify(pressure):
     return kind
 ```
 
-it prints:
+Then add `--follow` to the command:
 
     $ out/gapfinder wells.py classify --range pressure=0..120 --follow
     wells.py:2: classify: passes on
@@ -126,33 +134,63 @@ or an exit written inside it. A reading that only may be dropped at a place is l
 | `always answers` | None is dropped. | 0, unless there's another finding |
 
 Two things are no findings in a followed function:
-- **A chain that passes on** lists no gaps. That's one outside any loop, if its last branch is an `if` of its own, not
-  an `elif`, that assigns nothing. A warning is such a branch, whether it's alone or directly after a guard. A chain
+- **A chain that passes on** lists no gaps. A chain outside any loop passes on if its last branch is an `if` of its own,
+  not an `elif`, and assigns nothing. A warning is such a branch, whether it's alone or directly after a guard. A chain
   outside any loop also passes on if each branch holds a `return`, a `raise`, an exit, or an assignment to a local
   variable that's returned by itself and isn't a parameter. It's still `undecided` if a condition can't be interpreted.
 - **An unreachable guard** isn't listed, if it's an `else` or no reading in the ranges satisfies it. A guard is a branch
   that ends in a `raise` or an exit.
 
 ## What it understands
-- **Chains:** `if`/`elif`/`else`, runs of `if ...: return`, and `a if ... else b`, even inside a larger
-  expression. A nested chain is checked on the readings that get to it. `sys.exit()`, `exit()` and
-  `quit()` count as a `raise`, unless the script may give those names another meaning.
-- **Conditions:** `<`, `<=`, `>`, `>=`, `==`, `!=` and `in (1, 2)` between a sensor and limits, joined
-  by `and`, `or` and `not`, or written as `0 < flow <= 5`.
-- **Limits:** numbers, infinity, names that the module, the function or one around it sets just once, and
-  arithmetic on those.
+- **A chain** is an `if` with any `elif`s and `else`, a run of `if ...: return`, or an `a if ... else b`, even inside a
+  larger expression. A nested chain is checked on the readings that get to it. `sys.exit()`, `exit()` and `quit()` count
+  as a `raise`, unless the script may give those names another meaning.
+- **A condition** compares a sensor with limits, by `<`, `<=`, `>`, `>=`, `==`, `!=` or `in (1, 2)`. Comparisons may be
+  joined by `and`, `or` and `not`, or written as in `0 < flow <= 5`.
+- **A limit** is a number, infinity, a name that the module, the function or one around it sets just once, or arithmetic
+  on those.
 
-Any other condition is reported as one that it can't interpret, and so is one whose sensor the function changes:
-- Whatever changes one of `row.p` and `row['p']` changes the other. Each spelling still needs its own range.
-- `append` and `extend` may change every numbered item of what they're called on, such as `window[0]`, since a full
-  rolling window pushes its oldest reading out. This goes for a plain list too, as a script doesn't say which it has.
-- A class method's write to `cls.p` changes `Well.p`, and the `cls.p` or `self.p` of that class's other methods.
-- An inner function, a lambda or a comprehension may have a variable with the sensor's name, which is no change. A
-  change from inside one, as by `nonlocal` or `:=`, still counts.
+Any other condition is reported as one that it can't interpret. So is one whose sensor may be changed by the function, or
+by a helper that it calls. [NOTES.md](NOTES.md) has the details.
 
-[NOTES.md](NOTES.md) has the details.
+## Known limits
+### It can exit with 0 though a reading is lost
+Check such code by hand.
+- A limit that's set through the script's own module, as by `__main__.HIGH = 50`, is taken to keep its old value.
+- If a function is replaced by an assignment, as in `classify = newer`, only its `def` is checked.
+- With `--follow`, two lone `if`s that act, such as `if p < 40: valve.close()` and `if p > 45: valve.vent()`, pass as
+  warnings, though nothing is done between their limits.
+- Code that isn't in plain sight is taken to change no sensor and no limit. If it does change one, a chain that drops
+  readings can be called complete, and a branch that's taken can be called unreachable.
+  - The command doesn't look into imported code, or into a function that's called under another name, as in
+    `for step in STEPS: step(well)`. Merely giving `well` to such a call doesn't make a chain on `well.p` undecided.
+  - It loses track of a `well` that one helper stores and another changes, unless it's stored by a plain assignment,
+    `append` or `add`.
+  - A change to `Well.p` isn't taken to change `well.p`, since nothing says that `well` is a `Well`.
+- A function that "always answers" may still give `None` from a call, an attribute, an item, a parameter, a global or
+  `a or b`, whether that's returned directly or through a variable.
+- Outside a `try`, `--follow` doesn't see an error that isn't written as a `raise`. So it misses a use of an unset
+  variable, such as `return kind.upper()`.
+- Only a `with` on a call named `suppress` is taken to swallow such an error. So a function that ends in
+  `with ignoring(KeyError): return table[pressure]` "always answers", though it can give `None`. And a reading that's
+  listed as `dropped` inside such a block may get a value from the code after it.
 
-## How long it takes
+### It can raise a false alarm
+- Any use of `sys.__stderr__` or the like stops `sys.exit` from counting as an exit.
+- A chain inside a guard that `--follow` excuses is `never reached`, which is a finding.
+- A property's setter has "no chain to check", even if its getter is complete.
+- A chain on a comprehension's own variable, as in `["hi" if p > 50 else "lo" for p in readings]`, is undecided.
+- Sensors are taken to be independent, even if one is worked out from another, as by `kpa = bar * 100`. So a report may
+  list readings that never occur together.
+- `if kind is None` isn't interpreted, so a function that fills in a default that way "may drop readings".
+- A write to something near a sensor, even to a copy, may be taken to change it.
+
+### Some things are left out
+- A conditional expression inside a condition isn't checked, though the chain around it is undecided.
+- `window[-1]` can't have a range.
+- A function whose name has the micro sign, such as `grade_µs`, isn't found.
+
+### Some shapes are slow
 A chain that ends in a default, and in which no two branches share a sensor, takes well under a second for 30 wells, with
 or without `--follow`. Its unreachable branches are still listed.
 
@@ -173,40 +211,8 @@ Other shapes may be slow. Each such rule can more than triple the time and memor
   while others go round a loop or raise to a handler.
 
 Time and memory also double with each sensor that has a hole cut in the middle of its range, as by
-`a != 999 and b != 999`. Twenty such sensors take about 8 seconds and 2 GB.
-
-## What it can't see
-Code that isn't plain to see is taken to change no sensor and no limit. The command follows calls of the
-script's own functions by their names, but it doesn't look into imported code, or into a function that's called
-under another name:
-
-```python
-for step in STEPS: step(well)
-```
-
-Merely giving `well` to a call like this doesn't make a chain on `well.p` undecided. So if a step does change
-`well.p`, or a limit, the report can be wrong: a chain that drops readings can be called "complete", and a branch
-that's taken can be called "unreachable". Check such code by hand.
-
-The same goes for a `well` that one helper stores in an object and another changes there, unless it's stored as plainly
-as by `self.well = well` or `self.wells.append(well)`. And a change to `Well.p` isn't taken to change `well.p`, since
-nothing says that `well` is a `Well`.
-
-"Always answers" doesn't mean that the answer is never `None`. A returned call may still give `None`, and so may an
-attribute, an item, a parameter, a global or `a or b`, whether it's returned directly or through a variable. Nor does
-`--follow` see an error that isn't written as a `raise`, outside a `try`. So it misses a use of an unset variable such as
-`return kind.upper()`.
-
-Only a `with` on a call named `suppress` is taken to swallow such an error. Any other may do so unseen, as your own
-context manager or a `suppress` under another name can:
-
-```python
-with ignoring(KeyError):
-    return table[pressure]
-```
-
-A function that ends like this "always answers", though it can give `None`. And a reading that's listed as `dropped`
-inside such a block may get a value from the code after it. Check such code by hand.
+`a != 999 and b != 999`. Twenty such sensors take about 8 seconds and 2 GB. On 1,000 branches that overlap in three
+sensors, `--follow` takes about 10 to 20 seconds, which is 3 to 6 times as long as without it.
 
 ## What's proved
 The command reads your script, works out its findings, and prints them. Only the middle part is proved, for any
@@ -215,7 +221,7 @@ has read it.
 
 Reading it is only tested. That includes telling `>` from `>=`, working out a limit's value and which readings get to a
 chain, and noticing that a condition can't be interpreted or that a sensor changes. A mistake there can give a wrong
-"complete" or "always answers". [REVIEWS.md](REVIEWS.md) has the cases that reviews have found.
+"complete" or "always answers". [Known limits](#known-limits) lists the cases that have been found.
 
 **Chains**
 - Nothing is rounded. A range or a gap includes or excludes each of its limits exactly.
@@ -253,46 +259,23 @@ It isn't proved that the command never crashes.
 - A step's multiple goes into a sample only after a check that it's in the region.
 
 ## What's only tested
-Everything on the Python side is only tested: finding functions and their chains, working out which
-readings get to them, telling an exit from a call that comes back, resolving constants, converting
-conditions, noticing that one can't be interpreted or that a sensor changes, tracing variables and the ways
-through a function for `--follow`, and never running the script.
-So are parsing ranges and steps, matching each to its sensor, finding a step's nearest multiple, acting on the options,
-printing and the exit code.
+Everything on the Python side is only tested. That side finds functions and their chains, works out which readings get to
+them, tells an exit from a call that comes back, works out limits, converts conditions, notices that a sensor changes, and
+draws the map for `--follow`. That it never runs the script is only tested too. So are parsing ranges and steps, matching
+each to its sensor, finding a step's nearest multiple, acting on the options, printing and the exit code.
 
-`test/against_python.py` compares the printed reports on 600 random functions with what Python does when
-it runs them, at every limit and the floats on both sides of it.
-- It checks verdicts, gaps, samples, unreachable branches and who takes which readings, with
-  `--overlaps`, `--ignore-else`, both and neither.
-- The functions have `if` chains, conditional expressions, returned values, `raise`, exits, loops, `try`,
-  `with` and classes. Their sensors are names, attributes or items, which some of them change.
-- The match has to be exact, up to a function's first uninterpreted condition, or the end of its first
-  block of a loop, a `try`, a `with` or a class. After that, and in a loop with no laps, a report may also cover
-  readings that never get to the chain, but mustn't miss one that does.
+The `.tests` files in src/ have written-out cases. The scripts in test/ run the built command on thousands of random
+functions, and compare its reports with what Python does when it runs them. They check `--follow` against a slow model
+too, and `--step` against exact fractions. Others run chains of about 1,000 branches and functions with 30 wells, since no
+speed is proved. Each script begins by saying what it checks.
 
-`test/changed_sensors.py` runs 10,400 random functions that change something through a series of other names, helpers,
-lambdas and imports. Some use a full deque, or a stand-in for a pandas row, with `loc`, `iloc` and both spellings of each
-column. A chain whose sensor did change has to be undecided. One whose sensor can't has to be complete, unless it's an
-inner function whose helpers use `super()`. `test/changed_limits.py` does the like for 200 scripts that may set a limit in
-a roundabout way, and `test/changed_classes.py` for about 100 that change a class's attribute.
+Some things have only written-out cases: `match` statements, repeated definitions, the rarer ways to set a name, a well
+that one helper stores for another, and for `--follow`, passing on, guards, `:=` and `nonlocal`.
 
-`test/reused_names.py` runs 2,000 random functions in which inner functions, lambdas, comprehensions and classes reuse a
-sensor's name. A chain has to be undecided just when its sensor changed, or is declared `global` twice.
+## Working on it
+src/scripts.py and src/reader/ turn a script into chains and maps, and their tests are in src/scripts.tests and
+src/reader_tests/. src/chains.stet and src/flows.stet work out the findings, and src/report.stet words them. These two
+commands check a change:
 
-`test/inner_functions.py` runs 800 random functions with others inside them. Every chain has to be reported,
-once and in order, and a limit or a sensor that's interpreted has to have the value that Python finds in it.
-`test/exits.py` runs 300 scripts that may give `exit` another meaning. A call that comes back must keep no
-reading from a later chain, and one that nothing has touched has to.
-
-`test/following.py` checks `--follow` on 600 random functions with variables, loops, `while True:`, `while 1:`, `try`,
-`with` and `suppress`. What's listed as dropped has to match a slow model exactly, and no run in Python may contradict it.
-Passing on, guards, `:=` and `nonlocal` have only written-out cases.
-
-`test/steps.py` runs 400 random functions with and without steps. Each sample has to match one that's worked out in exact
-fractions, and every other line has to stay the same.
-
-`match` statements, repeated definitions, and the other ways to set a name have only written-out cases.
-`test/large.py` runs chains of about 1,000 branches, and 500 inner functions, in a few seconds at most, and
-`test/many_sensors.py` runs functions with 30 sensors. On 1,000 branches that overlap in three sensors, `--follow` takes
-about 10 to 20 seconds, which is 3 to 6 times as long as without it. `test/many_wells.py` checks the verdicts and
-unreachable branches of 65 random chains with a rule for each of 30 wells, and gives each 10 seconds. No speed is proved.
+    stet prove --thorough
+    stet test --thorough --scripts
